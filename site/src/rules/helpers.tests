@@ -1,0 +1,6 @@
+import ./cell { Cell, blank }
+
+// A cell from its dot numbers, where "_" is a blank one.
+pub fn dots(numbers: Str) -> Cell {
+  if numbers == "_" { blank } else { Cell.parse(numbers) else panic("those aren't dot numbers") }
+}
