@@ -1,5 +1,6 @@
 // A braille cell, as it looks from whichever side of the paper is facing you.
 import json { Json }
+import unicode
 
 pub type Column = Int where 0 <= it <= 1
 pub type Row = Int where 0 <= it <= 2
@@ -62,13 +63,14 @@ pub fn Cell.lowered(self) -> Cell? {
   Cell { bits: @bits << 1 }
 }
 
-// Reads dot numbers such as "125", in any order. A repeated number is taken for a typing mistake.
+// Reads dot numbers such as "125", in any order and any script. A repeated number is taken for a
+// typing mistake.
 pub fn Cell.parse(numbers: Str) -> Cell? {
   if numbers.is_empty() { return none }
   var cell = blank
   for digit in numbers.chars {
-    number = try digit.to_digit(10)
-    spot = try spots.get(Int(number) - 1)
+    number = try unicode.digit_value(digit)
+    spot = try spots.get(number - 1)
     if cell.has(spot) { return none }
     cell = cell.with_dot(spot)
   }

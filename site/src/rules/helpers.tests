@@ -4,3 +4,6 @@ import ./cell { Cell, blank }
 pub fn dots(numbers: Str) -> Cell {
   if numbers == "_" { blank } else { Cell.parse(numbers) else panic("those aren't dot numbers") }
 }
+
+// A run of cells, such as "125 24 _ 1".
+pub fn cells(numbers: Str) -> List<Cell> { numbers.words().list().map(word => dots(word)) }

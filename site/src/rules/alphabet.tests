@@ -1,0 +1,33 @@
+import ./helpers { cells }
+import ./letter_table { english }
+
+const nepali = letter_table.parse(
+  "क = 13\nक्ष = 12345\nम = 134\nआ ा = 345\nउ \u{0941} = 136\nर = 1235\n' = 5\nऋ = 5 1235"
+).alphabet
+
+test "capitals are spelled as small letters" {
+  expect cells_of(english.spell("Hi")) == cells("125 24")
+}
+
+test "the longest letter that fits is taken, whatever joiners were typed" {
+  expect cells_of(nepali.spell(each("क्षमा", "क्\u{200d}षमा"))) == cells("12345 134 345")
+}
+
+test "the first letter that the table lacks is named" {
+  expect english.spell("r2d3") fails UnknownLetter { print: "2" }
+  expect nepali.spell("कि") fails UnknownLetter { print: "ि" }
+}
+
+test "a reader finds spaces, and cells that are no letter" {
+  expect print_of(english.read(cells("125 24 _ 46 1"))) == "hi □a"
+  expect print_of(nepali.read(cells("5 1235 1235 5"))) == "ऋर'"
+}
+
+test "a vowel is read as its sign only after a consonant" {
+  word = each("काम", "आमा", "आउ", "माउ")
+  expect print_of(nepali.read(cells_of(nepali.spell(word)))) == word
+}
+
+test "reading accounts for every cell" (line: List<Cell>) {
+  expect cells_of(nepali.read(line)) == line
+}

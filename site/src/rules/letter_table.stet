@@ -1,0 +1,47 @@
+// Reads a letter table, which has a line such as "b = 12" for each letter.
+import unicode
+import ./alphabet { Alphabet, Letter, normalize }
+import ./cell { Cell }
+
+pub type Mistake = no_equals | no_letter | no_dots | bad_cell(Text) | repeated(Text)
+pub data Problem { key line_number: Int, mistake: Mistake }
+
+// The letters from the lines that could be read, and what's wrong with each of the others.
+pub data LetterTable { alphabet: Alphabet = Alphabet {}, problems: List<Problem> = [] }
+
+pub const english_text: Str = embed "tables/english.txt"
+pub const english = parse(english_text).alphabet
+
+pub fn parse(text: Str) -> LetterTable {
+  var parsed = LetterTable {}
+  for index, line in normalize(text).lines() {
+    if unicode.trim(line).is_empty() { continue }
+    letters = parse_line(line, parsed.alphabet.letters) catch mistake {
+      parsed.problems.push(Problem { line_number: index + 1, mistake })
+      continue
+    }
+
+    parsed.alphabet.letters.append(letters)
+  }
+
+  parsed
+}
+
+// Several letters can share a line, and so its cells, as in "आ ा = 345".
+fn parse_line(line: Str, known: [Letter]) -> List<Letter> {
+  (prints, some(numbers)) = line.cut_last('=') else fail Mistake.no_equals
+  cells = unicode.words(numbers).map(word => Cell.parse(word) else fail Mistake.bad_cell(word))
+  if cells.is_empty() { fail Mistake.no_dots }
+
+  var letters = List<Letter>()
+  for print in unicode.words(prints) {
+    if known.any(it => it.print == print) or letters.any(it => it.print == print) {
+      fail Mistake.repeated(print)
+    }
+
+    letters.push(Letter { print, cells })
+  }
+
+  if letters.is_empty() { fail Mistake.no_letter }
+  letters
+}

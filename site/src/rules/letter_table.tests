@@ -1,0 +1,39 @@
+import ./alphabet { cells_of }
+import ./helpers { cells }
+
+test "the English alphabet matches Unicode's braille patterns" {
+  var patterns = ""
+  for cell in cells_of(english.spell("abcdefghijklmnopqrstuvwxyz")) {
+    patterns.push_char(Char(0x2800 + cell.dots().sum(spot => 1 << (spot.number() - 1))))
+  }
+
+  expect patterns == "⠁⠃⠉⠙⠑⠋⠛⠓⠊⠚⠅⠇⠍⠝⠕⠏⠟⠗⠎⠞⠥⠧⠺⠭⠽⠵"
+}
+
+test "a line can have several letters, several cells and Nepali digits" {
+  parsed = parse("आ ा = ३४५\r\n\n  ऋ=5 1235 \n= = 2356")
+  expect parsed.problems.is_empty()
+  expect parsed.alphabet.letters == [
+    Letter { print: "आ", cells: cells("345") },
+    Letter { print: "ा", cells: cells("345") },
+    Letter { print: "ऋ", cells: cells("5 1235") },
+    Letter { print: "=", cells: cells("2356") },
+  ]
+}
+
+test "each bad line is reported by its number, and adds no letter" {
+  parsed = parse("a = 1\n\nb 12\n= 14\nd =\ne = 17\nf A = 124\ng g = 1245")
+  expect parsed.alphabet.letters.map(letter => letter.print) == ["a"]
+  expect parsed.problems == [
+    Problem { line_number: 3, mistake: :no_equals },
+    Problem { line_number: 4, mistake: :no_letter },
+    Problem { line_number: 5, mistake: :no_dots },
+    Problem { line_number: 6, mistake: :bad_cell("17") },
+    Problem { line_number: 7, mistake: :repeated("a") },
+    Problem { line_number: 8, mistake: :repeated("g") },
+  ]
+}
+
+test "any text can be tried as a table" (text: Text) {
+  expect parse(text).problems.size <= text.lines().size
+}
