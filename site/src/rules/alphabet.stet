@@ -54,9 +54,8 @@ pub fn Alphabet.read(self, cells: [Cell]) -> List<Letter> {
   var letters = List<Letter>(), at = 0, expects_sign = false
   while at < cells.size {
     fitting = @letters.filter(letter => letter.begins(cells[at..]))
-    best = fitting.min_by(it => (-it.cells.size, it.is_sign() != expects_sign))
-    letter = best
-      else if cells[at] == blank { space } else { Letter { print: unreadable, cells: [cells[at]] } }
+    letter =
+      fitting.min_by(it => (-it.cells.size, it.is_sign() != expects_sign)) else unlisted(cells[at])
 
     // A Devanagari vowel shares its cell with its sign, and it's the sign that follows a consonant.
     expects_sign = not fitting.is_empty() and not fitting.any(it => it.is_sign())
@@ -65,6 +64,10 @@ pub fn Alphabet.read(self, cells: [Cell]) -> List<Letter> {
   }
 
   letters
+}
+
+fn unlisted(cell: Cell) -> Letter {
+  if cell == blank { space } else { Letter { print: unreadable, cells: [cell] } }
 }
 
 fn Letter.begins(self, cells: [Cell]) -> Bool {

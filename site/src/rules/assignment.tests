@@ -1,0 +1,28 @@
+import ./helpers { cells }
+import ./letter_table { english }
+
+fn laid_out(label: Str) -> List<Text> { Assignment(label, english).lines.map(line => line.print()) }
+
+test "a label keeps its line breaks, and loses its extra spaces and empty lines" {
+  expect laid_out("  Black   tea \n\nIlam\n") == ["black tea", "ilam"]
+  expect Assignment("a b", english).lines[0].cells() == cells("1 _ 12")
+}
+
+test "a line takes fifteen cells, and wraps at sixteen" {
+  expect laid_out("braille library") == ["braille library"]
+  expect laid_out("braille printing") == ["braille", "printing"]
+}
+
+test "a label that can't be written says why" {
+  expect laid_out(" \n\u{200d}") fails Misfit.empty
+  expect laid_out("room 4") fails Misfit.unknown_letter("4")
+  expect laid_out("misunderstanding") fails Misfit.long_word("misunderstanding")
+  expect laid_out("a\n".repeat(6)).size == 6
+  expect laid_out("a\n".repeat(7)) fails Misfit.too_many_lines(7)
+}
+
+test "a letter of two cells takes two windows" {
+  letters = letter_table.parse("a = 1\n1 = 3456 1").alphabet
+  expect Assignment("a1", letters).lines[0].captions() == ["a", "1", "1"]
+  expect Assignment("11111111", letters) fails Misfit.long_word(_)
+}
