@@ -54,3 +54,8 @@ fn wrap(paragraph: Str, letters: Alphabet) -> List<Line> fails Misfit {
 
   lines
 }
+
+// The cells that each line of the sheet should have, from the reader's side.
+pub fn Assignment.wanted(self) -> List<List<Cell>> {
+  List.filled_by(line_count, index => @lines.get(index)?.cells() else [])
+}

@@ -1,4 +1,6 @@
 import ./cell { Cell, blank }
+import ./letter_table { english }
+import ./sheet { Sheet }
 
 // A cell from its dot numbers, where "_" is a blank one.
 pub fn dots(numbers: Str) -> Cell {
@@ -7,3 +9,17 @@ pub fn dots(numbers: Str) -> Cell {
 
 // A run of cells, such as "125 24 _ 1".
 pub fn cells(numbers: Str) -> List<Cell> { numbers.words().list().map(word => dots(word)) }
+
+// The front of a sheet with these English letters on it. A capital stands for a mirrored cell.
+pub fn written(text: Str) -> Sheet {
+  var front = Sheet {}
+  for line, letters in text.lines() {
+    for index, letter in letters.bytes {
+      if letter == ' ' { continue }
+      cell = english.spell("{Char(letter)}")[0].cells[0]
+      front.lines[line][index] = if letter is 'A'..='Z' { cell.mirrored() } else { cell }
+    }
+  }
+
+  front
+}

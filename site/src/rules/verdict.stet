@@ -10,8 +10,8 @@ pub table Verdict | cost: Int | title: Str {
   skipped         | 10_000    | "Skipped cell"
   stray           | 10_003    | "Stray dots"
   missing         | 10_003    | "Missing dots"
-  wrong           | 10_005    | "Wrong cell"
-  backward        | 10_004    | "Backward line"
+  wrong           | 10_004    | "Wrong cell"
+  backward        | 10_001    | "Backward line"
 }
 
 pub fn judge(wanted: Cell, found: Cell) -> Verdict {

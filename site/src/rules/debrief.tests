@@ -1,0 +1,63 @@
+import ./assignment { Assignment }
+import ./helpers { written }
+import ./letter_table { english }
+
+fn errors(label: Str, text: Str) -> List<Verdict> {
+  Debrief(Assignment(label, english).wanted(), written(text)).errors()
+}
+
+const jars = "tea\nrice\nsalt\nflour"
+
+test "a perfect sheet has no errors, and a blank one has a skip for each letter" {
+  expect errors(jars, jars) == []
+  expect errors("a b\nc", "") == [:skipped, :skipped, :skipped]
+}
+
+test "a skip anywhere in a full line is one error" {
+  line = "green tea a cup"
+  at = each(0..line.size)
+  left_out = line[..at] + line[at + 1..]
+  passed_over = line[..at] + " " + line[at..]
+  expect errors("ilam\n{line}", "ilam\n{each(left_out, passed_over)}") == [:skipped]
+}
+
+test "moving the guide too far is one error, however many lines follow" {
+  expect errors(jars, "tea\nrice\n\n\nsalt\nflour") == [:slipped]
+  expect errors(jars, "\ntea\nrice\n\nsalt\nflour") == [:slipped, :slipped]
+}
+
+test "a line that slipped still has its cells checked" {
+  expect errors("tea\nrice", "tea\n\nRce") == [:slipped, :mirrored, :skipped]
+}
+
+test "lines that changed places, or closed up over a missing one, are found" {
+  expect errors("tea\nflour", "flour\ntea") == [:slipped, :slipped]
+  expect errors("tea\nof\nilam", "tea\nilam") == [:skipped, :skipped, :slipped]
+}
+
+test "a line that's punched from the left is backward, and its cells may be mirrored too" {
+  expect errors("tea", "aet".pad_start(16)) == [:backward]
+  expect errors("tea", "AET".pad_start(16)) == [:backward, :mirrored, :mirrored, :mirrored]
+}
+
+test "dots on a line that should be blank are strays" {
+  expect errors("tea", "tea\n\n\n    a b") == [:stray, :stray]
+}
+
+test "a scribble isn't taken for a line that slipped" {
+  found = errors("a\nhello", "a\n\nxxxxx")
+  expect (found.count(it => it == :skipped), found.count(it => it == :stray), found.size)
+    == (5, 5, 10)
+}
+
+test "every cell of any sheet is accounted for once" (front: Sheet) {
+  wanted = Assignment(jars, english).wanted()
+  reports = Debrief(wanted, front).reports
+  expect reports.map(report => report.line).sorted() == [0, 1, 2, 3, 4, 5]
+  for index, report in reports {
+    var found = report.alignment.steps.filter_map(step => step.found())
+    if report.slips.has(:backward) { found.reverse() }
+    expect found == front.lines[report.line]
+    expect report.alignment.steps.filter_map(step => step.wanted()) == wanted[index]
+  }
+}

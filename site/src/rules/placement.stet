@@ -1,0 +1,84 @@
+// Looks for lines that were written in the wrong place, or in the wrong direction.
+import ./alignment { align }
+import ./cell { Cell, blank }
+import ./line_report { LineReport, Slip }
+import ./sheet { LineIndex, Sheet, is_blank, line_count }
+
+// A placement says which line of the sheet each wanted line is on. There are only 720.
+type Placement = List<LineIndex>
+
+fn all_placements() -> List<Placement> {
+  var placements: List<Placement> = [[]]
+  for _ in 0..line_count {
+    var longer = List<Placement>()
+    for start in placements {
+      for line in 0..line_count {
+        if not start.has(line) { longer.push(start + [line]) }
+      }
+    }
+
+    placements = longer
+  }
+
+  placements
+}
+
+// How one wanted line compares with one line of the sheet. If either is blank, they can be paired
+// anywhere, and nothing has moved.
+data Match { report: LineReport, has_writing: Bool, is_recognizable: Bool }
+
+// The cheapest account of the sheet in which lines may have moved or run backward.
+pub fn find_lines(wanted: [List<Cell>], front: Sheet) -> List<LineReport> {
+  matches = wanted.map(cells => List.filled_by(line_count, line => compare(cells, front, line)))
+  placements = all_placements().filter(it => is_plausible(matches, it))
+  best = placements.min_by(it => cost(matches, it)) else panic("lines can always stay in place")
+
+  var reports = List.filled_by(line_count, index => matches[index][best[index]].report)
+  for index in slipped_lines(matches, best) { reports[index].slips.insert(0, :moved) }
+  reports
+}
+
+fn compare(wanted: [Cell], front: Sheet, line: LineIndex) -> Match {
+  found = front.lines[line]
+  var report = LineReport { line, alignment: align(wanted, found) }
+  has_writing = not wanted.is_empty() and not is_blank(found)
+  if has_writing {
+    backward = LineReport { line, alignment: align(wanted, found.reversed()), slips: [:backward] }
+    if is_recognizable(backward) and backward.cost() < report.cost() { report = backward }
+  }
+
+  Match { is_recognizable: is_recognizable(report), report, has_writing }
+}
+
+// Most of what's written has to look like the wanted cells, or a scribble could pass for any line.
+fn is_recognizable(report: LineReport) -> Bool {
+  written = report.alignment.steps.filter(step => (step.found() else blank) != blank)
+  2 * written.count(step => step.verdict() is :right | :mirrored | :slipped) > written.size
+}
+
+fn is_plausible(matches: [List<Match>], placement: Placement) -> Bool {
+  for index, line in placement {
+    found = matches[index][line]
+    if line != index and found.has_writing and not found.is_recognizable { return false }
+  }
+
+  true
+}
+
+// After one line has slipped, those that follow it at the right distance aren't new errors.
+fn slipped_lines(matches: [List<Match>], placement: Placement) -> List<Int> {
+  var slipped = List<Int>(), drift = 0
+  for index, line in placement {
+    if not matches[index][line].has_writing { continue }
+    if line != index and line - index != drift { slipped.push(index) }
+    drift = line - index
+  }
+
+  slipped
+}
+
+fn cost(matches: [List<Match>], placement: Placement) -> Int {
+  var total = slipped_lines(matches, placement).size * Slip.moved.verdict().cost
+  for index, line in placement { total += matches[index][line].report.cost() }
+  total
+}
