@@ -1,4 +1,5 @@
 import ./assignment { Assignment }
+import ./cell
 import ./helpers { written }
 import ./letter_table { english }
 
@@ -40,6 +41,17 @@ test "a line that's punched from the left is backward, and its cells may be mirr
   expect errors("tea", "AET".pad_start(16)) == [:backward, :mirrored, :mirrored, :mirrored]
 }
 
+test "wandering into the next row partway through a line is one error" {
+  reports = Debrief(Assignment("library", english).wanted(), written("lib   y\n   rar")).reports
+  expect reports[0].slips == [:split(1, [3, 4, 5])]
+  expect errors("library", "li\n  brary") == [:slipped]
+  expect errors("a\nlibrary", "a  rary\nLib") == [:slipped, :mirrored]
+}
+
+test "a letter that belongs on the next line isn't taken for one that wandered" {
+  expect errors("cat\nbat", "c t\nbat") == [:skipped]
+}
+
 test "dots on a line that should be blank are strays" {
   expect errors("tea", "tea\n\n\n    a b") == [:stray, :stray]
 }
@@ -54,10 +66,22 @@ test "every cell of any sheet is accounted for once" (front: Sheet) {
   wanted = Assignment(jars, english).wanted()
   reports = Debrief(wanted, front).reports
   expect reports.map(report => report.line).sorted() == [0, 1, 2, 3, 4, 5]
+
+  var rejoined = copy front
+  for home, report in reports {
+    for slip in report.slips {
+      :split(onto, indexes) = slip else continue
+      for index in indexes {
+        rejoined.lines[home][index] = rejoined.lines[onto][index]
+        rejoined.lines[onto][index] = cell.blank
+      }
+    }
+  }
+
   for index, report in reports {
     var found = report.alignment.steps.filter_map(step => step.found())
     if report.slips.has(:backward) { found.reverse() }
-    expect found == front.lines[report.line]
+    expect found == rejoined.lines[report.line]
     expect report.alignment.steps.filter_map(step => step.wanted()) == wanted[index]
   }
 }

@@ -1,16 +1,18 @@
 // What became of one line of the assignment.
 import ./alignment { Alignment }
-import ./sheet { LineIndex }
+import ./sheet { CellIndex, LineIndex }
 import ./verdict { Verdict }
 
 // A slip that affects many cells, but is one error.
 pub type Slip =
-  | moved     // The line is higher or lower on the sheet than it should be.
+  | moved  // The line is higher or lower on the sheet than it should be.
   | backward  // The line was punched from left to right.
+  | split(onto: LineIndex, indexes: List<CellIndex>)  // Some cells are on the line beside it.
 
 pub table Slip.verdict(self) -> Verdict {
-  :moved    => :slipped
-  :backward => :backward
+  :moved       => :slipped
+  :backward    => :backward
+  :split(_, _) => :slipped
 }
 
 // `line` is where it was found on the sheet. Its cells are aligned as if the slips were undone.
