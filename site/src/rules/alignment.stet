@@ -34,11 +34,7 @@ pub fn Step.found(self) -> Cell? {
 
 pub fn cost_of(step: Step) -> Int { step.verdict().cost }
 
-pub data Alignment { steps: List<Step> = [], cost: Int = 0 }
-
-pub fn Alignment.errors(self) -> List<Verdict> {
-  @steps.map(step => step.verdict()).filter(it => it != :right)
-}
+pub data Alignment { steps: List<Step> = [], cost: Int = 0 } where cost >= 0
 
 fn Alignment.preceded_by(self, step: Step) -> Alignment {
   Alignment { steps: [step] + @steps, cost: cost_of(step) + @cost }

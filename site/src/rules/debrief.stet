@@ -4,18 +4,30 @@ import ./cell { Cell }
 import ./line_report { LineReport, total_cost }
 import ./placement
 import ./sheet { Sheet, line_count }
+import ./sheet_proofs { has_one_skip, is_flawless, is_in_place }
 import ./split_lines
 import ./verdict { Verdict }
 
 // There's a report for each wanted line, including those that should be blank.
 pub data Debrief { reports: List<LineReport> }
 
-pub fn Debrief.errors(self) -> List<Verdict> { @reports.flat_map(report => report.errors()) }
+pub fn Debrief.error_count(self) -> Int { @reports.sum(report => report.error_count()) }
+
+pub fn Debrief.count(self, verdict: Verdict) -> Int {
+  @reports.sum(report => report.count(verdict))
+}
 
 pub fn Debrief.new(wanted: [List<Cell>], front: Sheet) -> Debrief {
   require wanted.size == line_count
+  claim if has_one_skip(wanted, front) { result.error_count() == 1 and result.count(:skipped) == 1 }
+
+  // Nobody is told that a flawed label is fit to use, or that a perfect one isn't.
+  claim (result.error_count() == 0) == is_flawless(wanted, front)
 
   var reports = compare_in_place(wanted, front)
+  proof sheet_proofs.one_skip_is_the_only_error(reports, wanted, front)
+  proof sheet_proofs.only_a_flawless_sheet_passes(reports, wanted, front)
+
   placed = placement.find_lines(wanted, front)
   if explains_more(placed, reports) { reports = placed }
   if split_lines.rejoin(wanted, front) is some(rejoined) and explains_more(rejoined, reports) {
@@ -26,6 +38,8 @@ pub fn Debrief.new(wanted: [List<Cell>], front: Sheet) -> Debrief {
 }
 
 fn compare_in_place(wanted: [List<Cell>], front: Sheet) -> List<LineReport> {
+  claim is_in_place(result, wanted, front)
+
   List.filled_by(line_count, line => LineReport {
     line,
     alignment: align(wanted[line], front.lines[line]),
@@ -34,5 +48,9 @@ fn compare_in_place(wanted: [List<Cell>], front: Sheet) -> List<LineReport> {
 
 // A search is only believed if it names a slip, and that makes for a cheaper account.
 fn explains_more(proposed: [LineReport], current: [LineReport]) -> Bool {
+  claim if result {
+    proposed.sum(report => report.error_count()) > 0 and total_cost(current) > Verdict.skipped.cost
+  }
+
   proposed.any(report => not report.slips.is_empty()) and total_cost(proposed) < total_cost(current)
 }

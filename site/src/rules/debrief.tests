@@ -3,8 +3,21 @@ import ./cell
 import ./helpers { written }
 import ./letter_table { english }
 
+// The errors in reading order, which have to agree with the debrief's own totals.
 fn errors(label: Str, text: Str) -> List<Verdict> {
-  Debrief(Assignment(label, english).wanted(), written(text)).errors()
+  debrief = Debrief(Assignment(label, english).wanted(), written(text))
+  var found = List<Verdict>()
+  for report in debrief.reports {
+    found.append(report.slips.map(slip => slip.verdict()))
+    found.append(report.alignment.steps.map(step => step.verdict()).filter(it => it != :right))
+  }
+
+  expect debrief.error_count() == found.size
+  for verdict in found {
+    expect debrief.count(verdict) == found.count(it => it == verdict)
+  }
+
+  found
 }
 
 const jars = "tea\nrice\nsalt\nflour"

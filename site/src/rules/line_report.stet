@@ -18,10 +18,19 @@ pub table Slip.verdict(self) -> Verdict {
 // `line` is where it was found on the sheet. Its cells are aligned as if the slips were undone.
 pub data LineReport { line: LineIndex, alignment: Alignment, slips: List<Slip> = [] }
 
-pub fn LineReport.errors(self) -> List<Verdict> {
-  @slips.map(slip => slip.verdict()) + @alignment.errors()
+pub fn LineReport.error_count(self) -> Int {
+  @slips.size + @alignment.steps.count(step => step.verdict() != :right)
 }
 
-pub fn LineReport.cost(self) -> Int { @slips.sum(slip => slip.verdict().cost) + @alignment.cost }
+pub fn LineReport.count(self, verdict: Verdict) -> Int {
+  @slips.count(slip => slip.verdict() == verdict)
+    + @alignment.steps.count(step => step.verdict() == verdict)
+}
+
+pub fn LineReport.cost(self) -> Int {
+  claim result >= 0 and (@slips.is_empty() or result > Verdict.skipped.cost)
+
+  @slips.sum(slip => slip.verdict().cost) + @alignment.cost
+}
 
 pub fn total_cost(reports: [LineReport]) -> Int { reports.sum(report => report.cost()) }

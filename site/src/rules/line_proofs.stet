@@ -1,5 +1,5 @@
 // Proves that one skipped cell counts as one error, and that only a perfect line has none.
-import ./alignment { Step, align, cost_of, least_cost }
+import ./alignment { Alignment, Step, cost_of, is_best, least_cost }
 import ./cell { Cell, blank }
 import ./verdict { Verdict }
 
@@ -22,26 +22,28 @@ pub spec fn skips_at(wanted: [Cell], found: [Cell], at: Int) -> Bool {
   letter_left_out or letter_left_blank or window_passed_over
 }
 
-pub proof fn one_skip_is_one_error(wanted: [Cell], found: [Cell], at: Int) {
+pub proof fn one_skip_is_one_error(best: Alignment, wanted: [Cell], found: [Cell], at: Int) {
+  require is_best(best, wanted, found)
   require skips_at(wanted, found, at) and not is_perfect(wanted, found)
-  claim align(wanted, found).steps.count(step => step.verdict() == :skipped) == 1
-  claim every step in align(wanted, found).steps { step.verdict() is :right | :skipped }
+  claim best.steps.count(step => step.verdict() != :right) == 1
+  claim best.steps.count(step => step.verdict() == :skipped) == 1
+  claim best.cost == Verdict.skipped.cost
 
   a_skip_is_cheap(wanted, found, at)
   only_perfect_is_free(wanted, found)
-  cheap_steps_are_skips(align(wanted, found).steps)
+  cheap_errors_are_skips(best.steps)
 }
 
-// Nobody is told that a flawed line is right, or that a perfect one is wrong.
-pub proof fn only_a_perfect_line_passes(wanted: [Cell], found: [Cell]) {
-  claim align(wanted, found).steps.all(step => step.verdict() == :right)
-    == is_perfect(wanted, found)
+pub proof fn only_a_perfect_line_passes(best: Alignment, wanted: [Cell], found: [Cell]) {
+  require is_best(best, wanted, found)
+  claim best.steps.all(step => step.verdict() == :right) == is_perfect(wanted, found)
+  claim (best.cost == 0) == is_perfect(wanted, found)
 
   only_perfect_is_free(wanted, found)
-  cheap_steps_are_skips(align(wanted, found).steps)
+  cheap_errors_are_skips(best.steps)
 }
 
-pub proof fn only_perfect_is_free(wanted: [Cell], found: [Cell]) {
+proof fn only_perfect_is_free(wanted: [Cell], found: [Cell]) {
   claim (least_cost(wanted, found) == 0) == is_perfect(wanted, found)
 
   if not found.is_empty() {
@@ -49,7 +51,7 @@ pub proof fn only_perfect_is_free(wanted: [Cell], found: [Cell]) {
   }
 }
 
-pub proof fn a_skip_is_cheap(wanted: [Cell], found: [Cell], at: Int) {
+proof fn a_skip_is_cheap(wanted: [Cell], found: [Cell], at: Int) {
   require skips_at(wanted, found, at)
   claim least_cost(wanted, found) <= Verdict.skipped.cost
 
@@ -62,13 +64,13 @@ pub proof fn a_skip_is_cheap(wanted: [Cell], found: [Cell], at: Int) {
   }
 }
 
-proof fn cheap_steps_are_skips(steps: [Step]) {
+proof fn cheap_errors_are_skips(steps: [Step]) {
   spec cost = steps.sum(cost_of)
   claim cost >= 0 and (cost == 0) == steps.all(step => step.verdict() == :right)
   claim if cost <= Verdict.skipped.cost {
     cost == Verdict.skipped.cost * steps.count(step => step.verdict() == :skipped)
-      and steps.all(step => step.verdict() is :right | :skipped)
+      and cost == Verdict.skipped.cost * steps.count(step => step.verdict() != :right)
   }
 
-  if not steps.is_empty() { cheap_steps_are_skips(steps[1..]) }
+  if not steps.is_empty() { cheap_errors_are_skips(steps[1..]) }
 }
