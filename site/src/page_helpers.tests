@@ -1,0 +1,13 @@
+import test_tabs { BrowserTab, css }
+
+pub fn narration(tab: BrowserTab) -> Text { tab.texts(css("#narration"))[0] }
+
+// Clicks in the guide. Cells count from the right, and dots have the reader's numbers.
+pub fn click_dot(tab: BrowserTab, row: Int, cell: Int, dot: Int) {
+  tab.click(css("[data-row='{row}'][data-cell='{cell}'] [data-dot='{dot}']"))
+}
+
+// Where the one circle that matches is drawn.
+pub fn center(tab: BrowserTab, selector: Str) -> Text {
+  "{tab.attribute(css(selector), "cx") else "?"},{tab.attribute(css(selector), "cy") else "?"}"
+}

@@ -1,0 +1,61 @@
+/* The desk, the sheet and the guide. These keep their colors in dark mode. */
+.workbench { display: grid; align-content: start; min-width: 0 }
+
+#slate {
+  padding: 1.1rem 0.9rem 0.6rem;
+  border-radius: 14px 14px 0 0;
+  background: radial-gradient(120% 100% at 30% 0, #2f5753, var(--baize));
+  perspective: 2600px;
+  overflow: clip;
+  user-select: none;
+  touch-action: manipulation;
+}
+#slate:focus-visible { outline: 2px solid #e9cd85; outline-offset: -6px }
+#slate svg { display: block; width: 100%; overflow: visible }
+#slate text { text-anchor: middle; pointer-events: none }
+
+#narration {
+  margin: 0;
+  padding: 0.45rem 1.5rem 0.8rem;
+  border-radius: 0 0 14px 14px;
+  background: var(--baize);
+  color: #f3ead2;
+  text-align: center;
+}
+
+.toolbar { margin-top: 0.75rem }
+
+.sheet { position: relative; transform-style: preserve-3d; transition: transform 0.8s ease-in-out }
+.sheet.face-up { transform: rotateY(-180deg) }
+.sheet > div { backface-visibility: hidden }
+.back { position: relative; perspective: 2600px }
+.front { position: absolute; inset: 0; transform: rotateY(180deg) }
+.face-up .back, .front { pointer-events: none }
+
+.stock { fill: var(--paper); filter: drop-shadow(0 3px 4px #0007) }
+.back .stock { fill: #efe5cd }
+.back .dot { fill: url(#dent); transform-box: fill-box; transform-origin: center; animation: press 0.16s ease-out }
+.front .dot { fill: url(#bump); filter: drop-shadow(1.5px 2px 1px #4a391c99) }
+
+.guide { position: absolute; inset-inline: 0; transform-style: preserve-3d; transition: top 0.45s ease-in-out }
+.guide svg { transform-origin: 1% 50%; animation: swing 0.6s ease-in-out }
+.plate { fill: url(#brass); stroke: #7d5f1f; filter: drop-shadow(1px 2px 1.5px #0008) }
+.hinge { fill: #b8903d; stroke: #6b5018 }
+.pin { fill: #7d5f1f; stroke: #f6e4ae }
+.engraving { fill: #4d390d; font-size: 16px; font-weight: 600 }
+.window, .notch { fill: transparent }
+.notch { cursor: pointer }
+.notch:hover { fill: #b3263e40 }
+.stylus { fill: none; stroke: var(--crimson); stroke-width: 3.5; stroke-linejoin: round; pointer-events: none }
+
+@keyframes press { from { transform: scale(0.2) } }
+@keyframes swing { 45% { transform: rotateY(-24deg) } }
+
+@media (max-width: 44rem) {
+  #slate { padding: 0.6rem 0.3rem 0.3rem }
+  .notch { pointer-events: none }
+}
+
+@media (prefers-reduced-motion: reduce) {
+  .sheet, .guide, .guide svg, .back .dot { transition: none; animation: none }
+}
