@@ -1,5 +1,6 @@
 @import "stet/look";
 @import "./styles/frame.css";
 @import "./styles/slate.css";
+@import "./styles/close_up.css";
 
 @palette { color: #b3263e; gray: warm }

@@ -1,12 +1,12 @@
 import test_tabs { css, open_tab }
-import ./page_helpers { center, click_dot, narration }
+import ./page_helpers { center, click_dot, told }
 
 with test_tabs
 
 test "a dent at the top right of the back is a bump at the top left of the front" {
   tab = open_tab("/")
   click_dot(tab, 1, 1, 1)
-  expect narration(tab) == "Pressed dot 1, top right. Line 1, cell 1 has dot 1."
+  expect told(tab) == "Pressed dot 1, top right. Line 1, cell 1 has dot 1."
 
   // The drawing is 960 wide, and 880 + 80 = 960.
   expect center(tab, "[data-row='1'][data-cell='1'] [data-dot='1']") == "880,36"
@@ -20,10 +20,10 @@ test "a dent at the top right of the back is a bump at the top left of the front
 test "the same window writes two lines lower once the guide has moved down" {
   tab = open_tab("/")
   tab.click("Guide down")
-  expect narration(tab) == "The guide is now on lines 3 and 4. Line 3, cell 1 has no dots."
+  expect told(tab) == "The guide is now on lines 3 and 4. Line 3, cell 1 has no dots."
   expect tab.texts(css(".engraving")) == ["← 3", "← 4"]
   click_dot(tab, 2, 3, 6)
-  expect narration(tab) == "Pressed dot 6, bottom left. Line 4, cell 3 has dot 6."
+  expect told(tab) == "Pressed dot 6, bottom left. Line 4, cell 3 has dot 6."
   expect center(tab, ".back .dot") == "756,328"
   expect center(tab, ".front .dot") == "204,328"
 }
@@ -31,5 +31,5 @@ test "the same window writes two lines lower once the guide has moved down" {
 test "a move that can't be made says why" {
   tab = open_tab("/")
   tab.click("Guide up")
-  expect narration(tab) == "The guide is already at the top of the sheet."
+  expect told(tab) == "The guide is already at the top of the sheet."
 }

@@ -1,17 +1,58 @@
 // The slate that's being written on.
+import extra/undo
 import ./rules/narration
 import ./rules/slate { Move, Slate }
 
 pub var slate = Slate {}
 pub var message = narration.state(Slate {})
 
+// Only changes to the paper are steps, so Undo isn't spent on moves of the stylus.
+var history = undo.History<Slate>.new()
+
 pub live is_face_up = @slate.facing == :front
 
 pub fn make(move: Move) {
-  @slate.make(move) catch refusal {
-    @message = narration.refused(refusal)
-    return
-  }
-
-  @message = narration.made(move, @slate)
+  var next = @slate
+  next.make(move) catch refusal { return tell(narration.refused(refusal)) }
+  change_to(next)
+  tell(narration.made(move, @slate))
 }
+
+pub fn take_fresh_sheet() {
+  had_writing = not @slate.back.is_blank()
+  change_to(Slate {})
+  tell(
+    if had_writing {
+      "Here's a fresh sheet. Undo brings the old one back."
+    } else {
+      "Here's a fresh sheet."
+    }
+  )
+}
+
+fn change_to(take next: Slate) {
+  if next.back != @slate.back { @history.record(@slate) }
+  keep(next)
+}
+
+pub fn undo_change() {
+  if @is_face_up { return tell(narration.refused(:face_up)) }
+  var earlier = @slate
+  if not @history.undo(edit earlier) { return tell("There's nothing to undo.") }
+  keep(earlier)
+  tell("Undone. {narration.state(@slate)}")
+}
+
+pub fn redo_change() {
+  if @is_face_up { return tell(narration.refused(:face_up)) }
+  var later = @slate
+  if not @history.redo(edit later) { return tell("There's nothing to redo.") }
+  keep(later)
+  tell("Redone. {narration.state(@slate)}")
+}
+
+pub fn describe_line() { tell(narration.line(@slate)) }
+
+fn keep(take next: Slate) { @slate = next }
+
+fn tell(text: Str) { @message = text }

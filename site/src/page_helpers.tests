@@ -1,6 +1,6 @@
 import test_tabs { BrowserTab, css }
 
-pub fn narration(tab: BrowserTab) -> Text { tab.texts(css("#narration"))[0] }
+pub fn told(tab: BrowserTab) -> Text { tab.texts(css("#narration"))[0] }
 
 // Clicks in the guide. Cells count from the right, and dots have the reader's numbers.
 pub fn click_dot(tab: BrowserTab, row: Int, cell: Int, dot: Int) {
@@ -10,4 +10,9 @@ pub fn click_dot(tab: BrowserTab, row: Int, cell: Int, dot: Int) {
 // Where the one circle that matches is drawn.
 pub fn center(tab: BrowserTab, selector: Str) -> Text {
   "{tab.attribute(css(selector), "cx") else "?"},{tab.attribute(css(selector), "cy") else "?"}"
+}
+
+// Presses each key in turn, as in "1 2 space".
+pub fn press_keys(tab: BrowserTab, keys: Str) {
+  for key in keys.words() { tab.press(key) }
 }

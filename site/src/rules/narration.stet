@@ -55,3 +55,14 @@ pub table refused(refusal: Refusal) -> Str {
   :top_of_sheet          => "The guide is already at the top of the sheet."
   :bottom_of_sheet       => "The guide is already at the bottom of the sheet."
 }
+
+// Every cell of the stylus's line that has dots.
+pub fn line(slate: Slate) -> Text {
+  var parts = List<Text>()
+  for index, found in slate.front().lines[slate.line()] {
+    if found != cell.blank { parts.push("cell {index + 1} has {found.describe()}") }
+  }
+
+  number = slate.line() + 1
+  if parts.is_empty() { "Line {number} is blank." } else { "On line {number}, {parts.join(", ")}." }
+}

@@ -1,13 +1,22 @@
 // The sheet on its desk, with its controls and a description of the latest move.
 import icons { Icon }
+import ../commands
 import ../desk
 import ./guide { Guide }
 import ./paper { Paper, Shading }
+import ./tool { Tool }
 
 pub view Workbench() {
   <section class="workbench">
     <Shading/>
-    <div id="slate" role="application" tabindex="0" aria-label="Slate" aria-describedby="narration">
+    <div
+      id="slate"
+      role="application"
+      tabindex="0"
+      aria-label="Slate"
+      aria-describedby="narration"
+      on.keydown={commands.hear_steering(event)}
+    >
       <div class="sheet" class.face-up={desk.is_face_up}>
         <div class="back">
           <Paper side={desk.slate.back}></Paper>
@@ -18,11 +27,20 @@ pub view Workbench() {
     </div>
     <p id="narration" role="status">{desk.message}</p>
     <div class="row toolbar">
-      <button on.click={desk.make(:guide_down)}><Icon name={icons.arrow_down}/>"Guide down"</button>
-      <button on.click={desk.make(:guide_up)}><Icon name={icons.arrow_up}/>"Guide up"</button>
-      <button class="primary end" on.click={desk.make(:turn_over)}>
+      if not desk.is_face_up {
+        <Tool does={:move(:guide_down)}><Icon name={icons.arrow_down_to_line}/>"Guide down"</Tool>
+        <Tool does={:move(:guide_up)}><Icon name={icons.arrow_up_to_line}/>"Guide up"</Tool>
+        <Tool does={:undo} class="ghost icon" aria-label="Undo"><Icon name={icons.undo_2}/></Tool>
+        <Tool does={:redo} class="ghost icon" aria-label="Redo"><Icon name={icons.redo_2}/></Tool>
+        <Tool does={:describe_line} class="ghost">
+          <Icon name={icons.message_square_text}/>"Describe line"
+        </Tool>
+      }
+      <Tool does={:fresh_sheet} class="ghost"><Icon name={icons.file_plus}/>"Fresh sheet"</Tool>
+      <Tool does={:move(:turn_over)} class="primary end">
+        <Icon name={icons.refresh_cw}/>
         if desk.is_face_up { "Turn back" } else { "Turn over" }
-      </button>
+      </Tool>
     </div>
   </section>
 }

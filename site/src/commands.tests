@@ -1,0 +1,106 @@
+import test_tabs { css, open_tab }
+import ./page_helpers { center, told, press_keys }
+
+with test_tabs
+
+test "each dot has a key by its number and one by its place" {
+  (number, place, name) = each(
+    ("1", "w", "top right"),
+    ("2", "s", "middle right"),
+    ("3", "x", "bottom right"),
+    ("4", "q", "top left"),
+    ("5", "a", "middle left"),
+    ("6", "z", "bottom left"),
+  )
+  tab = open_tab("/")
+  for key in [number, place] {
+    tab.press(key)
+    expect told(tab) == "Pressed dot {number}, {name}. Line 1, cell 1 has dot {number}."
+    tab.press("backspace")
+  }
+}
+
+test "every other action has a key, and says what it did" {
+  tab = open_tab("/")
+  face_down = "The sheet is face down, so cells count from the right."
+  steps: List<(Text, Text)> = [
+    ("space", "Line 1, cell 2 has no dots."),
+    ("left", "Line 1, cell 3 has no dots."),
+    ("down", "Line 2, cell 3 has no dots."),
+    ("right", "Line 2, cell 2 has no dots."),
+    ("up", "Line 1, cell 2 has no dots."),
+    ("enter", "Line 2, cell 1 has no dots."),
+    ("enter", "That's the guide's bottom row. To go lower, move the guide down."),
+    ("g", "The guide is now on lines 3 and 4. Line 3, cell 1 has no dots."),
+    ("shift+g", "The guide is now on lines 1 and 2. Line 1, cell 1 has no dots."),
+    ("l", "Line 1 is blank."),
+    ("ctrl+z", "There's nothing to undo."),
+    ("2", "Pressed dot 2, middle right. Line 1, cell 1 has dot 2."),
+    ("l", "On line 1, cell 1 has dot 2."),
+    ("backspace", "Flattened. Line 1, cell 1 has no dots."),
+    ("ctrl+z", "Undone. {face_down} Line 1, cell 1 has dot 2."),
+    ("ctrl+shift+z", "Redone. {face_down} Line 1, cell 1 has no dots."),
+    ("n", "Here's a fresh sheet."),
+  ]
+
+  for (key, description) in steps {
+    tab.press(key)
+    expect told(tab) == description
+  }
+}
+
+test "nothing is written or undone while the sheet is face up" {
+  tab = open_tab("/")
+  press_keys(tab, "1 t {each("2", "backspace", "ctrl+z", "g")}")
+  expect told(tab) == "The sheet is face up. Turn it back to keep writing."
+  expect center(tab, ".front .dot") == "80,36"
+}
+
+test "undo takes back one dot, even one pressed twice, and brings the guide back to it" {
+  tab = open_tab("/")
+  press_keys(tab, "1 2 2 space g ctrl+z")
+  expect center(tab, ".back .dot") == "880,36"
+  expect tab.texts(css(".engraving")) == ["← 1", "← 2"]
+}
+
+test "a sheet that's thrown away, even twice, comes back with one undo" {
+  tab = open_tab("/")
+  press_keys(tab, "1 2 n n")
+  expect tab.count(css(".back .dot")) == 0
+  tab.click("Undo")
+  expect tab.count(css(".back .dot")) == 2
+}
+
+test "space goes to the next cell after a click, but presses a button that was tabbed to" {
+  tab = open_tab("/")
+  tab.click("Guide down")
+  tab.press("space")
+  expect told(tab) == "Line 3, cell 2 has no dots."
+  tab.press_in("Guide down", "space")
+  expect told(tab) == "The guide is now on lines 5 and 6. Line 5, cell 1 has no dots."
+  expect tab.is_focused("Guide down")
+}
+
+test "the close-up presses and shows the dots under the stylus" {
+  tab = open_tab("/")
+  tab.click("Press dot 5, middle left")
+  tab.click("Next cell")
+  expect tab.texts(css(".close-up h2")) == ["Line 1, cell 2, from the back"]
+  expect tab.count(css(".big-window .pressed")) == 0
+  tab.click("Back a cell")
+  expect tab.texts(css(".big-window .pressed b")) == ["5"]
+}
+
+test "the help lists the keys, and keeps them from the slate" {
+  tab = open_tab("/")
+  press_keys(tab, "? 1")
+  expect tab.count(css(".key-lists dt")) == 20
+  tab.click("Close")
+  expect tab.count(css(".back .dot")) == 0
+}
+
+test "the keys work on a Nepali layout" {
+  expect in_latin(KeyEvent { key: "१", code: "Digit1" }).key == "1"
+  expect in_latin(KeyEvent { key: "त", code: "KeyT" }).key == "t"
+  expect in_latin(KeyEvent { key: "a", code: "KeyQ" }).key == "a"
+}
