@@ -2,5 +2,6 @@
 @import "./styles/frame.css";
 @import "./styles/slate.css";
 @import "./styles/close_up.css";
+@import "./styles/letters.css";
 
 @palette { color: #b3263e; gray: warm }

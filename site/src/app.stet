@@ -2,10 +2,9 @@
 import icons { Icon }
 import widgets/tooltips
 import ./commands
-import ./desk
-import ./views/close_up { CloseUp }
+import ./course
 import ./views/help { Help }
-import ./views/workbench { Workbench }
+import ./views/practice { Practice }
 
 var shows_help = false
 
@@ -24,11 +23,8 @@ view Page() {
         <Icon name={icons.keyboard}/>"Help and keys"
       </button>
     </header>
-    <main class="practice">
-      <Workbench/>
-      <aside>
-        if not desk.is_face_up { <CloseUp/> }
-      </aside>
+    <main>
+      if course.assignment is some(assigned) { <Practice assigned={assigned}/> }
     </main>
     if @shows_help { <Help on.close={@shows_help = false}/> }
     <tooltips.Tooltips/>

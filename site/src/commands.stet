@@ -1,11 +1,12 @@
 // Everything that can be done at the slate. The keys, the buttons and the help all go through here.
 import widgets/shortcuts { Command }
+import ./course { Hints }
 import ./desk
 import ./rules/cell { Spot, spots }
 import ./rules/narration { dot_name }
 import ./rules/slate { Move }
 
-pub type Action = move(Move) | undo | redo | fresh_sheet | describe_line
+pub type Action = move(Move) | undo | redo | fresh_sheet | describe_line | hints(Hints)
 
 // These keys make a cell's shape on the keyboard, as it looks from the back.
 pub table key_for(column: cell.Column, row: cell.Row) -> Str {
@@ -86,5 +87,6 @@ fn run(chosen: Action) {
     :redo => desk.redo_change()
     :fresh_sheet => desk.take_fresh_sheet()
     :describe_line => desk.describe_line()
+    :hints(choice) => course.choose_hints(choice)
   }
 }

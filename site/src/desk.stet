@@ -1,5 +1,6 @@
 // The slate that's being written on.
 import extra/undo
+import ./course
 import ./rules/narration
 import ./rules/slate { Move, Slate }
 
@@ -10,6 +11,7 @@ pub var message = narration.state(Slate {})
 var history = undo.History<Slate>.new()
 
 pub live is_face_up = @slate.facing == :front
+pub live target = if @is_face_up { none } else { course.traced(@slate.line(), @slate.index) }
 
 pub fn make(move: Move) {
   var next = @slate

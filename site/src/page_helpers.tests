@@ -1,6 +1,6 @@
 import test_tabs { BrowserTab, css }
 
-pub fn told(tab: BrowserTab) -> Text { tab.texts(css("#narration"))[0] }
+pub fn told(tab: BrowserTab) -> Text { tab.texts(css("#narration .message"))[0] }
 
 // Clicks in the guide. Cells count from the right, and dots have the reader's numbers.
 pub fn click_dot(tab: BrowserTab, row: Int, cell: Int, dot: Int) {

@@ -23,10 +23,18 @@
   box-shadow: inset 1px 2px 3px #0006;
   touch-action: manipulation;
 }
+.big-window button.traced { box-shadow: inset 0 0 0 3px #2f5753 }
 .big-window button:hover { background: #fff }
 .big-window button.pressed { background: radial-gradient(circle at 62% 68%, #6f5b39, #2c2110); color: #fff }
 
-.big-window kbd { position: absolute; right: calc(100% + 0.45rem) }
+.big-window kbd {
+  position: absolute;
+  right: calc(100% + 0.45rem);
+  border-color: #7d5f1f;
+  background: none;
+  color: #33250a;
+  font-size: 0.75rem;
+}
 .big-window button:nth-child(n + 4) kbd { right: auto; left: calc(100% + 0.45rem) }
 
 .steering { display: grid; gap: 0.35rem }

@@ -10,7 +10,8 @@
   user-select: none;
   touch-action: manipulation;
 }
-#slate:focus-visible { outline: 2px solid #e9cd85; outline-offset: -6px }
+#slate:focus-visible { outline-color: transparent }
+#slate:focus-visible .stock { stroke: #7fd6c8; stroke-width: 4 }
 #slate svg { display: block; width: 100%; overflow: visible }
 #slate text { text-anchor: middle; pointer-events: none }
 
@@ -22,6 +23,8 @@
   color: #f3ead2;
   text-align: center;
 }
+
+.hint { color: #e9cd85 }
 
 .toolbar { margin-top: 0.75rem }
 
@@ -43,6 +46,9 @@
 .hinge { fill: #b8903d; stroke: #6b5018 }
 .pin { fill: #7d5f1f; stroke: #f6e4ae }
 .engraving { fill: #4d390d; font-size: 16px; font-weight: 600 }
+.prompt { fill: #33250a; font-size: 17px; font-weight: 700 }
+.ring { fill: none; stroke: #2f5753; stroke-width: 1.5; pointer-events: none }
+.caption { fill: #27477a; font: italic 18px var(--font-heading) }
 .window, .notch { fill: transparent }
 .notch { cursor: pointer }
 .notch:hover { fill: #b3263e40 }

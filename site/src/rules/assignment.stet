@@ -2,7 +2,7 @@
 import unicode
 import ./alphabet { Alphabet, Letter, UnknownLetter, cells_of, space }
 import ./cell { Cell }
-import ./sheet { cells_per_line, line_count }
+import ./sheet { CellIndex, LineIndex, cells_per_line, line_count, opposite }
 
 // Each line leaves a window spare, so that skipping one can't push a letter off the sheet.
 pub const longest_line = cells_per_line - 1
@@ -58,4 +58,14 @@ fn wrap(paragraph: Str, letters: Alphabet) -> List<Line> fails Misfit {
 // The cells that each line of the sheet should have, from the reader's side.
 pub fn Assignment.wanted(self) -> List<List<Cell>> {
   List.filled_by(line_count, index => @lines.get(index)?.cells() else [])
+}
+
+// What to press in one window of the guide, and the letter that it's for.
+pub data Target { caption: Text, from_back: Cell }
+
+pub fn Assignment.target(self, line: LineIndex, window: CellIndex) -> Target? {
+  assigned = try @lines.get(line)
+  (cells, index) = (assigned.cells(), opposite(window))
+  if index >= cells.size { return none }
+  Target { caption: assigned.captions()[index], from_back: cells[index].mirrored() }
 }

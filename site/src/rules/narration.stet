@@ -1,4 +1,5 @@
 // Says in words what each move did, so that nothing depends on seeing the picture.
+import ./assignment { Target }
 import ./cell { Spot }
 import ./sheet { opposite }
 import ./slate { Move, Refusal, Slate }
@@ -65,4 +66,10 @@ pub fn line(slate: Slate) -> Text {
 
   number = slate.line() + 1
   if parts.is_empty() { "Line {number} is blank." } else { "On line {number}, {parts.join(", ")}." }
+}
+
+// What the rings in a window show.
+pub fn hint(target: Target) -> Text {
+  if target.from_back == cell.blank { return "Leave it blank for the space." }
+  "“{target.caption}” is {target.from_back.mirrored().describe()}."
 }

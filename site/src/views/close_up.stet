@@ -15,6 +15,7 @@ pub view CloseUp() {
           type="button"
           class="plain"
           class.pressed={desk.slate.cell().has(spot)}
+          class.traced={desk.target?.from_back.has(spot) else false}
           aria-label="Press {narration.dot_name(spot)}"
           on.click={commands.click(:move(:press(spot)), event)}
         >

@@ -1,4 +1,5 @@
 // The hinged brass guide, whose windows are where the stylus can press.
+import ../course
 import ../desk
 import ../rules/cell { spots }
 import ../rules/sheet { CellIndex, cells_per_line, opposite }
@@ -61,6 +62,7 @@ view Fittings() {
 // A phone's dots are too small to hit, so there the style sheet sends a tap to the whole window.
 view GuideWindow(row: GuideRow, index: CellIndex) {
   <g data-row={row + 1} data-cell={opposite(index) + 1}>
+    <Rings row={row} index={index}/>
     <rect
       class="window"
       role="presentation"
@@ -85,4 +87,13 @@ view GuideWindow(row: GuideRow, index: CellIndex) {
       />
     }
   </g>
+}
+
+view Rings(row: GuideRow, index: CellIndex) {
+  target = course.traced(desk.slate.top_line() + row, index) else return
+
+  <text class="prompt" x={cell_x(index)} y={geometry.caption_y(row)}>{target.caption}</text>
+  for spot in target.from_back.dots() key spot.number() {
+    <circle class="ring" cx={dot_x(index, spot)} cy={dot_y(row, spot)} r="6"/>
+  }
 }

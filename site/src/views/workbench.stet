@@ -2,11 +2,18 @@
 import icons { Icon }
 import ../commands
 import ../desk
+import ../rules/alphabet { Alphabet, cells_of, space }
+import ../rules/assignment { Assignment }
+import ../rules/narration
+import ../rules/sheet { Sheet }
+import ./geometry { caption_y, cell_x }
 import ./guide { Guide }
 import ./paper { Paper, Shading }
 import ./tool { Tool }
 
-pub view Workbench() {
+pub view Workbench(assigned: Assignment) {
+  live front = desk.slate.front()
+
   <section class="workbench">
     <Shading/>
     <div
@@ -22,10 +29,15 @@ pub view Workbench() {
           <Paper side={desk.slate.back}></Paper>
           <Guide/>
         </div>
-        <div class="front"><Paper side={desk.slate.front()}></Paper></div>
+        <div class="front">
+          <Paper side={@front}><Captions front={@front} letters={assigned.alphabet}/></Paper>
+        </div>
       </div>
     </div>
-    <p id="narration" role="status">{desk.message}</p>
+    <p id="narration" role="status">
+      <span class="message">{desk.message}</span>
+      if desk.target is some(target) { <span class="hint">" {narration.hint(target)}"</span> }
+    </p>
     <div class="row toolbar">
       if not desk.is_face_up {
         <Tool does={:move(:guide_down)}><Icon name={icons.arrow_down_to_line}/>"Guide down"</Tool>
@@ -43,4 +55,16 @@ pub view Workbench() {
       </Tool>
     </div>
   </section>
+}
+
+// Prints under each letter what a reader takes it for.
+view Captions(front: Sheet, letters: Alphabet) {
+  for line, cells in front.lines key line {
+    reading = letters.read(cells)
+    for position, letter in reading key position {
+      if letter == space { continue }
+      index = cells_of(reading[..position]).size
+      <text class="caption" x={cell_x(index)} y={caption_y(line)}>{letter.print}</text>
+    }
+  }
 }
