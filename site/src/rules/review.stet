@@ -1,0 +1,121 @@
+// Sets a debrief out for the writer: each line cell by cell, and each error as a sentence.
+import ./alignment { Step }
+import ./alphabet { Alphabet, print_of }
+import ./assignment { Assignment }
+import ./cell { Cell, blank }
+import ./debrief { Debrief }
+import ./line_report { LineReport, Slip }
+import ./sheet { LineIndex, Sheet, cells_per_line }
+import ./verdict { Verdict }
+
+// A step, with the letter that it should have been. `index` is the cell of the front that it's in,
+// or for a letter that was left out, the cell that came next.
+pub data Comparison { step: Step, caption: Text, index: Int }
+
+pub data Finding { verdict: Verdict, text: Text }
+
+pub data LineReview {
+  title: Text,
+  line: LineIndex,
+  reading: Text,
+  comparisons: List<Comparison>,
+  findings: List<Finding>,
+}
+
+// Lines that are rightly blank are left out.
+pub fn review(assigned: Assignment, front: Sheet, outcome: Debrief) -> List<LineReview> {
+  var reviews = List<LineReview>()
+  for index, report in outcome.reports {
+    wanted = assigned.lines.get(index)
+    if wanted is none and report.error_count() == 0 { continue }
+
+    comparisons = compare(report, wanted?.captions() else [])
+    reviews.push(LineReview {
+      title: if wanted is some(line) {
+        "Line {index + 1}: {line.print()}"
+      } else {
+        "Line {report.line + 1} of the sheet"
+      },
+      line: report.line,
+      reading: print_of(assigned.alphabet.read(front.lines[report.line])).trim(),
+      findings: report.slips.map(slip => explain_slip(slip, report.line))
+        + explain_cells(comparisons, assigned.alphabet),
+      comparisons,
+    })
+  }
+
+  reviews
+}
+
+fn compare(report: LineReport, captions: [Text]) -> List<Comparison> {
+  var comparisons = List<Comparison>(), wanted_so_far = 0, found_so_far = 0
+  for step in report.alignment.steps {
+    position = min(found_so_far, cells_per_line - 1)
+    index = if report.slips.has(:backward) { cells_per_line - 1 - position } else { position }
+    caption = if step.wanted() is none { "" } else { captions[wanted_so_far] }
+    if step != :margin(blank) { comparisons.push(Comparison { step, caption, index }) }
+    if step.wanted() is not none { wanted_so_far += 1 }
+    if step.found() is not none { found_so_far += 1 }
+  }
+
+  comparisons
+}
+
+fn explain_slip(slip: Slip, line: LineIndex) -> Finding {
+  text = match slip {
+    :moved => "This landed on line {line + 1}. Check the guide's place, and which row you start in."
+    :backward => "This was punched from the left. On the back, a line starts at the right."
+    :split(onto, indexes) => "{indexes.size.with_noun("cell", "cells")} landed on line {onto + 1}, starting at cell {indexes[0] + 1}."
+  }
+
+  Finding { verdict: slip.verdict(), text }
+}
+
+// An unfinished line gets one sentence for all the letters that it lacks.
+fn explain_cells(comparisons: [Comparison], letters: Alphabet) -> List<Finding> {
+  last_written = comparisons.find_last_where(it => (it.step.found() else blank) != blank) else -1
+  unwritten = comparisons[last_written + 1..].count(it => it.step.verdict() == :skipped)
+  listed = if unwritten > 1 { comparisons[..last_written + 1] } else { comparisons }
+
+  var findings = listed
+    .filter(it => it.step.verdict() != :right)
+    .map(it => Finding { verdict: it.step.verdict(), text: explain(it, letters) })
+  if unwritten > 1 {
+    findings.push(Finding {
+      verdict: :skipped,
+      text: "{unwritten} cells are still to be written, and each counts as skipped.",
+    })
+  }
+
+  findings
+}
+
+fn explain(comparison: Comparison, letters: Alphabet) -> Text {
+  place = "Cell {comparison.index + 1}"
+  name = if comparison.caption == " " { "the space" } else { "“{comparison.caption}”" }
+  match comparison.step {
+    :left_out(_) => "At cell {comparison.index + 1}, {name} was left out."
+    :inserted(found) if found == blank => "{place} was passed over, which leaves a gap."
+    :inserted(found) | :margin(found) =>
+      "{place}, with {found.describe()}, isn't part of the label."
+    :paired(wanted, found) => {
+      misreading = letters.name_of(found).map(print => " It reads as “{print}”.") else ""
+      "{place} should be {name}, but {difference(wanted, found)}.{misreading}"
+    }
+  }
+}
+
+fn difference(wanted: Cell, found: Cell) -> Text {
+  match verdict.judge(wanted, found) {
+    :skipped => "is blank"
+    :mirrored => "its columns are swapped"
+    :stray => "has stray {found.without(wanted).describe()}"
+    :missing => "lacks {wanted.without(found).describe()}"
+    else => "has {found.describe()} in place of {wanted.describe()}"
+  }
+}
+
+pub fn summary(outcome: Debrief) -> Text {
+  errors = outcome.error_count()
+  if errors == 0 { "A clean label" } else { errors.with_noun("error", "errors") }
+}

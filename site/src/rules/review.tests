@@ -1,0 +1,54 @@
+import ./helpers { written }
+import ./letter_table { english }
+
+fn reviewed(label: Str, front: Sheet) -> List<LineReview> {
+  assigned = Assignment(label, english)
+  review(assigned, front, Debrief(assigned.wanted(), front))
+}
+
+fn findings(label: Str, text: Str) -> List<Text> {
+  reviewed(label, written(text)).flat_map(line => line.findings.map(finding => finding.text))
+}
+
+test "a faulty cell is explained, with what a reader takes it for" {
+  expect findings("rice", "rIce")
+    == ["Cell 2 should be “i”, but its columns are swapped. It reads as “e”."]
+  expect findings("rice", "rime") == ["Cell 3 should be “c”, but has stray dot 3. It reads as “m”."]
+  expect findings("rice", "lice") == ["Cell 1 should be “r”, but lacks dot 5. It reads as “l”."]
+  expect findings("kit", "bit")
+    == ["Cell 1 should be “k”, but has dots 1-2 in place of dots 1-3. It reads as “b”."]
+}
+
+test "each kind of skip has its own sentence" {
+  expect findings("a cup", "acup") == ["At cell 2, the space was left out."]
+  expect findings("rice", "ri ce") == ["Cell 3 was passed over, which leaves a gap."]
+  expect findings("rice", "ric") == ["Cell 4 should be “e”, but is blank."]
+  expect findings("a cup", "a") == ["3 cells are still to be written, and each counts as skipped."]
+}
+
+test "cells are numbered by where they are on the sheet" {
+  expect findings("salt", "slT")[1] == "Cell 3 should be “t”, but its columns are swapped."
+  expect findings("salt", "tlaS".pad_start(16)) == [
+    "This was punched from the left. On the back, a line starts at the right.",
+    "Cell 16 should be “s”, but its columns are swapped.",
+  ]
+}
+
+test "a slipped row says where it landed" {
+  expect findings("salt", "\n\nsalt")[0].starts_with("This landed on line 3.")
+  expect findings("salt", "sa\n  lt") == ["2 cells landed on line 2, starting at cell 3."]
+}
+
+test "a line that should be blank is listed only if it has dots" {
+  lines = reviewed("tea", written("tia\n\n  b"))
+  expect lines.map(line => "{line.title} | {line.reading}")
+    == ["Line 1: tea | tia", "Line 3 of the sheet | b"]
+  expect lines[1].findings[0].text == "Cell 3, with dots 1-2, isn't part of the label."
+}
+
+test "any sheet gets a finding for each kind of error that's counted" (front: Sheet) {
+  assigned = Assignment("green tea a cup\nilam", english)
+  outcome = Debrief(assigned.wanted(), front)
+  found = review(assigned, front, outcome).flat_map(line => line.findings.map(it => it.verdict))
+  for kind in Verdict.all[1..] { expect found.has(kind) == (outcome.count(kind) > 0) }
+}
