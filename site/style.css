@@ -3,5 +3,6 @@
 @import "./styles/slate.css";
 @import "./styles/close_up.css";
 @import "./styles/letters.css";
+@import "./styles/results.css";
 
 @palette { color: #b3263e; gray: warm }

@@ -1,7 +1,9 @@
 // The slate that's being written on.
 import extra/undo
 import ./course
+import ./rules/debrief { Debrief }
 import ./rules/narration
+import ./rules/review { LineReview, review_lines }
 import ./rules/slate { Move, Slate }
 
 pub var slate = Slate {}
@@ -12,6 +14,20 @@ var history = undo.History<Slate>.new()
 
 pub live is_face_up = @slate.facing == :front
 pub live target = if @is_face_up { none } else { course.traced(@slate.line(), @slate.index) }
+
+// There's a debrief only while the sheet is face up.
+pub live outcome: Debrief? = if @is_face_up and course.assignment is some(assigned) {
+  Debrief(assigned.wanted(), @slate.front())
+} else {
+  none
+}
+
+pub live reviews: List<LineReview> = if @outcome is some(outcome)
+    and course.assignment is some(assigned) {
+  review_lines(assigned, @slate.front(), outcome)
+} else {
+  []
+}
 
 pub fn make(move: Move) {
   var next = @slate

@@ -16,3 +16,23 @@ pub fn center(tab: BrowserTab, selector: Str) -> Text {
 pub fn press_keys(tab: BrowserTab, keys: Str) {
   for key in keys.words() { tab.press(key) }
 }
+
+// Punches cells such as "125 24" by their dot numbers, and passes over a window for each "_".
+pub fn punch(tab: BrowserTab, cells: Str) {
+  for numbers in cells.words() {
+    for number in numbers.chars {
+      if number != '_' { tab.press("{number}") }
+    }
+
+    tab.press("space")
+  }
+}
+
+// Writes "tea", "rice" and "salt" without a slip.
+pub fn write_first_lesson(tab: BrowserTab) {
+  punch(tab, "2345 15 1")
+  tab.press("enter")
+  punch(tab, "1235 24 14 15")
+  tab.press("g")
+  punch(tab, "234 1 123 2345")
+}

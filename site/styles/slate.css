@@ -48,7 +48,7 @@
 .engraving { fill: #4d390d; font-size: 16px; font-weight: 600 }
 .prompt { fill: #33250a; font-size: 17px; font-weight: 700 }
 .ring { fill: none; stroke: #2f5753; stroke-width: 1.5; pointer-events: none }
-.caption { fill: #27477a; font: italic 18px var(--font-heading) }
+.caption { fill: #27477a; font: italic 700 19px var(--font-heading) }
 .window, .notch { fill: transparent }
 .notch { cursor: pointer }
 .notch:hover { fill: #b3263e40 }

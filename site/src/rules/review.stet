@@ -23,7 +23,7 @@ pub data LineReview {
 }
 
 // Lines that are rightly blank are left out.
-pub fn review(assigned: Assignment, front: Sheet, outcome: Debrief) -> List<LineReview> {
+pub fn review_lines(assigned: Assignment, front: Sheet, outcome: Debrief) -> List<LineReview> {
   var reviews = List<LineReview>()
   for index, report in outcome.reports {
     wanted = assigned.lines.get(index)
@@ -118,4 +118,16 @@ fn difference(wanted: Cell, found: Cell) -> Text {
 pub fn summary(outcome: Debrief) -> Text {
   errors = outcome.error_count()
   if errors == 0 { "A clean label" } else { errors.with_noun("error", "errors") }
+}
+
+// What's on the sheet from top to bottom, and how it did.
+pub fn announcement(outcome: Debrief, reviews: [LineReview]) -> Text {
+  written = reviews.filter(it => not it.reading.is_empty()).sorted_by(it => it.line)
+  reading = if written.is_empty() {
+    "nothing"
+  } else {
+    written.map(it => "“{it.reading}”").join(", ")
+  }
+
+  "A reader finds {reading}. {summary(outcome)}."
 }

@@ -3,7 +3,7 @@ import ./letter_table { english }
 
 fn reviewed(label: Str, front: Sheet) -> List<LineReview> {
   assigned = Assignment(label, english)
-  review(assigned, front, Debrief(assigned.wanted(), front))
+  review_lines(assigned, front, Debrief(assigned.wanted(), front))
 }
 
 fn findings(label: Str, text: Str) -> List<Text> {
@@ -49,6 +49,7 @@ test "a line that should be blank is listed only if it has dots" {
 test "any sheet gets a finding for each kind of error that's counted" (front: Sheet) {
   assigned = Assignment("green tea a cup\nilam", english)
   outcome = Debrief(assigned.wanted(), front)
-  found = review(assigned, front, outcome).flat_map(line => line.findings.map(it => it.verdict))
+  found =
+    review_lines(assigned, front, outcome).flat_map(line => line.findings.map(it => it.verdict))
   for kind in Verdict.all[1..] { expect found.has(kind) == (outcome.count(kind) > 0) }
 }

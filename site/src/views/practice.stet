@@ -4,12 +4,15 @@ import ../desk
 import ../rules/assignment { Assignment }
 import ./brief { Brief, Chart }
 import ./close_up { CloseUp }
+import ./results { Results }
 import ./workbench { Workbench }
 
 pub view Practice(assigned: Assignment) {
-  <div class="practice">
+  <div class="practice" class.debriefing={desk.is_face_up}>
     <Workbench assigned={assigned}/>
-    if not desk.is_face_up {
+    if desk.outcome is some(outcome) {
+      <Results outcome={outcome}/>
+    } else {
       <aside>
         <Brief assigned={assigned}/>
         <CloseUp/>

@@ -2,18 +2,15 @@
 import icons { Icon }
 import ../commands
 import ../desk
-import ../rules/alphabet { Alphabet, cells_of, space }
 import ../rules/assignment { Assignment }
 import ../rules/narration
-import ../rules/sheet { Sheet }
-import ./geometry { caption_y, cell_x }
+import ./front { Front }
 import ./guide { Guide }
 import ./paper { Paper, Shading }
 import ./tool { Tool }
+import ../rules/review
 
 pub view Workbench(assigned: Assignment) {
-  live front = desk.slate.front()
-
   <section class="workbench">
     <Shading/>
     <div
@@ -29,14 +26,15 @@ pub view Workbench(assigned: Assignment) {
           <Paper side={desk.slate.back}></Paper>
           <Guide/>
         </div>
-        <div class="front">
-          <Paper side={@front}><Captions front={@front} letters={assigned.alphabet}/></Paper>
-        </div>
+        <div class="front"><Front letters={assigned.alphabet}/></div>
       </div>
     </div>
     <p id="narration" role="status">
       <span class="message">{desk.message}</span>
       if desk.target is some(target) { <span class="hint">" {narration.hint(target)}"</span> }
+      if desk.outcome is some(outcome) {
+        <span class="hint">" {review.announcement(outcome, desk.reviews)}"</span>
+      }
     </p>
     <div class="row toolbar">
       if not desk.is_face_up {
@@ -55,16 +53,4 @@ pub view Workbench(assigned: Assignment) {
       </Tool>
     </div>
   </section>
-}
-
-// Prints under each letter what a reader takes it for.
-view Captions(front: Sheet, letters: Alphabet) {
-  for line, cells in front.lines key line {
-    reading = letters.read(cells)
-    for position, letter in reading key position {
-      if letter == space { continue }
-      index = cells_of(reading[..position]).size
-      <text class="caption" x={cell_x(index)} y={caption_y(line)}>{letter.print}</text>
-    }
-  }
 }

@@ -1,0 +1,54 @@
+// The reader's side of the sheet, with a proofreader's notes on it.
+import ../desk
+import ../rules/alphabet { Alphabet, cells_of, space }
+import ../rules/sheet { Sheet }
+import ./geometry { caption_y, cell_pitch, cell_x, cell_y }
+import ./paper { Paper }
+
+pub view Front(letters: Alphabet) {
+  live front = desk.slate.front()
+
+  <Paper side={@front}>
+    <Captions front={@front} letters={letters}/>
+    <Marks/>
+  </Paper>
+}
+
+// Boxes each faulty cell, and puts a caret where one was left out.
+view Marks() {
+  for reviewed in desk.reviews key reviewed.line {
+    for position, comparison in reviewed.comparisons key position {
+      kind = comparison.step.verdict()
+      (x, y) = (cell_x(comparison.index), cell_y(reviewed.line))
+      if comparison.step is :left_out(_) {
+        <path
+          class="mark"
+          data-verdict={kind.name}
+          d="M{x - cell_pitch / 2} {y - 28}v60l-7 12m7 -12l7 12"
+        />
+      } else if kind != :right {
+        <rect
+          class="mark"
+          data-verdict={kind.name}
+          x={x - 22}
+          y={y - 32}
+          width="44"
+          height="64"
+          rx="9"
+        />
+      }
+    }
+  }
+}
+
+// Prints under each letter what a reader takes it for.
+view Captions(front: Sheet, letters: Alphabet) {
+  for line, cells in front.lines key line {
+    reading = letters.read(cells)
+    for position, letter in reading key position {
+      if letter == space { continue }
+      index = cells_of(reading[..position]).size
+      <text class="caption" x={cell_x(index)} y={caption_y(line)}>{letter.print}</text>
+    }
+  }
+}

@@ -1,0 +1,63 @@
+import test_tabs { BrowserTab, css, open_tab }
+import ../page_helpers { center, press_keys, punch, write_first_lesson }
+
+with test_tabs
+
+// The t and the e of "tea" are mirrored, the i of "rice" has slipped, its c is left out, and
+// three cells of "salt" have a stray dot 6.
+fn write_badly(tab: BrowserTab) {
+  punch(tab, "1256 24 1")
+  tab.press("enter")
+  punch(tab, "1235 25 15")
+  tab.press("g")
+  punch(tab, "2346 16 123 23456")
+  tab.press("t")
+}
+
+test "a perfect label is clean" {
+  tab = open_tab("/")
+  write_first_lesson(tab)
+  expect tab.count(css(".results")) == 0
+  tab.press("t")
+  expect tab.texts(css(".hint")) == ["A reader finds “tea”, “rice”, “salt”. A clean label."]
+  expect tab.texts(css(".tally dd")) == ["0", "0", "0", "0"]
+  expect tab.count(css(".mark, .findings li")) == 0
+}
+
+test "the debrief tallies and explains each kind of error" {
+  tab = open_tab("/")
+  write_badly(tab)
+  expect tab.texts(css(".results h2")) == ["7 errors"]
+  for (kind, count) in [("mirrored", "2"), ("slipped", "1"), ("skipped", "1"), ("stray", "3")] {
+    expect tab.texts(css(".tally [data-verdict={kind}] dd")) == [count]
+  }
+
+  expect tab.texts(css(".results h3")) == ["Line 1: tea", "Line 2: rice", "Line 3: salt"]
+  expect tab.texts(css(".reading"))[0] == "A reader finds “□ia”"
+  expect tab.texts(css(".findings li"))[1]
+    == "Mirrored cell. Cell 2 should be “e”, but its columns are swapped. It reads as “i”."
+  expect tab.count(css(".findings li")) == 7 and tab.count(css(".mark")) == 7
+  expect tab.attribute(css(".mark[data-verdict=slipped]"), "x") == "120"
+  expect tab.attribute(css(".mark[data-verdict=slipped]"), "y") == "108"
+}
+
+test "after a letter that's left out, each cell is drawn under the one that it should be" {
+  tab = open_tab("/")
+  punch(tab, "15 16")
+  tab.press("t")
+  line = ".results article:first-of-type"
+  expect tab.texts(css("{line} .alignment i")) == ["∅", "✓", "+"]
+  expect tab.count(css("{line} [data-verdict=skipped] .found svg")) == 0
+  expect tab.attribute(css("{line} [data-verdict=stray] .asked svg"), "aria-label") == "dot 1"
+  expect tab.attribute(css("{line} [data-verdict=stray] .found svg"), "aria-label") == "dots 1-6"
+  expect center(tab, "{line} .found .wrong") == "15,25"
+}
+
+test "a sheet can be turned back and mended" {
+  tab = open_tab("/")
+  write_first_lesson(tab)
+  press_keys(tab, "3 t")
+  expect tab.texts(css(".results h2")) == ["1 error"]
+  press_keys(tab, "t backspace t")
+  expect tab.texts(css(".results h2")) == ["A clean label"]
+}
