@@ -4,5 +4,6 @@
 @import "./styles/close_up.css";
 @import "./styles/letters.css";
 @import "./styles/results.css";
+@import "./styles/labels.css";
 
 @palette { color: #b3263e; gray: warm }

@@ -1,5 +1,8 @@
 // What's to be written, and how much help is given.
+import json { Json }
+import storage
 import ./rules/assignment { Assignment, Target }
+import ./rules/lessons { Label, lessons }
 import ./rules/letter_table { english }
 import ./rules/sheet { CellIndex, LineIndex }
 
@@ -9,13 +12,27 @@ pub table Hints | title: Str    | explanation: Str {
   memory        | "From memory" | "There's only the print, as there will be on the job."
 }
 
-pub var hints = Hints.tracing
+Hints is Json
 
-pub live assignment: Assignment? = Assignment("tea\nrice\nsalt", english) catch _ { none }
+data Choices { label_id: Text = "", hints: Hints = :tracing }
+Choices is Json
+
+live choices = storage.slot("choices", Choices {})
+
+pub live hints = @choices.value.hints
+
+live labels: List<Label> = lessons
+live position = @labels.find_where(it => it.id == @choices.value.label_id) else 0
+
+pub live label: Label = @labels[@position]
+pub live next_label: Label? = @labels.get(@position + 1)
+pub live assignment: Assignment? = Assignment(@label.text, english) catch _ { none }
 
 // What the hints show in a window, if anything.
 pub fn traced(line: LineIndex, window: CellIndex) -> Target? {
   if @hints == :tracing { @assignment?.target(line, window) } else { none }
 }
 
-pub fn choose_hints(choice: Hints) { @hints = choice }
+pub fn choose_hints(choice: Hints) { @choices.change(it => it.hints = choice) }
+
+pub fn choose_label(id: Str) { @choices.change(it => it.label_id = id) }

@@ -1,4 +1,6 @@
-// The slate that's being written on.
+// The slate that's being written on, and the sheet that's saved for each label.
+import json { Json }
+import storage
 import extra/undo
 import ./course
 import ./rules/debrief { Debrief }
@@ -6,8 +8,17 @@ import ./rules/narration
 import ./rules/review { LineReview, review_lines }
 import ./rules/slate { Move, Slate }
 
-pub var slate = Slate {}
-pub var message = narration.state(Slate {})
+pub data Attempt { slate: Slate = Slate {}, was_clean: Bool = false }
+Attempt is Json
+
+live attempts = storage.slot("attempts", Map<Text, Attempt>(), on.outside_change: forget_moves())
+
+pub fn attempt_at(label_id: Str) -> Attempt { @attempts.value.get(label_id) else Attempt {} }
+
+pub live slate = attempt_at(course.label.id).slate
+
+var latest_news: Text? = none
+pub live message = @latest_news else narration.state(@slate)
 
 // Only changes to the paper are steps, so Undo isn't spent on moves of the stylus.
 var history = undo.History<Slate>.new()
@@ -29,8 +40,20 @@ pub live reviews: List<LineReview> = if @outcome is some(outcome)
   []
 }
 
+// Undo must never put one label's sheet in place of another's.
+task follow_label {
+  restart on course.label.id
+
+  forget_moves()
+}
+
+fn forget_moves() {
+  @history.clear()
+  @latest_news = none
+}
+
 pub fn make(move: Move) {
-  var next = @slate
+  var next = copy @slate
   next.make(move) catch refusal { return tell(narration.refused(refusal)) }
   change_to(next)
   tell(narration.made(move, @slate))
@@ -48,14 +71,14 @@ pub fn take_fresh_sheet() {
   )
 }
 
-fn change_to(take next: Slate) {
+fn change_to(next: Slate) {
   if next.back != @slate.back { @history.record(@slate) }
   keep(next)
 }
 
 pub fn undo_change() {
   if @is_face_up { return tell(narration.refused(:face_up)) }
-  var earlier = @slate
+  var earlier = copy @slate
   if not @history.undo(edit earlier) { return tell("There's nothing to undo.") }
   keep(earlier)
   tell("Undone. {narration.state(@slate)}")
@@ -63,7 +86,7 @@ pub fn undo_change() {
 
 pub fn redo_change() {
   if @is_face_up { return tell(narration.refused(:face_up)) }
-  var later = @slate
+  var later = copy @slate
   if not @history.redo(edit later) { return tell("There's nothing to redo.") }
   keep(later)
   tell("Redone. {narration.state(@slate)}")
@@ -71,6 +94,12 @@ pub fn redo_change() {
 
 pub fn describe_line() { tell(narration.line(@slate)) }
 
-fn keep(take next: Slate) { @slate = next }
+fn keep(next: Slate) {
+  id = course.label.id
+  @attempts.change(it => it.get_or_insert(id, Attempt {}).slate = next)
+  if @outcome?.error_count() == 0 {
+    @attempts.change(it => it.get_or_insert(id, Attempt {}).was_clean = true)
+  }
+}
 
-fn tell(text: Str) { @message = text }
+fn tell(text: Str) { @latest_news = text }

@@ -14,6 +14,9 @@ body { background: light-dark(#f6f2ea, #171513) }
 .masthead { display: flex; flex-wrap: wrap; align-items: center; gap: 0.25rem 2rem; padding-block: 0.75rem }
 .masthead h1 { margin: 0; font-size: 1.45rem }
 .masthead > button { margin-inline-start: auto }
+.masthead [role="tablist"] { margin: 0; border: 0; box-shadow: none }
+
+[role="tabpanel"] { margin: 0; padding: 0 }
 
 .practice { display: grid; grid-template-columns: minmax(0, 1fr) 21.5rem; gap: 1.25rem }
 .practice > aside { display: grid; align-content: start; gap: 0.85rem; min-width: 0 }

@@ -7,7 +7,7 @@ import ./braille { Letters }
 
 pub view Brief(assigned: Assignment) {
   <section class="panel brief" aria-label="Assignment">
-    <h2 class="eyebrow">"Write this label"</h2>
+    <h2 class="eyebrow">"Write this label: {course.label.title}"</h2>
     <ol class="label-lines">
       for index, line in assigned.lines key index {
         <li aria-current={index == desk.slate.line()}>

@@ -1,9 +1,11 @@
 // The debrief: a tally of the errors, and each line set against the assignment.
+import ../course
 import ../desk
 import ../rules/cell { blank }
 import ../rules/debrief { Debrief }
 import ../rules/review { Comparison, LineReview }
 import ../rules/verdict { Verdict }
+import ../screens
 import ./braille { Braille }
 
 // These are the slips that a slate invites, so they're tallied even when there are none.
@@ -28,6 +30,9 @@ pub view Results(outcome: Debrief) {
         <p class="eyebrow">"Debrief"</p>
         <h2>{review.summary(outcome)}</h2>
       </hgroup>
+      if outcome.error_count() == 0 and course.next_label is some(next) {
+        <button type="button" on.click={screens.open_label(next.id)}>"Next: {next.title}"</button>
+      }
     </header>
     <dl class="tally">
       for kind in Verdict.all {

@@ -1,0 +1,75 @@
+import test_tabs { css, open_blank_tab, open_tab }
+import ./page_helpers { center, press_keys, told, write_first_lesson }
+
+with test_tabs
+
+test "each label keeps its own sheet, and undo doesn't cross between them" {
+  tab = open_tab("/")
+  press_keys(tab, "1 2")
+  tab.click("Labels")
+  tab.press("3")
+  expect tab.texts(css(".cards .badge")) == ["Started"]
+  tab.click("Write Mirror twins")
+  expect tab.is_focused(css("#slate"))
+  tab.press("ctrl+z")
+  expect told(tab) == "There's nothing to undo." and tab.count(css(".back .dot")) == 0
+  tab.click("Labels")
+  tab.click("Write Kitchen jars")
+  expect tab.count(css(".back .dot")) == 2
+}
+
+test "a reload keeps the label, the hints, the sheet and the stylus" {
+  tab = open_tab("/")
+  tab.click("Labels")
+  tab.click("Write Small words")
+  tab.click("From memory")
+  press_keys(tab, "1 g space")
+  tab.reload()
+  expect tab.texts(css(".label-lines > li")) == ["this way up", "do not bend", "keep it dry"]
+  expect center(tab, ".back .dot") == "880,36" and tab.count(css(".ring")) == 0
+  expect told(tab).ends_with("Line 3, cell 2 has no dots.")
+}
+
+test "a label counts as clean once it's turned over with no errors, and stays so" {
+  tab = open_tab("/")
+  press_keys(tab, "t")
+  expect not tab.is_visible("Next: The first ten letters")
+  press_keys(tab, "t")
+  write_first_lesson(tab)
+  tab.click("Labels")
+  expect tab.has_text(css("main"), "0 of 7 written cleanly")
+  tab.click(test_tabs.role(:tab, "Slate"))
+  tab.click("Turn over")
+  tab.click("Next: The first ten letters")
+  expect tab.texts(css(".label-lines > li")) == ["bag", "badge", "cabbage"]
+  tab.click("Labels")
+  tab.click("Write Kitchen jars")
+  tab.press("n")
+  tab.click("Labels")
+  expect tab.has_text(css("main"), "1 of 7 written cleanly")
+  expect tab.texts(css(".cards .badge")) == ["Clean"]
+}
+
+test "two tabs write on the same sheet, and neither can undo the other's work" {
+  first = open_tab("/")
+  second = open_tab("/")
+  first.press("1")
+  second.press("2")
+  first.press("ctrl+z")
+  expect first.count(css(".back .dot")) == 2 and second.count(css(".back .dot")) == 2
+}
+
+test "the slate still works when nothing can be saved" {
+  tab = open_tab("/")
+  tab.set_storage_full(true)
+  press_keys(tab, "1 2 space 1")
+  expect tab.count(css(".back .dot")) == 3
+}
+
+test "a saved stylus that's off the sheet gives way to a fresh one" {
+  tab = open_blank_tab()
+  tab.store(:local, "attempts", `{"jars": {"slate": {"index": 99}}}`)
+  tab.visit("/")
+  tab.press("1")
+  expect center(tab, ".back .dot") == "880,36"
+}

@@ -1,0 +1,49 @@
+// The labels that come with the page, from easy to hard.
+
+// What's saved for a label goes by its id, so a lesson's id and text should change together.
+pub data Label { key id: Text, title: Text, text: Text, note: Text = "" }
+
+pub const lessons: List<Label> = [
+  Label {
+    id: "jars",
+    title: "Kitchen jars",
+    text: "tea\nrice\nsalt",
+    note: "Start at the right, and move the guide down for the third line.",
+  },
+  Label {
+    id: "top-rows",
+    title: "The first ten letters",
+    text: "bag\nbadge\ncabbage",
+    note: "From a to j, no letter has a dot in the bottom row. Don't let them sink.",
+  },
+  Label {
+    id: "twins",
+    title: "Mirror twins",
+    text: "fire door\nwide jar\nfresh water",
+    note: "Mirrored, e is i, d is f, h is j and r is w.",
+  },
+  Label {
+    id: "spaces",
+    title: "Small words",
+    text: "this way up\ndo not bend\nkeep it dry",
+    note: "A space is exactly one empty window.",
+  },
+  Label {
+    id: "parcel",
+    title: "A parcel of books",
+    text: "sita gurung\nschool library\npokhara\nnepal",
+    note: "Keep your place along a line that's nearly full.",
+  },
+  Label {
+    id: "medicine",
+    title: "A medicine bottle",
+    text: "cough syrup\none spoon\ntwice a day\nafter food\nshake well",
+    note: "Someone will rely on every cell of this one.",
+  },
+  Label {
+    id: "pangram",
+    title: "Every letter",
+    text: "pack my\nbox with\nfive\ndozen\nliquor\njugs",
+    note: "This takes the whole alphabet, and the whole sheet.",
+  },
+]
