@@ -1,6 +1,8 @@
 // Practice at writing braille with a slate and stylus.
 import icons { Icon }
+import widgets/dialog
 import widgets/tabs
+import widgets/toasts
 import widgets/tooltips
 import ./commands
 import ./course
@@ -45,6 +47,8 @@ view Page() {
       </tabs.Panel>
     </main>
     if @shows_help { <Help on.close={@shows_help = false}/> }
+    <dialog.ConfirmDialog/>
+    <toasts.ToastList/>
     <tooltips.Tooltips/>
   </div>
 }

@@ -1,9 +1,9 @@
 // What's to be written, and how much help is given.
 import json { Json }
 import storage
+import ./classroom
 import ./rules/assignment { Assignment, Target }
 import ./rules/lessons { Label, lessons }
-import ./rules/letter_table { english }
 import ./rules/sheet { CellIndex, LineIndex }
 
 pub table Hints | title: Str    | explanation: Str {
@@ -21,12 +21,12 @@ live choices = storage.slot("choices", Choices {})
 
 pub live hints = @choices.value.hints
 
-live labels: List<Label> = lessons
+live labels: List<Label> = lessons + classroom.labels
 live position = @labels.find_where(it => it.id == @choices.value.label_id) else 0
 
 pub live label: Label = @labels[@position]
 pub live next_label: Label? = @labels.get(@position + 1)
-pub live assignment: Assignment? = Assignment(@label.text, english) catch _ { none }
+pub live assignment: Assignment? = classroom.assign(@label.text) catch _ { none }
 
 // What the hints show in a window, if anything.
 pub fn traced(line: LineIndex, window: CellIndex) -> Target? {

@@ -92,6 +92,8 @@ pub fn redo_change() {
   tell("Redone. {narration.state(@slate)}")
 }
 
+pub fn discard_sheet(label_id: Str) { @attempts.change(it => it.retain((id, _) => id != label_id)) }
+
 pub fn describe_line() { tell(narration.line(@slate)) }
 
 fn keep(next: Slate) {

@@ -9,6 +9,15 @@ pub const longest_line = cells_per_line - 1
 
 pub type Misfit = empty | unknown_letter(Text) | long_word(Text) | too_many_lines(Int)
 
+pub fn Misfit.explain(self) -> Text {
+  match self {
+    :empty => "A label needs at least one letter."
+    :unknown_letter(print) => "The letter table has no “{print}”."
+    :long_word(word) => "“{word}” takes more than the {longest_line} cells that fit on a line."
+    :too_many_lines(count) => "This takes {count} lines, and the sheet has {line_count}."
+  }
+}
+
 pub data Line { letters: List<Letter> }
 
 pub fn Line.cells(self) -> List<Cell> { cells_of(@letters) }

@@ -1,7 +1,9 @@
 // The labels that come with the page, from easy to hard.
+import json { Json }
 
 // What's saved for a label goes by its id, so a lesson's id and text should change together.
 pub data Label { key id: Text, title: Text, text: Text, note: Text = "" }
+pub Label is Json
 
 pub const lessons: List<Label> = [
   Label {

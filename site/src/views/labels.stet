@@ -1,9 +1,25 @@
 // The screen where a label is chosen.
 import icons { Icon }
+import widgets/dialog
+import widgets/toasts
+import ../classroom
 import ../course
 import ../desk
+import ../rules/assignment { longest_line }
 import ../rules/lessons { Label, lessons }
+import ../rules/sheet { line_count }
 import ../screens
+import ./label_form { LabelForm }
+
+action remove(label: Label) {
+  skip if running
+
+  question = "Remove {label.title} and its sheet?"
+  if not await dialog.confirm(question, accept: "Remove", is_destructive: true) { return }
+  classroom.remove_label(label.id)
+  desk.discard_sheet(label.id)
+  toasts.show("{label.title} was removed.")
+}
 
 pub view Labels() {
   <section class="shelf">
@@ -17,15 +33,27 @@ pub view Labels() {
       for lesson in lessons { <LabelCard label={lesson}/> }
     </ul>
   </section>
+  <section class="shelf">
+    <hgroup>
+      <h2>"Your own labels"</h2>
+      <p>
+        "Set any text that fits {line_count} lines of {longest_line} cells. Longer lines wrap between words."
+      </p>
+    </hgroup>
+    <ul class="cards own" tabindex="-1">
+      <li class="panel"><LabelForm/></li>
+      for label in classroom.labels { <LabelCard label={label} is_removable={true}/> }
+    </ul>
+  </section>
 }
 
-view LabelCard(label: Label) {
+view LabelCard(label: Label, is_removable: Bool = false) {
   live attempt = desk.attempt_at(label.id)
 
   <li class="panel" aria-current={label.id == course.label.id}>
     <h3>{label.title}</h3>
     <p class="swatch">{label.text}</p>
-    <p class="muted">{label.note}</p>
+    if not label.note.is_empty() { <p class="muted">{label.note}</p> }
     <footer class="row">
       <button
         type="button"
@@ -38,6 +66,16 @@ view LabelCard(label: Label) {
         <span class="badge success"><Icon name={icons.check}/>"Clean"</span>
       } else if not @attempt.slate.back.is_blank() {
         <span class="badge">"Started"</span>
+      }
+      if is_removable {
+        <button
+          type="button"
+          class="ghost icon end"
+          aria-label="Remove {label.title}"
+          on.click={remove(label)}
+        >
+          <Icon name={icons.trash_2}/>
+        </button>
       }
     </footer>
   </li>
