@@ -9,7 +9,8 @@ import ./course
 import ./screens { Screen }
 import ./views/help { Help }
 import ./views/labels { Labels }
-import ./views/practice { Practice }
+import ./views/practice { Practice, Unwritable }
+import ./views/table_editor { TableEditor }
 
 var shows_help = false
 
@@ -41,8 +42,13 @@ view Page() {
     <main>
       <tabs.Panel id="screens">
         match screens.current {
-          :slate => if course.assignment is some(assigned) { <Practice assigned={assigned}/> }
+          :slate => if course.assignment is some(assigned) {
+            <Practice assigned={assigned}/>
+          } else {
+            <Unwritable/>
+          }
           :labels => <Labels/>
+          :letters => <TableEditor/>
         }
       </tabs.Panel>
     </main>

@@ -1,8 +1,8 @@
-// What the teacher has added to the lessons.
+// What the teacher has added: a letter table, and labels to write.
 import json { Json }
 import storage
 import ./rules/assignment { Assignment, Misfit }
-import ./rules/lessons { Label }
+import ./rules/lessons { Label, Source }
 import ./rules/letter_table { english }
 
 // A number is never used again, so a new label can't inherit an old one's sheet.
@@ -13,18 +13,36 @@ live added = storage.slot("labels", Added {})
 
 pub live labels: List<Label> = @added.value.labels
 
-pub fn assign(text: Str) -> Assignment fails Misfit { Assignment(text, english) }
+live saved_table = storage.slot<Text>("table", "")
+
+pub live table_text: Text = @saved_table.value
+pub live table_letters = letter_table.parse(@table_text).alphabet
+
+pub fn save_table(text: Text) { @saved_table.set(text) }
+
+// A label is spelled afresh each time, so a correction to the table reaches every label.
+pub fn assign(text: Str, source: Source) -> Assignment fails Misfit {
+  match source {
+    :english => Assignment(text, english)
+    :teacher => Assignment(text, @table_letters)
+  }
+}
 
 // Why this can't be written, if it can't.
-pub fn problem_with(text: Str) -> Text? {
-  _ = assign(text) catch misfit { return misfit.explain() }
+pub fn problem_with(text: Str, source: Source) -> Text? {
+  _ = assign(text, source) catch misfit { return misfit.explain() }
   none
 }
 
-pub fn add_label(text: Str) {
+pub fn add_label(text: Str, source: Source) {
   @added.change(it => {
     it.last_number += 1
-    it.labels.push(Label { id: "own-{it.last_number}", title: "Label {it.last_number}", text })
+    it.labels.push(Label {
+      id: "own-{it.last_number}",
+      title: "Label {it.last_number}",
+      text,
+      source,
+    })
   })
 }
 

@@ -55,3 +55,72 @@ test "removing the label that's being written asks first, and leaves nothing of 
   expect told(tab) == "There's nothing to undo."
   expect tab.texts(css(".label-lines > li")) == ["tea", "rice", "salt"]
 }
+
+fn enter_table(tab: BrowserTab, text: Str) {
+  go_to(tab, "Letter table")
+  tab.type("Letters", text)
+  tab.click("Save table")
+}
+
+fn open_nepali_label() -> BrowserTab {
+  tab = open_tab("/")
+  enter_table(tab, "घ = 126\nर = १२३५")
+  tab.click("Set a label with it")
+  expect tab.is_focused("New label")
+  submit_label(tab, "घर")
+  tab.click("Write Label 1")
+  tab
+}
+
+test "a teacher's table is kept, and is used to trace, read and check a label" {
+  tab = open_nepali_label()
+  tab.reload()
+  expect tab.texts(css(".chart b")) == ["घ", "र"]
+  expect tab.texts(css(".hint")) == ["“घ” is dots 1-2-6."]
+  punch(tab, "126 2456")
+  tab.press("t")
+  expect tab.texts(css(".hint")) == ["A reader finds “घ□”. 1 error."]
+  expect tab.texts(css(".findings b")) == ["Mirrored cell."]
+}
+
+test "a label waits, with its sheet, while the table lacks one of its letters" {
+  tab = open_nepali_label()
+  punch(tab, "126 123")
+  enter_table(tab, "घ = 126")
+  go_to(tab, "Labels")
+  expect tab.is_disabled("Write Label 1")
+  go_to(tab, "Slate")
+  expect tab.has_text(css("main"), "Label 1 can't be written now. The letter table has no “र”.")
+  tab.press("n")
+
+  enter_table(tab, "घ = 126\nर = 123")
+  go_to(tab, "Slate")
+  tab.press("t")
+  expect tab.texts(css(".hint")) == ["A reader finds “घर”. A clean label."]
+}
+
+test "a table with a mistake can't be saved, and is kept until it's discarded" {
+  tab = open_tab("/")
+  enter_table(tab, "a = 1")
+  tab.type("Letters", "b = 12\nc = 17")
+  go_to(tab, "Slate")
+  go_to(tab, "Letter table")
+  expect tab.texts(css(".problems li"))
+    == ["Line 2: “17” isn't a cell. Use the numbers 1 to 6, each at most once."]
+  expect tab.is_disabled("Save table") and tab.is_visible("Not saved yet")
+  expect tab.attribute(css(".preview .braille"), "aria-label") == "dots 1-2"
+  tab.click("Discard changes")
+  expect tab.value("Letters") == "a = 1"
+}
+
+test "a sample asks before it replaces what was typed" {
+  tab = open_tab("/")
+  go_to(tab, "Letter table")
+  tab.click("Start from English")
+  tab.click("Start from Devanagari")
+  tab.click("Cancel")
+  expect tab.texts(css(".preview h3")) == ["26 letters"]
+  tab.click("Start from Devanagari")
+  tab.click("Replace")
+  expect tab.value("Letters").starts_with("अ = 1\n")
+}

@@ -4,6 +4,7 @@ import ./course
 pub table Screen | title: Str {
   slate          | "Slate"
   labels         | "Labels"
+  letters        | "Letter table"
 }
 
 pub var current = Screen.slate

@@ -1,8 +1,16 @@
 // The labels that come with the page, from easy to hard.
 import json { Json }
 
+// Which letters a label is spelled with.
+pub table Source | title: Str {
+  english        | "English alphabet"
+  teacher        | "Teacher's table"
+}
+
+pub Source is Json
+
 // What's saved for a label goes by its id, so a lesson's id and text should change together.
-pub data Label { key id: Text, title: Text, text: Text, note: Text = "" }
+pub data Label { key id: Text, title: Text, text: Text, note: Text = "", source: Source = :english }
 pub Label is Json
 
 pub const lessons: List<Label> = [

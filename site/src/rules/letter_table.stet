@@ -6,10 +6,21 @@ import ./cell { Cell }
 pub type Mistake = no_equals | no_letter | no_dots | bad_cell(Text) | repeated(Text)
 pub data Problem { key line_number: Int, mistake: Mistake }
 
+pub fn Mistake.explain(self) -> Text {
+  match self {
+    :no_equals => "Put “=” between the letter and its dots."
+    :no_letter => "There's no letter before the “=”."
+    :no_dots => "There are no dots after the “=”."
+    :bad_cell(numbers) => "“{numbers}” isn't a cell. Use the numbers 1 to 6, each at most once."
+    :repeated(print) => "“{print}” is already in the table."
+  }
+}
+
 // The letters from the lines that could be read, and what's wrong with each of the others.
 pub data LetterTable { alphabet: Alphabet = Alphabet {}, problems: List<Problem> = [] }
 
 pub const english_text: Str = embed "tables/english.txt"
+pub const devanagari_text: Str = embed "tables/devanagari.txt"
 pub const english = parse(english_text).alphabet
 
 pub fn parse(text: Str) -> LetterTable {

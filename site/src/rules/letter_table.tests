@@ -37,3 +37,12 @@ test "each bad line is reported by its number, and adds no letter" {
 test "any text can be tried as a table" (text: Text) {
   expect parse(text).problems.size <= text.lines().size
 }
+
+test "the Devanagari sample spells vowel signs, and puts a halant before its consonant" {
+  parsed = parse(devanagari_text)
+  expect parsed.problems.is_empty()
+  expect cells_of(parsed.alphabet.spell("नेपाल")) == cells("1345 15 1234 345 123")
+  expect cells_of(parsed.alphabet.spell("नमस्ते")) == cells("1345 134 4 234 2345 15")
+  word = each("नमस्ते", "काठमाडौं", "विद्यालय", "कृपया")
+  expect alphabet.print_of(parsed.alphabet.read(cells_of(parsed.alphabet.spell(word)))) == word
+}

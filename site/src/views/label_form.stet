@@ -1,18 +1,25 @@
 // The form for adding a label.
 import widgets/toasts
 import ../classroom
+import ../rules/lessons { Source }
 
-// This is outside the view, so that a half-typed label survives a visit to another screen.
+// These are outside the view, so that a half-typed label survives a visit to another screen.
 var draft = ""
+var source = Source.english
+
+pub fn begin(chosen: Source) {
+  @source = chosen
+  Window.focus("new-label")
+}
 
 pub view LabelForm() {
   var was_refused = false
-  live problem = if @was_refused { classroom.problem_with(@draft) } else { none }
+  live problem = if @was_refused { classroom.problem_with(@draft, @source) } else { none }
 
   fn submit() {
-    @was_refused = classroom.problem_with(@draft) is not none
+    @was_refused = classroom.problem_with(@draft, @source) is not none
     if @was_refused { return }
-    classroom.add_label(@draft.trim())
+    classroom.add_label(@draft.trim(), @source)
     @draft = ""
     toasts.show("The label was added.", kind: :success)
   }
@@ -21,6 +28,12 @@ pub view LabelForm() {
     <label>
       "New label"
       <textarea id="new-label" aria-invalid={@problem is not none} value={edit @draft}></textarea>
+    </label>
+    <label>
+      "Spell it with"
+      <select value={edit @source}>
+        for choice in Source.all { <option value={choice.name}>{choice.title}</option> }
+      </select>
     </label>
     if @problem is some(problem) { <p class="danger" role="alert">{problem}</p> }
     <div><button class="primary">"Add label"</button></div>

@@ -49,15 +49,23 @@ pub view Labels() {
 
 view LabelCard(label: Label, is_removable: Bool = false) {
   live attempt = desk.attempt_at(label.id)
+  live problem = classroom.problem_with(label.text, label.source)
 
   <li class="panel" aria-current={label.id == course.label.id}>
     <h3>{label.title}</h3>
     <p class="swatch">{label.text}</p>
-    if not label.note.is_empty() { <p class="muted">{label.note}</p> }
+    if @problem is some(problem) {
+      <p class="danger">{problem}</p>
+    } else {
+      <p class="muted">
+        if label.note.is_empty() { {label.source.title} } else { {label.note} }
+      </p>
+    }
     <footer class="row">
       <button
         type="button"
         aria-label="Write {label.title}"
+        disabled={@problem is not none}
         on.click={screens.open_label(label.id)}
       >
         "Write"

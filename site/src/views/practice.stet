@@ -1,4 +1,5 @@
 // The screen where a label is written and then read.
+import ../classroom
 import ../course
 import ../desk
 import ../rules/assignment { Assignment }
@@ -20,4 +21,13 @@ pub view Practice(assigned: Assignment) {
       if course.hints != :memory { <Chart assigned={assigned}/> }
     }
   </div>
+}
+
+// A label can stop fitting when the teacher changes the table.
+pub view Unwritable() {
+  live problem = classroom.problem_with(course.label.text, course.label.source) else ""
+
+  <p class="empty" role="alert">
+    "{course.label.title} can't be written now. {@problem} Mend the letter table, or choose another label."
+  </p>
 }
