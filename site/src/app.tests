@@ -1,5 +1,5 @@
-import test_tabs { css, open_tab }
-import ./page_helpers { center, click_dot, told }
+import test_tabs { css, open_tab, role, wait }
+import ./page_helpers { center, click_dot, press_keys, told }
 
 with test_tabs
 
@@ -32,4 +32,36 @@ test "a move that can't be made says why" {
   tab = open_tab("/")
   tab.click("Guide up")
   expect told(tab) == "The guide is already at the top of the sheet."
+}
+
+test "a blank sheet says what to do, until the first dot" {
+  tab = open_tab("/")
+  expect tab.is_visible("This is the back of the sheet.")
+  click_dot(tab, 1, 1, 1)
+  expect not tab.is_visible("This is the back of the sheet.")
+}
+
+test "on a phone every screen fits, and a tap on a window only moves the stylus" {
+  set_time_limit(120s)
+  tab = open_tab("/")
+  tab.resize(360, 740)
+  wait(1s)
+  expect not tab.overflows_horizontally(css("html"))
+
+  // This is the middle of dot 1.
+  tab.point_at(css("[data-row='2'][data-cell='3']"), 12.0, 8.0)
+  tab.pointer_down()
+  tab.pointer_up()
+  expect told(tab) == "Line 2, cell 3 has no dots."
+
+  press_keys(tab, "1 t")
+  for screen in ["Slate", "Labels", "Letter table"] {
+    tab.click(role(:tab, screen))
+    expect not tab.overflows_horizontally(css("html"))
+  }
+}
+
+test "random use never breaks the page" {
+  set_time_limit(120s)
+  open_tab("/").run_random_steps(150)
 }

@@ -50,8 +50,9 @@ pub const tools: List<Command<Action>> = [
 
 var listener = shortcuts.Listener()
 
+// While the sheet is face up, these keys are left to scroll the debrief.
 pub fn hear_steering(event: KeyEvent) {
-  if event.target_is_self { hear(event, steering) }
+  if event.target_is_self and not desk.is_face_up { hear(event, steering) }
 }
 
 pub fn hear_key(event: KeyEvent) {

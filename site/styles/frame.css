@@ -32,4 +32,6 @@ dialog.help { width: min(50rem, 100% - 2rem); max-width: none }
 @media (max-width: 62rem) {
   .app { padding-inline: 0.6rem }
   .practice { grid-template-columns: minmax(0, 1fr); gap: 0.75rem }
+  .practice > aside { grid-template-columns: repeat(auto-fit, minmax(18rem, 1fr)); align-items: start }
+  .close-up { order: -1 }
 }

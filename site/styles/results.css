@@ -6,6 +6,7 @@
 [data-verdict="skipped"] { --tone: light-dark(#9a5200, #f5b661) }
 
 .mark { color-scheme: light; fill: none; stroke: var(--tone); stroke-width: 2.5; stroke-linecap: round }
+.margin-mark { color-scheme: light; fill: var(--tone); font-size: 26px }
 rect.mark[data-verdict="skipped"] { stroke-dasharray: 5 6 }
 
 .results { display: grid; align-content: start; align-self: start; gap: 0.9rem }

@@ -17,7 +17,9 @@
 
 #narration {
   margin: 0;
-  padding: 0.45rem 1.5rem 0.8rem;
+  min-height: calc(2lh + 0.6rem);
+  padding: 0 1.5rem 0.6rem;
+  align-content: center;
   border-radius: 0 0 14px 14px;
   background: var(--baize);
   color: #f3ead2;
@@ -28,10 +30,17 @@
 
 .toolbar { margin-top: 0.75rem }
 
-.sheet { position: relative; transform-style: preserve-3d; transition: transform 0.8s ease-in-out }
+/* In a short window the sheet shrinks, to keep its buttons in view. */
+.sheet {
+  position: relative;
+  max-width: max(42rem, (100dvh - 13rem) * 1.75);
+  margin-inline: auto;
+  transform-style: preserve-3d;
+  transition: transform 0.8s ease-in-out;
+}
 .sheet.face-up { transform: rotateY(-180deg) }
 .sheet > div { backface-visibility: hidden }
-.back { position: relative; perspective: 2600px }
+.back { container-type: inline-size; position: relative; perspective: 2600px }
 .front { position: absolute; inset: 0; transform: rotateY(180deg) }
 .face-up .back, .front { pointer-events: none }
 
@@ -39,6 +48,10 @@
 .back .stock { fill: #efe5cd }
 .back .dot { fill: url(#dent); transform-box: fill-box; transform-origin: center; animation: press 0.16s ease-out }
 .front .dot { fill: url(#bump); filter: drop-shadow(1.5px 2px 1px #4a391c99) }
+
+.welcome { position: absolute; inset: 38% 8% 4%; display: grid; place-content: center; gap: 0.5em; color: #65532f; text-align: center }
+.welcome p { margin: 0; font: italic max(0.8rem, 2.1cqw)/1.3 var(--font-heading) }
+.welcome p:first-child { font-size: max(1.05rem, 3.6cqw); font-style: normal }
 
 .guide { position: absolute; inset-inline: 0; transform-style: preserve-3d; transition: top 0.45s ease-in-out }
 .guide svg { transform-origin: 1% 50%; animation: swing 0.6s ease-in-out }
@@ -60,6 +73,11 @@
 @media (max-width: 44rem) {
   #slate { padding: 0.6rem 0.3rem 0.3rem }
   .notch { pointer-events: none }
+  .prompt, .caption { font-size: 24px }
+
+  /* A longer message mustn't move the buttons from under a finger. */
+  #narration { height: calc(3lh + 0.8rem); padding: 0.3rem 0.6rem 0.5rem; font-size: 0.8rem }
+  .debriefing #narration { height: auto }
 }
 
 @media (prefers-reduced-motion: reduce) {

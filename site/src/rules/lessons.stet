@@ -53,7 +53,7 @@ pub const lessons: List<Label> = [
   Label {
     id: "pangram",
     title: "Every letter",
-    text: "pack my\nbox with\nfive\ndozen\nliquor\njugs",
+    text: "how\nquickly\ndaft\njumping\nzebras\nvex",
     note: "This takes the whole alphabet, and the whole sheet.",
   },
 ]

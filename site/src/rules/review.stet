@@ -17,6 +17,7 @@ pub data Finding { verdict: Verdict, text: Text }
 pub data LineReview {
   title: Text,
   line: LineIndex,
+  slips: List<Slip>,
   reading: Text,
   comparisons: List<Comparison>,
   findings: List<Finding>,
@@ -37,6 +38,7 @@ pub fn review_lines(assigned: Assignment, front: Sheet, outcome: Debrief) -> Lis
         "Line {report.line + 1} of the sheet"
       },
       line: report.line,
+      slips: report.slips,
       reading: print_of(assigned.alphabet.read(front.lines[report.line])).trim(),
       findings: report.slips.map(slip => explain_slip(slip, report.line))
         + explain_cells(comparisons, assigned.alphabet),

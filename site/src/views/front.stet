@@ -4,6 +4,7 @@ import ../rules/alphabet { Alphabet, cells_of, space }
 import ../rules/sheet { Sheet }
 import ./geometry { caption_y, cell_pitch, cell_x, cell_y }
 import ./paper { Paper }
+import ./results { sign }
 
 pub view Front(letters: Alphabet) {
   live front = desk.slate.front()
@@ -14,18 +15,25 @@ pub view Front(letters: Alphabet) {
   </Paper>
 }
 
-// Boxes each faulty cell, and puts a caret where one was left out.
+// Boxes each faulty cell, and puts a caret where one was left out. A line's slips go in the margin.
 view Marks() {
   for reviewed in desk.reviews key reviewed.line {
+    for position, slip in reviewed.slips key position {
+      <text
+        class="margin-mark"
+        data-verdict={slip.verdict().name}
+        x="47"
+        y={cell_y(reviewed.line) + position * 22}
+      >
+        {sign(slip.verdict())}
+      </text>
+    }
+    to_gap = if reviewed.slips.has(:backward) { cell_pitch / 2 } else { -cell_pitch / 2 }
     for position, comparison in reviewed.comparisons key position {
       kind = comparison.step.verdict()
       (x, y) = (cell_x(comparison.index), cell_y(reviewed.line))
       if comparison.step is :left_out(_) {
-        <path
-          class="mark"
-          data-verdict={kind.name}
-          d="M{x - cell_pitch / 2} {y - 28}v60l-7 12m7 -12l7 12"
-        />
+        <path class="mark" data-verdict={kind.name} d="M{x + to_gap} {y - 28}v60l-7 12m7 -12l7 12"/>
       } else if kind != :right {
         <rect
           class="mark"

@@ -12,7 +12,7 @@ import ./braille { Braille }
 const always_tallied: List<Verdict> = [:mirrored, :slipped, :skipped, :stray]
 
 // Color alone mustn't be what tells two errors apart.
-table sign(kind: Verdict) -> Str {
+pub table sign(kind: Verdict) -> Str {
   :right    => "✓"
   :mirrored => "⇄"
   :slipped  => "⇅"

@@ -61,3 +61,16 @@ test "a sheet can be turned back and mended" {
   press_keys(tab, "t backspace t")
   expect tab.texts(css(".results h2")) == ["A clean label"]
 }
+
+test "a guide that's moved too far is one slipped row, marked in the margin where it landed" {
+  tab = open_tab("/")
+  punch(tab, "2345 15 1")
+  tab.press("enter")
+  punch(tab, "1235 24 14 15")
+  press_keys(tab, "g g")
+  punch(tab, "234 1 123 2345")
+  tab.press("t")
+  expect tab.texts(css(".tally dd")) == ["0", "1", "0", "0"]
+  expect tab.has_text(css(".findings"), "Slipped row. This landed on line 5.")
+  expect tab.attribute(css(".margin-mark"), "y") == "392"
+}

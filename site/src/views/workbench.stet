@@ -1,6 +1,7 @@
 // The sheet on its desk, with its controls and a description of the latest move.
 import icons { Icon }
 import ../commands
+import ../course
 import ../desk
 import ../rules/assignment { Assignment }
 import ../rules/narration
@@ -24,6 +25,7 @@ pub view Workbench(assigned: Assignment) {
       <div class="sheet" class.face-up={desk.is_face_up}>
         <div class="back">
           <Paper side={desk.slate.back}></Paper>
+          if desk.slate.back.is_blank() and desk.slate.stop == 0 { <Welcome/> }
           <Guide/>
         </div>
         <div class="front"><Front letters={assigned.alphabet}/></div>
@@ -53,4 +55,12 @@ pub view Workbench(assigned: Assignment) {
       </Tool>
     </div>
   </section>
+}
+
+view Welcome() {
+  <div class="welcome">
+    <p>"This is the back of the sheet."</p>
+    <p>"Press dots through the guide, then turn the sheet over to read them."</p>
+    <p class="wide-only">{course.label.note}</p>
+  </div>
 }
