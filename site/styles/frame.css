@@ -7,7 +7,7 @@
   --crimson: #b3263e;
 }
 
-body { background: light-dark(#f6f2ea, #171513) }
+html, body { background: light-dark(#f6f2ea, #171513) }
 
 .app { max-width: 82rem; margin-inline: auto; padding: 0 1.25rem 3rem }
 

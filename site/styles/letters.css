@@ -26,5 +26,9 @@
 }
 .label-lines > li::before { counter-increment: line; content: counter(line); font: 0.75rem var(--font-sans); color: #6f5f40 }
 .label-lines > [aria-current="true"] { border-color: var(--crimson); background: #eee1c0 }
-.label-lines .letters { gap: 0.2rem 0.7rem; padding-bottom: 0.3rem; font-size: 1rem }
-.label-lines .braille { width: 0.95rem }
+
+/* A long line's cells shrink, since one that wrapped would look like two lines. */
+.label-lines .letters { flex: 1; flex-wrap: nowrap; gap: 0; min-width: 0; padding-bottom: 0.2rem; font-size: 0.95rem; line-height: 1.1 }
+.label-lines .letters li { flex: 0 1 auto; min-width: 0; grid-template-columns: minmax(0, 1fr) }
+.label-lines .letters span { gap: 0; width: 100% }
+.label-lines .braille { width: 1.5rem; min-width: 0; padding-inline: 0.2rem; height: 1.25rem }

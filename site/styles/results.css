@@ -32,17 +32,20 @@ rect.mark[data-verdict="skipped"] { stroke-dasharray: 5 6 }
   display: grid;
   grid-template-rows: 1.3rem 2.1rem 2.1rem 1.2rem;
   place-items: center;
-  min-width: 1.8rem;
+  flex: 1 1 1rem;
+  max-width: 1.8rem;
   border-radius: 6px;
   background: color-mix(in srgb, var(--tone) 12%, transparent);
 }
 .alignment > [data-verdict="right"] { background: none }
-.alignment .legend { justify-items: start; width: 2.6rem; color: var(--muted-foreground); font-size: 0.75rem }
+.alignment .legend { justify-items: start; flex: 0 0 2.4rem; max-width: none; color: var(--muted-foreground); font-size: 0.75rem }
 .alignment .found { display: grid; place-items: center; place-self: stretch; border-top: 1px solid var(--border) }
-.alignment .braille { width: 1rem }
+.alignment .braille { width: min(1rem, 3.4vw) }
 .alignment i { color: var(--tone); font-style: normal; font-size: 0.8rem }
 .alignment .wrong { opacity: 1; fill: none; stroke: var(--tone); stroke-width: 1.2 }
 .alignment .wrong.raised { fill: var(--tone) }
+
+.reading, .hint { white-space: pre-wrap }
 
 .findings { margin: 0; padding: 0; list-style: none }
 .findings b { color: var(--tone) }

@@ -11,7 +11,7 @@
   touch-action: manipulation;
 }
 #slate:focus-visible { outline-color: transparent }
-#slate:focus-visible .stock { stroke: #7fd6c8; stroke-width: 4 }
+#slate:focus-visible .stock { stroke: #6fa9a0; stroke-width: 3 }
 #slate svg { display: block; width: 100%; overflow: visible }
 #slate text { text-anchor: middle; pointer-events: none }
 

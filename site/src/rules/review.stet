@@ -1,7 +1,7 @@
 // Sets a debrief out for the writer: each line cell by cell, and each error as a sentence.
 import ./alignment { Step }
 import ./alphabet { Alphabet, print_of }
-import ./assignment { Assignment }
+import ./assignment { Assignment, Line }
 import ./cell { Cell, blank }
 import ./debrief { Debrief }
 import ./line_report { LineReport, Slip }
@@ -27,7 +27,7 @@ pub data LineReview {
 pub fn review_lines(assigned: Assignment, front: Sheet, outcome: Debrief) -> List<LineReview> {
   var reviews = List<LineReview>()
   for index, report in outcome.reports {
-    wanted = assigned.lines.get(index)
+    wanted: read Line? = assigned.lines.get(index)
     if wanted is none and report.error_count() == 0 { continue }
 
     comparisons = compare(report, wanted?.captions() else [])
