@@ -40,7 +40,6 @@ pub proof fn only_a_perfect_line_passes(best: Alignment, wanted: [Cell], found: 
   claim (best.cost == 0) == is_perfect(wanted, found)
 
   only_perfect_is_free(wanted, found)
-  cheap_errors_are_skips(best.steps)
 }
 
 proof fn only_perfect_is_free(wanted: [Cell], found: [Cell]) {
@@ -58,9 +57,9 @@ proof fn a_skip_is_cheap(wanted: [Cell], found: [Cell], at: Int) {
   if at > 0 {
     a_skip_is_cheap(wanted[1..], found[1..], at - 1)
   } else {
-    only_perfect_is_free(wanted[1..], found)
-    only_perfect_is_free(wanted[1..], found[1..])
-    only_perfect_is_free(wanted, found[1..])
+    only_perfect_is_free(wanted[1..], found)       // The letter was left out.
+    only_perfect_is_free(wanted[1..], found[1..])  // Its window was left blank.
+    only_perfect_is_free(wanted, found[1..])       // A window was passed over.
   }
 }
 
