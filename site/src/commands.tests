@@ -104,3 +104,20 @@ test "the keys work on a Nepali layout" {
   expect in_latin(KeyEvent { key: "त", code: "KeyT" }).key == "t"
   expect in_latin(KeyEvent { key: "a", code: "KeyQ" }).key == "a"
 }
+
+test "a key that's held down moves the guide only once" {
+  tab = open_tab("/")
+  tab.key_down("g")
+  tab.key_repeat("g")
+  tab.key_up("g")
+  expect tab.texts(css(".engraving")) == ["← 3", "← 4"]
+}
+
+test "the guide and the stylus are drawn where the keys put them" {
+  tab = open_tab("/")
+  press_keys(tab, "g down left")
+
+  // Two lines are 168 of the drawing's 548 units.
+  expect (tab.attribute(css(".guide"), "style") else "").contains("30.65")
+  expect (tab.attribute(css(".stylus"), "d") else "").starts_with("M804 110h")
+}

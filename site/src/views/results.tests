@@ -39,6 +39,7 @@ test "the debrief tallies and explains each kind of error" {
   expect tab.count(css(".findings li")) == 7 and tab.count(css(".mark")) == 7
   expect tab.attribute(css(".mark[data-verdict=slipped]"), "x") == "120"
   expect tab.attribute(css(".mark[data-verdict=slipped]"), "y") == "108"
+  expect (tab.attribute(css("path.mark"), "d") else "").starts_with("M168 112v")
 }
 
 test "after a letter that's left out, each cell is drawn under the one that it should be" {
@@ -73,4 +74,13 @@ test "a guide that's moved too far is one slipped row, marked in the margin wher
   expect tab.texts(css(".tally dd")) == ["0", "1", "0", "0"]
   expect tab.has_text(css(".findings"), "Slipped row. This landed on line 5.")
   expect tab.attribute(css(".margin-mark"), "y") == "392"
+}
+
+test "lines that changed places are read out in the sheet's order" {
+  tab = open_tab("/")
+  punch(tab, "1235 24 14 15")
+  tab.press("enter")
+  punch(tab, "2345 15 1")
+  tab.press("t")
+  expect tab.texts(css(".hint")) == ["A reader finds “rice”, “tea”. 6 errors."]
 }
