@@ -61,6 +61,27 @@ test "wandering into the next row partway through a line is one error" {
   expect errors("a\nlibrary", "a  rary\nLib") == [:slipped, :mirrored]
 }
 
+// The errors in "Mirror twins", given what's on its third line and the one below.
+fn twins(third: Str, fourth: Str) -> List<Verdict> {
+  errors("fire door\nwide jar\nfresh water", "fire door\nwide jar\n{third}\n{fourth}")
+}
+
+test "a skip or a faulty cell beside a slipped part adds one error, under its own name" {
+  expect twins("fresh", "      water") == [:slipped]
+  expect twins("frsh", "     water") == [:slipped, :skipped]
+  expect twins("fre sh", "       water") == [:slipped, :skipped]
+  expect twins("fresh", "      wter") == [:slipped, :skipped]
+  expect twins("fresh", "      watir") == [:slipped, :mirrored]
+  expect errors("bag\nbadge\ncabbage", "bag ge\nba d\ncabbage") == [:slipped, :skipped]
+}
+
+test "a stray dot under an unfinished line isn't a slipped part" {
+  var front = written("tea\nrice\nsa")
+  front.lines[3][2] = helpers.dots("6")
+  debrief = Debrief(Assignment("tea\nrice\nsalt", english).wanted(), front)
+  expect (debrief.error_count(), debrief.count(:skipped), debrief.count(:stray)) == (3, 2, 1)
+}
+
 test "a letter that belongs on the next line isn't taken for one that wandered" {
   expect errors("cat\nbat", "c t\nbat") == [:skipped]
 }

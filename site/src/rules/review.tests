@@ -39,6 +39,25 @@ test "a slipped row says where it landed" {
   expect findings("salt", "sa\n  lt") == ["2 cells landed on line 2, starting at cell 3."]
 }
 
+test "an error beside a slipped part is explained as if the part were on its own line" {
+  expect findings("fresh water", "frsh\n     water")
+    == ["5 cells landed on line 2, starting at cell 6.", "At cell 3, “e” was left out."]
+  expect findings("fresh water", "fre sh\n       water") == [
+    "5 cells landed on line 2, starting at cell 8.",
+    "Cell 4 was passed over, which leaves a gap.",
+  ]
+  expect findings("fresh water", "fresh\n      wter")
+    == ["4 cells landed on line 2, starting at cell 7.", "At cell 8, “a” was left out."]
+  expect findings("fresh water", "fresh\n      watir") == [
+    "5 cells landed on line 2, starting at cell 7.",
+    "Cell 10 should be “e”, but its columns are swapped. It reads as “i”.",
+  ]
+  expect findings("bag\nbadge", "bag ge\nba d") == [
+    "2 cells landed on line 1, starting at cell 5.",
+    "Cell 3 was passed over, which leaves a gap.",
+  ]
+}
+
 test "a line that should be blank is listed only if it has dots" {
   lines = reviewed("tea", written("tia\n\n  b"))
   expect lines.map(line => "{line.title} | {line.reading}")
