@@ -1,0 +1,73 @@
+import sim { Sim }
+import ./assignment { Assignment }
+import ./debrief { Debrief }
+import ./lessons { lessons }
+import ./letter_table { english }
+import ./verdict { Verdict }
+
+type Fault = left_out | left_blank | passed_over | mirrored | replaced(Cell)
+
+fn with_fault(take cells: List<Cell>, fault: Fault, at: Int) -> List<Cell> {
+  match fault {
+    :left_out => _ = cells.remove(at)
+    :left_blank => cells[at] = blank
+    :passed_over => cells.insert(at, blank)
+    :mirrored => cells[at] = cells[at].mirrored()
+    :replaced(other) => cells[at] = other
+  }
+
+  cells
+}
+
+fn sheet_of(lines: [List<Cell>]) -> Sheet {
+  var front = Sheet {}
+  for line, cells in lines {
+    for index, cell in cells { front.lines[line][index] = cell }
+  }
+
+  front
+}
+
+// The errors in the order of the tally.
+fn errors(wanted: [List<Cell>], front: Sheet) -> List<Verdict> {
+  debrief = Debrief(wanted, front)
+  Verdict.all[1..].flat_map(kind => List.filled(debrief.count(kind), kind))
+}
+
+test "wherever part of a faulty line slips, that adds one slipped row and nothing else" (
+  fault: Fault,
+) {
+  wanted = Assignment(lessons[Sim.below(lessons.size)].text, english).wanted()
+  home = Sim.below(wanted.count(cells => not cells.is_empty()))
+  at = Sim.below(wanted[home].size)
+  var lines = copy wanted
+  lines[home] = with_fault(wanted[home], fault, at)
+  unslipped = errors(wanted, sheet_of(lines))
+  expect unslipped.size == Int(lines != wanted)
+
+  for neighbor in [home - 1, home + 1] {
+    onto = LineIndex.of(neighbor) else continue
+    from = Sim.below(lines[home].size)
+    to = lines[home].size - Sim.below(lines[home].size - from)
+    var front = sheet_of(lines), has_right_cell = false
+    for index in from..to {
+      if lines[home][index] == blank or front.lines[onto][index] != blank { continue }
+      front.lines[onto][index] = replace(edit front.lines[home][index], blank)
+      if index != at or fault == :left_out { has_right_cell = true }
+    }
+
+    // "satt" with its last t slipped looks just like "sat" and a stray t, which is likelier.
+    looks_left_out = fault is :mirrored | :replaced(_)
+      and lines != wanted
+      and front.lines[home] == sheet_of([with_fault(wanted[home], :left_out, at)]).lines[0]
+    expected: List<Verdict> = if looks_left_out {
+      [:skipped, :stray]
+    } else {
+      unslipped + [:slipped]
+    }
+
+    if has_right_cell {
+      expect errors(wanted, front) == expected.sorted_by(kind => Int(kind))
+    }
+  }
+}
