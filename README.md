@@ -32,6 +32,8 @@ The brief names four kinds without defining them, so these definitions are ours.
 - **Stray dots:** a cell has all its dots and more, or there are dots where there should be none.
 - The rest are **missing dots**, a **wrong cell**, and a **backward line**, which was punched from the left.
 
+Part of a line has slipped if it's on the line above or below, in windows that the label doesn't need there, and its own windows are blank. That's one slipped row, and the line is otherwise judged as if those cells were in the same windows of their own line. So a skip or a faulty cell adds one error under its own name, whether it's before, inside or after the part. **At least one of the part's cells has to be exactly right** once it's put back. Otherwise it's taken for a scribble, and its cells are stray dots.
+
 When a sheet can be explained in several ways, the debrief prefers fewer errors, and then the likelier ones. That isn't always what the writer did.
 
 ## The rules that it keeps
@@ -52,13 +54,14 @@ The rules are in site/src/rules, the state is in site/src, and the views are in 
 
 - Every action has a key, or is an ordinary control that Tab reaches, and each move is described in words. Nobody has tried it with a screen reader.
 - Spelling a label into the wanted cells, reading cells back as print, and reading a teacher's table.
-- Finding slipped rows and backward lines, and how a skip is counted beside other errors.
+- Finding slipped rows and backward lines, and how a skip is counted beside other errors, such as a slipped part of its line.
 - The debrief's sentences, all that's drawn, undo and saving.
 
 ## Limits
 
 - English is the 26 letters, uncontracted. Capitals are written as small letters, and digits and punctuation need a teacher's table.
 - The Devanagari sample was written from memory of Bharati braille, and **hasn't been checked against Nepal's standard.** A table has no rules of context, such as for a vowel that follows a consonant in full. Devanagari is tested as text, but we had no font with which to look at it.
+- Slipped parts are put back one at a time. On a sheet where whole lines have moved too, that can miss the account with the fewest errors.
 - A label keeps its Clean badge once it has earned it. Undo doesn't outlast a reload or a change of label.
 
 ## Stet's parts

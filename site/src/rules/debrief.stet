@@ -30,7 +30,8 @@ pub fn Debrief.new(wanted: [List<Cell>], front: Sheet) -> Debrief {
 
   placed = placement.find_lines(wanted, front)
   if explains_more(placed, reports) { reports = placed }
-  if split_lines.rejoin(wanted, front) is some(rejoined) and explains_more(rejoined, reports) {
+  if split_lines.rejoin(wanted, front, placed) is some(rejoined)
+      and explains_more(rejoined, reports) {
     reports = rejoined
   }
 

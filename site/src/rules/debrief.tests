@@ -75,6 +75,35 @@ test "a skip or a faulty cell beside a slipped part adds one error, under its ow
   expect errors("bag\nbadge\ncabbage", "bag ge\nba d\ncabbage") == [:slipped, :skipped]
 }
 
+test "one right cell is what tells a slipped part from a scribble" {
+  expect errors("salt", "sa\n  lT") == [:slipped, :mirrored]
+  expect errors("salt", "sa\n  LT") == [:skipped, :skipped, :stray, :stray]
+}
+
+test "the line that a part landed on keeps its own errors" {
+  expect errors("cabbage\nbag", "cab\nba gage") == [:slipped, :skipped, :skipped]
+  reports = Debrief(Assignment("salt", english).wanted(), written("sa\n  lt  x")).reports
+  expect reports[0].slips == [:split(1, [2, 3])] and reports[1].count(:stray) == 1
+}
+
+test "a part is found even if all that didn't slip was skipped" {
+  expect errors("a\nlibrary", "aibrary") == [:slipped, :skipped]
+}
+
+test "part of a line can slip when the line has moved or runs backward" {
+  expect errors("fresh water", "\n\nfrsh\n     water") == [:slipped, :slipped, :skipped]
+  expect errors("fresh water", "            hsrf\n      retaw") == [:backward, :slipped, :skipped]
+}
+
+test "each slipped part is one error, and goes to the line that it best explains" {
+  expect errors("a\nlibrary", "a b\nli\n   ary") == [:slipped, :slipped, :skipped]
+  expect errors("milk tea\ncup\ngreen tea", "milk te\ncup   tea\ngreen") == [:skipped, :slipped]
+}
+
+test "a cell doesn't slip two lines" {
+  expect errors("abcde\nab de", "ab de\na\n bcde") == [:skipped, :slipped, :stray]
+}
+
 test "a stray dot under an unfinished line isn't a slipped part" {
   var front = written("tea\nrice\nsa")
   front.lines[3][2] = helpers.dots("6")
@@ -101,15 +130,18 @@ test "every cell of any sheet is accounted for once" (front: Sheet) {
   reports = Debrief(wanted, front).reports
   expect reports.map(report => report.line).sorted() == [0, 1, 2, 3, 4, 5]
 
-  var rejoined = copy front
-  for home, report in reports {
+  var rejoined = copy front, lifted = List<(Int, Int, Cell)>()
+  for report in reports {
     for slip in report.slips {
       :split(onto, indexes) = slip else continue
       for index in indexes {
-        rejoined.lines[home][index] = rejoined.lines[onto][index]
-        rejoined.lines[onto][index] = cell.blank
+        lifted.push((report.line, index, replace(edit rejoined.lines[onto][index], cell.blank)))
       }
     }
+  }
+
+  for (line, index, slipped) in lifted {
+    expect replace(edit rejoined.lines[line][index], slipped) == cell.blank
   }
 
   for index, report in reports {

@@ -39,15 +39,18 @@ pub fn find_lines(wanted: [List<Cell>], front: Sheet) -> List<LineReport> {
 }
 
 fn compare(wanted: [Cell], front: Sheet, line: LineIndex) -> Match {
-  found = front.lines[line]
-  var report = LineReport { line, alignment: align(wanted, found) }
-  has_writing = not wanted.is_empty() and not is_blank(found)
-  if has_writing {
-    backward = LineReport { line, alignment: align(wanted, found.reversed()), slips: [:backward] }
-    if is_recognizable(backward) and backward.cost() < report.cost() { report = backward }
-  }
-
+  report = report_on(wanted, front, line)
+  has_writing = not wanted.is_empty() and not is_blank(front.lines[line])
   Match { is_recognizable: is_recognizable(report), report, has_writing }
+}
+
+// Reads one line of the sheet as the wanted cells, in whichever direction explains it better.
+pub fn report_on(wanted: [Cell], front: Sheet, line: LineIndex) -> LineReport {
+  found = front.lines[line]
+  forward = LineReport { line, alignment: align(wanted, found) }
+  if wanted.is_empty() or is_blank(found) { return forward }
+  backward = LineReport { line, alignment: align(wanted, found.reversed()), slips: [:backward] }
+  if is_recognizable(backward) and backward.cost() < forward.cost() { backward } else { forward }
 }
 
 // Most of what's written has to look like the wanted cells, or a scribble could pass for any line.

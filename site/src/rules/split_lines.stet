@@ -1,53 +1,128 @@
 // Looks for lines where the stylus wandered into the next row of windows for some of the cells.
 import ./cell { Cell, blank }
-import ./line_report { LineReport }
-import ./placement
+import ./line_report { LineReport, total_cost }
+import ./placement { find_lines, report_on }
 import ./sheet { CellIndex, LineIndex, Sheet, cells_per_line, is_blank, line_count }
 
-// These cells belong to the line `home`, but were punched on the line `onto`.
+// These cells belong to the line `home` of the sheet, but were punched on the line `onto`.
 data Split { home: LineIndex, onto: LineIndex, indexes: List<CellIndex> }
 
-// An account of the sheet with such cells put back, or none if there aren't any.
-pub fn rejoin(wanted: [List<Cell>], front: Sheet) -> List<LineReport>? {
-  var mended = copy front, splits = List<Split>()
-  for home in 0..line_count {
-    for neighbor in [home + 1, home - 1] {
-      onto = LineIndex.of(neighbor) else continue
-      indexes = wandering_cells(wanted, mended, home, onto)
-      for index in indexes {
-        mended.lines[home][index] = replace(edit mended.lines[onto][index], blank)
-      }
+// `mended` is the sheet with the splits put back, and the reports name each of them as a slip.
+data Account { mended: Sheet, splits: List<Split> = [], reports: List<LineReport> }
 
-      if not indexes.is_empty() { splits.push(Split { home, onto, indexes }) }
+// The cheapest account that's found with such cells put back, or none if that's no better than
+// `placed`, in which only whole lines have moved.
+pub fn rejoin(wanted: [List<Cell>], front: Sheet, placed: [LineReport]) -> List<LineReport>? {
+  start = Account { mended: front, reports: placed }
+  as_placed = List.filled_by(line_count, line => wanted[start.index_on(line)])
+  var found = List<List<LineReport>>()
+
+  // A line may have moved and then split, or only seem to have moved because most of it slipped.
+  for layout in Set.of([wanted.list(), as_placed]) {
+    from_top = start.improved(wanted, layout, neighbors())
+    if from_top.splits.is_empty() { continue }
+
+    // Two parts can compete for a cell or a window, so each gets to go first.
+    from_bottom = start.improved(wanted, layout, neighbors().reversed())
+    found.append([from_top.reports, from_bottom.reports])
+  }
+
+  found.min_by(reports => total_cost(reports))
+}
+
+// Each line, with each line that part of it could land on.
+fn neighbors() -> List<(LineIndex, LineIndex)> {
+  var pairs = List<(LineIndex, LineIndex)>()
+  for line in 1..line_count { pairs.extend([(line - 1, line), (line, line - 1)]) }
+  pairs
+}
+
+// A layout has the cells that each line of the sheet is taken to need.
+fn Account.improved(
+  self,
+  wanted: [List<Cell>],
+  layout: [List<Cell>],
+  pairs: [(LineIndex, LineIndex)],
+) -> Account {
+  var best = self
+  for (home, onto) in pairs {
+    split = likeliest_part(layout, best.mended, home, onto) else continue
+    next = best.with_split(wanted, split) else continue
+    if total_cost(next.reports) < total_cost(best.reports) { best = next }
+  }
+
+  best
+}
+
+// Judges the whole sheet afresh. It's none if that leaves any part unrecognizable.
+fn Account.with_split(self, wanted: [List<Cell>], added: Split) -> Account? {
+  mended = added.put_back(@mended)
+  var next = Account { reports: find_lines(wanted, mended), mended, splits: @splits + [added] }
+  for split in next.splits {
+    edit report = next.reports[next.index_on(split.home)]
+    if not split.is_recognizable(report) { return none }
+    report.slips.push(:split(split.onto, split.indexes))
+  }
+
+  next
+}
+
+// Which of the wanted lines was found on this line of the sheet.
+fn Account.index_on(self, line: LineIndex) -> Int {
+  @reports.find_where(report => report.line == line) else panic("every line has a report")
+}
+
+// The run of loose cells that does the two lines most good by being put back. The rest may be
+// strays, or letters of the other line that a skip pushed along, so a tie goes to the shortest.
+fn likeliest_part(layout: [List<Cell>], front: Sheet, home: LineIndex, onto: LineIndex) -> Split? {
+  loose = loose_cells(layout, front, home, onto)
+  var best: Split? = none, least = Int.max_value()
+  for size in 1..=loose.size {
+    for from in 0..=loose.size - size {
+      part = Split { home, onto, indexes: loose[from..from + size] }
+      mended = part.put_back(front)
+      report = report_on(layout[home], mended, home)
+      if not part.is_recognizable(report) { continue }
+      cost = report.cost() + report_on(layout[onto], mended, onto).cost()
+      if cost < least { (best, least) = (part, cost) }
     }
   }
 
-  if splits.is_empty() { return none }
-  var reports = placement.find_lines(wanted, mended)
-  for split in splits {
-    reports[split.home].slips.push(:split(split.onto, split.indexes))
-  }
-
-  reports
+  best
 }
 
-// A cell has wandered if its own window is blank, and it's just above or below that, where nothing
-// should be. If the whole line is blank, then it has moved instead.
-fn wandering_cells(
-  wanted: [List<Cell>],
+// A cell may have wandered if its own window is blank, and it's just above or below that, where
+// nothing should be. If a whole line is on one that should be blank, then it has moved instead.
+fn loose_cells(
+  layout: [List<Cell>],
   front: Sheet,
   home: LineIndex,
   onto: LineIndex,
 ) -> List<CellIndex> {
   var indexes = List<CellIndex>()
-  if is_blank(front.lines[home]) { return indexes }
-  for index in 0..cells_per_line {
-    cell = wanted[home].get(index) else break
-    is_absent = cell != blank and front.lines[home][index] == blank
-    is_intruding =
-      front.lines[onto][index] == cell and (wanted[onto].get(index) else blank) == blank
-    if is_absent and is_intruding { indexes.push(index) }
+  has_moved = is_blank(front.lines[home]) and layout[onto].is_empty()
+  if has_moved or layout[home].is_empty() { return indexes }
+  for index, cell in front.lines[onto] {
+    is_intruding = cell != blank and (layout[onto].get(index) else blank) == blank
+    if front.lines[home][index] == blank and is_intruding { indexes.push(index) }
   }
 
   indexes
+}
+
+fn Split.put_back(self, take front: Sheet) -> Sheet {
+  for index in @indexes {
+    front.lines[@home][index] = replace(edit front.lines[@onto][index], blank)
+  }
+
+  front
+}
+
+// It takes one cell that's exactly right to tell a part from a scribble. All of its cells have to
+// be in the report, so that no other part can carry one on to a third line.
+fn Split.is_recognizable(self, report: LineReport) -> Bool {
+  var found = report.alignment.steps.filter(step => step.found() is not none)
+  if report.slips.has(:backward) { found.reverse() }
+  steps = @indexes.map(index => found[index])
+  steps.any(step => step.verdict() == :right) and steps.all(step => step.found() != blank)
 }
