@@ -84,3 +84,21 @@ test "lines that changed places are read out in the sheet's order" {
   tab.press("t")
   expect tab.texts(css(".hint")) == ["A reader finds “rice”, “tea”. 6 errors."]
 }
+
+// Writes "tea", "rice" and "sa", and then these cells in the guide's lower row.
+fn slip_after_sa(tab: BrowserTab, cells: Str) {
+  punch(tab, "2345 15 1")
+  tab.press("enter")
+  punch(tab, "1235 24 14 15")
+  tab.press("g")
+  punch(tab, "234 1")
+  tab.press("down")
+  punch(tab, cells)
+  tab.press("t")
+}
+
+test "a line that has only a slipped part is read out too" {
+  tab = open_tab("/")
+  slip_after_sa(tab, "123 2345")
+  expect tab.texts(css(".hint")) == ["A reader finds “tea”, “rice”, “sa”, “lt”. 1 error."]
+}
