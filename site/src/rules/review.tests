@@ -72,3 +72,46 @@ test "any sheet gets a finding for each kind of error that's counted" (front: Sh
     review_lines(assigned, front, outcome).flat_map(line => line.findings.map(it => it.verdict))
   for kind in Verdict.all[1..] { expect found.has(kind) == (outcome.count(kind) > 0) }
 }
+
+type Mishap =
+  | exchange(line: LineIndex, from: sheet.CellIndex)  // This swaps the rest with the next line's.
+  | scribble(line: LineIndex, index: sheet.CellIndex)
+
+const tea_label = "green tea\ncup\nilam hills"
+
+// The label's lines after these mishaps, as print.
+fn spoiled(mishaps: [Mishap]) -> List<Text> {
+  var rows = List.filled_by(
+    sheet.line_count,
+    line => (tea_label.lines().get(line) else "").pad_end(cells_per_line).into_bytes(),
+  )
+  for mishap in mishaps {
+    match mishap {
+      :exchange(line, from) => for index in from..cells_per_line {
+        next = (line + 1) % sheet.line_count
+        (rows[line][index], rows[next][index]) = (rows[next][index], rows[line][index])
+      }
+      :scribble(line, index) => rows[line][index] = 'x'
+    }
+  }
+
+  rows.map(row => row.utf8_lossy())
+}
+
+fn announced(label: Str, front: Sheet) -> Text {
+  announcement(Debrief(Assignment(label, english).wanted(), front), reviewed(label, front))
+}
+
+test "every line that has dots is read out, once and from top to bottom" (mishaps: List<Mishap>) {
+  rows = spoiled(mishaps)
+  said = announced(tea_label, written(rows.join("\n")))
+  quoted = said.split_text("“").list()[1..].map(rest => Text(rest.cut_text("”").0))
+  expect quoted == rows.filter(row => not row.is_blank()).map(row => Text(row.trim()))
+}
+
+test "the description ends with how the sheet did" {
+  twins = "fire door\nwide jar\nfresh"
+  expect announced("{twins} water", written("{twins}\n      water"))
+    == "A reader finds “fire door”, “wide jar”, “fresh”, “water”. 1 error."
+  expect announced("tea", Sheet {}) == "A reader finds nothing. 3 errors."
+}
