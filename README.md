@@ -55,6 +55,7 @@ The rules are in site/src/rules, the state is in site/src, and the views are in 
 - Every action has a key, or is an ordinary control that Tab reaches, and each move is described in words. Nobody has tried it with a screen reader.
 - Spelling a label into the wanted cells, reading cells back as print, and reading a teacher's table.
 - Finding slipped rows and backward lines, and how a skip is counted beside other errors, such as a slipped part of its line.
+- The description of a turned sheet reads out every line that has dots, once, from top to bottom.
 - The debrief's sentences, all that's drawn, undo and saving.
 
 ## Limits

@@ -5,7 +5,7 @@ import ./assignment { Assignment, Line }
 import ./cell { Cell, blank }
 import ./debrief { Debrief }
 import ./line_report { LineReport, Slip }
-import ./sheet { LineIndex, Sheet, cells_per_line }
+import ./sheet { LineIndex, Sheet, cells_per_line, is_blank }
 import ./verdict { Verdict }
 
 // A step, with the letter that it should have been. `index` is the cell of the front that it's in,
@@ -39,7 +39,7 @@ pub fn review_lines(assigned: Assignment, front: Sheet, outcome: Debrief) -> Lis
       },
       line: report.line,
       slips: report.slips,
-      reading: print_of(assigned.alphabet.read(front.lines[report.line])).trim(),
+      reading: reading_of(front.lines[report.line], assigned.alphabet),
       findings: report.slips.map(slip => explain_slip(slip, report.line))
         + explain_cells(comparisons, assigned.alphabet),
       comparisons,
@@ -48,6 +48,8 @@ pub fn review_lines(assigned: Assignment, front: Sheet, outcome: Debrief) -> Lis
 
   reviews
 }
+
+fn reading_of(cells: [Cell], letters: Alphabet) -> Text { print_of(letters.read(cells)).trim() }
 
 fn compare(report: LineReport, captions: [Text]) -> List<Comparison> {
   var comparisons = List<Comparison>(), wanted_so_far = 0, found_so_far = 0
@@ -123,12 +125,12 @@ pub fn summary(outcome: Debrief) -> Text {
 }
 
 // What's on the sheet from top to bottom, and how it did.
-pub fn announcement(outcome: Debrief, reviews: [LineReview]) -> Text {
-  written = reviews.filter(it => not it.reading.is_empty()).sorted_by(it => it.line)
+pub fn announcement(outcome: Debrief, front: Sheet, letters: Alphabet) -> Text {
+  written = front.lines.filter(cells => not is_blank(cells))
   reading = if written.is_empty() {
     "nothing"
   } else {
-    written.map(it => "“{it.reading}”").join(", ")
+    written.map(cells => "“{reading_of(cells, letters)}”").join(", ")
   }
 
   "A reader finds {reading}. {summary(outcome)}."

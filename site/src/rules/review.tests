@@ -99,7 +99,7 @@ fn spoiled(mishaps: [Mishap]) -> List<Text> {
 }
 
 fn announced(label: Str, front: Sheet) -> Text {
-  announcement(Debrief(Assignment(label, english).wanted(), front), reviewed(label, front))
+  announcement(Debrief(Assignment(label, english).wanted(), front), front, english)
 }
 
 test "every line that has dots is read out, once and from top to bottom" (mishaps: List<Mishap>) {

@@ -35,7 +35,8 @@ pub view Workbench(assigned: Assignment) {
       <span class="message">{desk.message}</span>
       if desk.target is some(target) { <span class="hint">" {narration.hint(target)}"</span> }
       if desk.outcome is some(outcome) {
-        <span class="hint">" {review.announcement(outcome, desk.reviews)}"</span>
+        reading = review.announcement(outcome, desk.slate.front(), assigned.alphabet)
+        <span class="hint">" {reading}"</span>
       }
     </p>
     <div class="row toolbar">
