@@ -102,3 +102,38 @@ test "a line that has only a slipped part is read out too" {
   slip_after_sa(tab, "123 2345")
   expect tab.texts(css(".hint")) == ["A reader finds “tea”, “rice”, “sa”, “lt”. 1 error."]
 }
+
+// How many boxes of this kind are around a cell of the sheet. Lines and cells count from 1.
+fn boxes_at(tab: BrowserTab, kind: Str, line: Int, cell: Int) -> Int {
+  tab.count(css("rect.mark[data-verdict={kind}][x='{16 + cell * 52}'][y='{line * 84 - 60}']"))
+}
+
+fn last_signs(tab: BrowserTab) -> List<Text> {
+  tab.texts(css(".results article:last-of-type .alignment i"))
+}
+
+test "cells that slipped are marked in the comparison and where they landed, as one error" {
+  tab = open_tab("/")
+  slip_after_sa(tab, "123 2345")
+  expect last_signs(tab) == ["✓", "✓", "⇅", "⇅"]
+  expect tab.count(css(".alignment [data-verdict=slipped]")) == 2
+  expect boxes_at(tab, "slipped", 4, 3) == 1 and boxes_at(tab, "slipped", 4, 4) == 1
+  expect tab.count(css(".mark")) == 2 and tab.count(css(".findings li")) == 1
+  expect tab.texts(css(".tally dd")) == ["0", "1", "0", "0"]
+}
+
+test "a slipped cell that has a fault of its own shows that fault, where it landed" {
+  tab = open_tab("/")
+  slip_after_sa(tab, "123 1256")
+  expect last_signs(tab) == ["✓", "✓", "⇅", "⇄"]
+  expect boxes_at(tab, "slipped", 4, 3) == 1 and boxes_at(tab, "mirrored", 4, 4) == 1
+  expect tab.count(css(".mark")) == 2
+  expect tab.texts(css(".tally dd")) == ["1", "1", "0", "0"]
+}
+
+test "the caret for a letter that's left out goes before the next cell, even if that slipped" {
+  tab = open_tab("/")
+  slip_after_sa(tab, "2345")
+  expect last_signs(tab) == ["✓", "✓", "∅", "⇅"]
+  expect (tab.attribute(css("path.mark"), "d") else "").starts_with("M168 280v")
+}
