@@ -85,12 +85,16 @@ test "lines that changed places are read out in the sheet's order" {
   expect tab.texts(css(".hint")) == ["A reader finds “rice”, “tea”. 6 errors."]
 }
 
-// Writes "tea", "rice" and "sa", and then these cells in the guide's lower row.
-fn slip_after_sa(tab: BrowserTab, cells: Str) {
+fn reach_third_line(tab: BrowserTab) {
   punch(tab, "2345 15 1")
   tab.press("enter")
   punch(tab, "1235 24 14 15")
   tab.press("g")
+}
+
+// Writes "tea", "rice" and "sa", and then these cells in the guide's lower row.
+fn slip_after_sa(tab: BrowserTab, cells: Str) {
+  reach_third_line(tab)
   punch(tab, "234 1")
   tab.press("down")
   punch(tab, cells)
@@ -136,4 +140,33 @@ test "the caret for a letter that's left out goes before the next cell, even if 
   slip_after_sa(tab, "2345")
   expect last_signs(tab) == ["✓", "✓", "∅", "⇅"]
   expect (tab.attribute(css("path.mark"), "d") else "").starts_with("M168 280v")
+}
+
+test "whichever cells slip, a cell is ticked if it's right and in place, or else boxed where it is" {
+  // The a is always right and always slips, so that the part isn't a scribble.
+  lines = [each(3, 4), 4, 3, each(3, 4)]
+  mirrored = each(0, 2, 3)
+  tab = open_tab("/")
+  reach_third_line(tab)
+  for index, (right, swapped) in [("234", "156"), ("1", "4"), ("123", "456"), ("2345", "1256")] {
+    tab.press(if lines[index] == 4 { "down" } else { "up" })
+    punch(tab, if index == mirrored { swapped } else { right })
+  }
+
+  tab.press("t")
+  signs = last_signs(tab)
+  for index, line in lines {
+    kind: Verdict = if index == mirrored {
+      :mirrored
+    } else if line == 4 {
+      :slipped
+    } else {
+      :right
+    }
+
+    expect signs[index] == sign(kind)
+    if kind != :right { expect boxes_at(tab, kind.name, line, index + 1) == 1 }
+  }
+
+  expect tab.count(css(".mark:not([data-verdict=skipped])")) == signs.count(it => it != "✓")
 }
