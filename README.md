@@ -32,7 +32,7 @@ The brief names four kinds without defining them, so these definitions are ours.
 - **Stray dots:** a cell has all its dots and more, or there are dots where there should be none.
 - The rest are **missing dots**, a **wrong cell**, and a **backward line**, which was punched from the left.
 
-Part of a line has slipped if it's on the line above or below, in windows that the label doesn't need there, and its own windows are blank. That's one slipped row, and the line is otherwise judged as if those cells were in the same windows of their own line. So a skip or a faulty cell adds one error under its own name, whether it's before, inside or after the part. **At least one of the part's cells has to be exactly right** once it's put back. Otherwise it's taken for a scribble, and its cells are stray dots.
+Part of a line has slipped if it's on the line above or below, in windows that the label doesn't need there, and its own windows are blank. That's one slipped row, and the line is otherwise judged as if those cells were in the same windows of their own line. So a skip or a faulty cell adds one error under its own name, whether it's before, inside or after the part. **At least one of the part's cells has to be exactly right** once it's put back. Otherwise it's taken for a scribble, and its cells are stray dots. Each cell of a slipped part is marked as slipped, in the comparison and on the sheet where it landed, unless it has a fault of its own to show.
 
 When a sheet can be explained in several ways, the debrief prefers fewer errors, and then the likelier ones. That isn't always what the writer did.
 

@@ -18,6 +18,15 @@ pub table Slip.verdict(self) -> Verdict {
 // `line` is where it was found on the sheet. Its cells are aligned as if the slips were undone.
 pub data LineReport { line: LineIndex, alignment: Alignment, slips: List<Slip> = [] }
 
+// The line of the sheet that this cell was punched on.
+pub fn LineReport.line_of(self, index: CellIndex) -> LineIndex {
+  for slip in @slips {
+    if slip is :split(onto, indexes) and indexes.has(index) { return onto }
+  }
+
+  @line
+}
+
 pub fn LineReport.error_count(self) -> Int {
   @slips.size + @alignment.steps.count(step => step.verdict() != :right)
 }

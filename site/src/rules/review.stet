@@ -8,9 +8,10 @@ import ./line_report { LineReport, Slip }
 import ./sheet { LineIndex, Sheet, cells_per_line, is_blank }
 import ./verdict { Verdict }
 
-// A step, with the letter that it should have been. `index` is the cell of the front that it's in,
-// or for a letter that was left out, the cell that came next.
-pub data Comparison { step: Step, caption: Text, index: Int }
+// A step, with the letter that it should have been. `line` and `index` are the cell of the front
+// that it's in, or for a letter that was left out, the cell that came next. `mark` is the step's
+// verdict, except that a cell that's right but landed on the line beside its own is slipped.
+pub data Comparison { step: Step, caption: Text, line: LineIndex, index: Int, mark: Verdict }
 
 pub data Finding { verdict: Verdict, text: Text }
 
@@ -57,7 +58,9 @@ fn compare(report: LineReport, captions: [Text]) -> List<Comparison> {
     position = min(found_so_far, cells_per_line - 1)
     index = if report.slips.has(:backward) { cells_per_line - 1 - position } else { position }
     caption = if step.wanted() is none { "" } else { captions[wanted_so_far] }
-    if step != :margin(blank) { comparisons.push(Comparison { step, caption, index }) }
+    line = report.line_of(index)
+    mark = if step.verdict() == :right and line != report.line { Verdict.slipped } else { step.verdict() }
+    if step != :margin(blank) { comparisons.push(Comparison { step, caption, line, index, mark }) }
     if step.wanted() is not none { wanted_so_far += 1 }
     if step.found() is not none { found_so_far += 1 }
   }

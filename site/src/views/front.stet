@@ -15,7 +15,8 @@ pub view Front(letters: Alphabet) {
   </Paper>
 }
 
-// Boxes each faulty cell, and puts a caret where one was left out. A line's slips go in the margin.
+// Boxes each cell that's faulty or slipped, and puts a caret where one was left out. A line's slips
+// go in the margin.
 view Marks() {
   for reviewed in desk.reviews key reviewed.line {
     for position, slip in reviewed.slips key position {
@@ -30,8 +31,8 @@ view Marks() {
     }
     to_gap = if reviewed.slips.has(:backward) { cell_pitch / 2 } else { -cell_pitch / 2 }
     for position, comparison in reviewed.comparisons key position {
-      kind = comparison.step.verdict()
-      (x, y) = (cell_x(comparison.index), cell_y(reviewed.line))
+      kind = comparison.mark
+      (x, y) = (cell_x(comparison.index), cell_y(comparison.line))
       if comparison.step is :left_out(_) {
         <path class="mark" data-verdict={kind.name} d="M{x + to_gap} {y - 28}v60l-7 12m7 -12l7 12"/>
       } else if kind != :right {

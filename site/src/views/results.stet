@@ -82,7 +82,7 @@ view LineResult(line: LineReview) {
 view Column(comparison: Comparison) {
   live step = comparison.step
 
-  <div data-verdict={@step.verdict().name}>
+  <div data-verdict={comparison.mark.name}>
     <b>{comparison.caption}</b>
     <span class="asked">
       if @step.wanted() is some(wanted) { <Braille shown={wanted}/> }
@@ -92,6 +92,6 @@ view Column(comparison: Comparison) {
         <Braille shown={found} wanted={@step.wanted() else blank}/>
       }
     </span>
-    <i>{sign(@step.verdict())}</i>
+    <i>{sign(comparison.mark)}</i>
   </div>
 }
