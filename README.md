@@ -62,7 +62,7 @@ The rules are in site/src/rules, the state is in site/src, and the views are in 
 
 - English is the 26 letters, uncontracted. Capitals are written as small letters, and digits and punctuation need a teacher's table.
 - The Devanagari sample was written from memory of Bharati braille, and **hasn't been checked against Nepal's standard.** A table has no rules of context, such as for a vowel that follows a consonant in full. Devanagari is tested as text, but we had no font with which to look at it.
-- Slipped parts are put back one at a time. On a sheet where whole lines have moved too, that can miss the account with the fewest errors.
+- Slipped parts are put back one at a time. Where several compete for the same cells, or whole lines have moved too, that can miss the account with the fewest errors.
 - A label keeps its Clean badge once it has earned it. Undo doesn't outlast a reload or a change of label.
 
 ## Stet's parts

@@ -59,8 +59,16 @@ fn compare(report: LineReport, captions: [Text]) -> List<Comparison> {
     index = if report.slips.has(:backward) { cells_per_line - 1 - position } else { position }
     caption = if step.wanted() is none { "" } else { captions[wanted_so_far] }
     line = report.line_of(index)
-    mark = if step.verdict() == :right and line != report.line { Verdict.slipped } else { step.verdict() }
-    if step != :margin(blank) { comparisons.push(Comparison { step, caption, line, index, mark }) }
+    mark = if step.verdict() == :right and line != report.line {
+      Verdict.slipped
+    } else {
+      step.verdict()
+    }
+
+    if step != :margin(blank) {
+      comparisons.push(Comparison { step, caption, line, index, mark })
+    }
+
     if step.wanted() is not none { wanted_so_far += 1 }
     if step.found() is not none { found_so_far += 1 }
   }
