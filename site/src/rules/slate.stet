@@ -49,6 +49,22 @@ pub fn Slate.cell(self) -> Cell { @back.lines[@line()][@index] }
 
 pub fn Slate.front(self) -> Sheet { @back.turned() }
 
+// The line and the window that a move sends the stylus to, which may be out of its reach.
+spec fn destination(slate: Slate, move: Move) -> (Int, Int) {
+  (line, index, rightmost) = (slate.line(), slate.index, cells_per_line - 1)
+  match move {
+    :press(_) | :flatten | :turn_over => (line, index)
+    :place(row, window) => (slate.top_line() + row, window)
+    :step(:left) => (line, index - 1)
+    :step(:right) => (line, index + 1)
+    :step(:up) => (line - 1, index)
+    :step(:down) => (line + 1, index)
+    :new_line => (line + 1, rightmost)
+    :guide_down => (slate.top_line() + guide_rows, rightmost)
+    :guide_up => (slate.top_line() - guide_rows, rightmost)
+  }
+}
+
 pub fn Slate.make(edit self, move: Move) {
   claim if fails { identical(self, old self) }
   claim if old @facing == :front { succeeds == (move == :turn_over) }
@@ -58,6 +74,7 @@ pub fn Slate.make(edit self, move: Move) {
     succeeds and @cell() == old @cell().with_dot(spot)
   }
 
+  claim if move == :flatten and old @facing == :back { succeeds and @cell() == blank }
   claim move is :press(_) | :flatten or identical(@back, old @back)
   claim every line in 0..line_count {
     every index in 0..cells_per_line {
@@ -66,7 +83,22 @@ pub fn Slate.make(edit self, move: Move) {
     }
   }
 
-  claim move is :guide_down | :guide_up or @stop == old @stop
+  // Turning always brings the other side up, and nothing else does.
+  claim (@facing != old @facing) == (move == :turn_over)
+
+  // The stylus goes where it's sent, and is stopped only by the edge of the guide or of the sheet.
+  spec to_line = destination(old self, move).0
+  spec to_index = destination(old self, move).1
+  spec moves_guide = move is :guide_down | :guide_up
+  claim if succeeds { @line() == to_line and @index == to_index }
+  claim if old @facing == :back {
+    succeeds
+      == (0 <= to_line < line_count
+        and 0 <= to_index < cells_per_line
+        and (moves_guide or to_line / guide_rows == old @stop))
+  }
+
+  claim moves_guide or @stop == old @stop
 
   if @facing == :front and move != :turn_over { fail Refusal.face_up }
   match move {
