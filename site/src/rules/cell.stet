@@ -35,6 +35,16 @@ pub const blank = Cell { bits: 0 }
 
 pub fn Cell.has(self, spot: Spot) -> Bool { (@bits & bit_at(spot.column, spot.row)) != 0 }
 
+// A cell is nothing but its dots, so a claim about those says all there is to say.
+pub proof fn dots_make_the_cell(a: Cell, b: Cell) {
+  claim (a == b) == every spot: Spot { a.has(spot) == b.has(spot) }
+  claim every spot: Spot { not blank.has(spot) }
+
+  prove (a == b) == every column in 0..2 {
+    every row in 0..3 { a.has(Spot { column, row }) == b.has(Spot { column, row }) }
+  }
+}
+
 pub fn Cell.with_dot(self, spot: Spot) -> Cell {
   claim every other: Spot { result.has(other) == (@has(other) or other == spot) }
 
@@ -57,8 +67,21 @@ pub fn Cell.mirrored(self) -> Cell {
   Cell { bits: ((@bits & 0b111) << 3) | (@bits >> 3) }
 }
 
+// Each dot of `upper` is one row further down in `lower`, which has no others.
+pub spec fn is_a_row_below(lower: Cell, upper: Cell) -> Bool {
+  every column in 0..2 {
+    not lower.has(Spot { column, row: 0 })
+      and lower.has(Spot { column, row: 1 }) == upper.has(Spot { column, row: 0 })
+      and lower.has(Spot { column, row: 2 }) == upper.has(Spot { column, row: 1 })
+      and not upper.has(Spot { column, row: 2 })
+  }
+}
+
 // The same shape one row further down, or none if that would push a dot out of the cell.
 pub fn Cell.lowered(self) -> Cell? {
+  claim every other: Cell { (result == other) == is_a_row_below(other, self) }
+  claim (result is none) == (@has(Spot { column: 0, row: 2 }) or @has(Spot { column: 1, row: 2 }))
+
   if (@bits & 0b100_100) != 0 { return none }
   Cell { bits: @bits << 1 }
 }
