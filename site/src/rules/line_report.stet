@@ -1,6 +1,7 @@
 // What became of one line of the assignment.
 import ./alignment { Alignment }
-import ./sheet { CellIndex, LineIndex }
+import ./cell { Cell, blank }
+import ./sheet { CellIndex, LineIndex, cells_per_line }
 import ./verdict { Verdict }
 
 // A slip that affects many cells, but is one error.
@@ -20,11 +21,30 @@ pub data LineReport { line: LineIndex, alignment: Alignment, slips: List<Slip> =
 
 // The line of the sheet that this cell was punched on.
 pub fn LineReport.line_of(self, index: CellIndex) -> LineIndex {
+  claim if @is_whole() { result == @line }
+
   for slip in @slips {
     if slip is :split(onto, indexes) and indexes.has(index) { return onto }
   }
 
   @line
+}
+
+pub spec fn LineReport.is_whole(self) -> Bool {
+  every slip in @slips { slip is not :split(_, _) }
+}
+
+// The cells that were aligned, in the order that they're taken to have been written.
+pub spec fn LineReport.found(self) -> [Cell] { @alignment.steps.filter_map(step => step.found()) }
+
+// What the report has for this cell of the line, counting from the reader's left.
+pub spec fn LineReport.cell_at(self, index: CellIndex) -> Cell {
+  @found().get(if @slips.has(:backward) { cells_per_line - 1 - index } else { index }) else blank
+}
+
+// The report has dots that it says were punched in this place.
+pub spec fn LineReport.has_cell(self, line: LineIndex, index: CellIndex) -> Bool {
+  @line_of(index) == line and @cell_at(index) != blank
 }
 
 pub fn LineReport.error_count(self) -> Int {

@@ -1,4 +1,5 @@
 // Looks for lines that were written in the wrong place, or in the wrong direction.
+import ./accounting { reads_line, reads_sheet }
 import ./alignment { align }
 import ./cell { Cell, blank }
 import ./line_report { LineReport, Slip }
@@ -7,12 +8,27 @@ import ./sheet { LineIndex, Sheet, is_blank, line_count }
 // A placement says which line of the sheet each wanted line is on. There are only 720.
 type Placement = List<LineIndex>
 
+// It places this many lines, and no two in the same place.
+spec fn places(placement: Placement, count: Int) -> Bool {
+  placement.size == count and every later in 0..count {
+    every earlier in 0..later { placement[earlier] != placement[later] }
+  }
+}
+
 fn all_placements() -> List<Placement> {
+  claim every placement in result { places(placement, line_count) }
+
   var placements: List<Placement> = [[]]
-  for _ in 0..line_count {
+  for count in 0..line_count {
+    invariant every placement in placements { places(placement, count) }
+
     var longer = List<Placement>()
     for start in placements {
+      invariant every placement in longer { places(placement, count + 1) }
+
       for line in 0..line_count {
+        invariant every placement in longer { places(placement, count + 1) }
+
         if not start.has(line) { longer.push(start + [line]) }
       }
     }
@@ -29,12 +45,24 @@ data Match { report: LineReport, has_writing: Bool, is_recognizable: Bool }
 
 // The cheapest account of the sheet in which lines may have moved or run backward.
 pub fn find_lines(wanted: [List<Cell>], front: Sheet) -> List<LineReport> {
+  require wanted.size == line_count
+  claim reads_sheet(result, wanted, front)
+  claim every report in result { report.is_whole() }
+
   matches = wanted.map(cells => List.filled_by(line_count, line => compare(cells, front, line)))
   placements = all_placements().filter(it => is_plausible(matches, it))
   best = placements.min_by(it => cost(matches, it)) else panic("lines can always stay in place")
 
   var reports = List.filled_by(line_count, index => matches[index][best[index]].report)
-  for index in slipped_lines(matches, best) { reports[index].slips.insert(0, :moved) }
+  for index in slipped_lines(matches, best) {
+    invariant reports.size == line_count
+    invariant every at, report in reports {
+      report.line == best[at] and report.is_whole() and reads_line(report, wanted[at], front)
+    }
+
+    reports[index].slips.insert(0, :moved)
+  }
+
   reports
 }
 
@@ -46,6 +74,9 @@ fn compare(wanted: [Cell], front: Sheet, line: LineIndex) -> Match {
 
 // Reads one line of the sheet as the wanted cells, in whichever direction explains it better.
 pub fn report_on(wanted: [Cell], front: Sheet, line: LineIndex) -> LineReport {
+  claim result.line == line and reads_line(result, wanted, front)
+  claim result.slips.is_empty() or result.slips == [:backward]
+
   found = front.lines[line]
   forward = LineReport { line, alignment: align(wanted, found) }
   if wanted.is_empty() or is_blank(found) { return forward }
