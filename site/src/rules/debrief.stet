@@ -1,4 +1,5 @@
 // Compares the front of a sheet with what should be on it.
+import ./accounting { accounts_for, reads_sheet }
 import ./alignment { align }
 import ./cell { Cell }
 import ./line_report { LineReport, total_cost }
@@ -24,11 +25,16 @@ pub fn Debrief.new(wanted: [List<Cell>], front: Sheet) -> Debrief {
   // Nobody is told that a flawed label is fit to use, or that a perfect one isn't.
   claim (result.error_count() == 0) == is_flawless(wanted, front)
 
+  // Whichever search is believed, every punched cell is there once, and no other.
+  claim accounts_for(result.reports, wanted, front)
+
   var reports = compare_in_place(wanted, front)
+  proof accounting.whole_lines_account_for(reports, wanted, front)
   proof sheet_proofs.one_skip_is_the_only_error(reports, wanted, front)
   proof sheet_proofs.only_a_flawless_sheet_passes(reports, wanted, front)
 
   placed = placement.find_lines(wanted, front)
+  proof accounting.whole_lines_account_for(placed, wanted, front)
   if explains_more(placed, reports) { reports = placed }
   if split_lines.rejoin(wanted, front, placed) is some(rejoined)
       and explains_more(rejoined, reports) {
@@ -39,7 +45,8 @@ pub fn Debrief.new(wanted: [List<Cell>], front: Sheet) -> Debrief {
 }
 
 fn compare_in_place(wanted: [List<Cell>], front: Sheet) -> List<LineReport> {
-  claim is_in_place(result, wanted, front)
+  proved require wanted.size == line_count
+  claim is_in_place(result, wanted, front) and reads_sheet(result, wanted, front)
 
   List.filled_by(line_count, line => LineReport {
     line,

@@ -16,12 +16,21 @@ pub table Slip.verdict(self) -> Verdict {
   :split(_, _) => :slipped
 }
 
+// The line that this slip took a cell to, if it took that one.
+pub spec fn Slip.landing(self, index: CellIndex) -> LineIndex? {
+  if self is :split(onto, indexes) and indexes.has(index) { onto } else { none }
+}
+
 // `line` is where it was found on the sheet. Its cells are aligned as if the slips were undone.
 pub data LineReport { line: LineIndex, alignment: Alignment, slips: List<Slip> = [] }
 
 // The line of the sheet that this cell was punched on.
 pub fn LineReport.line_of(self, index: CellIndex) -> LineIndex {
-  claim if @is_whole() { result == @line }
+  claim if @slips.any(slip => slip.landing(index) is not none) {
+    @slips.any(slip => slip.landing(index) == result)
+  } else {
+    result == @line
+  }
 
   for slip in @slips {
     if slip is :split(onto, indexes) and indexes.has(index) { return onto }

@@ -1,29 +1,45 @@
 // Looks for lines where the stylus wandered into the next row of windows for some of the cells.
+import ./accounting { accounts_for, is_true_to, reads_line, reads_sheet }
+import ./alignment { Step }
 import ./cell { Cell, blank }
-import ./line_report { LineReport, total_cost }
+import ./line_report { LineReport, Slip, total_cost }
 import ./placement { find_lines, report_on }
 import ./sheet { CellIndex, LineIndex, Sheet, cells_per_line, is_blank, line_count }
+
+part split_proofs
 
 // These cells belong to the line `home` of the sheet, but were punched on the line `onto`.
 data Split { home: LineIndex, onto: LineIndex, indexes: List<CellIndex> }
 
-// `mended` is the sheet with the splits put back, and the reports name each of them as a slip.
-data Account { mended: Sheet, splits: List<Split> = [], reports: List<LineReport> }
+// `mended` is `punched` with the splits put back, and the reports name each of them as a slip.
+data Account {
+  punched: ProofOnly<Sheet>,
+  mended: Sheet,
+  splits: List<Split> = [],
+  reports: List<LineReport>,
+}
 
 // The cheapest account that's found with such cells put back, or none if that's no better than
 // `placed`, in which only whole lines have moved.
 pub fn rejoin(wanted: [List<Cell>], front: Sheet, placed: [LineReport]) -> List<LineReport>? {
-  start = Account { mended: front, reports: placed }
+  proved require reads_sheet(placed, wanted, front) and placed.all(report => report.is_whole())
+  claim if result is some(reports) { accounts_for(reports, wanted, front) }
+
+  start = Account { punched: proof_only(front), mended: front, reports: placed }
   as_placed = List.filled_by(line_count, line => wanted[start.index_on(line)])
   var found = List<List<LineReport>>()
 
   // A line may have moved and then split, or only seem to have moved because most of it slipped.
   for layout in Set.of([wanted.list(), as_placed]) {
+    invariant every reports in found { accounts_for(reports, wanted, front) }
+
     from_top = start.improved(wanted, layout, neighbors())
     if from_top.splits.is_empty() { continue }
 
     // Two parts can compete for a cell or a window, so each gets to go first.
     from_bottom = start.improved(wanted, layout, neighbors().reversed())
+    proof a_sound_account_is_true(from_top, wanted)
+    proof a_sound_account_is_true(from_bottom, wanted)
     found.append([from_top.reports, from_bottom.reports])
   }
 
@@ -32,6 +48,8 @@ pub fn rejoin(wanted: [List<Cell>], front: Sheet, placed: [LineReport]) -> List<
 
 // Each line, with each line that part of it could land on.
 fn neighbors() -> List<(LineIndex, LineIndex)> {
+  claim result.all(((home, onto)) => are_adjacent(home, onto))
+
   var pairs = List<(LineIndex, LineIndex)>()
   for line in 1..line_count { pairs.extend([(line - 1, line), (line, line - 1)]) }
   pairs
@@ -44,8 +62,13 @@ fn Account.improved(
   layout: [List<Cell>],
   pairs: [(LineIndex, LineIndex)],
 ) -> Account {
+  proved require @is_sound(wanted) and pairs.all(((home, onto)) => are_adjacent(home, onto))
+  claim result.is_sound(wanted) and result.punched == @punched
+
   var best = self
   for (home, onto) in pairs {
+    invariant best.is_sound(wanted) and best.punched == @punched
+
     split = likeliest_part(layout, best.mended, home, onto) else continue
     next = best.with_split(wanted, split) else continue
     if total_cost(next.reports) < total_cost(best.reports) { best = next }
@@ -56,14 +79,28 @@ fn Account.improved(
 
 // Judges the whole sheet afresh. It's none if that leaves any part unrecognizable.
 fn Account.with_split(self, wanted: [List<Cell>], added: Split) -> Account? {
+  proved require @is_sound(wanted) and added.is_loose_on(@mended)
+  claim if result is some(account) { account.is_sound(wanted) and account.punched == @punched }
+
   mended = added.put_back(@mended)
-  var next = Account { reports: find_lines(wanted, mended), mended, splits: @splits + [added] }
-  for split in next.splits {
+  var next = Account {
+    punched: @punched,
+    reports: find_lines(wanted, mended),
+    mended,
+    splits: @splits + [added],
+  }
+
+  for done, split in next.splits {
+    invariant reads_sheet(next.reports, wanted, next.mended)
+    invariant every report in next.reports { names_splits(report, next.splits[..done]) }
+    invariant every earlier in next.splits[..done] { earlier.is_home_on(next.mended) }
+
     edit report = next.reports[next.index_on(split.home)]
     if not split.is_recognizable(report) { return none }
     report.slips.push(:split(split.onto, split.indexes))
   }
 
+  proof one_more_split(@punched, @splits, @mended, added, next.mended)
   next
 }
 
@@ -75,6 +112,9 @@ fn Account.index_on(self, line: LineIndex) -> Int {
 // The run of loose cells that does the two lines most good by being put back. The rest may be
 // strays, or letters of the other line that a skip pushed along, so a tie goes to the shortest.
 fn likeliest_part(layout: [List<Cell>], front: Sheet, home: LineIndex, onto: LineIndex) -> Split? {
+  proved require are_adjacent(home, onto)
+  claim if result is some(split) { split.is_loose_on(front) }
+
   loose = loose_cells(layout, front, home, onto)
   var best: Split? = none, least = Int.max_value()
   for size in 1..=loose.size {
@@ -99,6 +139,11 @@ fn loose_cells(
   home: LineIndex,
   onto: LineIndex,
 ) -> List<CellIndex> {
+  claim is_ascending(result)
+  claim every index in result {
+    front.lines[home][index] == blank and front.lines[onto][index] != blank
+  }
+
   var indexes = List<CellIndex>()
   has_moved = is_blank(front.lines[home]) and layout[onto].is_empty()
   if has_moved or layout[home].is_empty() { return indexes }
@@ -111,7 +156,12 @@ fn loose_cells(
 }
 
 fn Split.put_back(self, take front: Sheet) -> Sheet {
-  for index in @indexes {
+  proved require @is_loose_on(front)
+  claim @is_put_back(front, result)
+
+  for done, index in @indexes {
+    invariant Split { ..self, indexes: @indexes[..done] }.is_put_back(old front, front)
+
     front.lines[@home][index] = replace(edit front.lines[@onto][index], blank)
   }
 
@@ -121,8 +171,15 @@ fn Split.put_back(self, take front: Sheet) -> Sheet {
 // It takes one cell that's exactly right to tell a part from a scribble. All of its cells have to
 // be in the report, so that no other part can carry one on to a third line.
 fn Split.is_recognizable(self, report: LineReport) -> Bool {
+  proved require report.found().size == cells_per_line
+  claim if result {
+    every index in @indexes { report.cell_at(index) != blank }
+  }
+
   var found = report.alignment.steps.filter(step => step.found() is not none)
+  proof found_steps_have_the_cells(report.alignment.steps)
   if report.slips.has(:backward) { found.reverse() }
+  prove every index in 0..cells_per_line { found[index].found() == report.cell_at(index) }
   steps = @indexes.map(index => found[index])
   steps.any(step => step.verdict() == :right) and steps.all(step => step.found() != blank)
 }

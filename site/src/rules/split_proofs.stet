@@ -1,0 +1,158 @@
+// Proves that putting slipped parts back never loses, copies or invents a cell.
+part of split_lines
+
+spec fn are_adjacent(home: LineIndex, onto: LineIndex) -> Bool {
+  onto == home - 1 or onto == home + 1
+}
+
+spec fn is_ascending(indexes: [CellIndex]) -> Bool {
+  every later in 0..indexes.size {
+    every earlier in 0..later { indexes[earlier] < indexes[later] }
+  }
+}
+
+// The part has dots where it landed, and its own windows are blank.
+spec fn Split.is_loose_on(self, side: Sheet) -> Bool {
+  are_adjacent(@home, @onto) and is_ascending(@indexes) and every index in @indexes {
+    side.lines[@home][index] == blank and side.lines[@onto][index] != blank
+  }
+}
+
+spec fn Split.is_home_on(self, side: Sheet) -> Bool {
+  every index in @indexes { side.lines[@home][index] != blank }
+}
+
+// The two lines have exchanged the part's windows, and no other cell has changed.
+spec fn Split.is_put_back(self, before: Sheet, after: Sheet) -> Bool {
+  every line in 0..line_count {
+    every index in 0..cells_per_line {
+      after.lines[line][index] == before.lines[@exchanged(line, index)][index]
+    }
+  }
+}
+
+spec fn Split.exchanged(self, line: LineIndex, index: CellIndex) -> LineIndex {
+  if not @indexes.has(index) { return line }
+  if line == @home { @onto } else if line == @onto { @home } else { line }
+}
+
+// The line on which a cell of the mended sheet was punched.
+spec fn origin(splits: [Split], line: LineIndex, index: CellIndex) -> LineIndex {
+  claim result == line or splits.any(split => split.home == line and split.indexes.has(index))
+
+  last = splits.last() else return line
+  if last.home == line and last.indexes.has(index) { return last.onto }
+  origin(splits[..splits.size - 1], line, index)
+}
+
+// In this column of windows, `origin` pairs the mended sheet's cells with the punched ones.
+spec fn keeps_column(punched: Sheet, splits: [Split], mended: Sheet, index: CellIndex) -> Bool {
+  none_invented = every line in 0..line_count {
+    mended.lines[line][index] == blank
+      or mended.lines[line][index] == punched.lines[origin(splits, line, index)][index]
+  }
+
+  none_lost = every from in 0..line_count {
+    punched.lines[from][index] == blank or any line in 0..line_count {
+      mended.lines[line][index] != blank and origin(splits, line, index) == from
+    }
+  }
+
+  none_copied = every line in 0..line_count {
+    every other in 0..line_count {
+      line == other
+        or mended.lines[line][index] == blank
+        or mended.lines[other][index] == blank
+        or origin(splits, line, index) != origin(splits, other, index)
+    }
+  }
+
+  none_invented and none_lost and none_copied
+}
+
+spec fn is_mended(punched: Sheet, splits: [Split], mended: Sheet) -> Bool {
+  (every index in 0..cells_per_line { keeps_column(punched, splits, mended, index) })
+    and every split in splits {
+      split.is_home_on(mended)
+        and every index in split.indexes { origin(splits, split.home, index) == split.onto }
+    }
+}
+
+// The report's slipped parts are just the splits that belong to its line.
+spec fn names_splits(report: LineReport, splits: [Split]) -> Bool {
+  (every split in splits {
+    split.home != report.line or report.slips.has(:split(split.onto, split.indexes))
+  })
+    and every slip in report.slips {
+      if slip is :split(onto, indexes) { splits.has(Split { home: report.line, onto, indexes }) }
+    }
+}
+
+spec fn Account.is_sound(self, wanted: [List<Cell>]) -> Bool {
+  is_mended(@punched, @splits, @mended)
+    and reads_sheet(@reports, wanted, @mended)
+    and every report in @reports { names_splits(report, @splits) }
+}
+
+proof fn one_more_split(
+  punched: Sheet,
+  splits: [Split],
+  before: Sheet,
+  added: Split,
+  after: Sheet,
+) {
+  require is_mended(punched, splits, before)
+  require added.is_loose_on(before) and added.is_put_back(before, after)
+  require every split in splits { split.is_home_on(after) }
+  claim is_mended(punched, splits + [added], after)
+
+  prove every index in 0..cells_per_line {
+    keeps_column(punched, splits + [added], after, index)
+  } by {
+    // No earlier part has lost a cell, so this one's cells are where they were punched.
+    prove if added.indexes.has(index) { origin(splits, added.onto, index) == added.onto }
+    prove every line in 0..line_count {
+      after.lines[line][index] == blank
+        or origin(splits + [added], line, index)
+          == origin(splits, added.exchanged(line, index), index)
+    }
+
+    prove keeps_column(punched, splits, before, index)
+    cases added.indexes.has(index)
+  }
+}
+
+proof fn a_sound_account_is_true(account: Account, wanted: [List<Cell>]) {
+  require account.is_sound(wanted)
+  claim accounts_for(account.reports, wanted, account.punched)
+
+  (punched, splits, mended, reports) =
+    (account.punched, account.splits, account.mended, account.reports)
+  prove every report in reports {
+    every index in 0..cells_per_line { report.line_of(index) == origin(splits, report.line, index) }
+  }
+
+  prove every report in reports { is_true_to(report, punched) }
+  prove every line in 0..line_count {
+    every index in 0..cells_per_line {
+      if mended.lines[line][index] != blank {
+        reports.count(report => report.has_cell(origin(splits, line, index), index)) == 1
+      }
+    }
+  } by {
+    accounting.each_line_has_a_report(reports, line)
+    count_same(
+      reports,
+      report => report.has_cell(origin(splits, line, index), index),
+      report => report.line == line,
+    )
+  }
+}
+
+proof fn found_steps_have_the_cells(steps: [Step]) {
+  spec kept = steps.filter(step => step.found() is not none)
+  spec cells = steps.filter_map(step => step.found())
+  claim kept.size == cells.size and every at, step in kept { step.found() == cells[at] }
+
+  if not steps.is_empty() { found_steps_have_the_cells(steps[..steps.size - 1]) }
+}
