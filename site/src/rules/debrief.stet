@@ -1,5 +1,5 @@
 // Compares the front of a sheet with what should be on it.
-import ./accounting { accounts_for, reads_sheet }
+import ./accounting { is_faithful, names_moves, reads_sheet }
 import ./alignment { align }
 import ./cell { Cell }
 import ./line_report { LineReport, total_cost }
@@ -25,8 +25,8 @@ pub fn Debrief.new(wanted: [List<Cell>], front: Sheet) -> Debrief {
   // Nobody is told that a flawed label is fit to use, or that a perfect one isn't.
   claim (result.error_count() == 0) == is_flawless(wanted, front)
 
-  // Whichever search is believed, every punched cell is there once, and no other.
-  claim accounts_for(result.reports, wanted, front)
+  // Whichever search is believed, every punched cell is there once, and each slip is real.
+  claim is_faithful(result.reports, wanted, front)
 
   var reports = compare_in_place(wanted, front)
   proof accounting.whole_lines_account_for(reports, wanted, front)
@@ -47,6 +47,7 @@ pub fn Debrief.new(wanted: [List<Cell>], front: Sheet) -> Debrief {
 fn compare_in_place(wanted: [List<Cell>], front: Sheet) -> List<LineReport> {
   proved require wanted.size == line_count
   claim is_in_place(result, wanted, front) and reads_sheet(result, wanted, front)
+  claim names_moves(result, wanted)
 
   List.filled_by(line_count, line => LineReport {
     line,

@@ -46,9 +46,18 @@ pub spec fn LineReport.is_whole(self) -> Bool {
 // The cells that were aligned, in the order that they're taken to have been written.
 pub spec fn LineReport.found(self) -> [Cell] { @alignment.steps.filter_map(step => step.found()) }
 
-// What the report has for this cell of the line, counting from the reader's left.
+// Where a cell of the line, counted from the reader's left, comes in that order.
+pub spec fn LineReport.position_of(self, index: CellIndex) -> CellIndex {
+  if @slips.has(:backward) { cells_per_line - 1 - index } else { index }
+}
+
+pub spec fn LineReport.is_right_at(self, index: CellIndex) -> Bool {
+  steps = @alignment.steps.filter(step => step.found() is not none)
+  steps.get(@position_of(index)) is some(step) and step.verdict() == :right
+}
+
 pub spec fn LineReport.cell_at(self, index: CellIndex) -> Cell {
-  @found().get(if @slips.has(:backward) { cells_per_line - 1 - index } else { index }) else blank
+  @found().get(@position_of(index)) else blank
 }
 
 // The report has dots that it says were punched in this place.

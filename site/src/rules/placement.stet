@@ -1,5 +1,5 @@
 // Looks for lines that were written in the wrong place, or in the wrong direction.
-import ./accounting { reads_line, reads_sheet }
+import ./accounting { drifts, is_new_drift, last_drift, names_moves, reads_line, reads_sheet }
 import ./alignment { align }
 import ./cell { Cell, blank }
 import ./line_report { LineReport, Slip }
@@ -46,7 +46,7 @@ data Match { report: LineReport, has_writing: Bool, is_recognizable: Bool }
 // The cheapest account of the sheet in which lines may have moved or run backward.
 pub fn find_lines(wanted: [List<Cell>], front: Sheet) -> List<LineReport> {
   require wanted.size == line_count
-  claim reads_sheet(result, wanted, front)
+  claim reads_sheet(result, wanted, front) and names_moves(result, wanted)
   claim every report in result { report.is_whole() }
 
   matches = wanted.map(cells => List.filled_by(line_count, line => compare(cells, front, line)))
@@ -54,19 +54,31 @@ pub fn find_lines(wanted: [List<Cell>], front: Sheet) -> List<LineReport> {
   best = placements.min_by(it => cost(matches, it)) else panic("lines can always stay in place")
 
   var reports = List.filled_by(line_count, index => matches[index][best[index]].report)
-  for index in slipped_lines(matches, best) {
+  spec unmarked = reports
+  slipped = slipped_lines(matches, best)
+  for done, index in slipped {
     invariant reports.size == line_count
     invariant every at, report in reports {
-      report.line == best[at] and report.is_whole() and reads_line(report, wanted[at], front)
+      report.line == best[at]
+        and report.is_whole()
+        and reads_line(report, wanted[at], front)
+        and report.found() == unmarked[at].found()
+        and report.slips.count_of(:moved) == slipped[..done].count_of(at)
     }
 
     reports[index].slips.insert(0, :moved)
   }
 
+  prove drifts(reports, wanted) == drifts_in(matches, best)
   reports
 }
 
 fn compare(wanted: [Cell], front: Sheet, line: LineIndex) -> Match {
+  claim result.report.line == line and reads_line(result.report, wanted, front)
+  claim result.report.is_whole() and result.report.slips.count_of(:moved) == 0
+  claim result.has_writing
+    == (not wanted.is_empty() and result.report.found().any(cell => cell != blank))
+
   report = report_on(wanted, front, line)
   has_writing = not wanted.is_empty() and not is_blank(front.lines[line])
   Match { is_recognizable: is_recognizable(report), report, has_writing }
@@ -99,10 +111,26 @@ fn is_plausible(matches: [List<Match>], placement: Placement) -> Bool {
   true
 }
 
+spec fn drifts_in(matches: [List<Match>], placement: Placement) -> [Int?] {
+  range_list(0, placement.size).map(at => {
+    is_written =
+      matches.get(at) is some(row) and row.get(placement[at]) is some(it) and it.has_writing
+    if is_written { some(placement[at] - at) } else { none }
+  })
+}
+
 // After one line has slipped, those that follow it at the right distance aren't new errors.
 fn slipped_lines(matches: [List<Match>], placement: Placement) -> List<Int> {
+  spec all = drifts_in(matches, placement)
+  claim every at in 0..placement.size { result.count_of(at) == Int(is_new_drift(all, at)) }
+
   var slipped = List<Int>(), drift = 0
   for index, line in placement {
+    invariant drift == last_drift(all[..index])
+    invariant every at in 0..placement.size {
+      slipped.count_of(at) == Int(at < index and is_new_drift(all, at))
+    }
+
     if not matches[index][line].has_writing { continue }
     if line != index and line - index != drift { slipped.push(index) }
     drift = line - index

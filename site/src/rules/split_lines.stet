@@ -1,5 +1,7 @@
 // Looks for lines where the stylus wandered into the next row of windows for some of the cells.
-import ./accounting { accounts_for, is_true_to, reads_line, reads_sheet }
+import ./accounting {
+  accounts_for, has_real_parts, is_faithful, is_true_to, names_moves, reads_line, reads_sheet,
+}
 import ./alignment { Step }
 import ./cell { Cell, blank }
 import ./line_report { LineReport, Slip, total_cost }
@@ -23,7 +25,8 @@ data Account {
 // `placed`, in which only whole lines have moved.
 pub fn rejoin(wanted: [List<Cell>], front: Sheet, placed: [LineReport]) -> List<LineReport>? {
   proved require reads_sheet(placed, wanted, front) and placed.all(report => report.is_whole())
-  claim if result is some(reports) { accounts_for(reports, wanted, front) }
+  proved require names_moves(placed, wanted)
+  claim if result is some(reports) { is_faithful(reports, wanted, front) }
 
   start = Account { punched: proof_only(front), mended: front, reports: placed }
   as_placed = List.filled_by(line_count, line => wanted[start.index_on(line)])
@@ -31,7 +34,7 @@ pub fn rejoin(wanted: [List<Cell>], front: Sheet, placed: [LineReport]) -> List<
 
   // A line may have moved and then split, or only seem to have moved because most of it slipped.
   for layout in Set.of([wanted.list(), as_placed]) {
-    invariant every reports in found { accounts_for(reports, wanted, front) }
+    invariant every reports in found { is_faithful(reports, wanted, front) }
 
     from_top = start.improved(wanted, layout, neighbors())
     if from_top.splits.is_empty() { continue }
@@ -92,12 +95,15 @@ fn Account.with_split(self, wanted: [List<Cell>], added: Split) -> Account? {
 
   for done, split in next.splits {
     invariant reads_sheet(next.reports, wanted, next.mended)
+    invariant names_moves(next.reports, wanted)
     invariant every report in next.reports { names_splits(report, next.splits[..done]) }
     invariant every earlier in next.splits[..done] { earlier.is_home_on(next.mended) }
 
+    spec before = next.reports
     edit report = next.reports[next.index_on(split.home)]
     if not split.is_recognizable(report) { return none }
     report.slips.push(:split(split.onto, split.indexes))
+    prove accounting.drifts(next.reports, wanted) == accounting.drifts(before, wanted)
   }
 
   proof one_more_split(@punched, @splits, @mended, added, next.mended)
@@ -174,6 +180,10 @@ fn Split.is_recognizable(self, report: LineReport) -> Bool {
   proved require report.found().size == cells_per_line
   claim if result {
     every index in @indexes { report.cell_at(index) != blank }
+  }
+
+  claim if result {
+    any index in @indexes { report.is_right_at(index) }
   }
 
   var found = report.alignment.steps.filter(step => step.found() is not none)

@@ -73,7 +73,8 @@ spec fn keeps_column(punched: Sheet, splits: [Split], mended: Sheet, index: Cell
 spec fn is_mended(punched: Sheet, splits: [Split], mended: Sheet) -> Bool {
   (every index in 0..cells_per_line { keeps_column(punched, splits, mended, index) })
     and every split in splits {
-      split.is_home_on(mended)
+      are_adjacent(split.home, split.onto)
+        and split.is_home_on(mended)
         and every index in split.indexes { origin(splits, split.home, index) == split.onto }
     }
 }
@@ -84,13 +85,17 @@ spec fn names_splits(report: LineReport, splits: [Split]) -> Bool {
     split.home != report.line or report.slips.has(:split(split.onto, split.indexes))
   })
     and every slip in report.slips {
-      if slip is :split(onto, indexes) { splits.has(Split { home: report.line, onto, indexes }) }
+      if slip is :split(onto, indexes) {
+        splits.has(Split { home: report.line, onto, indexes })
+          and any index in indexes { report.is_right_at(index) }
+      }
     }
 }
 
 spec fn Account.is_sound(self, wanted: [List<Cell>]) -> Bool {
   is_mended(@punched, @splits, @mended)
     and reads_sheet(@reports, wanted, @mended)
+    and names_moves(@reports, wanted)
     and every report in @reports { names_splits(report, @splits) }
 }
 
@@ -124,7 +129,7 @@ proof fn one_more_split(
 
 proof fn a_sound_account_is_true(account: Account, wanted: [List<Cell>]) {
   require account.is_sound(wanted)
-  claim accounts_for(account.reports, wanted, account.punched)
+  claim is_faithful(account.reports, wanted, account.punched)
 
   (punched, splits, mended, reports) =
     (account.punched, account.splits, account.mended, account.reports)
@@ -133,19 +138,37 @@ proof fn a_sound_account_is_true(account: Account, wanted: [List<Cell>]) {
   }
 
   prove every report in reports { is_true_to(report, punched) }
+  prove every report in reports { has_real_parts(report) }
   prove every line in 0..line_count {
     every index in 0..cells_per_line {
-      if mended.lines[line][index] != blank {
-        reports.count(report => report.has_cell(origin(splits, line, index), index)) == 1
+      if punched.lines[line][index] != blank {
+        reports.count(report => report.has_cell(line, index)) == 1
       }
     }
   } by {
+    one_report_has_the_cell(account, line, index)
+  }
+}
+
+proof fn one_report_has_the_cell(account: Account, from: LineIndex, index: CellIndex) {
+  require keeps_column(account.punched, account.splits, account.mended, index)
+  require accounting.has_each_line_once(account.reports)
+  require every report in account.reports {
+    report.line_of(index) == origin(account.splits, report.line, index)
+      and report.cell_at(index) == account.mended.lines[report.line][index]
+  }
+
+  require account.punched.lines[from][index] != blank
+  claim account.reports.count(report => report.has_cell(from, index)) == 1
+
+  (splits, mended, reports) = (account.splits, account.mended, account.reports)
+  prove every line in 0..line_count {
+    if mended.lines[line][index] != blank and origin(splits, line, index) == from {
+      reports.count(report => report.has_cell(from, index)) == 1
+    }
+  } by {
     accounting.each_line_has_a_report(reports, line)
-    count_same(
-      reports,
-      report => report.has_cell(origin(splits, line, index), index),
-      report => report.line == line,
-    )
+    count_same(reports, report => report.has_cell(from, index), report => report.line == line)
   }
 }
 
