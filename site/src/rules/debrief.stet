@@ -2,6 +2,7 @@
 import ./accounting { is_faithful, names_moves, reads_sheet }
 import ./alignment { align }
 import ./cell { Cell }
+import ./counting { errors_in, fewest_errors, fewest_in_place }
 import ./line_report { LineReport, total_cost }
 import ./placement
 import ./sheet { Sheet, line_count }
@@ -18,6 +19,9 @@ pub fn Debrief.count(self, verdict: Verdict) -> Int {
   @reports.sum(report => report.count(verdict))
 }
 
+// No line is said to have moved, run backward or partly slipped.
+pub spec fn Debrief.has_no_slips(self) -> Bool { @reports.all(report => report.slips.is_empty()) }
+
 pub fn Debrief.new(wanted: [List<Cell>], front: Sheet) -> Debrief {
   require wanted.size == line_count
   claim if has_one_skip(wanted, front) { result.error_count() == 1 and result.count(:skipped) == 1 }
@@ -28,7 +32,16 @@ pub fn Debrief.new(wanted: [List<Cell>], front: Sheet) -> Debrief {
   // Whichever search is believed, every punched cell is there once, and each slip is real.
   claim is_faithful(result.reports, wanted, front)
 
+  // Each line's cells get as few errors as they can, and a slip is never named at the cost of more.
+  claim every at, report in result.reports {
+    errors_in(report.alignment.steps) == fewest_errors(wanted[at], report.found())
+  }
+
+  claim result.error_count() <= fewest_in_place(wanted, front)
+  claim if result.has_no_slips() { result.error_count() == fewest_in_place(wanted, front) }
+
   var reports = compare_in_place(wanted, front)
+  spec in_place = reports
   proof accounting.whole_lines_account_for(reports, wanted, front)
   proof sheet_proofs.one_skip_is_the_only_error(reports, wanted, front)
   proof sheet_proofs.only_a_flawless_sheet_passes(reports, wanted, front)
@@ -39,6 +52,13 @@ pub fn Debrief.new(wanted: [List<Cell>], front: Sheet) -> Debrief {
   if split_lines.rejoin(wanted, front, placed) is some(rejoined)
       and explains_more(rejoined, reports) {
     reports = rejoined
+  }
+
+  proof counting.cheaper_has_no_more_errors(reports, in_place, wanted, front)
+  prove every at, report in reports {
+    errors_in(report.alignment.steps) == fewest_errors(wanted[at], report.found())
+  } by {
+    counting.best_has_fewest_errors(report.alignment, wanted[at], report.found())
   }
 
   Debrief { reports }
