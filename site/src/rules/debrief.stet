@@ -10,6 +10,8 @@ import ./sheet_proofs { has_one_skip, is_flawless, is_in_place }
 import ./split_lines
 import ./verdict { Verdict }
 
+part skip_proofs
+
 // There's a report for each wanted line, including those that should be blank.
 pub data Debrief { reports: List<LineReport> }
 

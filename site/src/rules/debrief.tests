@@ -35,6 +35,28 @@ test "a skip anywhere in a full line is one error" {
   expect errors("ilam\n{line}", "ilam\n{each(left_out, passed_over)}") == [:skipped]
 }
 
+test "a skip among other errors is one more, and the others keep their names" {
+  line = "fResh wateR"
+  at = each(2, 3, 4, 6, 7, 8)
+  skipped = each(
+    line[..at] + line[at + 1..],
+    line[..at] + " " + line[at..],
+    line[..at] + " " + line[at + 1..],
+  )
+  found = errors("tea\nfresh water", "tEa\n{skipped}\n\n   x")
+  expect found.sorted_by(kind => Int(kind)) == [:mirrored, :mirrored, :mirrored, :skipped, :stray]
+}
+
+test "once a line's spare window is used up, a cell that's pushed off the sheet is a skip too" {
+  expect errors("green tea a cup", "g reen tea a cup") == [:skipped]
+  expect errors("green tea a cup", "g reen t ea a cu") == [:skipped, :skipped, :skipped]
+}
+
+test "a skip can leave too little of a moved line to know it by" {
+  expect errors("tea", "\ntxa") == [:slipped, :wrong]
+  expect errors("tea", "\ntx") == [:skipped, :skipped, :skipped, :stray, :stray]
+}
+
 test "moving the guide too far is one error, however many lines follow" {
   expect errors(jars, "tea\nrice\n\n\nsalt\nflour") == [:slipped]
   expect errors(jars, "\ntea\nrice\n\nsalt\nflour") == [:slipped, :slipped]

@@ -71,3 +71,29 @@ test "wherever part of a faulty line slips, that adds one slipped row and nothin
     }
   }
 }
+
+test "a skip adds at most one error to a faulty line that has moved or runs backward" (
+  fault: Fault,
+  is_backward: Bool,
+) {
+  // These lines are long enough to be recognized with two faults.
+  wanted = Assignment("fresh water\ncough syrup", english).wanted()
+  faulty = with_fault(wanted[1], fault, Sim.below(wanted[1].size))
+  onto = 1 + Sim.below(line_count - 1)
+  for skip in [Fault.left_out, :left_blank, :passed_over] {
+    var counts = List<Int>()
+    for cells in [faulty, with_fault(faulty, skip, Sim.below(faulty.size))] {
+      var front = sheet_of([wanted[0], cells])
+      in_place = errors(wanted, front)
+      if is_backward { front.lines[1].reverse() }
+      front.lines.swap(1, onto)
+      slips = List.filled(Int(onto != 1), Verdict.slipped)
+        + List.filled(Int(is_backward), Verdict.backward)
+      found = errors(wanted, front)
+      expect found == (in_place + slips).sorted_by(kind => Int(kind))
+      counts.push(found.size)
+    }
+
+    expect counts[1] <= counts[0] + 1
+  }
+}
