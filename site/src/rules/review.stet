@@ -8,12 +8,24 @@ import ./line_report { LineReport, Slip }
 import ./sheet { LineIndex, Sheet, cells_per_line, is_blank }
 import ./verdict { Verdict }
 
+part review_proofs
+
 // A step, with the letter that it should have been. `line` and `index` are the cell of the front
 // that it's in, or for a letter that was left out, the cell that came next. `mark` is the step's
 // verdict, except that a cell that's right but landed on the line beside its own is slipped.
 pub data Comparison { step: Step, caption: Text, line: LineIndex, index: Int, mark: Verdict }
 
-pub data Finding { verdict: Verdict, text: Text }
+// A sentence that stands for `count` errors of one kind.
+pub data Finding { verdict: Verdict, text: Text, count: Int = 1 }
+
+// It's about an error, and if it stands for several then it says how many.
+spec fn Finding.says_its_count(self) -> Bool {
+  @verdict != :right and (@count == 1 or (@count > 1 and @text.starts_with("{@count} cells ")))
+}
+
+spec fn errors_listed(findings: [Finding], kind: Verdict) -> Int {
+  findings.sum(finding => if finding.verdict == kind { finding.count } else { 0 })
+}
 
 pub data LineReview {
   title: Text,
@@ -26,8 +38,23 @@ pub data LineReview {
 
 // Lines that are rightly blank are left out.
 pub fn review_lines(assigned: Assignment, front: Sheet, outcome: Debrief) -> List<LineReview> {
+  // The sentences list just as many errors of each kind as the tally has.
+  claim every kind: Verdict {
+    kind == :right or result.sum(line => errors_listed(line.findings, kind)) == outcome.count(kind)
+  }
+
+  claim every line in result { line.findings.all(finding => finding.says_its_count()) }
+
   var reviews = List<LineReview>()
   for index, report in outcome.reports {
+    invariant every kind: Verdict {
+      kind == :right
+        or reviews.sum(line => errors_listed(line.findings, kind))
+          == outcome.reports[..index].sum(it => it.count(kind))
+    }
+
+    invariant every line in reviews { line.findings.all(finding => finding.says_its_count()) }
+
     wanted: read Line? = assigned.lines.get(index)
     if wanted is none and report.error_count() == 0 { continue }
 
@@ -41,8 +68,7 @@ pub fn review_lines(assigned: Assignment, front: Sheet, outcome: Debrief) -> Lis
       line: report.line,
       slips: report.slips,
       reading: reading_of(front.lines[report.line], assigned.alphabet),
-      findings: report.slips.map(slip => explain_slip(slip, report.line))
-        + explain_cells(comparisons, assigned.alphabet),
+      findings: explain_line(report, comparisons, assigned.alphabet),
       comparisons,
     })
   }
@@ -52,9 +78,21 @@ pub fn review_lines(assigned: Assignment, front: Sheet, outcome: Debrief) -> Lis
 
 fn reading_of(cells: [Cell], letters: Alphabet) -> Text { print_of(letters.read(cells)).trim() }
 
+spec fn has_the_errors_of(comparisons: [Comparison], steps: [Step]) -> Bool {
+  every kind: Verdict {
+    kind == :right
+      or comparisons.count(it => it.step.verdict() == kind)
+        == steps.count(step => step.verdict() == kind)
+  }
+}
+
 fn compare(report: LineReport, captions: [Text]) -> List<Comparison> {
+  claim has_the_errors_of(result, report.alignment.steps)
+
   var comparisons = List<Comparison>(), wanted_so_far = 0, found_so_far = 0
-  for step in report.alignment.steps {
+  for done, step in report.alignment.steps {
+    invariant has_the_errors_of(comparisons, report.alignment.steps[..done])
+
     position = min(found_so_far, cells_per_line - 1)
     index = if report.slips.has(:backward) { cells_per_line - 1 - position } else { position }
     caption = if step.wanted() is none { "" } else { captions[wanted_so_far] }
@@ -76,6 +114,17 @@ fn compare(report: LineReport, captions: [Text]) -> List<Comparison> {
   comparisons
 }
 
+fn explain_line(report: LineReport, comparisons: [Comparison], letters: Alphabet) -> List<Finding> {
+  proved require has_the_errors_of(comparisons, report.alignment.steps)
+  claim every kind: Verdict {
+    kind == :right or errors_listed(result, kind) == report.count(kind)
+  }
+
+  claim result.all(finding => finding.says_its_count())
+
+  report.slips.map(slip => explain_slip(slip, report.line)) + explain_cells(comparisons, letters)
+}
+
 fn explain_slip(slip: Slip, line: LineIndex) -> Finding {
   text = match slip {
     :moved => "This landed on line {line + 1}. Check the guide's place, and which row you start in."
@@ -88,9 +137,20 @@ fn explain_slip(slip: Slip, line: LineIndex) -> Finding {
 
 // An unfinished line gets one sentence for all the letters that it lacks.
 fn explain_cells(comparisons: [Comparison], letters: Alphabet) -> List<Finding> {
+  claim every kind: Verdict {
+    kind == :right
+      or errors_listed(result, kind) == comparisons.count(it => it.step.verdict() == kind)
+  }
+
+  claim result.all(finding => finding.says_its_count())
+
   last_written = comparisons.find_last_where(it => (it.step.found() else blank) != blank) else -1
   unwritten = comparisons[last_written + 1..].count(it => it.step.verdict() == :skipped)
   listed = if unwritten > 1 { comparisons[..last_written + 1] } else { comparisons }
+
+  // Where nothing is written, a skip is the only error that there can be.
+  prove comparisons[last_written + 1..].all(it => it.step.verdict() is :right | :skipped)
+  prove comparisons == comparisons[..last_written + 1] + comparisons[last_written + 1..]
 
   var findings = listed
     .filter(it => it.step.verdict() != :right)
@@ -99,6 +159,7 @@ fn explain_cells(comparisons: [Comparison], letters: Alphabet) -> List<Finding> 
     findings.push(Finding {
       verdict: :skipped,
       text: "{unwritten} cells are still to be written, and each counts as skipped.",
+      count: unwritten,
     })
   }
 
@@ -128,6 +189,25 @@ fn difference(wanted: Cell, found: Cell) -> Text {
     :missing => "lacks {wanted.without(found).describe()}"
     else => "has {found.describe()} in place of {wanted.describe()}"
   }
+}
+
+const error_kinds: List<Verdict> = Verdict.all.filter(kind => kind != :right)
+
+// These are the slips that a slate invites, so they're tallied even when there are none.
+const always_tallied: List<Verdict> = [:mirrored, :slipped, :skipped, :stray]
+
+pub data TallyRow { key kind: Verdict, count: Int }
+
+pub fn tally(outcome: Debrief) -> List<TallyRow> {
+  claim every row in result { row.kind != :right and row.count == outcome.count(row.kind) }
+
+  // The rows add up to the number of errors that's written above them.
+  claim result.sum(row => row.count) == outcome.error_count()
+
+  proof kinds_add_up(outcome.reports)
+  rows = error_kinds.map(kind => TallyRow { kind, count: outcome.count(kind) })
+  prove rows.sum(row => row.count) == outcome.error_count()
+  rows.filter(row => row.count != 0 or always_tallied.has(row.kind))
 }
 
 pub fn summary(outcome: Debrief) -> Text {

@@ -8,9 +8,6 @@ import ../rules/verdict { Verdict }
 import ../screens
 import ./braille { Braille }
 
-// These are the slips that a slate invites, so they're tallied even when there are none.
-const always_tallied: List<Verdict> = [:mirrored, :slipped, :skipped, :stray]
-
 // Color alone mustn't be what tells two errors apart.
 pub table sign(kind: Verdict) -> Str {
   :right    => "✓"
@@ -35,12 +32,10 @@ pub view Results(outcome: Debrief) {
       }
     </header>
     <dl class="tally">
-      for kind in Verdict.all {
-        count = outcome.count(kind)
-        if kind == :right or (count == 0 and not always_tallied.has(kind)) { continue }
-        <div data-verdict={kind.name} class.zero={count == 0}>
-          <dt><span aria-hidden="true">"{sign(kind)} "</span>{kind.title}</dt>
-          <dd>"{count}"</dd>
+      for row in review.tally(outcome) {
+        <div data-verdict={row.kind.name} class.zero={row.count == 0}>
+          <dt><span aria-hidden="true">"{sign(row.kind)} "</span>{row.kind.title}</dt>
+          <dd>"{row.count}"</dd>
         </div>
       }
     </dl>
