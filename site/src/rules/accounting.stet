@@ -15,15 +15,17 @@ pub spec fn is_faithful(reports: [LineReport], wanted: [List<Cell>], front: Shee
 pub spec fn accounts_for(reports: [LineReport], wanted: [List<Cell>], front: Sheet) -> Bool {
   wanted.size == line_count
     and has_each_line_once(reports)
-    and (every at, report in reports {
-      is_best(report.alignment, wanted[at], report.found()) and is_true_to(report, front)
-    })
-    and every line in 0..line_count {
-      every index in 0..cells_per_line {
-        front.lines[line][index] == blank
-          or reports.count(report => report.has_cell(line, index)) == 1
-      }
+    and (every at, report in reports { is_best(report.alignment, wanted[at], report.found()) })
+    and has_each_cell_once(reports, front)
+}
+
+pub spec fn has_each_cell_once(reports: [LineReport], front: Sheet) -> Bool {
+  (every report in reports { is_true_to(report, front) }) and every line in 0..line_count {
+    every index in 0..cells_per_line {
+      front.lines[line][index] == blank
+        or reports.count(report => report.has_cell(line, index)) == 1
     }
+  }
 }
 
 pub spec fn has_each_line_once(reports: [LineReport]) -> Bool {

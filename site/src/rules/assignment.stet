@@ -26,6 +26,8 @@ pub fn Line.print(self) -> Text { alphabet.print_of(@letters) }
 
 // The letter that each cell belongs to.
 pub fn Line.captions(self) -> List<Text> {
+  claim result.size == @cells().size
+
   @letters.flat_map(letter => letter.cells.map(_ => letter.print))
 }
 

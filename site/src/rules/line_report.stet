@@ -43,6 +43,8 @@ pub spec fn LineReport.is_whole(self) -> Bool {
   every slip in @slips { slip is not :split(_, _) }
 }
 
+pub spec fn LineReport.wanted(self) -> [Cell] { @alignment.steps.filter_map(step => step.wanted()) }
+
 // The cells that were aligned, in the order that they're taken to have been written.
 pub spec fn LineReport.found(self) -> [Cell] { @alignment.steps.filter_map(step => step.found()) }
 

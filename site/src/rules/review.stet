@@ -1,11 +1,12 @@
 // Sets a debrief out for the writer: each line cell by cell, and each error as a sentence.
+import ./accounting { has_each_cell_once, is_true_to }
 import ./alignment { Step }
 import ./alphabet { Alphabet, print_of }
 import ./assignment { Assignment, Line }
 import ./cell { Cell, blank }
 import ./debrief { Debrief }
 import ./line_report { LineReport, Slip }
-import ./sheet { LineIndex, Sheet, cells_per_line, is_blank }
+import ./sheet { CellIndex, LineIndex, Sheet, cells_per_line, is_blank, line_count }
 import ./verdict { Verdict }
 
 part review_proofs
@@ -14,6 +15,25 @@ part review_proofs
 // that it's in, or for a letter that was left out, the cell that came next. `mark` is the step's
 // verdict, except that a cell that's right but landed on the line beside its own is slipped.
 pub data Comparison { step: Step, caption: Text, line: LineIndex, index: Int, mark: Verdict }
+
+spec fn Comparison.has_dots_at(self, line: LineIndex, index: CellIndex) -> Bool {
+  @line == line and @index == index and (@step.found() else blank) != blank
+}
+
+// Any dots that it shows as found are on the sheet, just where it's marked.
+spec fn Comparison.is_on(self, front: Sheet) -> Bool {
+  found = @step.found() else blank
+  0 <= @index < cells_per_line and (found == blank or found == front.lines[@line][@index])
+}
+
+// It shows its own fault if it has one. Otherwise it's ticked, unless it's off the line `home`.
+spec fn Comparison.is_fairly_marked(self, home: LineIndex) -> Bool {
+  if @step is :paired(wanted, found) and wanted == found {
+    @mark == if @line == home { Verdict.right } else { Verdict.slipped }
+  } else {
+    @mark != :right and @mark == @step.verdict()
+  }
+}
 
 // A sentence that stands for `count` errors of one kind.
 pub data Finding { verdict: Verdict, text: Text, count: Int = 1 }
@@ -36,6 +56,55 @@ pub data LineReview {
   findings: List<Finding>,
 }
 
+// The sentences and the marks tell of the same errors.
+spec fn LineReview.is_consistent(self) -> Bool {
+  @findings.all(finding => finding.says_its_count())
+    and @comparisons.all(it => it.is_fairly_marked(@line))
+    and every kind: Verdict {
+      kind == :right
+        or errors_listed(@findings, kind)
+          == @slips.count(slip => slip.verdict() == kind)
+            + @comparisons.count(it => it.step.verdict() == kind)
+    }
+}
+
+spec fn LineReview.is_on(self, front: Sheet) -> Bool { @comparisons.all(it => it.is_on(front)) }
+
+spec fn LineReview.asks_for(self, line: Line) -> Bool {
+  asked(@comparisons) == line.cells() and captions_of(@comparisons) == line.captions()
+}
+
+spec fn asked(comparisons: [Comparison]) -> [Cell] {
+  comparisons.filter_map(it => it.step.wanted())
+}
+
+spec fn captions_of(comparisons: [Comparison]) -> [Text] {
+  comparisons.filter(it => it.step.wanted() is not none).map(it => it.caption)
+}
+
+// This is true of every debrief that the page makes, as `every_debrief_is_of_its_sheet` proves.
+spec fn is_debrief_of(outcome: Debrief, assigned: Assignment, front: Sheet) -> Bool {
+  outcome.reports.size == line_count
+    and has_each_cell_once(outcome.reports, front)
+    and every at, report in outcome.reports {
+      if at < assigned.lines.size {
+        report.wanted() == assigned.lines[at].cells()
+      } else {
+        report.wanted().is_empty()
+      }
+    }
+}
+
+pub proof fn every_debrief_is_of_its_sheet(assigned: Assignment, front: Sheet) {
+  claim if assigned.wanted() returns wanted and Debrief(wanted, front) returns outcome {
+    is_debrief_of(outcome, assigned, front)
+  }
+}
+
+spec fn times_compared(reviews: [LineReview], line: LineIndex, index: CellIndex) -> Int {
+  reviews.sum(reviewed => reviewed.comparisons.count(it => it.has_dots_at(line, index)))
+}
+
 // Lines that are rightly blank are left out.
 pub fn review_lines(assigned: Assignment, front: Sheet, outcome: Debrief) -> List<LineReview> {
   // The sentences list just as many errors of each kind as the tally has.
@@ -43,56 +112,101 @@ pub fn review_lines(assigned: Assignment, front: Sheet, outcome: Debrief) -> Lis
     kind == :right or result.sum(line => errors_listed(line.findings, kind)) == outcome.count(kind)
   }
 
-  claim every line in result { line.findings.all(finding => finding.says_its_count()) }
+  claim every line in result { line.is_consistent() }
+
+  // Each punched cell is compared just once, and is marked where it is.
+  claim if is_debrief_of(outcome, assigned, front) {
+    result.all(line => line.is_on(front)) and every line in 0..line_count {
+      every index in 0..cells_per_line {
+        front.lines[line][index] == blank or times_compared(result, line, index) == 1
+      }
+    }
+  }
+
+  // The label's lines come first, each with all of its cells in order, under their letters.
+  claim if is_debrief_of(outcome, assigned, front) {
+    result.size >= assigned.lines.size
+      and every at, line in assigned.lines { result[at].asks_for(line) }
+  }
 
   var reviews = List<LineReview>()
   for index, report in outcome.reports {
-    invariant every kind: Verdict {
-      kind == :right
-        or reviews.sum(line => errors_listed(line.findings, kind))
-          == outcome.reports[..index].sum(it => it.count(kind))
+    invariant have_the_errors_of(reviews, outcome.reports[..index])
+    invariant every line in reviews { line.is_consistent() }
+    invariant if is_debrief_of(outcome, assigned, front) {
+      reviews.all(line => line.is_on(front))
+        and have_the_cells_of(reviews, outcome.reports[..index])
     }
 
-    invariant every line in reviews { line.findings.all(finding => finding.says_its_count()) }
+    invariant reviews.size >= min(index, assigned.lines.size) and reviews.size <= index
+    invariant if is_debrief_of(outcome, assigned, front) {
+      every at in 0..min(index, assigned.lines.size) { reviews[at].asks_for(assigned.lines[at]) }
+    }
 
     wanted: read Line? = assigned.lines.get(index)
+    proof unwanted_dots_are_errors(report)
     if wanted is none and report.error_count() == 0 { continue }
 
-    comparisons = compare(report, wanted?.captions() else [])
-    reviews.push(LineReview {
-      title: if wanted is some(line) {
-        "Line {index + 1}: {line.print()}"
-      } else {
-        "Line {report.line + 1} of the sheet"
-      },
-      line: report.line,
-      slips: report.slips,
-      reading: reading_of(front.lines[report.line], assigned.alphabet),
-      findings: explain_line(report, comparisons, assigned.alphabet),
-      comparisons,
-    })
+    title = if wanted is some(line) {
+      "Line {index + 1}: {line.print()}"
+    } else {
+      "Line {report.line + 1} of the sheet"
+    }
+
+    reviews.push(review_line(title, report, wanted?.captions() else [], front, assigned.alphabet))
   }
 
   reviews
 }
 
-fn reading_of(cells: [Cell], letters: Alphabet) -> Text { print_of(letters.read(cells)).trim() }
+fn review_line(
+  title: Text,
+  report: LineReport,
+  captions: [Text],
+  front: Sheet,
+  letters: Alphabet,
+) -> LineReview {
+  claim result.is_consistent() and have_the_errors_of([result], [report])
+  claim if is_true_to(report, front) {
+    result.is_on(front) and have_the_cells_of([result], [report])
+  }
 
-spec fn has_the_errors_of(comparisons: [Comparison], steps: [Step]) -> Bool {
-  every kind: Verdict {
-    kind == :right
-      or comparisons.count(it => it.step.verdict() == kind)
-        == steps.count(step => step.verdict() == kind)
+  claim asked(result.comparisons) == report.wanted()
+  claim if captions.size == report.wanted().size { captions_of(result.comparisons) == captions }
+
+  comparisons = compare(report, captions)
+  LineReview {
+    title,
+    line: report.line,
+    slips: report.slips,
+    reading: reading_of(front.lines[report.line], letters),
+    findings: explain_line(report, comparisons, letters),
+    comparisons,
   }
 }
 
+fn reading_of(cells: [Cell], letters: Alphabet) -> Text { print_of(letters.read(cells)).trim() }
+
 fn compare(report: LineReport, captions: [Text]) -> List<Comparison> {
   claim has_the_errors_of(result, report.alignment.steps)
+  claim result.all(it => it.is_fairly_marked(report.line))
+  claim asked(result) == report.wanted()
+  claim if captions.size == report.wanted().size { captions_of(result) == captions }
+  claim if report.found().size == cells_per_line { places_cells(result, report, cells_per_line) }
 
   var comparisons = List<Comparison>(), wanted_so_far = 0, found_so_far = 0
   for done, step in report.alignment.steps {
     invariant has_the_errors_of(comparisons, report.alignment.steps[..done])
+    invariant comparisons.all(it => it.is_fairly_marked(report.line))
+    invariant asked(comparisons) == report.alignment.steps[..done].filter_map(it => it.wanted())
+    invariant wanted_so_far == asked(comparisons).size and wanted_so_far <= captions.size
+    invariant captions_of(comparisons) == captions[..wanted_so_far]
+    invariant found_so_far == report.alignment.steps[..done].filter_map(it => it.found()).size
+    invariant if report.found().size == cells_per_line {
+      places_cells(comparisons, report, found_so_far)
+    }
 
+    prove if step.found() is some(found) { report.found().get(found_so_far) == found }
     position = min(found_so_far, cells_per_line - 1)
     index = if report.slips.has(:backward) { cells_per_line - 1 - position } else { position }
     caption = if step.wanted() is none { "" } else { captions[wanted_so_far] }
