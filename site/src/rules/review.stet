@@ -12,9 +12,17 @@ import ./verdict { Verdict }
 part review_proofs
 
 // A step, with the letter that it should have been. `line` and `index` are the cell of the front
-// that it's in, or for a letter that was left out, the cell that came next. `mark` is the step's
-// verdict, except that a cell that's right but landed on the line beside its own is slipped.
-pub data Comparison { step: Step, caption: Text, line: LineIndex, index: Int, mark: Verdict }
+// that it's in. For a letter that was left out, they're the cell that came next, or the last one if
+// `is_past_edge`. `mark` is the step's verdict, except that a cell that's right but landed on the
+// line beside its own is slipped.
+pub data Comparison {
+  step: Step,
+  caption: Text,
+  line: LineIndex,
+  index: Int,
+  is_past_edge: Bool,
+  mark: Verdict,
+}
 
 spec fn Comparison.has_dots_at(self, line: LineIndex, index: CellIndex) -> Bool {
   @line == line and @index == index and (@step.found() else blank) != blank
@@ -218,7 +226,8 @@ fn compare(report: LineReport, captions: [Text]) -> List<Comparison> {
     }
 
     if step != :margin(blank) {
-      comparisons.push(Comparison { step, caption, line, index, mark })
+      is_past_edge = found_so_far == cells_per_line
+      comparisons.push(Comparison { step, caption, line, index, is_past_edge, mark })
     }
 
     if step.wanted() is not none { wanted_so_far += 1 }
@@ -284,6 +293,8 @@ fn explain(comparison: Comparison, letters: Alphabet) -> Text {
   place = "Cell {comparison.index + 1}"
   name = if comparison.caption == " " { "the space" } else { "“{comparison.caption}”" }
   match comparison.step {
+    :left_out(_) if comparison.is_past_edge =>
+      "Past cell {comparison.index + 1}, {name} was left out."
     :left_out(_) => "At cell {comparison.index + 1}, {name} was left out."
     :inserted(found) if found == blank => "{place} was passed over, which leaves a gap."
     :inserted(found) | :margin(found) =>

@@ -34,6 +34,13 @@ test "cells are numbered by where they are on the sheet" {
   ]
 }
 
+test "a letter that's left out at the sheet's edge is placed before or past the last cell" {
+  line = "green tea a cup"
+  expect findings(line, "  green tea a cp")[2] == "At cell 16, “u” was left out."
+  expect findings(line, "  green tea a cu")[2] == "Past cell 16, “p” was left out."
+  expect findings(line, "uc a aet neerg")[3] == "Past cell 1, “p” was left out."
+}
+
 test "a slipped row says where it landed" {
   expect findings("salt", "\n\nsalt")[0].starts_with("This landed on line 3.")
   expect findings("salt", "sa\n  lt") == ["2 cells landed on line 2, starting at cell 3."]

@@ -34,7 +34,8 @@ view Marks() {
       kind = comparison.mark
       (x, y) = (cell_x(comparison.index), cell_y(comparison.line))
       if comparison.step is :left_out(_) {
-        <path class="mark" data-verdict={kind.name} d="M{x + to_gap} {y - 28}v60l-7 12m7 -12l7 12"/>
+        gap = if comparison.is_past_edge { x - to_gap } else { x + to_gap }
+        <path class="mark" data-verdict={kind.name} d="M{gap} {y - 28}v60l-7 12m7 -12l7 12"/>
       } else if kind != :right {
         <rect
           class="mark"

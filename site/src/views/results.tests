@@ -142,6 +142,20 @@ test "the caret for a letter that's left out goes before the next cell, even if 
   expect (tab.attribute(css("path.mark"), "d") else "").starts_with("M168 280v")
 }
 
+test "the caret for a letter that was pushed off the sheet goes after the last cell" {
+  tab = open_tab("/")
+  tab.click("Labels")
+  tab.type("New label", "abcdefghijklmno")
+  tab.click("Add label")
+  tab.click("Write Label 1")
+  punch(tab, "_ _ 1 12 14 145 15 124 1245 125 24 245 13 123 134 1345")
+  tab.press("t")
+
+  // The middle of cell 16 is at 870.
+  expect (tab.attribute(css("path.mark"), "d") else "").starts_with("M896 28v")
+  expect tab.texts(css(".findings li"))[2] == "Skipped cell. Past cell 16, “o” was left out."
+}
+
 test "whichever cells slip, a cell is ticked if it's right and in place, or else boxed where it is" {
   // The a is always right and always slips, so that the part isn't a scribble.
   lines = [each(3, 4), 4, 3, each(3, 4)]
