@@ -37,6 +37,12 @@ pub type Assignment { pub readonly lines: List<Line>, pub readonly alphabet: Alp
 
 // Keeps the label's own line breaks, apart from empty lines, and adds others between words.
 pub fn Assignment.new(label: Str, letters: Alphabet) -> Assignment fails Misfit {
+  spec wrapped = label.lines().flat_map(paragraph => wrap(paragraph, letters) catch _ { [] })
+  claim if succeeds { result.lines == wrapped and result.alphabet == letters }
+  claim succeeds
+    == ((every paragraph in label.lines() { wrap(paragraph, letters) succeeds })
+      and 1 <= wrapped.size <= line_count)
+
   var lines = List<Line>()
   for paragraph in label.lines() { lines.append(wrap(paragraph, letters)) }
   if lines.is_empty() { fail Misfit.empty }
@@ -44,13 +50,51 @@ pub fn Assignment.new(label: Str, letters: Alphabet) -> Assignment fails Misfit 
   Assignment { lines, alphabet: letters }
 }
 
+// The words that are on each line, as they're spelled.
+spec data Wrapping { rows: List<List<List<Letter>>> = [] }
+
+// It has these words, each once, whole and in order.
+spec fn Wrapping.spells(self, words: [Str], letters: Alphabet) -> Bool {
+  spelled = @rows.flat_map(row => row)
+  spelled.size == words.size
+    and every at, word in words { letters.spells(spelled[at], alphabet.normalize(word)) }
+}
+
+// Each line has its words with one space between them, and ends only if the next word won't fit.
+spec fn Wrapping.fills(self, lines: [Line]) -> Bool {
+  @rows.size == lines.size and every at, row in @rows {
+    not row.is_empty()
+      and lines[at].letters + [space] == row.flat_map(word => word + [space])
+      and (at == 0 or width(lines[at - 1].letters) + 1 + width(row[0]) >= cells_per_line)
+  }
+}
+
+spec fn width(letters: [Letter]) -> Int { letters.flat_map(letter => letter.cells).size }
+
+spec fn can_be_written(word: Str, letters: Alphabet) -> Bool {
+  spelled = letters.spell(word) catch _ { return false }
+  width(spelled) < cells_per_line
+}
+
 fn wrap(paragraph: Str, letters: Alphabet) -> List<Line> fails Misfit {
   claim if succeeds {
     every line in result { line.cells().size <= longest_line }
   }
 
+  spec words = unicode.words(alphabet.normalize(paragraph))
+  claim if succeeds {
+    any wrapping: Wrapping { wrapping.spells(words, letters) and wrapping.fills(result) }
+  }
+
+  claim succeeds == words.all(word => can_be_written(word, letters))
+
   var lines = List<Line>()
-  for print in unicode.words(alphabet.normalize(paragraph)) {
+  spec var so_far = Wrapping {}
+  for done, print in unicode.words(alphabet.normalize(paragraph)) {
+    invariant so_far.spells(words[..done], letters)
+    invariant so_far.fills(lines)
+    invariant words[..done].all(word => can_be_written(word, letters))
+
     spelled = letters.spell(print) catch unknown { fail Misfit.unknown_letter(unknown.print) }
     word = Line { letters: spelled }
     if word.cells().size > longest_line { fail Misfit.long_word(print) }
@@ -58,7 +102,11 @@ fn wrap(paragraph: Str, letters: Alphabet) -> List<Line> fails Misfit {
     joined = lines.last().map(last => Line { letters: last.letters + [space] + word.letters })
     if joined is some(line) and line.cells().size <= longest_line {
       lines[lines.size - 1] = line
+      spec so_far = Wrapping {
+        rows: so_far.rows[..lines.size - 1] + [so_far.rows[lines.size - 1] + [word.letters]],
+      }
     } else {
+      spec so_far = Wrapping { rows: so_far.rows + [[word.letters]] }
       lines.push(word)
     }
   }

@@ -26,3 +26,23 @@ test "a letter of two cells takes two windows" {
   expect Assignment("a1", letters).lines[0].captions() == ["a", "1", "1"]
   expect Assignment("11111111", letters) fails Misfit.long_word(_)
 }
+
+// The claims take `normalize` and the splitting into words as given, so this tries those.
+type Gap = space | tab | no_break | new_line | windows_line
+data Typed { is_capital: Bool, has_joiner: Bool, is_accented: Bool, gaps: List<Gap> }
+type Keystrokes = List<Typed> where 1 <= it.size <= line_count
+
+test "a label has the same words, however it was typed" (keystrokes: Keystrokes) {
+  var typed = "", plain = ""
+  for it in keystrokes {
+    typed.add(if it.is_capital { "E" } else { "e" })
+    if it.has_joiner { typed.add("\u{200d}") }
+    if it.is_accented { typed.add("\u{0301}") }
+    plain.add(if it.is_accented { "é" } else { "e" })
+    for gap in it.gaps { typed.add([" ", "\t", "\u{00a0}", "\n", "\r\n"][Int(gap)]) }
+    if not it.gaps.is_empty() { plain.add(" ") }
+  }
+
+  assigned = Assignment(typed, letter_table.parse("e = 15\né = 123456").alphabet)
+  expect assigned.lines.map(line => line.print()).join(" ") == plain.trim()
+}
