@@ -1,5 +1,5 @@
-import test_tabs { css, open_tab }
-import ./page_helpers { center, press_keys }
+import test_tabs { BrowserTab, css, open_tab }
+import ./page_helpers { center, click_dot, press_keys }
 
 with test_tabs
 
@@ -13,6 +13,40 @@ test "tracing shows the guide's two lines mirrored, from right to left" {
   tab.press("g")
   expect tab.texts(css(".prompt")).join("") == "tlas"
   expect tab.texts(css(".label-lines [aria-current=true]")) == ["salt"]
+}
+
+// Clicks each notch of the guide that has a ring drawn on it, and returns how many there were.
+fn click_rings(tab: BrowserTab) -> Int {
+  var clicked = 0
+  for row in 1..=2 {
+    for cell in 1..=16 {
+      window = "[data-row='{row}'][data-cell='{cell}']"
+      if tab.count(css("{window} .ring")) == 0 { continue }
+      for dot in 1..=6 {
+        (x, y) = center(tab, "{window} [data-dot='{dot}']").cut(',')
+        if tab.count(css(".ring[cx='{x}'][cy='{y else ""}']")) == 0 { continue }
+        click_dot(tab, row, cell, dot)
+        clicked += 1
+      }
+    }
+  }
+
+  clicked
+}
+
+test "clicking just the rings that are drawn gives a clean label, at every stop of the guide" {
+  tab = open_tab("/")
+  tab.click("Labels")
+  tab.type("New label", "a cab a bad ace\nw\nx\ni\nu\nh")
+  tab.click("Add label")
+  tab.click("Write Label 1")
+  for rings in [18 + 4, 4 + 2, 3 + 3] {
+    expect tab.count(css(".ring")) == rings and click_rings(tab) == rings
+    tab.press("g")
+  }
+
+  tab.press("t")
+  expect tab.texts(css(".results h2")) == ["A clean label"]
 }
 
 test "the harder hints show the reader's cells, and then none" {

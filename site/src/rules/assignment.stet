@@ -4,6 +4,8 @@ import ./alphabet { Alphabet, Letter, UnknownLetter, cells_of, space }
 import ./cell { Cell }
 import ./sheet { CellIndex, LineIndex, cells_per_line, line_count, opposite }
 
+part tracing_proofs
+
 // Each line leaves a window spare, so that skipping one can't push a letter off the sheet.
 pub const longest_line = cells_per_line - 1
 
@@ -116,6 +118,10 @@ fn wrap(paragraph: Str, letters: Alphabet) -> List<Line> fails Misfit {
 
 // The cells that each line of the sheet should have, from the reader's side.
 pub fn Assignment.wanted(self) -> List<List<Cell>> {
+  claim result.size == line_count and every at, cells in result {
+    if at < @lines.size { cells == @lines[at].cells() } else { cells.is_empty() }
+  }
+
   List.filled_by(line_count, index => @lines.get(index)?.cells() else [])
 }
 
@@ -123,6 +129,9 @@ pub fn Assignment.wanted(self) -> List<List<Cell>> {
 pub data Target { caption: Text, from_back: Cell }
 
 pub fn Assignment.target(self, line: LineIndex, window: CellIndex) -> Target? {
+  claim never panics
+  claim (result is none) == (line >= @lines.size or opposite(window) >= @lines[line].cells().size)
+
   assigned = try @lines.get(line)
   (cells, index) = (assigned.cells(), opposite(window))
   if index >= cells.size { return none }

@@ -101,7 +101,11 @@ pub fn Cell.parse(numbers: Str) -> Cell? {
   cell
 }
 
-pub fn Cell.dots(self) -> List<Spot> { spots.filter(spot => @has(spot)) }
+pub fn Cell.dots(self) -> List<Spot> {
+  claim every spot: Spot { result.has(spot) == @has(spot) }
+
+  spots.filter(spot => @has(spot))
+}
 
 // Names the dots as a reader would, as in "dots 1-2-5".
 pub fn Cell.describe(self) -> Text {
