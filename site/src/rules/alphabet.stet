@@ -28,7 +28,11 @@ pub fn normalize(text: Str) -> Text {
 
 pub fn cells_of(letters: [Letter]) -> List<Cell> { letters.flat_map(letter => letter.cells) }
 
-pub fn print_of(letters: [Letter]) -> Text { letters.map(letter => letter.print).join("") }
+pub fn print_of(letters: [Letter]) -> Text {
+  claim result == printed(letters)
+
+  letters.map(letter => letter.print).join("")
+}
 
 pub spec fn printed(letters: [Letter]) -> [u8] { letters.flat_map(letter => letter.print.bytes) }
 

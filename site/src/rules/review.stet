@@ -1,7 +1,7 @@
 // Sets a debrief out for the writer: each line cell by cell, and each error as a sentence.
 import ./accounting { has_each_cell_once, is_true_to }
 import ./alignment { Step }
-import ./alphabet { Alphabet, print_of }
+import ./alphabet { Alphabet, print_of, printed }
 import ./assignment { Assignment, Line }
 import ./cell { Cell, blank }
 import ./debrief { Debrief }
@@ -336,12 +336,26 @@ pub fn tally(outcome: Debrief) -> List<TallyRow> {
 }
 
 pub fn summary(outcome: Debrief) -> Text {
+  spec count = outcome.error_count()
+  claim (result == "A clean label") == (count == 0)
+  claim if count > 0 { result.starts_with(decimal_with_commas(count) + " error") }
+
   errors = outcome.error_count()
   if errors == 0 { "A clean label" } else { errors.with_noun("error", "errors") }
 }
 
 // What's on the sheet from top to bottom, and how it did.
 pub fn announcement(outcome: Debrief, front: Sheet, letters: Alphabet) -> Text {
+  // It reads out every line that has a dot, once and in order, by the table and not by the label.
+  spec quotes = front.lines
+    .filter(cells => cells.any(cell => cell != blank))
+    .map(cells => "“".bytes + printed(letters.read(cells)).trim() + "”".bytes)
+  claim if quotes.is_empty() {
+    result == "A reader finds nothing. {summary(outcome)}."
+  } else {
+    result.bytes == "A reader finds ".bytes + quotes.join(", ") + ". {summary(outcome)}.".bytes
+  }
+
   written = front.lines.filter(cells => not is_blank(cells))
   reading = if written.is_empty() {
     "nothing"
