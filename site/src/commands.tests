@@ -49,6 +49,13 @@ test "every other action has a key, and says what it did" {
   }
 }
 
+test "any move has a key, apart from a jump to a window, which the arrows stand in for" (
+  move: Move,
+) {
+  keyed = (dots_by_place + steering + tools).map(command => command.id)
+  expect move is :place(_, _) or keyed.has(:move(move))
+}
+
 test "nothing is written or undone while the sheet is face up" {
   tab = open_tab("/")
   press_keys(tab, "1 t {each("2", "backspace", "ctrl+z", "g")}")
