@@ -24,3 +24,11 @@ test "a shape is lowered only if all of it stays in the cell" {
   expect dots("145").lowered() == dots("256")
   expect dots(each("13", "16")).lowered() is none
 }
+
+test "any cell is described by just its own dots" {
+  bits = each(1..64)
+  numbers =
+    [1, 2, 3, 4, 5, 6].filter(number => (bits >> (number - 1)) % 2 == 1).map(number => "{number}")
+  expect dots(numbers.join("")) == Cell { bits: u8(bits) }
+  expect Cell { bits: u8(bits) }.describe().cut(' ').1 == numbers.join("-")
+}

@@ -34,6 +34,25 @@ test "each bad line is reported by its number, and adds no letter" {
   ]
 }
 
+data Entry { first: Cell, more: List<Cell>, is_shared: Bool, is_spaced: Bool }
+
+fn numbers_of(written: Cell) -> Text { written.dots().map(spot => "{spot.number()}").join("") }
+
+test "any table that's written out is read as the same letters" (entries: List<Entry>) {
+  var text = "", letters = List<Letter>()
+  for index, entry in entries {
+    // A table has no way to write a blank cell.
+    written = ([entry.first] + entry.more).filter(it => it != cell.blank)
+    if written.is_empty() { continue }
+    prints: List<Text> = if entry.is_shared { ["क{index}", "k{index}"] } else { ["क{index}"] }
+    equals = if entry.is_spaced { " = " } else { "=" }
+    text.add("{prints.join(" ")}{equals}{written.map(numbers_of).join(" ")}\n")
+    letters.append(prints.map(print => Letter { print, cells: written }))
+  }
+
+  expect parse(text) == LetterTable { alphabet: Alphabet { letters } }
+}
+
 test "any text can be tried as a table" (text: Text) {
   expect parse(text).problems.size <= text.lines().size
 }

@@ -116,6 +116,18 @@ test "every line that has dots is read out, once and from top to bottom" (mishap
   expect quoted == rows.filter(row => not row.is_blank()).map(row => Text(row.trim()))
 }
 
+// The claims say nothing of a call that panics, and a random sheet seldom has a slip to find.
+test "a sheet with slipped, backward and scribbled lines always gets its review" (
+  mishaps: List<Mishap>,
+  backward: List<LineIndex>,
+) {
+  var front = written(spoiled(mishaps).join("\n"))
+  for line in backward { front.lines[line].reverse() }
+  compared = reviewed(tea_label, front).flat_map(line => line.comparisons)
+  expect compared.count(it => (it.step.found() else blank) != blank)
+    == front.lines.sum(cells => cells.count(cell => cell != blank))
+}
+
 test "the description ends with how the sheet did" {
   twins = "fire door\nwide jar\nfresh"
   expect announced("{twins} water", written("{twins}\n      water"))
