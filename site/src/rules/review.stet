@@ -271,13 +271,15 @@ fn explain_cells(comparisons: [Comparison], letters: Alphabet) -> List<Finding> 
   unwritten = comparisons[last_written + 1..].count(it => it.step.verdict() == :skipped)
   listed = if unwritten > 1 { comparisons[..last_written + 1] } else { comparisons }
 
-  // Where nothing is written, a skip is the only error that there can be.
-  prove comparisons[last_written + 1..].all(it => it.step.verdict() is :right | :skipped)
-  prove comparisons == comparisons[..last_written + 1] + comparisons[last_written + 1..]
+  proof unwritten_errors_are_skips(comparisons, last_written + 1)
 
   var findings = listed
     .filter(it => it.step.verdict() != :right)
     .map(it => Finding { verdict: it.step.verdict(), text: explain(it, letters) })
+  prove every kind: Verdict {
+    kind == :right or errors_listed(findings, kind) == listed.count(it => it.step.verdict() == kind)
+  }
+
   if unwritten > 1 {
     findings.push(Finding {
       verdict: :skipped,

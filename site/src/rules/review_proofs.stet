@@ -68,3 +68,21 @@ proof fn unwanted_dots_are_errors(report: LineReport) {
     report.found().all(cell => cell == blank)
   }
 }
+
+// Where nothing is written, a skip is the only error that there can be.
+proof fn unwritten_errors_are_skips(comparisons: [Comparison], from: Int) {
+  require 0 <= from <= comparisons.size
+  require comparisons[from..].all(it => (it.step.found() else blank) == blank)
+
+  spec skips = comparisons[from..].count(it => it.step.verdict() == :skipped)
+  claim every kind: Verdict {
+    kind == :right
+      or comparisons.count(it => it.step.verdict() == kind)
+        == comparisons[..from].count(it => it.step.verdict() == kind)
+          + if kind == :skipped { skips } else { 0 }
+  } by {
+    prove comparisons[from..].all(it => it.step.verdict() is :right | :skipped)
+    count_join(comparisons[..from], comparisons[from..], it => it.step.verdict() == kind)
+    count_range(comparisons[from..], it => it.step.verdict() == kind)
+  }
+}
