@@ -112,7 +112,6 @@ pub proof fn whole_lines_account_for(reports: [LineReport], wanted: [List<Cell>]
     }
   } by {
     each_line_has_a_report(reports, line)
-    count_same(reports, report => report.has_cell(line, index), report => report.line == line)
   }
 }
 

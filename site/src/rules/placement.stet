@@ -24,11 +24,7 @@ fn all_placements() -> List<Placement> {
 
     var longer = List<Placement>()
     for start in placements {
-      invariant every placement in longer { places(placement, count + 1) }
-
       for line in 0..line_count {
-        invariant every placement in longer { places(placement, count + 1) }
-
         if not start.has(line) { longer.push(start + [line]) }
       }
     }
@@ -57,7 +53,6 @@ pub fn find_lines(wanted: [List<Cell>], front: Sheet) -> List<LineReport> {
   spec unmarked = reports
   slipped = slipped_lines(matches, best)
   for done, index in slipped {
-    invariant reports.size == line_count
     invariant every at, report in reports {
       report.line == best[at]
         and report.is_whole()

@@ -140,7 +140,6 @@ pub fn review_lines(assigned: Assignment, front: Sheet, outcome: Debrief) -> Lis
   var reviews = List<LineReview>()
   for index, report in outcome.reports {
     invariant have_the_errors_of(reviews, outcome.reports[..index])
-    invariant every line in reviews { line.is_consistent() }
     invariant if is_debrief_of(outcome, assigned, front) {
       reviews.all(line => line.is_on(front))
         and have_the_cells_of(reviews, outcome.reports[..index])

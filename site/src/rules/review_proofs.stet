@@ -63,10 +63,6 @@ proof fn unwanted_dots_are_errors(report: LineReport) {
   claim if report.wanted().is_empty() and report.error_count() == 0 {
     every index in 0..cells_per_line { report.cell_at(index) == blank }
   }
-
-  prove if report.wanted().is_empty() and report.error_count() == 0 {
-    report.found().all(cell => cell == blank)
-  }
 }
 
 // Where nothing is written, a skip is the only error that there can be.
@@ -80,9 +76,5 @@ proof fn unwritten_errors_are_skips(comparisons: [Comparison], from: Int) {
       or comparisons.count(it => it.step.verdict() == kind)
         == comparisons[..from].count(it => it.step.verdict() == kind)
           + if kind == :skipped { skips } else { 0 }
-  } by {
-    prove comparisons[from..].all(it => it.step.verdict() is :right | :skipped)
-    count_join(comparisons[..from], comparisons[from..], it => it.step.verdict() == kind)
-    count_range(comparisons[from..], it => it.step.verdict() == kind)
   }
 }

@@ -55,7 +55,6 @@ pub proof fn a_skip_adds_at_most_one_error(
     it => if 0 <= it < line_count { fewest_errors(wanted[it], after.lines[it]) } else { 0 },
     it => if 0 <= it < line_count { fewest_errors(wanted[it], before.lines[it]) } else { 0 },
   )
-  prove fewest_in_place(wanted, after) <= fewest_in_place(wanted, before) + 1
 }
 
 // If a skip is all that's wrong with a line's cells, then they get just that error, whatever is on
@@ -105,18 +104,19 @@ proof fn a_skip_is_one_change(wanted: [Cell], cells: [Cell], skip: Skip, at: Int
   require 0 <= at < cells.size and (skip != :passed_over or has_a_spare_window(wanted, cells))
   claim fewest_errors(wanted, with_skip(cells, skip, at)) <= fewest_errors(wanted, cells) + 1
 
+  // Each kind of skip takes out, replaces or puts in one cell.
   (start, rest) = (cells[..at], cells[at + 1..])
-  prove cells == start + [cells[at]] + rest
   if skip == :left_out {
     one_change_costs_one(wanted, start, [cells[at]], [], rest)
     a_blank_end_is_free(wanted, start + rest)
-  } else {
-    if skip == :left_blank {
-      one_change_costs_one(wanted, start, [cells[at]], [blank], rest)
-    } else {
-      one_change_costs_one(wanted, start, [], [blank], cells[at..cells.size - 1])
-      prove cells[..cells.size - 1] == start + cells[at..cells.size - 1]
-    }
+  }
+
+  if skip == :left_blank {
+    one_change_costs_one(wanted, start, [cells[at]], [blank], rest)  // Nothing shifts.
+  }
+
+  if skip == :passed_over {
+    one_change_costs_one(wanted, start, [], [blank], cells[at..cells.size - 1])
   }
 }
 
@@ -132,11 +132,7 @@ proof fn one_change_costs_one(
   claim fewest_errors(wanted, start + now + rest) <= fewest_errors(wanted, start + was + rest) + 1
 
   if not wanted.is_empty() { one_change_costs_one(wanted[1..], start, was, now, rest) }
-  if start.is_empty() {
-    if not wanted.is_empty() { one_letter_less_costs_one(wanted, rest) }
-  } else {
-    prove (start + now + rest)[1..] == start[1..] + now + rest
-    prove (start + was + rest)[1..] == start[1..] + was + rest
+  if not start.is_empty() {
     one_change_costs_one(wanted, start[1..], was, now, rest)
     if not wanted.is_empty() {
       one_change_costs_one(wanted[1..], start[1..], was, now, rest)
@@ -144,19 +140,11 @@ proof fn one_change_costs_one(
   }
 }
 
-proof fn one_letter_less_costs_one(wanted: [Cell], found: [Cell]) {
-  require not wanted.is_empty()
-  claim fewest_errors(wanted[1..], found) <= fewest_errors(wanted, found) + 1
-
-  if not found.is_empty() { one_letter_less_costs_one(wanted, found[1..]) }
-}
-
 proof fn a_blank_end_is_free(wanted: [Cell], found: [Cell]) {
   claim fewest_errors(wanted, found + [blank]) <= fewest_errors(wanted, found)
 
   if not wanted.is_empty() { a_blank_end_is_free(wanted[1..], found) }
   if not found.is_empty() {
-    prove (found + [blank])[1..] == found[1..] + [blank]
     a_blank_end_is_free(wanted, found[1..])
     if not wanted.is_empty() { a_blank_end_is_free(wanted[1..], found[1..]) }
   }

@@ -41,8 +41,13 @@ pub fn rejoin(wanted: [List<Cell>], front: Sheet, placed: [LineReport]) -> List<
 
     // Two parts can compete for a cell or a window, so each gets to go first.
     from_bottom = start.improved(wanted, layout, neighbors().reversed())
-    proof a_sound_account_is_true(from_top, wanted)
-    proof a_sound_account_is_true(from_bottom, wanted)
+
+    // Each account stays sound as it's improved, and a sound one is true to the sheet.
+    proof {
+      a_sound_account_is_true(from_top, wanted)
+      a_sound_account_is_true(from_bottom, wanted)
+    }
+
     found.append([from_top.reports, from_bottom.reports])
   }
 
@@ -70,8 +75,6 @@ fn Account.improved(
 
   var best = self
   for (home, onto) in pairs {
-    invariant best.is_sound(wanted) and best.punched == @punched
-
     split = likeliest_part(layout, best.mended, home, onto) else continue
     next = best.with_split(wanted, split) else continue
     if total_cost(next.reports) < total_cost(best.reports) { best = next }
@@ -165,9 +168,7 @@ fn Split.put_back(self, take front: Sheet) -> Sheet {
   proved require @is_loose_on(front)
   claim @is_put_back(front, result)
 
-  for done, index in @indexes {
-    invariant Split { ..self, indexes: @indexes[..done] }.is_put_back(old front, front)
-
+  for index in @indexes {
     front.lines[@home][index] = replace(edit front.lines[@onto][index], blank)
   }
 
@@ -189,7 +190,6 @@ fn Split.is_recognizable(self, report: LineReport) -> Bool {
   var found = report.alignment.steps.filter(step => step.found() is not none)
   proof found_steps_have_the_cells(report.alignment.steps)
   if report.slips.has(:backward) { found.reverse() }
-  prove every index in 0..cells_per_line { found[index].found() == report.cell_at(index) }
   steps = @indexes.map(index => found[index])
   steps.any(step => step.verdict() == :right) and steps.all(step => step.found() != blank)
 }

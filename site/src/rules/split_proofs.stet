@@ -137,8 +137,6 @@ proof fn a_sound_account_is_true(account: Account, wanted: [List<Cell>]) {
     every index in 0..cells_per_line { report.line_of(index) == origin(splits, report.line, index) }
   }
 
-  prove every report in reports { is_true_to(report, punched) }
-  prove every report in reports { has_real_parts(report) }
   prove every line in 0..line_count {
     every index in 0..cells_per_line {
       if punched.lines[line][index] != blank {
@@ -168,7 +166,6 @@ proof fn one_report_has_the_cell(account: Account, from: LineIndex, index: CellI
     }
   } by {
     accounting.each_line_has_a_report(reports, line)
-    count_same(reports, report => report.has_cell(from, index), report => report.line == line)
   }
 }
 

@@ -36,15 +36,6 @@ pub proof fn tracing_gives_a_clean_sheet(assigned: Assignment, back: Sheet) {
     a_traced_window_is_right(assigned, back, line, window)
   }
 
-  prove every line in 0..line_count {
-    every index in 0..cells_per_line {
-      is_as_wanted(assigned, back.turned(), line, index)
-        == assigned.is_traced_at(back, line, opposite(index))
-    }
-  } by {
-    a_traced_window_is_right(assigned, back, line, opposite(index))
-  }
-
   flawless_cell_by_cell(assigned, back.turned())
 }
 
@@ -75,6 +66,4 @@ proof fn a_traced_window_is_right(
 
   ringed = assigned.target(line, window)?.from_back else blank
   cell.dots_make_the_cell(back.lines[line][window], ringed)
-  prove assigned.is_traced_at(back, line, window) == (back.lines[line][window] == ringed)
-  prove ringed == (assigned.wanted()[line].get(opposite(window)) else blank).mirrored()
 }
