@@ -83,6 +83,19 @@ test "a teacher's table is kept, and is used to trace, read and check a label" {
   expect tab.texts(css(".findings b")) == ["Mirrored cell."]
 }
 
+test "a letter of two cells is prompted in both windows, and captioned once" {
+  tab = open_tab("/")
+  enter_table(tab, "a = 1\n2 = 3456 12")
+  tab.click("Set a label with it")
+  submit_label(tab, "2a")
+  tab.click("Write Label 1")
+  expect tab.texts(css(".prompt")) == ["a", "2", "2"]
+  punch(tab, "3456 12 1")
+  tab.press("t")
+  expect tab.texts(css(".caption")) == ["2", "a"]
+  expect tab.attribute(css(".caption", text: "a"), "x") == "194"
+}
+
 test "a label waits, with its sheet, while the table lacks one of its letters" {
   tab = open_nepali_label()
   punch(tab, "126 123")

@@ -147,6 +147,18 @@ test "a scribble isn't taken for a line that slipped" {
     == (5, 5, 10)
 }
 
+test "a scribble isn't taken for a backward line, and a tie goes to reading forward" {
+  expect errors("of", "xx".pad_start(16)) == [:skipped, :skipped, :stray, :stray]
+  expect errors("a\ncup", "A{"a".pad_start(15)}\n\ncup") == [:mirrored, :stray, :slipped]
+}
+
+test "a moved line is recognized even if all of its dots are a row too low" {
+  var front = Sheet {}
+  for index, sunk in helpers.cells("23 2 2356") { front.lines[2][index] = sunk }
+  debrief = Debrief(Assignment("bag", english).wanted(), front)
+  expect (debrief.error_count(), debrief.count(:slipped)) == (4, 4)
+}
+
 test "every cell of any sheet is accounted for once" (front: Sheet) {
   wanted = Assignment(jars, english).wanted()
   reports = Debrief(wanted, front).reports

@@ -72,6 +72,11 @@ test "a line that should be blank is listed only if it has dots" {
   expect lines[1].findings[0].text == "Cell 3, with dots 1-2, isn't part of the label."
 }
 
+test "a moved line keeps its number in the label, and strays have theirs on the sheet" {
+  expect reviewed("tea", written("     x\n\ntea")).map(line => "{line.title} | {line.reading}")
+    == ["Line 1: tea | tea", "Line 1 of the sheet | x"]
+}
+
 test "any sheet gets a finding for each kind of error that's counted" (front: Sheet) {
   assigned = Assignment("green tea a cup\nilam", english)
   outcome = Debrief(assigned.wanted(), front)

@@ -156,6 +156,14 @@ test "the caret for a letter that was pushed off the sheet goes after the last c
   expect tab.texts(css(".findings li"))[2] == "Skipped cell. Past cell 16, “o” was left out."
 }
 
+test "on a backward line, the caret is still between the letter's neighbors" {
+  tab = open_tab("/")
+  punch(tab, "{"_ ".repeat(14)}1 2345")
+  tab.press("t")
+  expect tab.texts(css(".tally [data-verdict=backward] dd")) == ["1"]
+  expect (tab.attribute(css("path.mark"), "d") else "").starts_with("M844 28v")
+}
+
 test "whichever cells slip, a cell is ticked if it's right and in place, or else boxed where it is" {
   // The a is always right and always slips, so that the part isn't a scribble.
   lines = [each(3, 4), 4, 3, each(3, 4)]
