@@ -147,9 +147,14 @@ test "a scribble isn't taken for a line that slipped" {
     == (5, 5, 10)
 }
 
-test "a scribble isn't taken for a backward line, and a tie goes to reading forward" {
+test "a scribble isn't taken for a backward line, even if half of it fits" {
   expect errors("of", "xx".pad_start(16)) == [:skipped, :skipped, :stray, :stray]
   expect errors("a\ncup", "A{"a".pad_start(15)}\n\ncup") == [:mirrored, :stray, :slipped]
+}
+
+test "a line that reads as well either way is taken to run forward" {
+  row = "a".repeat(15)
+  expect errors("{row}\ncup", " {row}\n\ncup") == [:skipped, :slipped]
 }
 
 test "a moved line is recognized even if all of its dots are a row too low" {
