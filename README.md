@@ -27,10 +27,12 @@ A web page for learning to write braille with a slate and stylus. You punch a la
 The brief names four kinds without defining them, so these definitions are ours. Each case is one error.
 
 - **Mirrored cell:** its two columns are swapped.
-- **Slipped row:** a cell's dots are a row too high or too low, or a line or part of one is on the wrong line of the sheet. Lines that follow a slipped one at the right distance aren't counted again.
+- **Slipped row:** a cell's dots, or all of those that are out of place, are a row too high or too low. Or a line or part of one is on the wrong line of the sheet. Lines that follow a slipped one at the right distance aren't counted again.
 - **Skipped cell:** a letter or a space is left out, a letter's window is left blank, or a window is passed over. On an unfinished sheet, each unwritten cell with dots is one.
 - **Stray dots:** a cell has all its dots and more, or there are dots where there should be none.
-- The rest are **missing dots**, a **wrong cell**, and a **backward line**, which was punched from the left.
+- The rest are **missing dots**, where a cell has only some of its own, a **wrong cell**, which is none of these, and a **backward line**, which was punched from the left.
+
+A whole line is taken to have moved or run backward only if more than half of its punched cells are right, mirrored or a row of dots out. Otherwise it's a scribble.
 
 Part of a line has slipped if it's on the line above or below, in windows that the label doesn't need there, and its own windows are blank. That's one slipped row, and the line is otherwise judged as if those cells were in the same windows of their own line. So a skip or a faulty cell adds one error under its own name, whether it's before, inside or after the part. **At least one of the part's cells has to be exactly right** once it's put back. Otherwise it's taken for a scribble, and its cells are stray dots. Each cell of a slipped part is marked as slipped, in the comparison and on the sheet where it landed, unless it has a fault of its own to show.
 
@@ -40,29 +42,65 @@ When a sheet can be explained in several ways, the debrief prefers fewer errors,
 
 The rules are in site/src/rules, the state is in site/src, and the views are in site/src/views.
 
-**Proved,** of the rules, for every call that returns:
+### Proved
+
+These hold of the rules, for every call that returns. No proof covers the state or the views. `stet prove --list-claims` prints the claims.
+
+**The slate**
 
 - Turning the sheet reverses the order of each line's cells and swaps the two columns of each, and changes nothing else. Turning it twice gives the same sheet.
-- On a sheet that's otherwise perfect, one skipped cell of any of the three kinds gives exactly one error, which is called a skip.
+- Turning always brings the other side up, and no other move does. A sheet that's face up can't be written on.
+- A press adds just its own dot, and flattening empties the cell. No move changes any cell but the one under the stylus, and only those two change that. Undo and a fresh sheet aren't moves, and are only tested.
+- On the back, the stylus and the guide go where they're sent, and are stopped only by the edge of the guide or the sheet.
+
+**Labels**
+
+- A word is spelled in full, with the table's longest letter at each point. Spelling fails only where no letter fits.
+- Each word is kept whole and in order, with one space between words. A line ends only at the label's own line break, or where the next word won't fit.
+- A label is accepted just when its words can be spelled and it takes one to six lines, with a spare window on each for a skip.
+- Pressing just the Trace rings gives a clean sheet, and no other dots do. Drawing the rings is only tested.
+
+These start from the label's words. Finding those, and dealing with capitals, accents and joiners, is only tested.
+
+**Judging a sheet**
+
 - The debrief finds no errors if and only if the sheet has exactly the wanted cells.
-- Aligning a line uses each wanted and each written cell once and in order, and no other alignment has a lower total cost for its errors.
-- A cell that's paired with a wanted one is called mirrored just when it's that cell's mirror image and differs from it.
-- A press adds just its own dot. No move changes any cell but the one under the stylus, and only pressing and flattening change that. A sheet that's face up can't be written on.
-- A label that's accepted fits the sheet, with a spare window on each line for a skip.
+- A cell that's paired with a wanted one is called mirrored, slipped, skipped, stray, missing dots or wrong just when the definitions above say so.
+- Each punched cell is in the debrief exactly once, at the place where it was punched, and no other dots are. So putting a part back loses, copies and invents nothing. Each wanted cell is there once, in order.
+- A line is called moved just when it's found out of place, and doesn't follow the written line before it at the right distance. A backward line is compared from the other end. A slipped part was punched on the line above or below, and has a cell that's exactly right. That the searches find every such slip, and pass over scribbles, is only tested.
+- The cells found for each line get the fewest errors that can explain them, and the lowest cost. A sheet never gets more errors than it would with each line read forward in its own place.
 
-**Only tested:**
+**Skips,** of any of the three kinds
 
-- Every action has a key, or is an ordinary control that Tab reaches, and each move is described in words. Nobody has tried it with a screen reader.
-- Spelling a label into the wanted cells, reading cells back as print, and reading a teacher's table.
-- Finding slipped rows and backward lines, and how a skip is counted beside other errors, such as a slipped part of its line.
-- The description of a turned sheet reads out every line that has dots, once, from top to bottom.
-- The debrief's sentences, all that's drawn, undo and saving.
+- On a sheet that's otherwise perfect, a skip gives exactly one error, which is called a skip.
+- The same goes for a line whose cells are otherwise perfect, whatever else is on the sheet, and even if it's found to have moved, run backward or partly slipped.
+- However many faulty cells, strays and skips a sheet has, another skip adds at most one error. It can add none, as when it leaves out a faulty cell. This leaves out a window that's passed over on a line with none to spare, and a sheet that already has a moved, backward or partly slipped line. Those are only tested, and there a skip can cost more (see Limits).
+- A line that's short of cells with dots gets at least that many skips.
+
+**Showing the debrief**
+
+- The sentences list as many errors of each kind as the tally has, and the tally adds up to the total. A sentence that stands for several unwritten cells says how many. "A clean label" is said just when the total is 0.
+- Each punched cell is in the comparisons once, and is marked at its own place. It's ticked just when it's right and on the line where the rest of its line was found. Otherwise it shows its fault, or that it slipped. Each wanted cell is there in order, under its letter.
+- The description of a turned sheet reads out every line that has dots, once, from top to bottom. Each cell is read once, as part of the table's longest letter that fits, or else as a space or “□”.
+
+### Checked as it runs
+
+- That a saved sheet and stylus are in range, when they're loaded.
+- That a debrief is asked for six lines, and the indexes and sums that the compiler couldn't prove safe. It isn't proved that none of these can fail, so that every sheet gets a debrief is only tested, on generated ones.
+
+### Only tested
+
+- Every action has a key, or is an ordinary control that Tab reaches, and each move is described in words. One test does the whole job by keys alone, from entering a table to a clean label. Nobody has tried it with a screen reader.
+- Reading a teacher's table, the built-in letters and their dot numbers, and choosing between letters that share their cells.
+- The wording of the debrief's sentences and titles, the reading beside each line, and where a caret or a margin's mark goes.
+- All that's drawn, undo, saving and the Clean badge.
 
 ## Limits
 
 - English is the 26 letters, uncontracted. Capitals are written as small letters, and digits and punctuation need a teacher's table.
 - The Devanagari sample was written from memory of Bharati braille, and **hasn't been checked against Nepal's standard.** A table has no rules of context, such as for a vowel that follows a consonant in full. Devanagari is tested as text, but we had no font with which to look at it.
 - Slipped parts are put back one at a time. Where several compete for the same cells, or whole lines have moved too, that can miss the account with the fewest errors.
+- A skip can cost more than one error. Once a line's spare window is used up, each cell that's pushed off the sheet is another skip. And a skip can leave too little of a slipped line or part to tell it from a scribble: for “tea”, `txa` on the wrong line is 2 errors, but `tx` is 5.
 - A label keeps its Clean badge once it has earned it. Undo doesn't outlast a reload or a change of label.
 
 ## Stet's parts
