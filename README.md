@@ -67,7 +67,7 @@ These start from the label's words. Finding those, and dealing with capitals, ac
 - The debrief finds no errors if and only if the sheet has exactly the wanted cells.
 - A cell that's paired with a wanted one is called mirrored, slipped, skipped, stray, missing dots or wrong just when the definitions above say so.
 - Each punched cell is in the debrief exactly once, at the place where it was punched, and no other dots are. So putting a part back loses, copies and invents nothing. Each wanted cell is there once, in order.
-- A line is called moved just when it's found out of place, and doesn't follow the written line before it at the right distance. A backward line is compared from the other end. A slipped part was punched on the line above or below, and has a cell that's exactly right. That the searches find every such slip, and pass over scribbles, is only tested.
+- A written line is called moved just when it's found out of place, and doesn't follow the written line before it at the right distance. A backward line is compared from the other end. A slipped part was punched on the line above or below, and has a cell that's exactly right. That the searches find every such slip, and pass over scribbles, is only tested.
 - The cells found for each line get the fewest errors that can explain them, and the lowest cost. A sheet never gets more errors than it would with each line read forward in its own place.
 
 **Skips,** of any of the three kinds
@@ -80,7 +80,7 @@ These start from the label's words. Finding those, and dealing with capitals, ac
 **Showing the debrief**
 
 - The sentences list as many errors of each kind as the tally has, and the tally adds up to the total. A sentence that stands for several unwritten cells says how many. "A clean label" is said just when the total is 0.
-- Each punched cell is in the comparisons once, and is marked at its own place. It's ticked just when it's right and on the line where the rest of its line was found. Otherwise it shows its fault, or that it slipped. Each wanted cell is there in order, under its letter.
+- Each punched cell is in the comparisons once, and is marked at its own place. It's ticked just when it's right and on the line where the rest of its line was found. Otherwise it shows its fault, or that it slipped. Each wanted cell is there too, in order.
 - The description of a turned sheet reads out every line that has dots, once, from top to bottom. Each cell is read once, as part of the table's longest letter that fits, or else as a space or “□”.
 
 ### Checked as it runs
@@ -92,7 +92,7 @@ These start from the label's words. Finding those, and dealing with capitals, ac
 
 - Every action has a key, or is an ordinary control that Tab reaches, and each move is described in words. One test does the whole job by keys alone, from entering a table to a clean label. Nobody has tried it with a screen reader.
 - Reading a teacher's table, the built-in letters and their dot numbers, and choosing between letters that share their cells.
-- The wording of the debrief's sentences and titles, the reading beside each line, and where a caret or a margin's mark goes.
+- The wording of the debrief's sentences and titles, the reading beside each line, the letter that's shown with each cell, and where a caret or a margin's mark goes.
 - All that's drawn, undo, saving and the Clean badge.
 
 ## Limits
