@@ -88,6 +88,14 @@ test "space goes to the next cell after a click, but presses a button that was t
   expect tab.is_focused("Guide down")
 }
 
+test "space goes to the next cell after a click on the label's text" {
+  tab = open_tab("/")
+  tab.press("1")
+  tab.click(css(".label-lines"))
+  press_keys(tab, "space 2")
+  expect told(tab) == "Pressed dot 2, middle right. Line 1, cell 2 has dot 2."
+}
+
 test "the close-up presses and shows the dots under the stylus" {
   tab = open_tab("/")
   tab.click("Press dot 5, middle left")
