@@ -1,4 +1,4 @@
-import test_tabs { css, open_tab }
+import test_tabs { css, open_tab, role }
 import ./page_helpers { center, told, press_keys }
 
 with test_tabs
@@ -94,6 +94,35 @@ test "space goes to the next cell after a click on the label's text" {
   tab.click(css(".label-lines"))
   press_keys(tab, "space 2")
   expect told(tab) == "Pressed dot 2, middle right. Line 1, cell 2 has dot 2."
+}
+
+test "wherever the mouse has clicked, the keys go on steering" {
+  set_time_limit(120s)
+  tab = open_tab("/")
+  var trips: List<List<Text>> = [
+    ["Help and keys", "Close"],
+    [role(:tab, "Labels"), role(:tab, "Slate")],
+    [role(:tab, "Labels"), "Write Kitchen jars"],
+    [role(:tab, "Slate")],
+    ["Turn over", css(".results h2"), "Turn back"],
+    ["Mirror it"],
+    ["Describe line"],
+    ["Press dot 1, top right"],
+  ]
+  for scenery in ["h1", "#slate", "#narration", ".label-lines", ".close-up h2", ".chart h2"] {
+    trips.push([css(scenery)])
+  }
+
+  for trip in trips {
+    for (key, place) in [
+      ("space", "Line 1, cell 2"), ("enter", "Line 2, cell 1"), ("left", "Line 1, cell 2"),
+    ] {
+      tab.press("n")
+      for target in trip { tab.click(target) }
+      tab.press(key)
+      expect (trip, told(tab)) == (trip, "{place} has no dots.")
+    }
+  }
 }
 
 test "the close-up presses and shows the dots under the stylus" {
