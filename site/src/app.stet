@@ -13,17 +13,39 @@ import ./views/practice { Practice, Unwritable }
 import ./views/table_editor { TableEditor }
 
 var shows_help = false
+var is_using_mouse = false
+
+live shows_slate = screens.current == :slate and course.assignment is not none
+
+// A tab or a button that was clicked would otherwise keep Space and the arrows for itself.
+fn return_to_slate() {
+  if @is_using_mouse and @shows_slate { Window.focus("slate") }
+}
+
+// The tabs don't pass a click on, so this starts as the button comes up, and lets the click go first.
+action leave_tabs() {
+  restart if running
+
+  await sleep(0ms)
+  return_to_slate()
+}
+
+fn close_help() {
+  @shows_help = false
+  return_to_slate()
+}
 
 fn hear(event: KeyEvent) {
+  @is_using_mouse = false
   if event.in_text_field { return }
   if event.key == "?" { @shows_help = true }
-  if screens.current != :slate or course.assignment is none { return }
+  if not @shows_slate { return }
   commands.hear_steering(event)
   commands.hear_key(event)
 }
 
 view Page() {
-  <div class="app" on.keydown={hear(event)}>
+  <div class="app" on.keydown={hear(event)} on.pointerdown={@is_using_mouse = not event.touch}>
     <header class="masthead">
       <h1>"Braille Slate Practice"</h1>
       <tabs.Tabs
@@ -32,6 +54,7 @@ view Page() {
         items={Screen.all}
         selected={screens.current}
         on.select={screens.show(value)}
+        on.pointerup={leave_tabs()}
       >
         view label(screen) { {screen.title} }
       </tabs.Tabs>
@@ -40,7 +63,8 @@ view Page() {
       </button>
     </header>
     <main>
-      <tabs.Panel id="screens">
+      // A click on any text in the panel gives it the focus.
+      <tabs.Panel id="screens" on.keydown={if @shows_slate { commands.hear_steering(event) }}>
         match screens.current {
           :slate => if course.assignment is some(assigned) {
             <Practice assigned={assigned}/>
@@ -52,7 +76,7 @@ view Page() {
         }
       </tabs.Panel>
     </main>
-    if @shows_help { <Help on.close={@shows_help = false}/> }
+    if @shows_help { <Help on.close={close_help()}/> }
     <dialog.ConfirmDialog/>
     <toasts.ToastList/>
     <tooltips.Tooltips/>

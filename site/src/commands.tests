@@ -120,7 +120,7 @@ test "wherever the mouse has clicked, the keys go on steering" {
       tab.press("n")
       for target in trip { tab.click(target) }
       tab.press(key)
-      expect (trip, told(tab)) == (trip, "{place} has no dots.")
+      expect "{trip[0]}: {told(tab)}" == "{trip[0]}: {place} has no dots."
     }
   }
 }
