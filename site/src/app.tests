@@ -1,4 +1,4 @@
-import test_tabs { css, open_tab, role, wait }
+import test_tabs { BrowserTab, css, open_tab, role, wait }
 import ./page_helpers { center, click_dot, press_keys, told }
 
 with test_tabs
@@ -59,6 +59,22 @@ test "on a phone every screen fits, and a tap on a window only moves the stylus"
     tab.click(role(:tab, screen))
     expect not tab.overflows_horizontally(css("html"))
   }
+}
+
+// Scrolls to the button and clicks it, and returns how far it then moved.
+fn jump_after_click(tab: BrowserTab, button: Str) -> F64 {
+  tab.focus(button)
+  before = tab.bounding_box(button).y
+  tab.click(button)
+  tab.bounding_box(button).y - before
+}
+
+test "in a narrow window, a click in the close-up doesn't scroll it away" {
+  set_time_limit(120s)
+  tab = open_tab("/")
+  tab.resize(900, 650)
+  wait(1s)
+  expect jump_after_click(tab, "Press dot 1, top right") == 0.0
 }
 
 test "random use never breaks the page" {
