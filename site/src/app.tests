@@ -77,6 +77,18 @@ test "in a narrow window, a click in the close-up doesn't scroll it away" {
   expect jump_after_click(tab, "Press dot 1, top right") == 0.0
 }
 
+test "in any window, the slate's buttons stay under the mouse that clicks them" {
+  set_time_limit(120s)
+  tab = open_tab("/")
+  for (width, height) in [(1280, 400), (910, 430), (683, 650)] {
+    tab.resize(width, height)
+    wait(1s)
+    for button in ["Press dot 6, bottom left", "Flatten cell", "Undo", "Describe line", "Trace"] {
+      expect jump_after_click(tab, button) == 0.0
+    }
+  }
+}
+
 test "random use never breaks the page" {
   set_time_limit(120s)
   open_tab("/").run_random_steps(150)
