@@ -22,7 +22,7 @@ fn return_to_slate() {
   if @is_using_mouse and @shows_slate { Window.focus("slate") }
 }
 
-// The tabs don't pass a click on, so this starts as the button comes up, and lets the click go first.
+// The tabs don't pass a click on. So this starts just before one, and waits until it's over.
 action leave_tabs() {
   restart if running
 

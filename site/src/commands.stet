@@ -1,4 +1,5 @@
 // Everything that can be done at the slate. The keys, the buttons and the help all go through here.
+import browser
 import widgets/shortcuts { Command }
 import ./course { Hints }
 import ./desk
@@ -75,10 +76,13 @@ fn in_latin(event: KeyEvent) -> KeyEvent {
   KeyEvent { ..event, key: name.lower_ascii() }
 }
 
-// After a mouse click the slate gets the focus back, or Space would press the button again.
+// After a mouse click the slate gets the focus back, or Space would press the button again. The
+// page mustn't scroll to it, since the next click would then land on something else.
 pub fn click(chosen: Action, event: PointerEvent) {
   run(chosen)
-  if event.click_count > 0 and not event.touch { Window.focus("slate") }
+  if event.click_count > 0 and not event.touch {
+    document.element("div#slate").focus(prevent_scroll: true)
+  }
 }
 
 fn run(chosen: Action) {
