@@ -137,3 +137,29 @@ test "a sample asks before it replaces what was typed" {
   tab.click("Replace")
   expect tab.value("Letters").starts_with("अ = 1\n")
 }
+
+test "a table that has a mistake, and so can't be saved yet, outlasts a reload" {
+  tab = open_tab("/")
+  go_to(tab, "Letter table")
+  tab.type("Letters", "a = 1\nb = 17")
+  tab.reload()
+  go_to(tab, "Letter table")
+  expect tab.value("Letters") == "a = 1\nb = 17" and tab.is_visible("Not saved yet")
+}
+
+fn add_line(tab: BrowserTab, field: Str, line: Str) {
+  tab.type(field, "{tab.value(field)}{line}\n")
+}
+
+test "saving the table in one tab doesn't erase the letters that another has saved" {
+  first = open_tab("/")
+  second = open_tab("/")
+  go_to(first, "Letter table")
+  go_to(second, "Letter table")
+  add_line(first, "Letters", "a = 1")
+  add_line(second, "Letters", "b = 12")
+  second.click("Save table")
+  add_line(first, "Letters", "c = 14")
+  first.click("Save table")
+  expect second.value("Letters") == "a = 1\nb = 12\nc = 14\n"
+}
