@@ -163,3 +163,37 @@ test "saving the table in one tab doesn't erase the letters that another has sav
   first.click("Save table")
   expect second.value("Letters") == "a = 1\nb = 12\nc = 14\n"
 }
+
+type Interruption = other_screen | reload | closed_tab | second_tab
+
+test "whatever is entered in a field is still there after any interruption" {
+  interruption = Interruption.all[each(0..Interruption.all.size)]
+  entries = [
+    ("Letter table", "Letters", "घ = 126\nर ="),
+    ("Labels", "New label", "घर"),
+    ("Labels", "Spell it with", "teacher"),
+  ]
+  var tab = open_tab("/")
+  for (screen, field, entry) in entries {
+    go_to(tab, screen)
+    tab.type(field, entry)
+  }
+
+  match interruption {
+    :other_screen => go_to(tab, "Slate")
+    :reload => tab.reload()
+    :closed_tab => {
+      tab.close()
+      tab = open_tab("/")
+    }
+    :second_tab => tab = open_tab("/")
+  }
+
+  for (screen, field, entry) in entries {
+    go_to(tab, screen)
+    expect tab.value(field) == entry
+
+    // A field that's added later has to be tried here too.
+    expect tab.count(css("input, select, textarea")) == entries.count(it => it.0 == screen)
+  }
+}
