@@ -1,37 +1,47 @@
 // The form for adding a label.
+import json { Json }
+import storage
 import widgets/toasts
 import ../classroom
 import ../rules/lessons { Source }
 
-// These are outside the view, so that a half-typed label survives a visit to another screen.
-var draft = ""
-var source = Source.english
+// A label that hasn't been added yet.
+data Draft { text: Text = "", source: Source = :english }
+Draft is Json
+
+live draft = storage.slot("label-draft", Draft {})
+live text = @draft.value.text
+live source = @draft.value.source
+
+fn enter_text(entered: Str) { @draft.change(it => it.text = entered) }
+
+fn choose_source(chosen: Source) { @draft.change(it => it.source = chosen) }
 
 pub fn begin(chosen: Source) {
-  @source = chosen
+  choose_source(chosen)
   Window.focus("new-label")
 }
 
 pub view LabelForm() {
   var was_refused = false
-  live problem = if @was_refused { classroom.problem_with(@draft, @source) } else { none }
+  live problem = if @was_refused { classroom.problem_with(@text, @source) } else { none }
 
   fn submit() {
-    @was_refused = classroom.problem_with(@draft, @source) is not none
+    @was_refused = classroom.problem_with(@text, @source) is not none
     if @was_refused { return }
-    classroom.add_label(@draft.trim(), @source)
-    @draft = ""
+    classroom.add_label(@text.trim(), @source)
+    enter_text("")
     toasts.show("The label was added.", kind: :success)
   }
 
   <form on.submit={submit()}>
     <label>
       "New label"
-      <textarea id="new-label" aria-invalid={@problem is not none} value={edit @draft}></textarea>
+      <textarea id="new-label" aria-invalid={@problem is not none} value={@text} on.input={enter_text(value)}></textarea>
     </label>
     <label>
       "Spell it with"
-      <select value={edit @source}>
+      <select value={@source} on.change={choose_source(value)}>
         for choice in Source.all { <option value={choice.name}>{choice.title}</option> }
       </select>
     </label>

@@ -1,4 +1,5 @@
 // The screen where a teacher enters a letter table.
+import storage
 import widgets/dialog
 import widgets/toasts
 import ../classroom
@@ -7,17 +8,17 @@ import ../screens
 import ./braille { Letters }
 import ./label_form
 
-// This is none until the text is edited, so that a table saved in another tab shows up here.
-var draft: Text? = none
+// An edit that isn't saved yet. Every tab has the same one, so none can save over another's letters.
+live draft = storage.slot<Text?>("table-draft", none)
 
-live text = @draft else classroom.table_text
+live text = @draft.value else classroom.table_text
 live parsed = letter_table.parse(@text)
 live is_saved = @text == classroom.table_text
 
 fn save() {
   if not @parsed.problems.is_empty() { return }
   classroom.save_table(@text)
-  @draft = none
+  @draft.set(none)
   toasts.show("The table was saved.", kind: :success)
 }
 
@@ -26,7 +27,7 @@ action start_from(sample: Text) {
 
   if @text.is_blank()
       or await dialog.confirm("Replace the letters in the box?", accept: "Replace") {
-    @draft = sample
+    @draft.set(sample)
   }
 }
 
@@ -61,7 +62,7 @@ view TableForm() {
         aria-describedby="table-format"
         aria-invalid={not @parsed.problems.is_empty()}
         value={@text}
-        on.input={@draft = value}
+        on.input={@draft.set(value)}
       ></textarea>
     </label>
     <p id="table-format" class="muted">
@@ -78,7 +79,7 @@ view TableForm() {
         "Save table"
       </button>
       if not @is_saved {
-        <button type="button" on.click={@draft = none}>"Discard changes"</button>
+        <button type="button" on.click={@draft.set(none)}>"Discard changes"</button>
       } else if not @parsed.alphabet.letters.is_empty() {
         <button type="button" on.click={begin_label()}>"Set a label with it"</button>
       }
