@@ -197,3 +197,13 @@ test "whatever is entered in a field is still there after any interruption" {
     expect tab.count(css("input, select, textarea")) == entries.count(it => it.0 == screen)
   }
 }
+
+test "a table that the browser couldn't store isn't called saved, and can be saved again" {
+  tab = open_tab("/")
+  tab.set_storage_full(true)
+  enter_table(tab, "a = 1")
+  expect not tab.is_visible("The table was saved.") and tab.is_visible("Not saved yet")
+  tab.set_storage_full(false)
+  tab.click("Save table")
+  expect tab.is_visible("The table was saved.") and not tab.is_visible("Not saved yet")
+}
