@@ -207,3 +207,28 @@ test "a table that the browser couldn't store isn't called saved, and can be sav
   tab.click("Save table")
   expect tab.is_visible("The table was saved.") and not tab.is_visible("Not saved yet")
 }
+
+test "a form reports success just when its work will outlast a reload" {
+  is_full = each(false, true)
+  (screen, field, entry, button, success, kept) = each(
+    (
+      "Letter table",
+      "Letters",
+      "a = 1",
+      "Save table",
+      "The table was saved.",
+      "Set a label with it",
+    ),
+    ("Labels", "New label", "ink", "Add label", "The label was added.", "Write Label 1"),
+  )
+  tab = open_tab("/")
+  go_to(tab, screen)
+  tab.type(field, entry)
+  tab.set_storage_full(is_full)
+  tab.click(button)
+  expect tab.is_visible(success) == not is_full
+  tab.reload()
+  go_to(tab, screen)
+  expect tab.is_visible(kept) == not is_full
+  if is_full { expect tab.value(field) == entry }
+}
