@@ -13,10 +13,14 @@ live added = storage.slot("labels", Added {})
 
 pub live labels: List<Label> = @added.value.labels
 
+// What the browser won't store can still be used, until the page is closed.
+pub live are_labels_stored = not @added.has_failed
+
 live saved_table = storage.slot<Text>("table", "")
 
 pub live table_text: Text = @saved_table.value
 pub live table_letters = letter_table.parse(@table_text).alphabet
+pub live is_table_stored = not @saved_table.has_failed
 
 pub fn save_table(text: Text) { @saved_table.set(text) }
 

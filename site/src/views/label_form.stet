@@ -30,6 +30,7 @@ pub view LabelForm() {
     @was_refused = classroom.problem_with(@text, @source) is not none
     if @was_refused { return }
     classroom.add_label(@text.trim(), @source)
+    if not classroom.are_labels_stored { return }
     enter_text("")
     toasts.show("The label was added.", kind: :success)
   }

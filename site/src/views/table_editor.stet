@@ -13,11 +13,13 @@ live draft = storage.slot<Text?>("table-draft", none)
 
 live text = @draft.value else classroom.table_text
 live parsed = letter_table.parse(@text)
-live is_saved = @text == classroom.table_text
+live is_edited = @text != classroom.table_text
+live is_saved = not @is_edited and classroom.is_table_stored
 
 fn save() {
   if not @parsed.problems.is_empty() { return }
   classroom.save_table(@text)
+  if not classroom.is_table_stored { return }
   @draft.set(none)
   toasts.show("The table was saved.", kind: :success)
 }
@@ -78,7 +80,7 @@ view TableForm() {
       <button class="primary" disabled={@is_saved or not @parsed.problems.is_empty()}>
         "Save table"
       </button>
-      if not @is_saved {
+      if @is_edited {
         <button type="button" on.click={@draft.set(none)}>"Discard changes"</button>
       } else if not @parsed.alphabet.letters.is_empty() {
         <button type="button" on.click={begin_label()}>"Set a label with it"</button>
