@@ -1,8 +1,8 @@
 import ./helpers { written }
 import ./letter_table { english }
 
-fn reviewed(label: Str, front: Sheet) -> List<LineReview> {
-  assigned = Assignment(label, english)
+fn reviewed(label: Str, front: Sheet, letters: Alphabet = english) -> List<LineReview> {
+  assigned = Assignment(label, letters)
   review_lines(assigned, front, Debrief(assigned.wanted(), front))
 }
 
@@ -17,6 +17,22 @@ test "a faulty cell is explained, with what a reader takes it for" {
   expect findings("rice", "lice") == ["Cell 1 should be “r”, but lacks dot 5. It reads as “l”."]
   expect findings("kit", "bit")
     == ["Cell 1 should be “k”, but has dots 1-2 in place of dots 1-3. It reads as “b”."]
+}
+
+const with_digits = letter_table.parse("e = 15\ni = 24\n5 = 3456 15\n9 = 3456 24").alphabet
+const devanagari = letter_table.parse(letter_table.devanagari_text).alphabet
+
+fn first_line(label: Str, letters: Alphabet, punched: [Cell]) -> LineReview {
+  var front = Sheet {}
+  for index, found in punched { front.lines[0][index] = found }
+  reviewed(label, front, letters)[0]
+}
+
+test "a faulty cell is read together with its neighbors" {
+  expect first_line("5", with_digits, helpers.cells("3456 24")).findings[0].text
+    == "Cell 2 should be “5”, but its columns are swapped. It reads as part of “9”."
+  expect first_line("के", devanagari, helpers.cells("13 24")).findings[0].text
+    == "Cell 2 should be “े”, but its columns are swapped. It reads as “ि”."
 }
 
 test "each kind of skip has its own sentence" {
