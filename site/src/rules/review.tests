@@ -35,6 +35,24 @@ test "a faulty cell is read together with its neighbors" {
     == "Cell 2 should be “े”, but its columns are swapped. It reads as “ि”."
 }
 
+test "whatever is punched in a cell, its sentence names the letter that a reader finds there" (
+  found: Cell,
+) {
+  (label, letters) = each(("5i", with_digits), ("स्ते", devanagari), ("कृपा", devanagari))
+  wanted = alphabet.cells_of(letters.spell(label))
+  for at in 0..wanted.size {
+    if found == wanted[at] { continue }
+    punched = wanted[..at] + [found] + wanted[at + 1..]
+    sentence = first_line(label, letters, punched).findings[0].text
+    print = Line { letters: letters.read(punched) }.captions()[at]
+    if print == " " or print == alphabet.unreadable {
+      expect not sentence.contains("It reads as")
+    } else {
+      expect sentence.contains("It reads as") and sentence.ends_with(" “{print}”.")
+    }
+  }
+}
+
 test "each kind of skip has its own sentence" {
   expect findings("a cup", "acup") == ["At cell 2, the space was left out."]
   expect findings("rice", "ri ce") == ["Cell 3 was passed over, which leaves a gap."]
