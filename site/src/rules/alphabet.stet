@@ -144,7 +144,8 @@ fn Letter.is_sign(self) -> Bool {
   false
 }
 
-// The letter that this cell is by itself, if there is one.
-pub fn Alphabet.name_of(self, cell: Cell) -> Text? {
-  @letters.first_where(letter => letter.cells == [cell])?.print
+// The letter of the table that a reader takes one of these cells to belong to, if there is one.
+pub fn Alphabet.letter_at(self, cells: [Cell], index: Int) -> Letter? {
+  letter = @read(cells).flat_map(it => List.filled(it.cells.size, it))[index]
+  if @letters.has(letter) { letter } else { none }
 }

@@ -187,7 +187,7 @@ fn review_line(
     line: report.line,
     slips: report.slips,
     reading: reading_of(front.lines[report.line], letters),
-    findings: explain_line(report, comparisons, letters),
+    findings: explain_line(report, comparisons, front, letters),
     comparisons,
   }
 }
@@ -236,7 +236,12 @@ fn compare(report: LineReport, captions: [Text]) -> List<Comparison> {
   comparisons
 }
 
-fn explain_line(report: LineReport, comparisons: [Comparison], letters: Alphabet) -> List<Finding> {
+fn explain_line(
+  report: LineReport,
+  comparisons: [Comparison],
+  front: Sheet,
+  letters: Alphabet,
+) -> List<Finding> {
   proved require has_the_errors_of(comparisons, report.alignment.steps)
   claim every kind: Verdict {
     kind == :right or errors_listed(result, kind) == report.count(kind)
@@ -244,7 +249,8 @@ fn explain_line(report: LineReport, comparisons: [Comparison], letters: Alphabet
 
   claim result.all(finding => finding.says_its_count())
 
-  report.slips.map(slip => explain_slip(slip, report.line)) + explain_cells(comparisons, letters)
+  report.slips.map(slip => explain_slip(slip, report.line))
+    + explain_cells(comparisons, front, letters)
 }
 
 fn explain_slip(slip: Slip, line: LineIndex) -> Finding {
@@ -258,7 +264,7 @@ fn explain_slip(slip: Slip, line: LineIndex) -> Finding {
 }
 
 // An unfinished line gets one sentence for all the letters that it lacks.
-fn explain_cells(comparisons: [Comparison], letters: Alphabet) -> List<Finding> {
+fn explain_cells(comparisons: [Comparison], front: Sheet, letters: Alphabet) -> List<Finding> {
   claim every kind: Verdict {
     kind == :right
       or errors_listed(result, kind) == comparisons.count(it => it.step.verdict() == kind)
@@ -274,7 +280,7 @@ fn explain_cells(comparisons: [Comparison], letters: Alphabet) -> List<Finding> 
 
   var findings = listed
     .filter(it => it.step.verdict() != :right)
-    .map(it => Finding { verdict: it.step.verdict(), text: explain(it, letters) })
+    .map(it => Finding { verdict: it.step.verdict(), text: explain(it, front, letters) })
   prove every kind: Verdict {
     kind == :right or errors_listed(findings, kind) == listed.count(it => it.step.verdict() == kind)
   }
@@ -290,7 +296,7 @@ fn explain_cells(comparisons: [Comparison], letters: Alphabet) -> List<Finding> 
   findings
 }
 
-fn explain(comparison: Comparison, letters: Alphabet) -> Text {
+fn explain(comparison: Comparison, front: Sheet, letters: Alphabet) -> Text {
   place = "Cell {comparison.index + 1}"
   name = if comparison.caption == " " { "the space" } else { "“{comparison.caption}”" }
   match comparison.step {
@@ -301,9 +307,18 @@ fn explain(comparison: Comparison, letters: Alphabet) -> Text {
     :inserted(found) | :margin(found) =>
       "{place}, with {found.describe()}, isn't part of the label."
     :paired(wanted, found) => {
-      misreading = letters.name_of(found).map(print => " It reads as “{print}”.") else ""
-      "{place} should be {name}, but {difference(wanted, found)}.{misreading}"
+      reading = if found == blank { "" } else { misreading(comparison, front, letters) }
+      "{place} should be {name}, but {difference(wanted, found)}.{reading}"
     }
+  }
+}
+
+fn misreading(comparison: Comparison, front: Sheet, letters: Alphabet) -> Text {
+  letter = letters.letter_at(front.lines[comparison.line], comparison.index) else return ""
+  if letter.cells.size == 1 {
+    " It reads as “{letter.print}”."
+  } else {
+    " It reads as part of “{letter.print}”."
   }
 }
 
