@@ -28,6 +28,19 @@ test "a vowel is read as its sign only after a consonant" {
   expect print_of(nepali.read(cells_of(nepali.spell(word)))) == word
 }
 
+const with_numbers = letter_table.parse(
+  letter_table.devanagari_text + "\n१ = 3456 1\n- = 36\nड\u{093c} = 12456"
+).alphabet
+
+fn read_back(word: Str) -> Text {
+  print_of(with_numbers.read(cells_of(with_numbers.spell(word))))
+}
+
+test "a vowel is read in full after a hyphen or a number" {
+  word = each("घर-आँगन", "११औं")
+  expect read_back(word) == word
+}
+
 test "reading accounts for every cell" (line: List<Cell>) {
   expect cells_of(nepali.read(line)) == line
 }
