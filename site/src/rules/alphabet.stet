@@ -122,7 +122,7 @@ pub fn Alphabet.read(self, cells: [Cell]) -> List<Letter> {
       fitting.min_by(it => (-it.cells.size, it.is_sign() != expects_sign)) else unlisted(cells[at])
 
     // A Devanagari vowel shares its cell with its sign, and it's the sign that follows a consonant.
-    expects_sign = not fitting.is_empty() and not fitting.any(it => it.is_sign())
+    expects_sign = letter.can_carry_sign() and not fitting.any(it => it.is_sign())
     at += letter.cells.size
     letters.push(letter)
   }
@@ -142,6 +142,14 @@ fn Letter.begins(self, cells: [Cell]) -> Bool {
 fn Letter.is_sign(self) -> Bool {
   for character in @print.chars { return unicode.mark_category(character) is not none }
   false
+}
+
+// A digit, a stop or a halant can't. Nor can अ, the one vowel that has no sign of its own.
+fn Letter.can_carry_sign(self) -> Bool {
+  nukta = '\u{093c}'
+  var last = ' '
+  for character in @print.chars { last = character }
+  last == nukta or (unicode.is_letter(last) and last != 'अ')
 }
 
 // The letter of the table that a reader takes one of these cells to belong to, if there is one.

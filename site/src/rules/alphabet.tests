@@ -45,7 +45,8 @@ test "after any letter of a table, a vowel is a sign just if that letter is a co
   consonants = "क ख ग घ ङ च छ ज झ ञ ट ठ ड ढ ण त थ द ध न प फ ब भ म य र ल व श ष स ह क्ष ज्ञ ड\u{093c}"
   (vowel, sign) = each(("आ", "ा"), ("ए", "\u{0947}"), ("ऋ", "\u{0943}"))
   for letter in with_numbers.letters {
-    word = letter.print + if consonants.words().list().has(letter.print) { sign } else { vowel }
+    start = if letter.is_sign() { "क{letter.print}" } else { letter.print }
+    word = start + if consonants.words().list().has(letter.print) { sign } else { vowel }
     expect read_back(word) == word
   }
 }
