@@ -34,6 +34,12 @@ test "each bad line is reported by its number, and adds no letter" {
   ]
 }
 
+test "two entries on one line are a mistake" {
+  parsed = parse("a = 1 b = 12\nc = 14")
+  expect parsed.alphabet.letters.map(letter => letter.print) == ["c"]
+  expect parsed.problems.map(problem => problem.line_number) == [1]
+}
+
 data Entry { first: Cell, more: List<Cell>, is_shared: Bool, is_spaced: Bool }
 
 fn numbers_of(written: Cell) -> Text { written.dots().map(spot => "{spot.number()}").join("") }
