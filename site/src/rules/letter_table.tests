@@ -59,6 +59,16 @@ test "any table that's written out is read as the same letters" (entries: List<E
   expect parse(text) == LetterTable { alphabet: Alphabet { letters } }
 }
 
+test "whatever takes the place of a line break, no letter gets the next one's dots" {
+  lines = each(english_text, devanagari_text).lines().filter(line => not line.is_empty())
+  (equals, gap) = (each(" = ", "="), each("", " ", "\t", ", ", "; ", "\r"))
+  for at in 1..lines.size {
+    meant = parse("{lines[at - 1]}\n{lines[at]}")
+    parsed = parse("{lines[at - 1]}{gap}{lines[at]}".replace(" = ", equals))
+    expect parsed == meant or (parsed.alphabet.letters.is_empty() and parsed.problems.size == 1)
+  }
+}
+
 test "any text can be tried as a table" (text: Text) {
   expect parse(text).problems.size <= text.lines().size
 }
