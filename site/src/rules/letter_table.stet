@@ -3,7 +3,7 @@ import unicode
 import ./alphabet { Alphabet, Letter, normalize }
 import ./cell { Cell }
 
-pub type Mistake = no_equals | no_letter | no_dots | bad_cell(Text) | repeated(Text)
+pub type Mistake = no_equals | no_letter | no_dots | two_entries | bad_cell(Text) | repeated(Text)
 pub data Problem { key line_number: Int, mistake: Mistake }
 
 pub fn Mistake.explain(self) -> Text {
@@ -11,6 +11,7 @@ pub fn Mistake.explain(self) -> Text {
     :no_equals => "Put “=” between the letter and its dots."
     :no_letter => "There's no letter before the “=”."
     :no_dots => "There are no dots after the “=”."
+    :two_entries => "There are dots after more than one “=”. Start a new line for each."
     :bad_cell(numbers) => "“{numbers}” isn't a cell. Use the numbers 1 to 6, each at most once."
     :repeated(print) => "“{print}” is already in the table."
   }
@@ -41,6 +42,7 @@ pub fn parse(text: Str) -> LetterTable {
 // Several letters can share a line, and so its cells, as in "आ ा = 345".
 fn parse_line(line: Str, known: [Letter]) -> List<Letter> {
   (prints, some(numbers)) = line.cut_last('=') else fail Mistake.no_equals
+  if has_entry(prints) { fail Mistake.two_entries }
   cells = unicode.words(numbers).map(word => Cell.parse(word) else fail Mistake.bad_cell(word))
   if cells.is_empty() { fail Mistake.no_dots }
 
@@ -55,4 +57,12 @@ fn parse_line(line: Str, known: [Letter]) -> List<Letter> {
 
   if letters.is_empty() { fail Mistake.no_letter }
   letters
+}
+
+// An equals sign that has no number after it is just a letter.
+fn has_entry(text: Str) -> Bool {
+  text.split('=').list()[1..].any(after => {
+    (digits, _) = unicode.split_prefix_where(unicode.trim(after), unicode.is_digit)
+    not digits.is_empty()
+  })
 }
