@@ -112,6 +112,16 @@ fn boxes_at(tab: BrowserTab, kind: Str, line: Int, cell: Int) -> Int {
   tab.count(css("rect.mark[data-verdict={kind}][x='{16 + cell * 52}'][y='{line * 84 - 60}']"))
 }
 
+test "a line that's still to be written is boxed below the moved line before it" {
+  tab = open_tab("/")
+  tab.press("enter")
+  punch(tab, "2345 15 1")
+  tab.press("g")
+  punch(tab, "1235 24 14 15")
+  tab.press("t")
+  for cell in 1..=4 { expect boxes_at(tab, "skipped", 4, cell) == 1 }
+}
+
 fn last_signs(tab: BrowserTab) -> List<Text> {
   tab.texts(css(".results article:last-of-type .alignment i"))
 }
