@@ -71,6 +71,24 @@ test "lines that changed places, or closed up over a missing one, are found" {
   expect errors("tea\nof\nilam", "tea\nilam") == [:skipped, :skipped, :slipped]
 }
 
+test "writing the missing lines where the debrief puts them never costs another slipped row" {
+  lines = jars.lines()
+  (gap_at, gap) = (each(0..lines.size), each(0..=2))
+  for unwritten in 1..1 << lines.size {
+    var rows = List.filled(line_count, Text(""))
+    for at, line in lines {
+      if (unwritten >> at) % 2 == 0 {
+        rows[if at < gap_at { at } else { at + gap }] = line
+      }
+    }
+
+    unfinished = Debrief(Assignment(jars, english).wanted(), written(rows.join("\n")))
+    for at, line in lines { rows[unfinished.reports[at].line] = line }
+    expect errors(jars, rows.join("\n")) == List.filled(unfinished.count(:slipped), Verdict.slipped)
+    expect rows.filter(row => not row.is_empty()).join("\n") == jars
+  }
+}
+
 test "a line that's punched from the left is backward, and its cells may be mirrored too" {
   expect errors("tea", "aet".pad_start(16)) == [:backward]
   expect errors("tea", "AET".pad_start(16)) == [:backward, :mirrored, :mirrored, :mirrored]
