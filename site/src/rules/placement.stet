@@ -47,7 +47,7 @@ pub fn find_lines(wanted: [List<Cell>], front: Sheet) -> List<LineReport> {
 
   matches = wanted.map(cells => List.filled_by(line_count, line => compare(cells, front, line)))
   placements = all_placements().filter(it => is_plausible(matches, it))
-  best = placements.min_by(it => cost(matches, it)) else panic("lines can always stay in place")
+  best = placements.min_by(it => (cost(matches, it), disorder(wanted, it))) else panic("lines can always stay in place")
 
   var reports = List.filled_by(line_count, index => matches[index][best[index]].report)
   spec unmarked = reports
@@ -138,4 +138,15 @@ fn cost(matches: [List<Match>], placement: Placement) -> Int {
   var total = slipped_lines(matches, placement).size * Slip.moved.verdict().cost
   for index, line in placement { total += matches[index][line].report.cost() }
   total
+}
+
+// How many of the label's lines are above the one before. An unwritten line costs the same on any
+// blank one, so this is what puts it where the writer would go on.
+fn disorder(wanted: [List<Cell>], placement: Placement) -> Int {
+  var count = 0
+  for index in 1..placement.size {
+    if not wanted[index].is_empty() and placement[index] < placement[index - 1] { count += 1 }
+  }
+
+  count
 }
