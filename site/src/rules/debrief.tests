@@ -135,6 +135,10 @@ test "part of a line can slip when the line has moved or runs backward" {
   expect errors("fresh water", "            hsrf\n      retaw") == [:backward, :slipped, :skipped]
 }
 
+test "most of a line can slip when it follows one that has moved" {
+  expect errors("fire door\nfresh water", "\nfire door\nfres\n    h water") == [:slipped, :slipped]
+}
+
 test "each slipped part is one error, and goes to the line that it best explains" {
   expect errors("a\nlibrary", "a b\nli\n   ary") == [:slipped, :slipped, :skipped]
   expect errors("milk tea\ncup\ngreen tea", "milk te\ncup   tea\ngreen") == [:skipped, :slipped]
