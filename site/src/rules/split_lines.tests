@@ -72,6 +72,32 @@ test "wherever part of a faulty line slips, that adds one slipped row and nothin
   }
 }
 
+test "wherever part of a line slips on a sheet whose lines have moved, that adds at most one" (
+  goes_up: Bool,
+  is_start: Bool,
+) {
+  // The last lesson fills the sheet, so it has nowhere to move.
+  wanted = Assignment(lessons[Sim.below(lessons.size - 1)].text, english).wanted()
+  count = wanted.count(cells => not cells.is_empty())
+  (gap_at, gap) = (Sim.below(count), 1 + Sim.below(line_count - count))
+  moved = sheet_of(wanted[..gap_at] + List.filled(gap, List<Cell>()) + wanted[gap_at..count])
+  expect errors(wanted, moved) == [:slipped]
+
+  for at in 0..count {
+    home = if at < gap_at { at } else { at + gap }
+    onto = LineIndex.of(if goes_up { home - 1 } else { home + 1 }) else continue
+    cut = 1 + Sim.below(wanted[at].size - 1)
+    var front = copy moved
+    for index in 0..wanted[at].size {
+      if (index < cut) != is_start or front.lines[onto][index] != blank { continue }
+      front.lines[onto][index] = replace(edit front.lines[home][index], blank)
+    }
+
+    // If the part has slipped back to where a lone moved line belongs, one slip explains both.
+    expect errors(wanted, front) is [:slipped] | [:slipped, :slipped]
+  }
+}
+
 test "a skip adds at most one error to a faulty line that has moved or runs backward" (
   fault: Fault,
   is_backward: Bool,
