@@ -32,8 +32,7 @@ pub fn rejoin(wanted: [List<Cell>], front: Sheet, placed: [LineReport]) -> List<
   as_placed = List.filled_by(line_count, line => wanted[start.index_on(line)])
   var found = List<List<LineReport>>()
 
-  // A line may have moved and then split, or only seem to have moved because most of it slipped.
-  for layout in Set.of([wanted.list(), as_placed]) {
+  for layout in likely_layouts(wanted, as_placed, front) {
     invariant every reports in found { is_faithful(reports, wanted, front) }
 
     from_top = start.improved(wanted, layout, neighbors())
@@ -52,6 +51,25 @@ pub fn rejoin(wanted: [List<Cell>], front: Sheet, placed: [LineReport]) -> List<
   }
 
   found.min_by(reports => total_cost(reports))
+}
+
+// A line may have moved and then split, or only seem to have moved because most of it slipped. If
+// it did both, it was found one line from where it was written.
+fn likely_layouts(
+  wanted: [List<Cell>],
+  as_placed: [List<Cell>],
+  front: Sheet,
+) -> Set<List<List<Cell>>> {
+  var layouts = Set.of([wanted.list(), as_placed.list()])
+  if as_placed == wanted { return layouts }
+  for line in 1..line_count {
+    if is_blank(front.lines[line - 1]) or is_blank(front.lines[line]) { continue }
+    var swapped = as_placed.list()
+    swapped.swap(line - 1, line)
+    _ = layouts.add(swapped)
+  }
+
+  layouts
 }
 
 // Each line, with each line that part of it could land on.
