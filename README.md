@@ -7,11 +7,22 @@ A web page for learning to write braille with a slate and stylus. You punch a la
     stet prove
     stet release        # writes the site to site/dist
 
+## Questions for the owner
+
+1. **How does your house write a full vowel after a consonant?** The Devanagari sample spells भएको like भेको, and calls that clean. A teacher can add a line for each such pair, as in `भए = 45 1 15`. Should the sample have them?
+2. **Should cells that drop onto a line that's still unwritten be one slipped row?** Today they are only if the label doesn't need those windows. In “Mirror twins”, with just `fire` on line 1 and `door` a row too low, the good `fire` is taken for part of “fresh water”.
+3. **Should the scribble rule be gentler?** It can make one skip cost several errors (see Limits).
+4. **Should the likelier account ever beat the one with fewer errors?** “braille library”, punched from the left and unmirrored, gets 14 assorted errors, and isn't called backward.
+5. **Should a fresh sheet or “Discard changes” ask first?** Neither does. Undo brings a sheet back only until a reload or a change of label.
+6. **Should the Clean badge follow a change to the table?** It's earned only on turning a sheet over, and is kept even if the new table makes that sheet wrong.
+
 ## Using it
 
 - **Slate.** Click dots in the brass guide, or use the keys below. On a phone, tap a window and press its dots in the close-up. The hints go from rings to trace, to the reader's cells for you to mirror, to print alone. Turn the sheet over at any time for a debrief, and back to mend it.
 - **Labels.** Choose one of seven lessons, or add a label. Each keeps its own sheet.
-- **Letter table.** A teacher enters lines such as `क = 13`. A letter can have several cells (`ऋ = 5 1235`), and letters can share theirs (`आ ा = 345`). A label is spelled with the longest letter that fits at each point, and follows later changes to the table.
+- **Letter table.** A teacher enters lines such as `क = 13`, with one entry on each. A letter can have several cells (`ऋ = 5 1235`), and letters can share theirs (`आ ा = 345`). A label is spelled with the longest letter that fits at each point, and follows later changes to the table.
+
+A table that isn't saved yet, or a half-typed label, outlasts a reload and is the same in every tab.
 
 | Keys | What they do |
 |-|-|
@@ -28,7 +39,7 @@ The brief names four kinds without defining them, so these definitions are ours.
 
 - **Mirrored cell:** its two columns are swapped.
 - **Slipped row:** a cell's dots, or all of those that are out of place, are a row too high or too low. Or a line or part of one is on the wrong line of the sheet. Lines that follow a slipped one at the right distance aren't counted again.
-- **Skipped cell:** a letter or a space is left out, a letter's window is left blank, or a window is passed over. On an unfinished sheet, each unwritten cell with dots is one.
+- **Skipped cell:** a letter or a space is left out, a letter's window is left blank, or a window is passed over. A letter of two cells that's left out is two. On an unfinished sheet, each unwritten cell with dots is one.
 - **Stray dots:** a cell has all its dots and more, or there are dots where there should be none.
 - The rest are **missing dots**, where a cell has only some of its own, a **wrong cell**, which is none of these, and a **backward line**, which was punched from the left.
 
@@ -36,7 +47,7 @@ A whole line is taken to have moved or run backward only if more than half of it
 
 Part of a line has slipped if it's on the line above or below, in windows that the label doesn't need there, and its own windows are blank. That's one slipped row, and the line is otherwise judged as if those cells were in the same windows of their own line. So a skip or a faulty cell adds one error under its own name, whether it's before, inside or after the part. **At least one of the part's cells has to be exactly right** once it's put back. Otherwise it's taken for a scribble, and its cells are stray dots. Each cell of a slipped part is marked as slipped, in the comparison and on the sheet where it landed, unless it has a fault of its own to show.
 
-When a sheet can be explained in several ways, the debrief prefers fewer errors, and then the likelier ones. That isn't always what the writer did.
+When a sheet can be explained in several ways, the debrief prefers fewer errors, then the likelier ones, and then the lines in their order. That isn't always what the writer did.
 
 ## The rules that it keeps
 
@@ -70,7 +81,7 @@ These start from the label's words. Finding those, and dealing with capitals, ac
 - A written line is called moved just when it's found out of place, and doesn't follow the written line before it at the right distance. A backward line is compared from the other end. A slipped part was punched on the line above or below, and has a cell that's exactly right. That the searches find every such slip, and pass over scribbles, is only tested.
 - The cells found for each line get the fewest errors that can explain them, and the lowest cost. A sheet never gets more errors than it would with each line read forward in its own place.
 
-**Skips,** of any of the three kinds
+**Skips** of one cell, of any of the three kinds
 
 - On a sheet that's otherwise perfect, a skip gives exactly one error, which is called a skip.
 - The same goes for a line whose cells are otherwise perfect, whatever else is on the sheet, and even if it's found to have moved, run backward or partly slipped.
@@ -92,14 +103,15 @@ These start from the label's words. Finding those, and dealing with capitals, ac
 
 - Every action has a key, or is an ordinary control that Tab reaches, and each move is described in words. One test does the whole job by keys alone, from entering a table to a clean label. Nobody has tried it with a screen reader.
 - Reading a teacher's table, the built-in letters and their dot numbers, and choosing between letters that share their cells.
-- The wording of the debrief's sentences and titles, the reading beside each line, the letter that's shown with each cell, and where a caret or a margin's mark goes.
+- The wording of the debrief's sentences and titles, the reading beside each line, the letter that's shown with each cell, and where a caret, a margin's mark or an unwritten line's boxes go.
+- That an extra cell, which is paired with no wanted one, is called stray dots.
 - All that's drawn, undo, saving and the Clean badge.
 
 ## Limits
 
 - English is the 26 letters, uncontracted. Capitals are written as small letters, and digits and punctuation need a teacher's table.
 - The Devanagari sample was written from memory of Bharati braille, and **hasn't been checked against Nepal's standard.** A table has no rules of context, such as for a vowel that follows a consonant in full. Devanagari is tested as text, but we had no font with which to look at it.
-- Slipped parts are put back one at a time. Where several compete for the same cells, or whole lines have moved too, that can miss the account with the fewest errors.
+- Slipped parts are put back one at a time. Where several compete for the same cells, or several slip on a sheet whose lines have moved, that can miss the account with the fewest errors.
 - A skip can cost more than one error. Once a line's spare window is used up, each cell that's pushed off the sheet is another skip. And a skip can leave too little of a slipped line or part to tell it from a scribble: for “tea”, `txa` on the wrong line is 2 errors, but `tx` is 5.
 - A label keeps its Clean badge once it has earned it. Undo doesn't outlast a reload or a change of label.
 
