@@ -47,7 +47,8 @@ pub fn find_lines(wanted: [List<Cell>], front: Sheet) -> List<LineReport> {
 
   matches = wanted.map(cells => List.filled_by(line_count, line => compare(cells, front, line)))
   placements = all_placements().filter(it => is_plausible(matches, it))
-  best = placements.min_by(it => (cost(matches, it), disorder(wanted, it))) else panic("lines can always stay in place")
+  best = placements.min_by(it => (cost(matches, it), disorder(wanted, it)))
+    else panic("lines can always stay in place")
 
   var reports = List.filled_by(line_count, index => matches[index][best[index]].report)
   spec unmarked = reports

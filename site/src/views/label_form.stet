@@ -38,7 +38,12 @@ pub view LabelForm() {
   <form on.submit={submit()}>
     <label>
       "New label"
-      <textarea id="new-label" aria-invalid={@problem is not none} value={@text} on.input={enter_text(value)}></textarea>
+      <textarea
+        id="new-label"
+        aria-invalid={@problem is not none}
+        value={@text}
+        on.input={enter_text(value)}
+      ></textarea>
     </label>
     <label>
       "Spell it with"

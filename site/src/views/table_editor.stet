@@ -8,7 +8,7 @@ import ../screens
 import ./braille { Letters }
 import ./label_form
 
-// An edit that isn't saved yet. Every tab has the same one, so none can save over another's letters.
+// An edit that isn't saved yet. Every tab shares it, so none can save over another's letters.
 live draft = storage.slot<Text?>("table-draft", none)
 
 live text = @draft.value else classroom.table_text
