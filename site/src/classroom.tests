@@ -1,5 +1,6 @@
 import test_tabs { BrowserTab, css, open_tab, role }
 import ./page_helpers { punch, told }
+import ./rules/letter_table { devanagari_text }
 
 with test_tabs
 
@@ -62,12 +63,12 @@ fn enter_table(tab: BrowserTab, text: Str) {
   tab.click("Save table")
 }
 
-fn open_nepali_label() -> BrowserTab {
+fn open_nepali_label(letters: Str = "घ = 126\nर = १२३५", label: Str = "घर") -> BrowserTab {
   tab = open_tab("/")
-  enter_table(tab, "घ = 126\nर = १२३५")
+  enter_table(tab, letters)
   tab.click("Set a label with it")
   expect tab.is_focused("New label")
-  submit_label(tab, "घर")
+  submit_label(tab, label)
   tab.click("Write Label 1")
   tab
 }
@@ -231,4 +232,32 @@ test "a form reports success just when its work will outlast a reload" {
   go_to(tab, screen)
   expect tab.is_visible(kept) == not is_full
   if is_full { expect tab.value(field) == entry }
+}
+
+test "a full vowel after a consonant is written with an अ between them" {
+  (punched, verdict) = each(
+    ("45 1 15 13 135", "A reader finds “भएको”. A clean label."),
+    ("45 15 13 135", "A reader finds “भेको”. 1 error."),
+  )
+  tab = open_nepali_label(devanagari_text, "भएको")
+  punch(tab, punched)
+  tab.press("t")
+  expect tab.texts(css(".hint")) == [verdict]
+  expect tab.texts(css(".findings li"))
+    == if verdict.contains("clean") { [] } else { ["Skipped cell. At cell 2, “अ” was left out."] }
+}
+
+test "the added अ is in the hints, and isn't printed in the label or on the front" {
+  tab = open_nepali_label(devanagari_text, "भएको")
+  expect tab.texts(css(".label-lines > li")) == ["भएको"]
+  expect tab.texts(css(".prompt")).reversed() == ["भ", "अ", "ए", "क", "\u{094b}"]
+  punch(tab, "45")
+  expect tab.texts(css(".hint")) == ["“अ” is dot 1."]
+  tab.click("Mirror it")
+  expect tab.texts(css(".label-lines b")) == ["भ", "अ", "ए", "क", "\u{094b}"]
+  punch(tab, "1 15 13 135")
+  tab.press("t")
+  expect tab.texts(css(".results h3")) == ["Line 1: भएको"]
+  expect tab.texts(css(".caption")) == ["भ", "ए", "क", "\u{094b}"]
+  expect tab.attribute(css(".caption", text: "ए"), "x") == "194"
 }

@@ -1,5 +1,5 @@
 import ./helpers { cells }
-import ./letter_table { english }
+import ./letter_table { devanagari_text, english }
 
 const nepali = letter_table.parse(
   "क = 13\nक्ष = 12345\nम = 134\nआ ा = 345\nउ \u{0941} = 136\nर = 1235\n' = 5\nऋ = 5 1235"
@@ -28,9 +28,8 @@ test "a vowel is read as its sign only after a consonant" {
   expect print_of(nepali.read(cells_of(nepali.spell(word)))) == word
 }
 
-const with_numbers = letter_table.parse(
-  letter_table.devanagari_text + "\n१ = 3456 1\n- = 36\nड\u{093c} = 12456"
-).alphabet
+const with_numbers =
+  letter_table.parse(devanagari_text + "\n१ = 3456 1\n- = 36\nड\u{093c} = 12456").alphabet
 
 fn read_back(word: Str) -> Text {
   print_of(with_numbers.read(cells_of(with_numbers.spell(word))))
@@ -53,4 +52,25 @@ test "after any letter of a table, a vowel is a sign just if that letter is a co
 
 test "reading accounts for every cell" (line: List<Cell>) {
   expect cells_of(nepali.read(line)) == line
+}
+
+const devanagari = letter_table.parse(devanagari_text).alphabet
+
+test "अ goes between a consonant and a full vowel, and isn't read back" {
+  (word, numbers) = each(
+    ("भएको", "45 1 15 13 135"),
+    ("गई", "1245 1 35"),
+    ("भेको", "45 15 13 135"),
+    ("भाइ", "45 345 24"),
+    ("आएको", "345 15 13 135"),
+  )
+  expect cells_of(devanagari.spell(word)) == cells(numbers)
+  expect print_of(devanagari.read(cells(numbers))) == word
+}
+
+test "a teacher's own entry for a consonant and a vowel is used as entered" {
+  letters = letter_table.parse("{devanagari_text}\nभए = 45 6 15").alphabet
+  expect cells_of(letters.spell("भएको")) == cells("45 6 15 13 135")
+  expect print_of(letters.read(cells("45 6 15 13 135"))) == "भएको"
+  expect print_of(letters.read(cells("45 1 15 13 135"))) == "भअएको"
 }

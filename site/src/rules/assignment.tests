@@ -1,5 +1,5 @@
 import ./helpers { cells }
-import ./letter_table { english }
+import ./letter_table { devanagari_text, english }
 
 fn laid_out(label: Str) -> List<Text> { Assignment(label, english).lines.map(line => line.print()) }
 
@@ -25,6 +25,20 @@ test "a letter of two cells takes two windows" {
   letters = letter_table.parse("a = 1\n1 = 3456 1").alphabet
   expect Assignment("a1", letters).lines[0].captions() == ["a", "1", "1"]
   expect Assignment("11111111", letters) fails Misfit.long_word(_)
+}
+
+test "the अ before a full vowel takes room on the line" {
+  letters = letter_table.parse(devanagari_text).alphabet
+  expect Assignment("गई".repeat(5), letters).lines[0].cells().size == 15
+  expect Assignment("गई".repeat(5) + "क", letters) fails Misfit.long_word(_)
+  expect Assignment("भएको भएको भेको", letters).lines.map(line => line.print())
+    == ["भएको भएको", "भेको"]
+}
+
+test "a label that needs an अ is refused if the table has none" {
+  letters = letter_table.parse(devanagari_text.replace("अ = 1\n", "")).alphabet
+  expect Assignment("भएको", letters) fails Misfit.unknown_letter("अ")
+  expect Assignment("भेको", letters).lines[0].cells() == cells("45 15 13 135")
 }
 
 // The claims take `normalize` and the splitting into words as given, so this tries those.
