@@ -40,8 +40,10 @@ test "a vowel is read in full after a hyphen or a number" {
   expect read_back(word) == word
 }
 
+const consonants =
+  "क ख ग घ ङ च छ ज झ ञ ट ठ ड ढ ण त थ द ध न प फ ब भ म य र ल व श ष स ह क्ष ज्ञ ड\u{093c}"
+
 test "after any letter of a table, a vowel is a sign just if that letter is a consonant" {
-  consonants = "क ख ग घ ङ च छ ज झ ञ ट ठ ड ढ ण त थ द ध न प फ ब भ म य र ल व श ष स ह क्ष ज्ञ ड\u{093c}"
   (vowel, sign) = each(("आ", "ा"), ("ए", "\u{0947}"), ("ऋ", "\u{0943}"))
   for letter in with_numbers.letters {
     start = if letter.is_sign() { "क{letter.print}" } else { letter.print }
@@ -73,4 +75,73 @@ test "a teacher's own entry for a consonant and a vowel is used as entered" {
   expect cells_of(letters.spell("भएको")) == cells("45 6 15 13 135")
   expect print_of(letters.read(cells("45 6 15 13 135"))) == "भएको"
   expect print_of(letters.read(cells("45 1 15 13 135"))) == "भअएको"
+}
+
+test "no consonant of the sample is spelled alike with a full vowel and with its sign" {
+  vowels = "आा इि ईी उ\u{0941} ऊ\u{0942} ए\u{0947} ऐ\u{0948} ओ\u{094b} औ\u{094c} ऋ\u{0943}"
+  for consonant in consonants.words() {
+    for pair in vowels.words() {
+      // Each of these characters takes three bytes.
+      (full, signed) = (consonant + pair[..3], consonant + pair[3..])
+      expect cells_of(with_numbers.spell(full)) != cells_of(with_numbers.spell(signed))
+      expect read_back(full) == full and read_back(signed) == signed
+    }
+  }
+}
+
+// Here इ has a cell to itself, ओ shares with another vowel's sign, and the nukta is a letter.
+const odd_table = "क = 13\nक्ष = 12345\n\u{093c} = 5\n\u{094d} = 4\n\u{0902} = 56\n- = 36\n"
+  + "ए \u{0947} = 15\nऋ \u{0943} = 2 1235\nइ = 24\nि = 346\n\u{0941} ओ = 135"
+
+table Consonant | print: Str  | numbers: Str {
+  plain         | "क"         | "13"
+  conjunct      | "क्ष"        | "12345"
+  dotted        | "क\u{093c}" | "13 5"
+}
+
+table Mark    | print: Str | numbers: Str {
+  shared_sign | "\u{0947}" | "15"
+  own_sign    | "ि"        | "346"
+  halant      | "\u{094d}" | "4"
+  nasal       | "\u{0902}" | "56"
+}
+
+table Vowel | print: Str | numbers: Str | looks_like_sign: Bool {
+  e         | "ए"        | "15"         | true
+  ri        | "ऋ"        | "2 1235"     | true
+  o         | "ओ"        | "135"        | true
+  i         | "इ"        | "24"         | false
+}
+
+type Syllable = bare(Consonant) | marked(Consonant, Mark) | full(Vowel) | hyphen
+
+test "with any table, अ is added just where a vowel would pass for a sign, and words read back" (
+  syllables: List<Syllable>,
+) {
+  (entry, for_a) = each(("अ = 1", "1"), ("अ = 6 16", "6 16"), ("a अ = 1", "1"), ("", "_"))
+  var word = "", numbers = "", follows_consonant = false
+  for syllable in syllables {
+    (print, dots) = match syllable {
+      :bare(it) => (Text(it.print), Text(it.numbers))
+      :marked(it, mark) => (it.print + mark.print, "{it.numbers} {mark.numbers}")
+      :full(it) => (Text(it.print), Text(it.numbers))
+      :hyphen => ("-", "36")
+    }
+
+    if follows_consonant and syllable is :full(it) and it.looks_like_sign {
+      numbers.add(" {for_a}")
+    }
+
+    word.add(print)
+    numbers.add(" {dots}")
+    follows_consonant = syllable is :bare(_)
+  }
+
+  letters = letter_table.parse("{entry}\n{odd_table}").alphabet
+  if numbers.contains("_") {
+    expect letters.spell(word) fails UnknownLetter { print: "अ" }
+  } else {
+    expect cells_of(letters.spell(word)) == cells(numbers)
+    expect print_of(letters.spell(word)) == word and print_of(letters.read(cells(numbers))) == word
+  }
 }

@@ -60,6 +60,15 @@ test "each kind of skip has its own sentence" {
   expect findings("a cup", "a") == ["3 cells are still to be written, and each counts as skipped."]
 }
 
+test "any skip in a line with an added अ is one error" {
+  rightly = helpers.cells("45 1 15 13 135 _ 1245 1 35")
+  at = each(0, 1, 2, 3, 4, 6, 7, 8)
+  (before, after) = (rightly[..at], rightly[at + 1..])
+  punched = each(before + after, before + [blank] + after, before + [blank] + rightly[at..])
+  expect first_line("भएको गई", devanagari, punched).findings.map(it => (it.verdict, it.count))
+    == [(Verdict.skipped, 1)]
+}
+
 test "cells are numbered by where they are on the sheet" {
   expect findings("salt", "slT")[1] == "Cell 3 should be “t”, but its columns are swapped."
   expect findings("salt", "tlaS".pad_start(16)) == [
