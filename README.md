@@ -9,18 +9,18 @@ A web page for learning to write braille with a slate and stylus. You punch a la
 
 ## Questions for the owner
 
-1. **How does your house write a full vowel after a consonant?** The Devanagari sample spells भएको like भेको, and calls that clean. A teacher can add a line for each such pair, as in `भए = 45 1 15`. Should the sample have them?
-2. **Should cells that drop onto a line that's still unwritten be one slipped row?** Today they are only if the label doesn't need those windows. In “Mirror twins”, with just `fire` on line 1 and `door` a row too low, the good `fire` is taken for part of “fresh water”.
-3. **Should the scribble rule be gentler?** It can make one skip cost several errors (see Limits).
-4. **Should the likelier account ever beat the one with fewer errors?** “braille library”, punched from the left and unmirrored, gets 14 assorted errors, and isn't called backward.
-5. **Should a fresh sheet or “Discard changes” ask first?** Neither does. Undo brings a sheet back only until a reload or a change of label.
-6. **Should the Clean badge follow a change to the table?** It's earned only on turning a sheet over, and is kept even if the new table makes that sheet wrong.
+1. **Should cells that drop onto a line that's still unwritten be one slipped row?** Today they are only if the label doesn't need those windows. In “Mirror twins”, with just `fire` on line 1 and `door` a row too low, the good `fire` is taken for part of “fresh water”.
+2. **Should the scribble rule be gentler?** It can make one skip cost several errors (see Limits).
+3. **Should the likelier account ever beat the one with fewer errors?** “braille library”, punched from the left and unmirrored, gets 14 assorted errors, and isn't called backward.
+4. **Should a fresh sheet or “Discard changes” ask first?** Neither does. Undo brings a sheet back only until a reload or a change of label.
+5. **Should the Clean badge follow a change to the table?** It's earned only on turning a sheet over, and is kept even if the new table makes that sheet wrong.
 
 ## Using it
 
 - **Slate.** Click dots in the brass guide, or use the keys below. On a phone, tap a window and press its dots in the close-up. The hints go from rings to trace, to the reader's cells for you to mirror, to print alone. Turn the sheet over at any time for a debrief, and back to mend it.
 - **Labels.** Choose one of seven lessons, or add a label. Each keeps its own sheet.
 - **Letter table.** A teacher enters lines such as `क = 13`, with one entry on each. A letter can have several cells (`ऋ = 5 1235`), and letters can share theirs (`आ ा = 345`). A label is spelled with the longest letter that fits at each point, and follows later changes to the table.
+- **Full vowels.** Where a full vowel directly follows a Devanagari consonant, and the table gives that vowel the cells of a vowel sign, the table's अ goes between them. So भएको is `45 1 15 13 135`, and भेको is `45 15 13 135`. The added अ is in the hints, takes room and is judged like any other letter, but isn't printed when the cells are read. Nothing is added after a sign, a halant or a vowel, and a nukta counts as part of its consonant. An entry for the pair, such as `भए = 45 6 15`, is used as entered. A label that needs an अ is refused if the table has none.
 
 A table that isn't saved yet, or a half-typed label, outlasts a reload and is the same in every tab.
 
@@ -66,7 +66,8 @@ These hold of the rules, for every call that returns. No proof covers the state 
 
 **Labels**
 
-- A word is spelled in full, with the table's longest letter at each point. Spelling fails only where no letter fits.
+- A word is spelled in full, with the table's longest letter at each point. Spelling fails only where no letter fits, or where an अ is needed and the table has none.
+- The table's अ is added between every two letters that need it, and nothing else is added. Telling which letters need it is only tested, on each consonant and vowel of the sample and on words drawn from other tables.
 - Each word is kept whole and in order, with one space between words. A line ends only at the label's own line break, or where the next word won't fit.
 - A label is accepted just when its words can be spelled and it takes one to six lines, with a spare window on each for a skip.
 - Pressing just the Trace rings gives a clean sheet, and no other dots do. Drawing the rings is only tested.
@@ -92,7 +93,7 @@ These start from the label's words. Finding those, and dealing with capitals, ac
 
 - The sentences list as many errors of each kind as the tally has, and the tally adds up to the total. A sentence that stands for several unwritten cells says how many. "A clean label" is said just when the total is 0.
 - Each punched cell is in the comparisons once, and is marked at its own place. It's ticked just when it's right and on the line where the rest of its line was found. Otherwise it shows its fault, or that it slipped. Each wanted cell is there too, in order.
-- The description of a turned sheet reads out every line that has dots, once, from top to bottom. Each cell is read once, as part of the table's longest letter that fits, or else as a space or “□”.
+- The description of a turned sheet reads out every line that has dots, once, from top to bottom. Each cell is read once, as part of the table's longest letter that fits, or else as a space or “□”. An अ goes unprinted just when it's between two letters that need it.
 
 ### Checked as it runs
 
@@ -110,7 +111,7 @@ These start from the label's words. Finding those, and dealing with capitals, ac
 ## Limits
 
 - English is the 26 letters, uncontracted. Capitals are written as small letters, and digits and punctuation need a teacher's table.
-- The Devanagari sample was written from memory of Bharati braille, and **hasn't been checked against Nepal's standard.** A table has no rules of context, such as for a vowel that follows a consonant in full. Devanagari is tested as text, but we had no font with which to look at it.
+- The Devanagari sample was written from memory of Bharati braille, and **hasn't been checked against Nepal's standard.** The added अ is the only rule of context. A written अ in the same place has the same cells, so भअए reads back as भए. The longest letter is still read first, so with `१ = 3456 1` in the table, णए reads back as १ए. Devanagari is tested as text, but we had no font with which to look at it.
 - Slipped parts are put back one at a time. Where several compete for the same cells, or several slip on a sheet whose lines have moved, that can miss the account with the fewest errors.
 - A skip can cost more than one error. Once a line's spare window is used up, each cell that's pushed off the sheet is another skip. And a skip can leave too little of a slipped line or part to tell it from a scribble: for “tea”, `txa` on the wrong line is 2 errors, but `tx` is 5.
 - A label keeps its Clean badge once it has earned it. Undo doesn't outlast a reload or a change of label.

@@ -1,12 +1,14 @@
 // A table of letters, which turns print into cells and cells back into print.
 import unicode
 import ./cell { Cell, blank }
+import ./devanagari { inherent_vowel, is_consonant, is_full_vowel, is_vowel_sign }
 
-// A letter may take several characters in print, as क्ष does, and several cells in braille.
-pub data Letter { print: Text, cells: List<Cell> }
+// A letter may take several characters in print, as क्ष does, and several cells in braille. One that
+// `is_added` is punched but isn't printed, like the अ that keeps भएको apart from भेको.
+pub data Letter { print: Text, cells: List<Cell>, is_added: Bool = false }
   where not print.is_empty() and not cells.is_empty()
 
-pub data Alphabet { letters: List<Letter> = [] }
+pub data Alphabet { letters: List<Letter> = [] } where letters.all(letter => not letter.is_added)
 
 pub data UnknownLetter { print: Text }
 
@@ -31,10 +33,12 @@ pub fn cells_of(letters: [Letter]) -> List<Cell> { letters.flat_map(letter => le
 pub fn print_of(letters: [Letter]) -> Text {
   claim result == printed(letters)
 
-  letters.map(letter => letter.print).join("")
+  letters.filter(letter => not letter.is_added).map(letter => letter.print).join("")
 }
 
-pub spec fn printed(letters: [Letter]) -> [u8] { letters.flat_map(letter => letter.print.bytes) }
+pub spec fn printed(letters: [Letter]) -> [u8] {
+  letters.filter(letter => not letter.is_added).flat_map(letter => letter.print.bytes)
+}
 
 // These letters of the table spell the start of the text, and each is the longest that fits there.
 pub spec fn Alphabet.starts_to_spell(self, letters: [Letter], text: [u8]) -> Bool {
@@ -46,8 +50,27 @@ pub spec fn Alphabet.starts_to_spell(self, letters: [Letter], text: [u8]) -> Boo
   }
 }
 
+// Apart from each अ that has to be added, these are the table's longest letters for the text.
 pub spec fn Alphabet.spells(self, letters: [Letter], text: [u8]) -> Bool {
-  @starts_to_spell(letters, text) and printed(letters) == text
+  @starts_to_spell(letters.filter(letter => not letter.is_added), text)
+    and printed(letters) == text
+    and (every at, letter in letters { not letter.is_added or @is_parting_at(letters, at) })
+    and not @needs_parting(letters)
+}
+
+// This is the table's अ, between two letters that need it.
+spec fn Alphabet.is_parting_at(self, letters: [Letter], at: Int) -> Bool {
+  0 < at < letters.size - 1
+    and letters[at].print == inherent_vowel
+    and @lists(letters[at])
+    and @must_part(letters[at - 1], letters[at + 1])
+}
+
+// Somewhere a full vowel comes straight after a consonant, and would be taken for a sign.
+spec fn Alphabet.needs_parting(self, letters: [Letter]) -> Bool {
+  any at in 1..letters.size {
+    not letters[at].is_added and @must_part(letters[at - 1], letters[at])
+  }
 }
 
 // Taking the longest letter each time leads to a point where none fits.
@@ -63,9 +86,59 @@ pub spec fn Alphabet.gets_stuck_on(self, text: [u8]) -> Bool {
   @gets_stuck_on(text[longest..])
 }
 
-// Spells one word, taking the longest letter that fits at each point.
+// Spells one word, with an अ before each full vowel that a reader would otherwise take for a sign.
 pub fn Alphabet.spell(self, word: Str) -> List<Letter> {
   claim if succeeds { @spells(result, normalize(word)) }
+  claim succeeds
+    == (@longest_letters(word) returns longest
+      and (@letters.any(it => it.print == inherent_vowel) or not @needs_parting(longest)))
+
+  var letters = List<Letter>()
+  written = @longest_letters(word)
+  for done, letter in written {
+    invariant letters.filter(it => not it.is_added) == written[..done]
+    invariant letters.last() == written[..done].last()
+    invariant every at, it in letters { not it.is_added or @is_parting_at(letters, at) }
+    invariant not @needs_parting(letters)
+    invariant @letters.any(it => it.print == inherent_vowel) or not @needs_parting(written[..done])
+
+    if letters.last() is some(before) and @must_part(before, letter) {
+      parting = @letters.first_where(it => it.print == inherent_vowel)
+        else fail UnknownLetter { print: inherent_vowel }
+      letters.push(Letter { ..parting, is_added: true })
+    }
+
+    letters.push(letter)
+  }
+
+  letters
+}
+
+// A consonant is followed by a full vowel that has a sign's cells, and the table has no entry of
+// its own for the pair.
+fn Alphabet.must_part(self, before: Letter, after: Letter) -> Bool {
+  claim if before.print == inherent_vowel { not result }
+
+  is_consonant(before.last_character())
+    and is_full_vowel(after.first_character())
+    and @letters.any(vowel => after.print.starts_with(vowel.print) and @has_sign_with(vowel.cells))
+    and not @letters.any(pair => pair.print == before.print + after.print)
+}
+
+fn Alphabet.has_sign_with(self, cells: [Cell]) -> Bool {
+  @letters.any(it => it.cells == cells and is_vowel_sign(it.first_character()))
+}
+
+fn Alphabet.lists(self, letter: Letter) -> Bool {
+  @letters.any(it => it.print == letter.print and it.cells == letter.cells)
+}
+
+// Takes the longest letter that fits at each point.
+fn Alphabet.longest_letters(self, word: Str) -> List<Letter> {
+  claim if succeeds {
+    @starts_to_spell(result, normalize(word)) and printed(result) == normalize(word).bytes
+  }
+
   claim fails == @gets_stuck_on(normalize(word))
 
   text = normalize(word)
@@ -103,7 +176,9 @@ spec fn Alphabet.reads_at(self, cells: [Cell], at: Int, letter: Letter) -> Bool 
     letter.cells == [cells[at]]
       and letter.print == if cells[at] == blank { " " } else { unreadable }
   } else {
-    fitting.has(letter) and fitting.all(it => it.cells.size <= letter.cells.size)
+    @lists(letter)
+      and letter.cells.is_prefix_of(cells[at..])
+      and fitting.all(it => it.cells.size <= letter.cells.size)
   }
 }
 
@@ -111,23 +186,49 @@ spec fn Alphabet.reads_at(self, cells: [Cell], at: Int, letter: Letter) -> Bool 
 pub fn Alphabet.read(self, cells: [Cell]) -> List<Letter> {
   claim result.flat_map(letter => letter.cells) == cells
   claim @reads_as(cells, result)
+  claim every at, letter in result { letter.is_added == @is_parting_at(result, at) }
 
   var letters = List<Letter>(), at = 0, expects_sign = false
   while at < cells.size {
     invariant 0 <= at <= cells.size and letters.flat_map(letter => letter.cells) == cells[..at]
     invariant @reads_as(cells, letters)
+    invariant every index, it in letters[..max(0, letters.size - 1)] {
+      it.is_added == @is_parting_at(letters, index)
+    }
 
-    fitting = @letters.filter(letter => letter.begins(cells[at..]))
-    letter =
-      fitting.min_by(it => (-it.cells.size, it.is_sign() != expects_sign)) else unlisted(cells[at])
+    // Whether the last letter was added depends on the one that's about to be read.
+    invariant if letters.last() is some(last) {
+      if last.print == inherent_vowel and @lists(last) and letters.size > 1 and at < cells.size {
+        not expects_sign
+          and last.is_added
+            == @must_part(letters[letters.size - 2], @first_letter(cells[at..], false))
+      } else {
+        not last.is_added
+      }
+    }
 
-    // A Devanagari vowel shares its cell with its sign, and it's the sign that follows a consonant.
-    expects_sign = letter.can_carry_sign() and not fitting.any(it => it.is_sign())
+    var letter = @first_letter(cells[at..], expects_sign)
+    as_added = Letter { print: inherent_vowel, cells: letter.cells, is_added: true }
+    rest = cells[at + letter.cells.size..]
+    if letters.last() is some(before)
+        and @lists(as_added)
+        and not rest.is_empty()
+        and @must_part(before, @first_letter(rest, false)) {
+      letter = as_added
+    }
+
+    expects_sign = @can_carry_sign(letter)
     at += letter.cells.size
     letters.push(letter)
   }
 
   letters
+}
+
+// A Devanagari vowel shares its cell with its sign, and it's the sign that follows a consonant.
+fn Alphabet.first_letter(self, cells: [Cell], expects_sign: Bool) -> Letter {
+  fitting = @letters.filter(letter => letter.begins(cells))
+  fitting.min_by(it => (-it.cells.size, it.is_sign() != expects_sign)) else unlisted(cells[0])
 }
 
 fn unlisted(cell: Cell) -> Letter {
@@ -138,22 +239,35 @@ fn Letter.begins(self, cells: [Cell]) -> Bool {
   @cells.size <= cells.size and cells[..@cells.size] == @cells
 }
 
-// A sign is printed on the letter before it, as ा is in का.
-fn Letter.is_sign(self) -> Bool {
-  for character in @print.chars { return unicode.mark_category(character) is not none }
-  false
+fn Letter.first_character(self) -> Char {
+  var characters = @print.chars
+  characters.next() else panic("every letter has a print")
 }
 
-// A digit, a stop or a halant can't. Nor can अ, the one vowel that has no sign of its own.
-fn Letter.can_carry_sign(self) -> Bool {
-  nukta = '\u{093c}'
-  var last = ' '
-  for character in @print.chars { last = character }
-  last == nukta or (unicode.is_letter(last) and last != 'अ')
+fn Letter.last_character(self) -> Char {
+  claim if @print == inherent_vowel { result == 'अ' }
+
+  var characters = @print.chars
+  characters.next_back() else panic("every letter has a print")
+}
+
+// A sign is printed on the letter before it, as ा is in का.
+fn Letter.is_sign(self) -> Bool { unicode.mark_category(@first_character()) is not none }
+
+// A digit, a stop, a halant or a vowel can't. In other scripts, a vowel is known by sharing its
+// cells with a sign.
+fn Alphabet.can_carry_sign(self, letter: Letter) -> Bool {
+  claim if letter.print == inherent_vowel { not result }
+
+  last = letter.last_character()
+  if is_consonant(last) { return true }
+  unicode.is_letter(last)
+    and not is_full_vowel(last)
+    and not @letters.any(it => it.is_sign() and it.begins(letter.cells))
 }
 
 // The letter of the table that a reader takes one of these cells to belong to, if there is one.
 pub fn Alphabet.letter_at(self, cells: [Cell], index: Int) -> Letter? {
   letter = @read(cells).flat_map(it => List.filled(it.cells.size, it))[index]
-  if @letters.has(letter) { letter } else { none }
+  if @lists(letter) { letter } else { none }
 }

@@ -56,7 +56,7 @@ test "reading accounts for every cell" (line: List<Cell>) {
   expect cells_of(nepali.read(line)) == line
 }
 
-const devanagari = letter_table.parse(devanagari_text).alphabet
+const sample = letter_table.parse(devanagari_text).alphabet
 
 test "अ goes between a consonant and a full vowel, and isn't read back" {
   (word, numbers) = each(
@@ -66,8 +66,8 @@ test "अ goes between a consonant and a full vowel, and isn't read back" {
     ("भाइ", "45 345 24"),
     ("आएको", "345 15 13 135"),
   )
-  expect cells_of(devanagari.spell(word)) == cells(numbers)
-  expect print_of(devanagari.read(cells(numbers))) == word
+  expect cells_of(sample.spell(word)) == cells(numbers)
+  expect print_of(sample.read(cells(numbers))) == word
 }
 
 test "a teacher's own entry for a consonant and a vowel is used as entered" {
@@ -79,14 +79,21 @@ test "a teacher's own entry for a consonant and a vowel is used as entered" {
 
 test "no consonant of the sample is spelled alike with a full vowel and with its sign" {
   vowels = "आा इि ईी उ\u{0941} ऊ\u{0942} ए\u{0947} ऐ\u{0948} ओ\u{094b} औ\u{094c} ऋ\u{0943}"
+  letters = letter_table.parse("{devanagari_text}\nड\u{093c} = 12456").alphabet
   for consonant in consonants.words() {
     for pair in vowels.words() {
       // Each of these characters takes three bytes.
       (full, signed) = (consonant + pair[..3], consonant + pair[3..])
-      expect cells_of(with_numbers.spell(full)) != cells_of(with_numbers.spell(signed))
-      expect read_back(full) == full and read_back(signed) == signed
+      (with_vowel, with_sign) = (cells_of(letters.spell(full)), cells_of(letters.spell(signed)))
+      expect with_vowel != with_sign
+      expect print_of(letters.read(with_vowel)) == full
+      expect print_of(letters.read(with_sign)) == signed
     }
   }
+}
+
+test "a longer letter is still read first, even if it has the cells of a consonant and an अ" {
+  expect cells_of(with_numbers.spell("णआ")) == cells("3456 1 345") and read_back("णआ") == "१आ"
 }
 
 // Here इ has a cell to itself, ओ shares with another vowel's sign, and the nukta is a letter.

@@ -56,7 +56,7 @@ view Captions(front: Sheet, letters: Alphabet) {
   for line, cells in front.lines key line {
     reading = letters.read(cells)
     for position, letter in reading key position {
-      if letter == space { continue }
+      if letter == space or letter.is_added { continue }
       index = cells_of(reading[..position]).size
       <text class="caption" x={cell_x(index)} y={caption_y(line)}>{letter.print}</text>
     }
