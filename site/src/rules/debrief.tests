@@ -115,6 +115,21 @@ test "a skip or a faulty cell beside a slipped part adds one error, under its ow
   expect errors("bag\nbadge\ncabbage", "bag ge\nba d\ncabbage") == [:slipped, :skipped]
 }
 
+fn slip_and_skips(count: Int) -> List<Verdict> {
+  [Verdict.slipped] + List.filled(count, Verdict.skipped)
+}
+
+test "a part that's alone on a line that's still unwritten is one slipped row" {
+  label = "fire door\nwide jar\nfresh water"
+  expect errors(label, "fire\n     door") == slip_and_skips(17)
+  expect errors(label, "fre\n    door") == slip_and_skips(18)
+  expect errors("tea\nrice\nsalt", "tea\nri\n  ce") == slip_and_skips(4)
+}
+
+test "a part on an unwritten line isn't called slipped if that makes for more errors" {
+  expect errors("bag\nbadge\ncabbage", "b\n ag") == List.filled(12, Verdict.skipped)
+}
+
 test "one right cell is what tells a slipped part from a scribble" {
   expect errors("salt", "sa\n  lT") == [:slipped, :mirrored]
   expect errors("salt", "sa\n  LT") == [:skipped, :skipped, :stray, :stray]

@@ -108,6 +108,15 @@ test "an error beside a slipped part is explained as if the part were on its own
   ]
 }
 
+test "the line that a part landed on is still to be written" {
+  expect findings("fire door\nwide jar\nfresh water", "fre\n    door") == [
+    "4 cells landed on line 2, starting at cell 5.",
+    "At cell 2, “i” was left out.",
+    "7 cells are still to be written, and each counts as skipped.",
+    "10 cells are still to be written, and each counts as skipped.",
+  ]
+}
+
 test "a line that should be blank is listed only if it has dots" {
   lines = reviewed("tea", written("tia\n\n  b"))
   expect lines.map(line => "{line.title} | {line.reading}")

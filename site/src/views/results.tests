@@ -136,6 +136,21 @@ test "cells that slipped are marked in the comparison and where they landed, as 
   expect tab.texts(css(".tally dd")) == ["0", "1", "0", "0"]
 }
 
+test "a row that's dropped on an unfinished sheet leaves the good cells ticked" {
+  tab = open_tab("/")
+  tab.click("Labels")
+  tab.click("Write Mirror twins")
+  punch(tab, "124 24 1235 15 _")
+  tab.press("down")
+  punch(tab, "145 135 135 1235")
+  tab.press("t")
+  expect tab.texts(css(".results h2")) == ["18 errors"]
+  expect tab.texts(css(".tally dd")) == ["0", "1", "17", "0"]
+  expect tab.texts(css(".results article:first-of-type .alignment i")).join("") == "✓✓✓✓✓⇅⇅⇅⇅"
+  for cell in 6..=9 { expect boxes_at(tab, "slipped", 2, cell) == 1 }
+  for cell in 1..=4 { expect boxes_at(tab, "skipped", 2, cell) == 1 }
+}
+
 test "a slipped cell that has a fault of its own shows that fault, where it landed" {
   tab = open_tab("/")
   slip_after_sa(tab, "123 1256")
