@@ -98,6 +98,49 @@ test "wherever part of a line slips on a sheet whose lines have moved, that adds
   }
 }
 
+fn with_dots(lines: [List<Cell>]) -> Int { lines.sum(cells => cells.count(cell => cell != blank)) }
+
+test "wherever a row is dropped on an unfinished sheet, only that and what's unwritten count" {
+  set_time_limit(120s)
+  wanted = Assignment(lessons[each(0..lessons.size)].text, english).wanted()
+  for home in 0..line_count - 1 {
+    for cut in 1..wanted[home].size {
+      dropped = List.filled(cut, blank) + wanted[home][cut..]
+      found = errors(wanted, sheet_of(wanted[..home] + [wanted[home][..cut].list(), dropped]))
+      expect found.size <= 1 + with_dots(wanted[home + 1..])
+      if found.size == 1 + with_dots(wanted[home + 1..]) {
+        expect found.count(kind => kind == :slipped) <= 1
+          and found.all(kind => kind is :slipped | :skipped)
+      }
+    }
+  }
+}
+
+test "wherever part of a faulty line slips onto an unwritten one, that adds at most one error" (
+  fault: Fault,
+  goes_up: Bool,
+) {
+  wanted = Assignment(lessons[Sim.below(lessons.size)].text, english).wanted()
+  upper = Sim.below(wanted.count(cells => not cells.is_empty()) - 1)
+  (home, onto) = if goes_up { (upper + 1, upper) } else { (upper, upper + 1) }
+  at = Sim.below(wanted[home].size)
+  var lines = wanted.map(cells => if Sim.below(2) == 0 { cells.list() } else { List<Cell>() })
+  lines[home] = with_fault(wanted[home], fault, at)
+  lines[onto].clear()
+
+  var front = sheet_of(lines), has_right_cell = false
+  for index, cell in lines[home] {
+    if cell == blank or Sim.below(2) == 0 { continue }
+    front.lines[onto][index] = replace(edit front.lines[home][index], blank)
+    if index != at or fault == :left_out { has_right_cell = true }
+  }
+
+  // If all of the line has gone, then it has moved, and that has a rule of its own.
+  if has_right_cell and not is_blank(front.lines[home]) {
+    expect errors(wanted, front).size <= errors(wanted, sheet_of(lines)).size + 1
+  }
+}
+
 test "a skip adds at most one error to a faulty line that has moved or runs backward" (
   fault: Fault,
   is_backward: Bool,
