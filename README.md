@@ -9,11 +9,10 @@ A web page for learning to write braille with a slate and stylus. You punch a la
 
 ## Questions for the owner
 
-1. **Should cells that drop onto a line that's still unwritten be one slipped row?** Today they are only if the label doesn't need those windows. In “Mirror twins”, with just `fire` on line 1 and `door` a row too low, the good `fire` is taken for part of “fresh water”.
-2. **Should the scribble rule be gentler?** It can make one skip cost several errors (see Limits).
-3. **Should the likelier account ever beat the one with fewer errors?** “braille library”, punched from the left and unmirrored, gets 14 assorted errors, and isn't called backward.
-4. **Should a fresh sheet or “Discard changes” ask first?** Neither does. Undo brings a sheet back only until a reload or a change of label.
-5. **Should the Clean badge follow a change to the table?** It's earned only on turning a sheet over, and is kept even if the new table makes that sheet wrong.
+1. **Should the scribble rule be gentler?** It can make one skip cost several errors (see Limits).
+2. **Should the likelier account ever beat the one with fewer errors?** “braille library”, punched from the left and unmirrored, gets 14 assorted errors, and isn't called backward.
+3. **Should a fresh sheet or “Discard changes” ask first?** Neither does. Undo brings a sheet back only until a reload or a change of label.
+4. **Should the Clean badge follow a change to the table?** It's earned only on turning a sheet over, and is kept even if the new table makes that sheet wrong.
 
 ## Using it
 
@@ -46,6 +45,8 @@ The brief names four kinds without defining them, so these definitions are ours.
 A whole line is taken to have moved or run backward only if more than half of its punched cells are right, mirrored or a row of dots out. Otherwise it's a scribble.
 
 Part of a line has slipped if it's on the line above or below, in windows that the label doesn't need there, and its own windows are blank. That's one slipped row, and the line is otherwise judged as if those cells were in the same windows of their own line. So a skip or a faulty cell adds one error under its own name, whether it's before, inside or after the part. **At least one of the part's cells has to be exactly right** once it's put back. Otherwise it's taken for a scribble, and its cells are stray dots. Each cell of a slipped part is marked as slipped, in the comparison and on the sheet where it landed, unless it has a fault of its own to show.
+
+A part may also be in windows that the label needs, if that line of the sheet holds nothing but the part. That line then counts as still unwritten. If none of the part's own line stayed behind, it's judged as a whole line that has moved.
 
 When a sheet can be explained in several ways, the debrief prefers fewer errors, then the likelier ones, and then the lines in their order. That isn't always what the writer did.
 

@@ -2,6 +2,7 @@ import ./assignment { Assignment }
 import ./cell
 import ./helpers { written }
 import ./letter_table { english }
+import ./line_report { Slip }
 
 // The errors in reading order, which have to agree with the debrief's own totals.
 fn errors(label: Str, text: Str) -> List<Verdict> {
@@ -128,6 +129,28 @@ test "a part that's alone on a line that's still unwritten is one slipped row" {
 
 test "a part on an unwritten line isn't called slipped if that makes for more errors" {
   expect errors("bag\nbadge\ncabbage", "b\n ag") == List.filled(12, Verdict.skipped)
+}
+
+fn slips(label: Str, text: Str) -> List<Slip> {
+  Debrief(Assignment(label, english).wanted(), written(text)).reports.flat_map(it => it.slips)
+}
+
+test "a part can't be in windows that the label needs if their line holds anything else" {
+  label = "library\ncabbage\nschoolbook"
+  expect slips(label, "lib\n   rary") == [:split(1, [3, 4, 5, 6])]
+  expect slips(label, "lib\nc  rary") == []
+  expect slips(label, "lib\n   rary ok\nschoolbo") == [:split(1, [8, 9])]
+}
+
+test "the rules for scribbles hold on a line that's still unwritten" {
+  expect slips("salt\nrice", "sa\n  lT") == [:split(1, [2, 3])]
+  expect slips("salt\nrice", "sa\n  LT") == []
+  expect slips("library\ncabbage", "\nlibrxxx") == [:moved]
+  expect slips("library\ncabbage", "\nlibxxxx") == []
+}
+
+test "a lone part isn't taken for the wrong line's" {
+  expect errors("bag\nbadge\ncabbage", "bag\n   ge\nbad\n\ncabbage") == [:slipped, :slipped]
 }
 
 test "one right cell is what tells a slipped part from a scribble" {

@@ -29,17 +29,31 @@ pub fn rejoin(wanted: [List<Cell>], front: Sheet, placed: [LineReport]) -> List<
   claim if result is some(reports) { is_faithful(reports, wanted, front) }
 
   start = Account { punched: proof_only(front), mended: front, reports: placed }
-  as_placed = List.filled_by(line_count, line => wanted[start.index_on(line)])
+  var found = start.searched(wanted)
+
+  // Taking a line's cells for a lone part can hide a better account, so that's tried separately.
+  gathered = start.with_lone_parts(wanted)
+  if not gathered.splits.is_empty() { found.append(gathered.searched(wanted)) }
+
+  found.min_by(reports => total_cost(reports))
+}
+
+// The accounts that come of putting back parts from windows that the label doesn't need.
+fn Account.searched(self, wanted: [List<Cell>]) -> List<List<LineReport>> {
+  proved require @is_sound(wanted)
+  claim every reports in result { is_faithful(reports, wanted, @punched) }
+
+  as_placed = List.filled_by(line_count, line => wanted[@index_on(line)])
   var found = List<List<LineReport>>()
 
-  for layout in likely_layouts(wanted, as_placed, front) {
-    invariant every reports in found { is_faithful(reports, wanted, front) }
+  for layout in likely_layouts(wanted, as_placed, @mended) {
+    invariant every reports in found { is_faithful(reports, wanted, @punched) }
 
-    from_top = start.improved(wanted, layout, neighbors())
+    from_top = @improved(wanted, layout, neighbors())
     if from_top.splits.is_empty() { continue }
 
     // Two parts can compete for a cell or a window, so each gets to go first.
-    from_bottom = start.improved(wanted, layout, neighbors().reversed())
+    from_bottom = @improved(wanted, layout, neighbors().reversed())
 
     // Each account stays sound as it's improved, and a sound one is true to the sheet.
     proof {
@@ -50,7 +64,7 @@ pub fn rejoin(wanted: [List<Cell>], front: Sheet, placed: [LineReport]) -> List<
     found.append([from_top.reports, from_bottom.reports])
   }
 
-  found.min_by(reports => total_cost(reports))
+  found
 }
 
 // A line may have moved and then split, or only seem to have moved because most of it slipped. If
@@ -99,6 +113,40 @@ fn Account.improved(
   }
 
   best
+}
+
+// Puts back the lone part that does the most good, for as long as there's one that does any.
+fn Account.with_lone_parts(self, wanted: [List<Cell>]) -> Account {
+  proved require @is_sound(wanted)
+  claim result.is_sound(wanted) and result.punched == @punched
+
+  var best = self
+  for (home, onto) in neighbors() {
+    split = @lone_part(home, onto) else continue
+    next = @with_split(wanted, split) else continue
+    if total_cost(next.reports) < total_cost(best.reports) { best = next }
+  }
+
+  if best.splits == @splits { best } else { best.with_lone_parts(wanted) }
+}
+
+// A part that has a line of the sheet to itself may be in any windows, even ones that the label
+// needs. But if nothing stayed behind, then the whole line has moved instead.
+fn Account.lone_part(self, home: LineIndex, onto: LineIndex) -> Split? {
+  proved require are_adjacent(home, onto)
+  claim if result is some(split) { split.is_loose_on(@mended) }
+
+  is_as_punched = @splits.all(split => split.home != onto and split.onto != onto)
+  if not is_as_punched or is_blank(@mended.lines[home]) { return none }
+
+  var indexes = List<CellIndex>()
+  for index, cell in @mended.lines[onto] {
+    if cell == blank { continue }
+    if @mended.lines[home][index] != blank { return none }
+    indexes.push(index)
+  }
+
+  if indexes.is_empty() { none } else { Split { home, onto, indexes } }
 }
 
 // Judges the whole sheet afresh. It's none if that leaves any part unrecognizable.

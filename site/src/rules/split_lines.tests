@@ -108,7 +108,9 @@ test "wherever a row is dropped on an unfinished sheet, only that and what's unw
       dropped = List.filled(cut, blank) + wanted[home][cut..]
       found = errors(wanted, sheet_of(wanted[..home] + [wanted[home][..cut].list(), dropped]))
       expect found.size <= 1 + with_dots(wanted[home + 1..])
-      if found.size == 1 + with_dots(wanted[home + 1..]) {
+
+      // One cell by itself can fit a backward line just as well.
+      if found.size == 1 + with_dots(wanted[home + 1..]) and cut < wanted[home].size - 1 {
         expect found.count(kind => kind == :slipped) <= 1
           and found.all(kind => kind is :slipped | :skipped)
       }
@@ -125,8 +127,11 @@ test "wherever part of a faulty line slips onto an unwritten one, that adds at m
   (home, onto) = if goes_up { (upper + 1, upper) } else { (upper, upper + 1) }
   at = Sim.below(wanted[home].size)
   var lines = wanted.map(cells => if Sim.below(2) == 0 { cells.list() } else { List<Cell>() })
-  lines[home] = with_fault(wanted[home], fault, at)
+  lines[home] = wanted[home]
   lines[onto].clear()
+  unwritten = with_dots(wanted) - with_dots(lines)
+  lines[home] = with_fault(wanted[home], fault, at)
+  made = unwritten + Int(lines[home] != wanted[home])
 
   var front = sheet_of(lines), has_right_cell = false
   for index, cell in lines[home] {
@@ -137,7 +142,7 @@ test "wherever part of a faulty line slips onto an unwritten one, that adds at m
 
   // If all of the line has gone, then it has moved, and that has a rule of its own.
   if has_right_cell and not is_blank(front.lines[home]) {
-    expect errors(wanted, front).size <= errors(wanted, sheet_of(lines)).size + 1
+    expect errors(wanted, front).size <= made + 1
   }
 }
 

@@ -1,6 +1,7 @@
 // The reader's side of the sheet, with a proofreader's notes on it.
 import ../desk
 import ../rules/alphabet { Alphabet, cells_of, space }
+import ../rules/cell { blank }
 import ../rules/sheet { Sheet }
 import ./geometry { caption_y, cell_pitch, cell_x, cell_y }
 import ./paper { Paper }
@@ -11,13 +12,13 @@ pub view Front(letters: Alphabet) {
 
   <Paper side={@front}>
     <Captions front={@front} letters={letters}/>
-    <Marks/>
+    <Marks front={@front}/>
   </Paper>
 }
 
 // Boxes each cell that's faulty or slipped, and puts a caret where one was left out. A line's slips
 // go in the margin.
-view Marks() {
+view Marks(front: Sheet) {
   for reviewed in desk.reviews key reviewed.line {
     for position, slip in reviewed.slips key position {
       <text
@@ -33,10 +34,13 @@ view Marks() {
     for position, comparison in reviewed.comparisons key position {
       kind = comparison.mark
       (x, y) = (cell_x(comparison.index), cell_y(comparison.line))
+
+      // A slipped cell that landed in an unwritten window has a box of its own.
+      is_taken = kind == :skipped and front.lines[comparison.line][comparison.index] != blank
       if comparison.step is :left_out(_) {
         gap = if comparison.is_past_edge { x - to_gap } else { x + to_gap }
         <path class="mark" data-verdict={kind.name} d="M{gap} {y - 28}v60l-7 12m7 -12l7 12"/>
-      } else if kind != :right {
+      } else if kind != :right and not is_taken {
         <rect
           class="mark"
           data-verdict={kind.name}

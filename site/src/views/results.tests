@@ -147,7 +147,10 @@ test "a row that's dropped on an unfinished sheet leaves the good cells ticked" 
   expect tab.texts(css(".results h2")) == ["18 errors"]
   expect tab.texts(css(".tally dd")) == ["0", "1", "17", "0"]
   expect tab.texts(css(".results article:first-of-type .alignment i")).join("") == "✓✓✓✓✓⇅⇅⇅⇅"
-  for cell in 6..=9 { expect boxes_at(tab, "slipped", 2, cell) == 1 }
+  for cell in 6..=9 {
+    expect boxes_at(tab, "slipped", 2, cell) == 1 and boxes_at(tab, "skipped", 2, cell) == 0
+  }
+
   for cell in 1..=4 { expect boxes_at(tab, "skipped", 2, cell) == 1 }
 }
 
