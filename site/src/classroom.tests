@@ -1,6 +1,8 @@
-import test_tabs { BrowserTab, css, open_tab, role }
+import test_tabs { BrowserTab, css, open_blank_tab, open_tab, role }
 import ./page_helpers { punch, told }
+import ./rules/helpers { cells }
 import ./rules/letter_table { devanagari_text }
+import ./rules/sheet { Sheet }
 
 with test_tabs
 
@@ -260,4 +262,77 @@ test "the added अ is in the hints, and isn't printed in the label or on the fr
   expect tab.texts(css(".results h3")) == ["Line 1: भएको"]
   expect tab.texts(css(".caption")) == ["भ", "ए", "क", "\u{094b}"]
   expect tab.attribute(css(".caption", text: "ए"), "x") == "194"
+}
+
+fn badges(tab: BrowserTab) -> List<Text> {
+  go_to(tab, "Labels")
+  tab.texts(css(".cards .badge"))
+}
+
+test "a label shows Clean only while it's spelled with the cells that earned it" {
+  tab = open_nepali_label()
+  punch(tab, "126 1235")
+  tab.press("t")
+  expect badges(tab) == ["Clean"]
+  go_to(tab, "Slate")
+  tab.click("Fresh sheet")
+  expect badges(tab) == ["Clean"]
+  enter_table(tab, "घ = 1246\nर = 1235")
+  expect badges(tab) == []
+  tab.reload()
+  expect badges(tab) == []
+  enter_table(tab, "घ = 126\nर = 1235")
+  expect badges(tab) == ["Clean"]
+}
+
+// Earlier versions saved only that a label had been clean. The sheet has these cells on its front.
+fn old_attempt(front: Str) -> Text {
+  var side = Sheet {}
+  for index, cell in cells(front) { side.lines[0][index] = cell }
+  `{"was_clean": true, "slate": {"back": ` + json.encode(side.turned()) + "}}"
+}
+
+fn open_with_old_badge(text: Str, source: Str, front: Str) -> BrowserTab {
+  tab = open_blank_tab()
+  label = json.fill(`{"id": "own-1", "title": "Label 1", "text": ?, "source": ?}`, text, source)
+  tab.store(:local, "labels", `{"last_number": 1, "labels": [` + label + "]}")
+  tab.store(:local, "table", json.quote("अ = 1\nए \u{0947} = 15\nभ = 45\nघ = 126\nर = 1235"))
+  tab.store(:local, "attempts", `{"own-1": ` + old_attempt(front) + "}")
+  tab.visit("/")
+  tab
+}
+
+test "an old badge is kept for an English label, or if the saved sheet is right as it's spelled now" {
+  (text, source, front, is_kept) = each(
+    ("ink", "english", "", true),
+    ("घर", "teacher", "126 1235", true),
+    ("घर", "teacher", "1246 1235", false),
+    ("घर", "teacher", "", false),
+    ("भए", "teacher", "45 15", false),
+  )
+  tab = open_with_old_badge(text, source, front)
+  expect badges(tab).has("Clean") == is_kept
+  tab.click("Write Label 1")
+  tab.press("n")
+  tab.reload()
+  expect badges(tab).has("Clean") == is_kept
+}
+
+test "an old badge that was lost comes back only when the mended sheet is turned over" {
+  tab = open_with_old_badge("घर", "teacher", "12 1235")
+  expect badges(tab) == ["Started"]
+  tab.click("Write Label 1")
+  tab.press("6")
+  expect badges(tab) == ["Started"]
+  tab.click("Write Label 1")
+  tab.press("t")
+  expect badges(tab) == ["Clean"]
+}
+
+test "a lesson keeps its old badge, whatever is on its sheet" {
+  tab = open_blank_tab()
+  tab.store(:local, "attempts", `{"jars": ` + old_attempt("123456") + "}")
+  tab.visit("/")
+  tab.press("n")
+  expect badges(tab) == ["Clean"] and tab.has_text(css("main"), "1 of 7 written cleanly")
 }
