@@ -1,5 +1,6 @@
+import random
 import test_tabs { BrowserTab, css, open_blank_tab, open_tab, role }
-import ./page_helpers { punch, told }
+import ./page_helpers { press_keys, punch, told }
 import ./rules/helpers { cells }
 import ./rules/letter_table { devanagari_text }
 import ./rules/sheet { Sheet }
@@ -335,4 +336,33 @@ test "a lesson keeps its old badge, whatever is on its sheet" {
   tab.visit("/")
   tab.press("n")
   expect badges(tab) == ["Clean"] and tab.has_text(css("main"), "1 of 7 written cleanly")
+}
+
+// Opening a tab is slow, so this is one long run and not many generated ones.
+test "after any work, a label shows Clean just if it was last clean as it's spelled now" {
+  set_time_limit(120s)
+  tab = open_nepali_label("घ = 1", "घ")
+  var rng = random.new(3), spelled = "1", punched = "", earned = ""
+  for _ in 0..40 {
+    dots = ["1", "12"][rng.below(2)]
+    go_to(tab, "Slate")
+    match rng.below(7) {
+      0 | 1 => {
+        tab.click("Fresh sheet")
+        punch(tab, dots)
+        punched = dots
+      }
+      2 | 3 => {
+        press_keys(tab, "t t")
+        if punched == spelled { earned = punched }
+      }
+      4 | 5 => {
+        spelled = if spelled == "1" { "12" } else { "1" }
+        enter_table(tab, "घ = {spelled}")
+      }
+      else => tab.reload()
+    }
+
+    expect badges(tab).has("Clean") == (earned == spelled)
+  }
 }
