@@ -12,12 +12,12 @@ A web page for learning to write braille with a slate and stylus. You punch a la
 1. **Should the scribble rule be gentler?** It can make one skip cost several errors (see Limits).
 2. **Should the likelier account ever beat the one with fewer errors?** “braille library”, punched from the left and unmirrored, gets 14 assorted errors, and isn't called backward.
 3. **Should a fresh sheet or “Discard changes” ask first?** Neither does. Undo brings a sheet back only until a reload or a change of label.
-4. **Should the Clean badge follow a change to the table?** It's earned only on turning a sheet over, and is kept even if the new table makes that sheet wrong.
 
 ## Using it
 
 - **Slate.** Click dots in the brass guide, or use the keys below. On a phone, tap a window and press its dots in the close-up. The hints go from rings to trace, to the reader's cells for you to mirror, to print alone. Turn the sheet over at any time for a debrief, and back to mend it.
 - **Labels.** Choose one of seven lessons, or add a label. Each keeps its own sheet.
+- **The Clean badge** is earned by turning over a sheet that has no errors. It belongs to the cells that last earned it, and shows only while the label is spelled with those. A fresh sheet doesn't remove it. Earlier versions didn't save those cells. Lessons and English labels keep such an old badge. With the teacher's table, it belongs to the sheet that was saved with it, and shows only while that sheet is right.
 - **Letter table.** A teacher enters lines such as `क = 13`, with one entry on each. A letter can have several cells (`ऋ = 5 1235`), and letters can share theirs (`आ ा = 345`). A label is spelled with the longest letter that fits at each point, and follows later changes to the table.
 - **Full vowels.** Where a full vowel directly follows a Devanagari consonant, and the table gives that vowel the cells of a vowel sign, the table's अ goes between them. So भएको is `45 1 15 13 135`, and भेको is `45 15 13 135`. The added अ is in the hints, takes room and is judged like any other letter, but isn't printed when the cells are read. Nothing is added after a sign, a halant or a vowel, and a nukta counts as part of its consonant. An entry for the pair, such as `भए = 45 6 15`, is used as entered. A label that needs an अ is refused if the table has none.
 
@@ -96,6 +96,11 @@ These start from the label's words. Finding those, and dealing with capitals, ac
 - Each punched cell is in the comparisons once, and is marked at its own place. It's ticked just when it's right and on the line where the rest of its line was found. Otherwise it shows its fault, or that it slipped. Each wanted cell is there too, in order.
 - The description of a turned sheet reads out every line that has dots, once, from top to bottom. Each cell is read once, as part of the table's longest letter that fits, or else as a space or “□”. An अ goes unprinted just when it's between two letters that need it.
 
+**The Clean badge**
+
+- It shows just when the sheet that last earned it has exactly the cells that the label is spelled with now. An old badge shows if the label is English, or its saved sheet has those cells.
+- Only such a sheet earns it, face up, and no other change to the sheet takes it away. That the page asks about the right label, with the present table, is only tested.
+
 ### Checked as it runs
 
 - That a saved sheet and stylus are in range, when they're loaded.
@@ -107,7 +112,7 @@ These start from the label's words. Finding those, and dealing with capitals, ac
 - Reading a teacher's table, the built-in letters and their dot numbers, and choosing between letters that share their cells.
 - The wording of the debrief's sentences and titles, the reading beside each line, the letter that's shown with each cell, and where a caret, a margin's mark or an unwritten line's boxes go.
 - That an extra cell, which is paired with no wanted one, is called stray dots.
-- All that's drawn, undo, saving and the Clean badge.
+- All that's drawn, undo and saving.
 
 ## Limits
 
@@ -115,7 +120,7 @@ These start from the label's words. Finding those, and dealing with capitals, ac
 - The Devanagari sample was written from memory of Bharati braille, and **hasn't been checked against Nepal's standard.** The added अ is the only rule of context. A written अ in the same place has the same cells, so भअए reads back as भए. The longest letter is still read first, so with `१ = 3456 1` in the table, णए reads back as १ए. Devanagari is tested as text, but we had no font with which to look at it.
 - Slipped parts are put back one at a time. Where several compete for the same cells, or several slip on a sheet whose lines have moved, that can miss the account with the fewest errors.
 - A skip can cost more than one error. Once a line's spare window is used up, each cell that's pushed off the sheet is another skip. And a skip can leave too little of a slipped line or part to tell it from a scribble: for “tea”, `txa` on the wrong line is 2 errors, but `tx` is 5.
-- A label keeps its Clean badge once it has earned it. Undo doesn't outlast a reload or a change of label.
+- Undo doesn't outlast a reload or a change of label.
 
 ## Stet's parts
 

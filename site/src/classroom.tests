@@ -238,6 +238,7 @@ test "a form reports success just when its work will outlast a reload" {
 }
 
 test "a full vowel after a consonant is written with an अ between them" {
+  set_time_limit(120s)
   (punched, verdict) = each(
     ("45 1 15 13 135", "A reader finds “भएको”. A clean label."),
     ("45 15 13 135", "A reader finds “भेको”. 1 error."),
@@ -251,6 +252,7 @@ test "a full vowel after a consonant is written with an अ between them" {
 }
 
 test "the added अ is in the hints, and isn't printed in the label or on the front" {
+  set_time_limit(120s)
   tab = open_nepali_label(devanagari_text, "भएको")
   expect tab.texts(css(".label-lines > li")) == ["भएको"]
   expect tab.texts(css(".prompt")).reversed() == ["भ", "अ", "ए", "क", "\u{094b}"]

@@ -1,19 +1,23 @@
 // The slate that's being written on, and the sheet that's saved for each label.
-import json { Json }
 import storage
 import extra/undo
+import ./classroom
 import ./course
+import ./rules/attempt { Attempt }
 import ./rules/debrief { Debrief }
+import ./rules/lessons { Label }
 import ./rules/narration
 import ./rules/review { LineReview, review_lines }
 import ./rules/slate { Move, Slate }
 
-pub data Attempt { slate: Slate = Slate {}, was_clean: Bool = false }
-Attempt is Json
-
 live attempts = storage.slot("attempts", Map<Text, Attempt>(), on.outside_change: forget_moves())
 
 pub fn attempt_at(label_id: Str) -> Attempt { @attempts.value.get(label_id) else Attempt {} }
+
+pub fn shows_clean(label: Label) -> Bool {
+  assigned = classroom.assign(label.text, label.source) catch _ { return false }
+  attempt_at(label.id).shows_clean(assigned, label.source)
+}
 
 pub live slate = attempt_at(course.label.id).slate
 
@@ -97,11 +101,9 @@ pub fn discard_sheet(label_id: Str) { @attempts.change(it => it.retain((id, _) =
 pub fn describe_line() { tell(narration.line(@slate)) }
 
 fn keep(next: Slate) {
-  id = course.label.id
-  @attempts.change(it => it.get_or_insert(id, Attempt {}).slate = next)
-  if @outcome?.error_count() == 0 {
-    @attempts.change(it => it.get_or_insert(id, Attempt {}).was_clean = true)
-  }
+  (id, source) = (course.label.id, course.label.source)
+  assigned = course.assignment else panic("the slate is shown only for a label that can be written")
+  @attempts.change(it => it.get_or_insert(id, Attempt {}).keep(next, assigned, source))
 }
 
 fn tell(text: Str) { @latest_news = text }

@@ -1,8 +1,8 @@
 // Lays a label out on the sheet.
 import unicode
 import ./alphabet { Alphabet, Letter, UnknownLetter, cells_of, space }
-import ./cell { Cell }
-import ./sheet { CellIndex, LineIndex, cells_per_line, line_count, opposite }
+import ./cell { Cell, blank }
+import ./sheet { CellIndex, LineIndex, Sheet, cells_per_line, line_count, opposite }
 
 part tracing_proofs
 
@@ -123,6 +123,33 @@ pub fn Assignment.wanted(self) -> List<List<Cell>> {
   }
 
   List.filled_by(line_count, index => @lines.get(index)?.cells() else [])
+}
+
+// The front of the sheet, once the label has been written cleanly.
+pub fn Assignment.front(self) -> Sheet {
+  claim every front: Sheet { (front == result) == is_flawless(@wanted(), front) }
+
+  var clean = Sheet {}
+  wanted = @wanted()
+  for line in 0..line_count {
+    invariant every done in 0..line {
+      every index in 0..cells_per_line {
+        clean.lines[done][index] == (wanted[done].get(index) else blank)
+      }
+    }
+
+    clean.lines[line] = windows(wanted[line])
+  }
+
+  clean
+}
+
+fn windows(cells: [Cell]) -> [Cell; cells_per_line] {
+  claim every index in 0..cells_per_line { result[index] == (cells.get(index) else blank) }
+
+  var line = [blank; cells_per_line]
+  for index in 0..cells_per_line { line[index] = cells.get(index) else blank }
+  line
 }
 
 // What to press in one window of the guide, and the letter that it's for.

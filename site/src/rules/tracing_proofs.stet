@@ -1,9 +1,8 @@
 // Proves that the Trace hints never lead a writer astray.
 part of assignment
 
-import ./cell { Spot, blank }
+import ./cell { Spot }
 import ./debrief { Debrief }
-import ./sheet { Sheet }
 import ./sheet_proofs { is_flawless }
 
 // This window has a dot in each of its rings, and nowhere else.

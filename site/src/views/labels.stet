@@ -26,7 +26,7 @@ pub view Labels() {
     <hgroup>
       <h2>"Lessons"</h2>
       <p>
-        "{lessons.count(it => desk.attempt_at(it.id).was_clean)} of {lessons.size} written cleanly. Each label keeps its own sheet."
+        "{lessons.count(it => desk.shows_clean(it))} of {lessons.size} written cleanly. Each label keeps its own sheet."
       </p>
     </hgroup>
     <ul class="cards">
@@ -70,7 +70,7 @@ view LabelCard(label: Label, is_removable: Bool = false) {
       >
         "Write"
       </button>
-      if @attempt.was_clean {
+      if desk.shows_clean(label) {
         <span class="badge success"><Icon name={icons.check}/>"Clean"</span>
       } else if not @attempt.slate.back.is_blank() {
         <span class="badge">"Started"</span>
