@@ -368,3 +368,16 @@ test "after any work, a label shows Clean just if it was last clean as it's spel
     expect badges(tab).has("Clean") == (earned == spelled)
   }
 }
+
+test "discarding a typed table asks first, and declining keeps it" {
+  tab = open_tab("/")
+  enter_table(tab, "a = 1\n")
+  add_line(tab, "Letters", "x = 1")
+  tab.click("Discard changes")
+  expect tab.value("Letters") == "a = 1\nx = 1\n"
+  tab.click("Cancel")
+  expect tab.value("Letters") == "a = 1\nx = 1\n"
+  tab.click("Discard changes")
+  tab.click("Discard")
+  expect tab.value("Letters") == "a = 1\n"
+}
