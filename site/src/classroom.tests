@@ -381,3 +381,17 @@ test "discarding a typed table asks first, and declining keeps it" {
   tab.click("Discard")
   expect tab.value("Letters") == "a = 1\n"
 }
+
+test "no one click on the letter table's screen loses what was typed" {
+  typed = each("a = 1\nx = 1", "a = 1\nx =")
+  tab = open_tab("/")
+  enter_table(tab, "a = 1")
+  tab.type("Letters", typed)
+  for at, button in tab.texts(css("main button:enabled")) {
+    enter_table(tab, "b{at} = 12")
+    tab.type("Letters", typed)
+    tab.click(button)
+    if tab.is_visible("Cancel") { tab.click("Cancel") }
+    expect tab.value("Letters") == typed
+  }
+}
