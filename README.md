@@ -11,7 +11,6 @@ A web page for learning to write braille with a slate and stylus. You punch a la
 
 1. **Should the scribble rule be gentler?** It can make one skip cost several errors (see Limits).
 2. **Should the likelier account ever beat the one with fewer errors?** “braille library”, punched from the left and unmirrored, gets 14 assorted errors, and isn't called backward.
-3. **Should a fresh sheet or “Discard changes” ask first?** Neither does. Undo brings a sheet back only until a reload or a change of label.
 
 ## Using it
 
@@ -21,7 +20,7 @@ A web page for learning to write braille with a slate and stylus. You punch a la
 - **Letter table.** A teacher enters lines such as `क = 13`, with one entry on each. A letter can have several cells (`ऋ = 5 1235`), and letters can share theirs (`आ ा = 345`). A label is spelled with the longest letter that fits at each point, and follows later changes to the table.
 - **Full vowels.** Where a full vowel directly follows a Devanagari consonant, and the table gives that vowel the cells of a vowel sign, the table's अ goes between them. So भएको is `45 1 15 13 135`, and भेको is `45 15 13 135`. The added अ is in the hints, takes room and is judged like any other letter, but isn't printed when the cells are read. Nothing is added after a sign, a halant or a vowel, and a nukta counts as part of its consonant. An entry for the pair, such as `भए = 45 6 15`, is used as entered. A label that needs an अ is refused if the table has none.
 
-A table that isn't saved yet, or a half-typed label, outlasts a reload and is the same in every tab.
+A table that isn't saved yet, or a half-typed label, outlasts a reload and is the same in every tab. “Discard changes” asks first.
 
 | Keys | What they do |
 |-|-|
@@ -120,7 +119,7 @@ These start from the label's words. Finding those, and dealing with capitals, ac
 - The Devanagari sample was written from memory of Bharati braille, and **hasn't been checked against Nepal's standard.** The added अ is the only rule of context. A written अ in the same place has the same cells, so भअए reads back as भए. The longest letter is still read first, so with `१ = 3456 1` in the table, णए reads back as १ए. Devanagari is tested as text, but we had no font with which to look at it.
 - Slipped parts are put back one at a time. Where several compete for the same cells, or several slip on a sheet whose lines have moved, that can miss the account with the fewest errors.
 - A skip can cost more than one error. Once a line's spare window is used up, each cell that's pushed off the sheet is another skip. And a skip can leave too little of a slipped line or part to tell it from a scribble: for “tea”, `txa` on the wrong line is 2 errors, but `tx` is 5.
-- Undo doesn't outlast a reload or a change of label.
+- A fresh sheet doesn't ask first. Undo brings the old one back, but doesn't outlast a reload or a change of label.
 
 ## Stet's parts
 

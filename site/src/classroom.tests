@@ -127,6 +127,7 @@ test "a table with a mistake can't be saved, and is kept until it's discarded" {
   expect tab.is_disabled("Save table") and tab.is_visible("Not saved yet")
   expect tab.attribute(css(".preview .braille"), "aria-label") == "dots 1-2"
   tab.click("Discard changes")
+  tab.click("Discard")
   expect tab.value("Letters") == "a = 1"
 }
 

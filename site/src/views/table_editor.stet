@@ -33,6 +33,13 @@ action start_from(sample: Text) {
   }
 }
 
+action discard() {
+  skip if running
+
+  question = "Discard your changes to the table?"
+  if await dialog.confirm(question, accept: "Discard", is_destructive: true) { @draft.set(none) }
+}
+
 fn begin_label() {
   screens.show(:labels)
   label_form.begin(:teacher)
@@ -81,7 +88,7 @@ view TableForm() {
         "Save table"
       </button>
       if @is_edited {
-        <button type="button" on.click={@draft.set(none)}>"Discard changes"</button>
+        <button type="button" on.click={discard()}>"Discard changes"</button>
       } else if not @parsed.alphabet.letters.is_empty() {
         <button type="button" on.click={begin_label()}>"Set a label with it"</button>
       }
