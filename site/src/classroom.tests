@@ -396,3 +396,20 @@ test "no one click on the letter table's screen loses what was typed" {
     expect tab.value("Letters") == typed
   }
 }
+
+fn own_labels(tab: BrowserTab) -> List<Text> {
+  go_to(tab, "Labels")
+  tab.texts(css(".own .swatch"))
+}
+
+test "adding a label again, after storage was full, saves the one that's listed" {
+  tab = open_tab("/")
+  tab.set_storage_full(true)
+  submit_label(tab, "sugar")
+  expect own_labels(tab) == ["sugar"] and tab.value("New label") == "sugar"
+  tab.set_storage_full(false)
+  tab.click("Add label")
+  expect own_labels(tab) == ["sugar"] and tab.is_visible("The label was added.")
+  tab.reload()
+  expect own_labels(tab) == ["sugar"]
+}
