@@ -413,3 +413,47 @@ test "adding a label again, after storage was full, saves the one that's listed"
   tab.reload()
   expect own_labels(tab) == ["sugar"]
 }
+
+type Meanwhile = another_try | another_label | removal | reload | second_tab
+
+test "whatever happens between the tries, adding a label makes one copy of it" {
+  set_time_limit(120s)
+  events: List<Meanwhile> = each(
+    [:another_try],
+    [:another_label],
+    [:removal],
+    [:reload],
+    [:second_tab],
+    [:removal, :reload],
+    [:removal, :second_tab],
+  )
+  var tab = open_tab("/")
+  submit_label(tab, "ink")
+  tab.type("New label", "sugar")
+  tab.set_storage_full(true)
+  tab.click("Add label")
+  for event in events {
+    tab.set_storage_full(event is :another_try | :another_label)
+    match event {
+      :another_try => tab.click("Add label")
+      :another_label => submit_label(tab, "salt")
+      :removal => {
+        tab.click("Remove Label 1")
+        tab.click("Remove")
+      }
+      :reload => tab.reload()
+      :second_tab => tab = open_tab("/")
+    }
+  }
+
+  tab.set_storage_full(false)
+  submit_label(tab, "sugar")
+  expect own_labels(tab).count(text => text == "sugar") == 1
+  tab.reload()
+  expect own_labels(tab).count(text => text == "sugar") == 1
+  expect own_labels(tab).has("salt") == events.has(:another_label)
+
+  // Once it has been added, the same text is a new label, as it always was.
+  submit_label(tab, "sugar")
+  expect own_labels(tab).count(text => text == "sugar") == 2
+}
