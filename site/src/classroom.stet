@@ -5,8 +5,10 @@ import ./rules/assignment { Assignment, Misfit }
 import ./rules/lessons { Label, Source }
 import ./rules/letter_table { english }
 
-// A number is never used again, so a new label can't inherit an old one's sheet.
-data Added { labels: List<Label> = [], last_number: Int = 0 }
+// A number is never used again, so a new label can't inherit an old one's sheet. `to_retry` has the
+// ids of labels that couldn't be stored when they were added. It's saved with them, since any later
+// save stores them, and their text can still be in the form after a reload.
+data Added { labels: List<Label> = [], last_number: Int = 0, to_retry: List<Text> = [] }
 Added is Json
 
 live added = storage.slot("labels", Added {})
@@ -39,15 +41,23 @@ pub fn problem_with(text: Str, source: Source) -> Text? {
 }
 
 pub fn add_label(text: Str, source: Source) {
-  @added.change(it => {
-    it.last_number += 1
-    it.labels.push(Label {
-      id: "own-{it.last_number}",
-      title: "Label {it.last_number}",
-      text,
-      source,
-    })
-  })
+  id = @added.change(it => it.add(text, source))
+  if @added.has_failed { @added.change(it => it.to_retry.push(copy id)) }
+}
+
+// Returns the label's id. If this is another try, the label is already there.
+fn Added.add(edit self, text: Str, source: Source) -> Text {
+  earlier =
+    @labels.first_where(it => @to_retry.has(it.id) and it.text == text and it.source == source)
+  if earlier is some(label) {
+    @to_retry.retain(id => id != label.id)
+    return label.id
+  }
+
+  @last_number += 1
+  id = "own-{@last_number}"
+  @labels.push(Label { id, title: "Label {@last_number}", text, source })
+  id
 }
 
 pub fn remove_label(id: Str) {
