@@ -7,11 +7,6 @@ A web page for learning to write braille with a slate and stylus. You punch a la
     stet prove
     stet release        # writes the site to site/dist
 
-## Questions for the owner
-
-1. **Should the scribble rule be gentler?** It can make one skip cost several errors (see Limits).
-2. **Should the likelier account ever beat the one with fewer errors?** “braille library”, punched from the left and unmirrored, gets 14 assorted errors, and isn't called backward.
-
 ## Using it
 
 - **Slate.** Click dots in the brass guide, or use the keys below. On a phone, tap a window and press its dots in the close-up. The hints go from rings to trace, to the reader's cells for you to mirror, to print alone. Turn the sheet over at any time for a debrief, and back to mend it.
@@ -119,6 +114,7 @@ These start from the label's words. Finding those, and dealing with capitals, ac
 - The Devanagari sample was written from memory of Bharati braille, and **hasn't been checked against Nepal's standard.** The added अ is the only rule of context. A written अ in the same place has the same cells, so भअए reads back as भए. The longest letter is still read first, so with `१ = 3456 1` in the table, णए reads back as १ए. Devanagari is tested as text, but we had no font with which to look at it.
 - Slipped parts are put back one at a time. Where several compete for the same cells, or several slip on a sheet whose lines have moved, that can miss the account with the fewest errors.
 - A skip can cost more than one error. Once a line's spare window is used up, each cell that's pushed off the sheet is another skip. And a skip can leave too little of a slipped line or part to tell it from a scribble: for “tea”, `txa` on the wrong line is 2 errors, but `tx` is 5.
+- The account with fewer errors wins, even over a likelier one. “braille library”, punched from the left and unmirrored, gets 14 assorted errors, and isn't called backward.
 - A fresh sheet doesn't ask first. Undo brings the old one back, but doesn't outlast a reload or a change of label.
 
 ## Stet's parts
