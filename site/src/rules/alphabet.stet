@@ -33,7 +33,14 @@ pub fn cells_of(letters: [Letter]) -> List<Cell> { letters.flat_map(letter => le
 pub fn print_of(letters: [Letter]) -> Text {
   claim result == printed(letters)
 
-  letters.filter(letter => not letter.is_added).map(letter => letter.print).join("")
+  var text = ""
+  for done, letter in letters {
+    invariant text.bytes == printed(letters[..done])
+
+    if not letter.is_added { text.add(letter.print) }
+  }
+
+  text
 }
 
 pub spec fn printed(letters: [Letter]) -> [u8] {
