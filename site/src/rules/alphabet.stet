@@ -34,9 +34,7 @@ pub fn print_of(letters: [Letter]) -> Text {
   claim result == printed(letters)
 
   var text = ""
-  for done, letter in letters {
-    invariant text.bytes == printed(letters[..done])
-
+  for letter in letters {
     if not letter.is_added { text.add(letter.print) }
   }
 

@@ -107,7 +107,7 @@ proof fn a_skip_is_one_change(wanted: [Cell], cells: [Cell], skip: Skip, at: Int
   // Each kind of skip takes out, replaces or puts in one cell.
   (start, rest) = (cells[..at], cells[at + 1..])
   if skip == :left_out {
-    one_change_costs_one(wanted, start, [cells[at]], [], rest)
+    one_change_costs_one(wanted, start, [cells[at]], [], rest)  // The rest closes up.
     a_blank_end_is_free(wanted, start + rest)
   }
 

@@ -47,6 +47,7 @@ fn Account.searched(self, wanted: [List<Cell>]) -> List<List<LineReport>> {
   var found = List<List<LineReport>>()
 
   for layout in likely_layouts(wanted, as_placed, @mended) {
+    // So it doesn't matter which of them turns out cheapest.
     invariant every reports in found { is_faithful(reports, wanted, @punched) }
 
     from_top = @improved(wanted, layout, neighbors())
