@@ -1,6 +1,7 @@
 // What the teacher has added: a letter table, and labels to write.
 import json { Json }
 import storage
+import ./rules/alphabet { Alphabet }
 import ./rules/assignment { Assignment, Misfit }
 import ./rules/lessons { Label, Source }
 import ./rules/letter_table { english }
@@ -26,12 +27,18 @@ pub live is_table_stored = not @saved_table.has_failed
 
 pub fn save_table(text: Text) { @saved_table.set(text) }
 
+fn letters_of(source: Source) -> Alphabet {
+  match source {
+    :english => english
+    :teacher => @table_letters
+  }
+}
+
+pub fn shown_text(label: Label) -> Text { letters_of(label.source).with_apostrophes(label.text) }
+
 // A label is spelled afresh each time, so a correction to the table reaches every label.
 pub fn assign(text: Str, source: Source) -> Assignment fails Misfit {
-  match source {
-    :english => Assignment(text, english)
-    :teacher => Assignment(text, @table_letters)
-  }
+  Assignment(text, letters_of(source))
 }
 
 // Why this can't be written, if it can't.

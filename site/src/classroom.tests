@@ -27,6 +27,17 @@ test "a label of one's own is kept, and can be written" {
   expect tab.texts(css(".hint")) == ["A reader finds “hi ma”. A clean label."]
 }
 
+test "a typed ’ is an apostrophe on the card, in the brief and to a reader" {
+  tab = open_tab("/")
+  submit_label(tab, "ma’s")
+  expect own_labels(tab) == ["ma's"]
+  tab.click("Write Label 1")
+  expect tab.texts(css(".label-lines > li")) == ["ma's"]
+  punch(tab, "134 1 3 234")
+  tab.press("t")
+  expect tab.texts(css(".hint")) == ["A reader finds “ma's”. A clean label."]
+}
+
 test "a label that can't be written is refused, and stays in the form to be mended" {
   (text, problem) = each(
     (" ", "A label needs at least one letter."),
@@ -137,7 +148,7 @@ test "a sample asks before it replaces what was typed" {
   tab.click("Start from English")
   tab.click("Start from Devanagari")
   tab.click("Cancel")
-  expect tab.texts(css(".preview h3")) == ["26 letters"]
+  expect tab.texts(css(".preview h3")) == ["34 letters"]
   tab.click("Start from Devanagari")
   tab.click("Replace")
   expect tab.value("Letters").starts_with("अ = 1\n")

@@ -28,6 +28,14 @@ pub fn normalize(text: Str) -> Text {
   unicode.nfc(unicode.lower(visible))
 }
 
+// Many keyboards type ’ for an apostrophe. A table that has its own entry for that keeps it.
+pub fn Alphabet.with_apostrophes(self, text: Str) -> Text {
+  is_straightened = text.contains("’")
+    and @letters.any(it => it.print == "'")
+    and not @letters.any(it => it.print.contains("’"))
+  if is_straightened { text.replace("’", "'") } else { text }
+}
+
 pub fn cells_of(letters: [Letter]) -> List<Cell> { letters.flat_map(letter => letter.cells) }
 
 pub fn print_of(letters: [Letter]) -> Text {

@@ -78,12 +78,16 @@ spec fn can_be_written(word: Str, letters: Alphabet) -> Bool {
   width(spelled) < cells_per_line
 }
 
+fn as_shown(typed: Str, letters: Alphabet) -> Text {
+  letters.with_apostrophes(alphabet.normalize(typed))
+}
+
 fn wrap(paragraph: Str, letters: Alphabet) -> List<Line> fails Misfit {
   claim if succeeds {
     every line in result { line.cells().size <= longest_line }
   }
 
-  spec words = unicode.words(alphabet.normalize(paragraph))
+  spec words = unicode.words(as_shown(paragraph, letters))
   claim if succeeds {
     any wrapping: Wrapping { wrapping.spells(words, letters) and wrapping.fills(result) }
   }
@@ -92,7 +96,7 @@ fn wrap(paragraph: Str, letters: Alphabet) -> List<Line> fails Misfit {
 
   var lines = List<Line>()
   spec var so_far = Wrapping {}
-  for done, print in unicode.words(alphabet.normalize(paragraph)) {
+  for done, print in unicode.words(as_shown(paragraph, letters)) {
     invariant so_far.spells(words[..done], letters)
     invariant so_far.fills(lines)
     invariant words[..done].all(word => can_be_written(word, letters))

@@ -41,6 +41,18 @@ test "a label that needs an अ is refused if the table has none" {
   expect Assignment("भेको", letters).lines[0].cells() == cells("45 15 13 135")
 }
 
+test "a typed ’ is shown and spelled as ', unless the table has an entry of its own for it" {
+  expect laid_out("children’s") == ["children's"]
+  (entries, print, numbers) = each(
+    ("' = 3", "a'", "1 3"),
+    ("’ = 356", "a’", "1 356"),
+    ("' = 3\n’ = 356", "a’", "1 356"),
+    ("' = 3\na’ = 16", "a’", "16"),
+  )
+  line = Assignment("a’", letter_table.parse("a = 1\n{entries}").alphabet).lines[0]
+  expect line.print() == print and line.cells() == cells(numbers)
+}
+
 // The claims take `normalize` and the splitting into words as given, so this tries those.
 type Gap = space | tab | no_break | new_line | windows_line
 data Typed { is_capital: Bool, has_joiner: Bool, is_accented: Bool, gaps: List<Gap> }

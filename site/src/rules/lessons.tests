@@ -10,5 +10,7 @@ test "every lesson fits the sheet as it's written, and has its own id" {
 }
 
 test "the last lesson has every letter" {
-  expect english.letters.all(letter => lessons[lessons.size - 1].text.contains(letter.print))
+  expect "abcdefghijklmnopqrstuvwxyz".bytes.all(
+    letter => lessons[lessons.size - 1].text.has(letter)
+  )
 }

@@ -10,6 +10,11 @@ test "the English alphabet matches Unicode's braille patterns" {
   expect patterns == "⠁⠃⠉⠙⠑⠋⠛⠓⠊⠚⠅⠇⠍⠝⠕⠏⠟⠗⠎⠞⠥⠧⠺⠭⠽⠵"
 }
 
+test "English has its punctuation" {
+  expect cells_of(english.spell(".,'-:?!/")) == cells("256 2 3 36 25 236 235 456 34")
+  expect alphabet.print_of(english.read(cells("256 2 3 36 25 236 235 456 34"))) == ".,'-:?!/"
+}
+
 test "a line can have several letters, several cells and Nepali digits" {
   parsed = parse("आ ा = ३४५\r\n\n  ऋ=5 1235 \n= = 2356")
   expect parsed.problems.is_empty()

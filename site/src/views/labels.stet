@@ -53,7 +53,7 @@ view LabelCard(label: Label, is_removable: Bool = false) {
 
   <li class="panel" aria-current={label.id == course.label.id}>
     <h3>{label.title}</h3>
-    <p class="swatch">{label.text}</p>
+    <p class="swatch">{classroom.shown_text(label)}</p>
     if @problem is some(problem) {
       <p class="danger">{problem}</p>
     } else {

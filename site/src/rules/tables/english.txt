@@ -24,3 +24,12 @@ w = 2456
 x = 1346
 y = 13456
 z = 1356
+
+. = 256
+, = 2
+' = 3
+- = 36
+: = 25
+? = 236
+! = 235
+/ = 456 34
