@@ -149,6 +149,7 @@ test "a sample asks before it replaces what was typed" {
   tab.click("Start from Devanagari")
   tab.click("Cancel")
   expect tab.texts(css(".preview h3")) == ["34 letters"]
+  expect tab.texts(css(".preview small")) == ["number sign", "letter sign", "capital sign"]
   tab.click("Start from Devanagari")
   tab.click("Replace")
   expect tab.value("Letters").starts_with("अ = 1\n")

@@ -56,9 +56,18 @@ test "the harder hints show the reader's cells, and then none" {
   first_cell = css(".label-lines > :first-child li:first-child svg")
   expect tab.attribute(first_cell, "aria-label") == "dots 2-3-4-5"
   expect center(tab, ".chart li:first-child .raised") == "5,5"
-  expect tab.count(css(".braille")) == 11 + 26 + 9
+  expect tab.count(css(".braille")) == 11 + 26 + 9 + 3
   tab.click("From memory")
   expect tab.count(css(".braille, .ring")) == 0
+}
+
+test "the chart has each sign's caption, name and cell" {
+  tab = open_tab("/")
+  expect tab.texts(css(".chart [role=img]:not(svg)")) == ["#", "ⓐ", "⇧"]
+  expect tab.texts(css(".chart small")) == ["number sign", "letter sign", "capital sign"]
+  for from_end, dots in ["dot 6", "dots 5-6", "dots 3-4-5-6"] {
+    expect tab.attribute(css(".chart li:nth-last-child({from_end + 1}) svg"), "aria-label") == dots
+  }
 }
 
 test "the front is captioned with what a reader finds, and not with what was assigned" {

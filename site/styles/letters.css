@@ -6,6 +6,9 @@
 .letters { display: flex; flex-wrap: wrap; gap: 0.7rem 1.6rem; margin: 0; padding: 0; list-style: none }
 .letters li { display: grid; justify-items: center; align-content: space-between; gap: 0.15rem; margin: 0 }
 .letters span { display: flex; gap: 0.3rem }
+.letters li:has(small) { grid-template-columns: auto auto; place-items: center; column-gap: 0.5rem }
+.letters small { grid-area: 2 / 2; color: var(--muted-foreground) }
+.letters li:has(small) span { grid-area: 2 / 1 }
 
 .chart { grid-column: 1 / -1; display: grid; gap: 0.5rem }
 

@@ -3,12 +3,30 @@ import unicode
 import ./cell { Cell, blank }
 import ./devanagari { inherent_vowel, is_consonant, is_full_vowel, is_vowel_sign }
 
-// A letter may take several characters in print, as क्ष does, and several cells in braille. One that
-// `is_added` is punched but isn't printed, like the अ that keeps भएको apart from भेको.
-pub data Letter { print: Text, cells: List<Cell>, is_added: Bool = false }
-  where not print.is_empty() and not cells.is_empty()
+// A sign tells a reader how to take the cells after it, and has no print.
+pub table Sign | caption: Str | title: Str {
+  number       | "#"          | "number sign"
+  letter       | "ⓐ"          | "letter sign"
+  capital      | "⇧"          | "capital sign"
+}
 
-pub data Alphabet { letters: List<Letter> = [] } where letters.all(letter => not letter.is_added)
+// A letter may take several characters in print, as क्ष does, and several cells in braille. One that
+// `is_added` is punched but isn't printed, like the अ that keeps भएको apart from भेको. So is a
+// sign, whose `print` is its caption.
+pub data Letter { print: Text, cells: List<Cell>, is_added: Bool = false, sign: Sign? = none }
+  where not print.is_empty() and not cells.is_empty() and (is_added or sign is none)
+
+pub data Alphabet { letters: List<Letter> = [], signs: Map<Sign, List<Cell>> = Map() }
+  where letters.all(letter => not letter.is_added)
+
+pub fn Alphabet.sign(self, kind: Sign) -> Letter? {
+  Letter { print: kind.caption, cells: try @signs.get(kind), is_added: true, sign: kind }
+}
+
+// All that a chart of the table shows.
+pub fn Alphabet.entries(self) -> List<Letter> {
+  @letters + Sign.all.filter_map(kind => @sign(kind))
+}
 
 pub data UnknownLetter { print: Text }
 
@@ -134,11 +152,13 @@ fn Alphabet.must_part(self, before: Letter, after: Letter) -> Bool {
 
   is_consonant(before.last_character())
     and is_full_vowel(after.first_character())
-    and @letters.any(vowel => after.print.starts_with(vowel.print) and @has_sign_with(vowel.cells))
+    and @letters.any(
+      vowel => after.print.starts_with(vowel.print) and @has_vowel_sign_with(vowel.cells)
+    )
     and not @letters.any(pair => pair.print == before.print + after.print)
 }
 
-fn Alphabet.has_sign_with(self, cells: [Cell]) -> Bool {
+fn Alphabet.has_vowel_sign_with(self, cells: [Cell]) -> Bool {
   @letters.any(it => it.cells == cells and is_vowel_sign(it.first_character()))
 }
 
@@ -201,7 +221,7 @@ pub fn Alphabet.read(self, cells: [Cell]) -> List<Letter> {
   claim @reads_as(cells, result)
   claim every at, letter in result { letter.is_added == @is_parting_at(result, at) }
 
-  var letters = List<Letter>(), at = 0, expects_sign = false
+  var letters = List<Letter>(), at = 0, expects_mark = false
   while at < cells.size {
     invariant 0 <= at <= cells.size and letters.flat_map(letter => letter.cells) == cells[..at]
     invariant @reads_as(cells, letters)
@@ -212,7 +232,7 @@ pub fn Alphabet.read(self, cells: [Cell]) -> List<Letter> {
     // Whether the last letter was added depends on the one that's about to be read.
     invariant if letters.last() is some(last) {
       if last.print == inherent_vowel and @lists(last) and letters.size > 1 and at < cells.size {
-        not expects_sign
+        not expects_mark
           and last.is_added
             == @must_part(letters[letters.size - 2], @first_letter(cells[at..], false))
       } else {
@@ -220,7 +240,7 @@ pub fn Alphabet.read(self, cells: [Cell]) -> List<Letter> {
       }
     }
 
-    var letter = @first_letter(cells[at..], expects_sign)
+    var letter = @first_letter(cells[at..], expects_mark)
     as_added = Letter { print: inherent_vowel, cells: letter.cells, is_added: true }
     rest = cells[at + letter.cells.size..]
     if letters.last() is some(before)
@@ -230,7 +250,7 @@ pub fn Alphabet.read(self, cells: [Cell]) -> List<Letter> {
       letter = as_added
     }
 
-    expects_sign = @can_carry_sign(letter)
+    expects_mark = @can_carry_mark(letter)
     at += letter.cells.size
     letters.push(letter)
   }
@@ -239,9 +259,9 @@ pub fn Alphabet.read(self, cells: [Cell]) -> List<Letter> {
 }
 
 // A Devanagari vowel shares its cell with its sign, and it's the sign that follows a consonant.
-fn Alphabet.first_letter(self, cells: [Cell], expects_sign: Bool) -> Letter {
+fn Alphabet.first_letter(self, cells: [Cell], expects_mark: Bool) -> Letter {
   fitting = @letters.filter(letter => letter.begins(cells))
-  fitting.min_by(it => (-it.cells.size, it.is_sign() != expects_sign)) else unlisted(cells[0])
+  fitting.min_by(it => (-it.cells.size, it.is_mark() != expects_mark)) else unlisted(cells[0])
 }
 
 fn unlisted(cell: Cell) -> Letter {
@@ -264,19 +284,19 @@ fn Letter.last_character(self) -> Char {
   characters.next_back() else panic("every letter has a print")
 }
 
-// A sign is printed on the letter before it, as ा is in का.
-fn Letter.is_sign(self) -> Bool { unicode.mark_category(@first_character()) is not none }
+// A mark is printed on the letter before it, as ा is in का.
+fn Letter.is_mark(self) -> Bool { unicode.mark_category(@first_character()) is not none }
 
 // A digit, a stop, a halant or a vowel can't. In other scripts, a vowel is known by sharing its
 // cells with a sign.
-fn Alphabet.can_carry_sign(self, letter: Letter) -> Bool {
+fn Alphabet.can_carry_mark(self, letter: Letter) -> Bool {
   claim if letter.print == inherent_vowel { not result }
 
   last = letter.last_character()
   if is_consonant(last) { return true }
   unicode.is_letter(last)
     and not is_full_vowel(last)
-    and not @letters.any(it => it.is_sign() and it.begins(letter.cells))
+    and not @letters.any(it => it.is_mark() and it.begins(letter.cells))
 }
 
 // The letter of the table that a reader takes one of these cells to belong to, if there is one.

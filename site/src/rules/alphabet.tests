@@ -46,7 +46,7 @@ const consonants =
 test "after any letter of a table, a vowel is a sign just if that letter is a consonant" {
   (vowel, sign) = each(("आ", "ा"), ("ए", "\u{0947}"), ("ऋ", "\u{0943}"))
   for letter in with_numbers.letters {
-    start = if letter.is_sign() { "क{letter.print}" } else { letter.print }
+    start = if letter.is_mark() { "क{letter.print}" } else { letter.print }
     word = start + if consonants.words().list().has(letter.print) { sign } else { vowel }
     expect read_back(word) == word
   }

@@ -1,6 +1,7 @@
-// Reads a letter table, which has a line such as "b = 12" for each letter.
+// Reads a letter table, which has a line such as "b = 12" for each letter, and one such as
+// "[number] = 3456" for each sign.
 import unicode
-import ./alphabet { Alphabet, Letter, normalize }
+import ./alphabet { Alphabet, Letter, Sign, normalize }
 import ./cell { Cell }
 
 pub type Mistake = no_equals | no_letter | no_dots | two_entries | bad_cell(Text) | repeated(Text)
@@ -28,19 +29,28 @@ pub fn parse(text: Str) -> LetterTable {
   var parsed = LetterTable {}
   for index, line in normalize(text).lines() {
     if unicode.trim(line).is_empty() { continue }
-    letters = parse_line(line, parsed.alphabet.letters) catch mistake {
+    letters = parse_line(line, parsed.alphabet) catch mistake {
       parsed.problems.push(Problem { line_number: index + 1, mistake })
       continue
     }
 
-    parsed.alphabet.letters.append(letters)
+    for letter in letters {
+      match sign_named(letter.print) {
+        some(sign) => parsed.alphabet.signs[sign] = letter.cells
+        none => parsed.alphabet.letters.push(letter)
+      }
+    }
   }
 
   parsed
 }
 
+fn sign_named(print: Str) -> Sign? {
+  Sign.from_name(try (try print.strip_prefix("[")).strip_suffix("]"))
+}
+
 // Several letters can share a line, and so its cells, as in "आ ा = 345".
-fn parse_line(line: Str, known: [Letter]) -> List<Letter> {
+fn parse_line(line: Str, known: Alphabet) -> List<Letter> {
   (prints, some(numbers)) = line.cut_last('=') else fail Mistake.no_equals
   if has_entry(prints) { fail Mistake.two_entries }
   cells = unicode.words(numbers).map(word => Cell.parse(word) else fail Mistake.bad_cell(word))
@@ -48,7 +58,9 @@ fn parse_line(line: Str, known: [Letter]) -> List<Letter> {
 
   var letters = List<Letter>()
   for print in unicode.words(prints) {
-    if known.any(it => it.print == print) or letters.any(it => it.print == print) {
+    if known.letters.any(it => it.print == print)
+        or letters.any(it => it.print == print)
+        or (sign_named(print) is some(sign) and known.signs.has(sign)) {
       fail Mistake.repeated(print)
     }
 

@@ -26,6 +26,14 @@ test "a line can have several letters, several cells and Nepali digits" {
   ]
 }
 
+test "a sign has a line like a letter's, and can share it, but isn't a letter" {
+  parsed = parse("ण [Number] = 3456\n[letter] = 56 56\n[number] = 1\n[a] = 1")
+  expect parsed.alphabet.letters.map(letter => letter.print) == ["ण", "[a]"]
+  expect Sign.all.map(kind => parsed.alphabet.sign(kind)?.cells else [])
+    == [cells("3456"), cells("56 56"), []]
+  expect parsed.problems == [Problem { line_number: 3, mistake: :repeated("[number]") }]
+}
+
 test "each bad line is reported by its number, and adds no letter" {
   parsed = parse("a = 1\n\nb 12\n= 14\nd =\ne = 17\nf A = 124\ng g = 1245")
   expect parsed.alphabet.letters.map(letter => letter.print) == ["a"]

@@ -18,14 +18,19 @@ pub view Braille(shown: Cell, wanted: Cell? = none) {
   </svg>
 }
 
-pub view Letters(letters: List<Letter>, ...ul) {
+pub view Letters(letters: List<Letter>, names_signs: Bool = false, ...ul) {
   <ul class="letters" ...>
     for position, letter in letters key position {
       <li>
-        <b>{letter.print}</b>
+        if letter.sign is some(sign) {
+          <b role="img" aria-label={sign.title}>{letter.print}</b>
+        } else {
+          <b>{letter.print}</b>
+        }
         <span>
           for index, part in letter.cells key index { <Braille shown={part}/> }
         </span>
+        if names_signs and letter.sign is some(sign) { <small aria-hidden="true">{sign.title}</small> }
       </li>
     }
   </ul>

@@ -37,6 +37,6 @@ pub view Brief(assigned: Assignment) {
 pub view Chart(assigned: Assignment) {
   <section class="panel chart">
     <h2 class="eyebrow">"The letters, as a reader finds them"</h2>
-    <Letters letters={assigned.alphabet.letters}/>
+    <Letters letters={assigned.alphabet.entries()} names_signs={true}/>
   </section>
 }

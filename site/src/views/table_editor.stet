@@ -76,7 +76,8 @@ view TableForm() {
     </label>
     <p id="table-format" class="muted">
       "Give each line a letter and its dots, as a reader finds them: "<code>"b = 12"</code>". "
-      "Put a space between the cells of one letter, or between letters that share their dots."
+      "Put a space between the cells of one letter, or between letters that share their dots. "
+      "The signs are called "<code>"[number]"</code>", "<code>"[letter]"</code>" and "<code>"[capital]"</code>"."
     </p>
     <ul class="problems danger" aria-live="polite">
       for problem in @parsed.problems {
@@ -97,11 +98,11 @@ view TableForm() {
 }
 
 view Preview() {
-  live letters = @parsed.alphabet.letters
+  live entries = @parsed.alphabet.entries()
 
   <div class="panel preview">
     <div class="row">
-      <h3>{@letters.size.with_noun("letter", "letters")}</h3>
+      <h3>{@parsed.alphabet.letters.size.with_noun("letter", "letters")}</h3>
       if not @is_saved { <span class="badge warning">"Not saved yet"</span> }
       <button type="button" class="end" on.click={start_from(letter_table.english_text)}>
         "Start from English"
@@ -113,10 +114,10 @@ view Preview() {
     <p class="muted">
       "The Devanagari sample is based on Bharati braille. Check it against your own standard before you teach from it."
     </p>
-    if @letters.is_empty() {
+    if @entries.is_empty() {
       <p class="empty">"Each letter's cells will appear here as you type."</p>
     } else {
-      <Letters letters={@letters}/>
+      <Letters letters={@entries} names_signs={true}/>
     }
   </div>
 }

@@ -33,3 +33,7 @@ z = 1356
 ? = 236
 ! = 235
 / = 456 34
+
+[number] = 3456
+[letter] = 56
+[capital] = 6
