@@ -38,10 +38,27 @@ test "a typed ’ is an apostrophe on the card, in the brief and to a reader" {
   expect tab.texts(css(".hint")) == ["A reader finds “ma's”. A clean label."]
 }
 
+test "a sign has a caption in the hints and the debrief, and is described by its name" {
+  set_time_limit(120s)
+  tab = open_tab("/")
+  submit_label(tab, "5b")
+  tab.click("Write Label 1")
+  expect tab.texts(css(".label-lines > li")) == ["5b"]
+  expect tab.texts(css(".prompt")).reversed() == ["#", "5", "ⓐ", "b"]
+  expect tab.texts(css(".hint")) == ["The number sign is dots 3-4-5-6."]
+  punch(tab, "3456 15")
+  expect tab.texts(css(".hint")) == ["The letter sign is dots 5-6."]
+  tab.click("Mirror it")
+  expect tab.texts(css(".label-lines b")) == ["#", "5", "ⓐ", "b"]
+  expect tab.count(css(".label-lines [aria-label='letter sign']")) == 1
+  tab.press("t")
+  expect tab.texts(css(".alignment [data-verdict] b")) == ["#", "5", "ⓐ", "b"]
+}
+
 test "a label that can't be written is refused, and stays in the form to be mended" {
   (text, problem) = each(
     (" ", "A label needs at least one letter."),
-    ("room 4", "The letter table has no “4”."),
+    ("room #4", "The letter table has no “#”."),
     ("misunderstanding", "“misunderstanding” takes more than the 15 cells that fit on a line."),
     ("a\nb\nc\nd\ne\nf\ng", "This takes 7 lines, and the sheet has 6."),
   )
@@ -148,7 +165,7 @@ test "a sample asks before it replaces what was typed" {
   tab.click("Start from English")
   tab.click("Start from Devanagari")
   tab.click("Cancel")
-  expect tab.texts(css(".preview h3")) == ["34 letters"]
+  expect tab.texts(css(".preview h3")) == ["44 letters"]
   expect tab.texts(css(".preview small")) == ["number sign", "letter sign", "capital sign"]
   tab.click("Start from Devanagari")
   tab.click("Replace")

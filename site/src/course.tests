@@ -56,7 +56,7 @@ test "the harder hints show the reader's cells, and then none" {
   first_cell = css(".label-lines > :first-child li:first-child svg")
   expect tab.attribute(first_cell, "aria-label") == "dots 2-3-4-5"
   expect center(tab, ".chart li:first-child .raised") == "5,5"
-  expect tab.count(css(".braille")) == 11 + 26 + 9 + 3
+  expect tab.count(css(".braille")) == 11 + 26 + 10 + 9 + 3
   tab.click("From memory")
   expect tab.count(css(".braille, .ring")) == 0
 }

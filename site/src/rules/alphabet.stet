@@ -3,6 +3,8 @@ import unicode
 import ./cell { Cell, blank }
 import ./devanagari { inherent_vowel, is_consonant, is_full_vowel, is_vowel_sign }
 
+part numbers
+
 // A sign tells a reader how to take the cells after it, and has no print.
 pub table Sign | caption: Str | title: Str {
   number       | "#"          | "number sign"
@@ -15,6 +17,12 @@ pub table Sign | caption: Str | title: Str {
 // sign, whose `print` is its caption.
 pub data Letter { print: Text, cells: List<Cell>, is_added: Bool = false, sign: Sign? = none }
   where not print.is_empty() and not cells.is_empty() and (is_added or sign is none)
+
+// What a sentence calls it.
+pub fn Letter.name(self) -> Text {
+  if @sign is some(sign) { return "the {sign.title}" }
+  if self == space { "the space" } else { "“{@print}”" }
+}
 
 pub data Alphabet { letters: List<Letter> = [], signs: Map<Sign, List<Cell>> = Map() }
   where letters.all(letter => not letter.is_added)
@@ -29,6 +37,7 @@ pub fn Alphabet.entries(self) -> List<Letter> {
 }
 
 pub data UnknownLetter { print: Text }
+pub data MissingSign { sign: Sign }
 
 pub const space = Letter { print: " ", cells: [blank] }
 
@@ -117,8 +126,11 @@ pub spec fn Alphabet.gets_stuck_on(self, text: [u8]) -> Bool {
   @gets_stuck_on(text[longest..])
 }
 
-// Spells one word, with an अ before each full vowel that a reader would otherwise take for a sign.
-pub fn Alphabet.spell(self, word: Str) -> List<Letter> {
+// Spells one word, with the signs that it needs.
+pub fn Alphabet.spell(self, word: Str) -> List<Letter> { @with_number_signs(@spell_letters(word)) }
+
+// Puts an अ before each full vowel that a reader would otherwise take for a vowel sign.
+fn Alphabet.spell_letters(self, word: Str) -> List<Letter> {
   claim if succeeds { @spells(result, normalize(word)) }
   claim succeeds
     == (@longest_letters(word) returns longest

@@ -14,7 +14,7 @@ test "the longest letter that fits is taken, whatever joiners were typed" {
 }
 
 test "the first letter that the table lacks is named" {
-  expect english.spell("r2d3") fails UnknownLetter { print: "2" }
+  expect english.spell("r&d%") fails UnknownLetter { print: "&" }
   expect nepali.spell("कि") fails UnknownLetter { print: "ि" }
 }
 
@@ -151,4 +151,25 @@ test "with any table, अ is added just where a vowel would pass for a sign, and
     expect cells_of(letters.spell(word)) == cells(numbers)
     expect print_of(letters.spell(word)) == word and print_of(letters.read(cells(numbers))) == word
   }
+}
+
+test "a number has one number sign, and a letter sign ends it only before a to j" {
+  (word, numbers) = each(
+    ("1234567890", "3456 1 12 14 145 15 124 1245 125 24 245"),
+    ("1,250", "3456 1 2 12 15 245"),
+    ("2.5kg", "3456 12 256 15 13 1245"),
+    ("2.5g", "3456 12 256 15 56 1245"),
+    ("4.b", "3456 145 256 56 12"),
+    ("9-10", "3456 24 36 3456 1 245"),
+    ("1/2", "3456 1 456 34 3456 12"),
+    (".5", "256 3456 15"),
+    ("5'a", "3456 15 3 1"),
+  )
+  expect cells_of(english.spell(word)) == cells(numbers) and print_of(english.spell(word)) == word
+}
+
+test "without a number sign, digits are spelled and read as they were entered" {
+  letters = letter_table.parse("a = 1\nb = 12\n1 = 3456 1\n2 = 3456 12").alphabet
+  expect cells_of(letters.spell("12a")) == cells("3456 1 3456 12 1")
+  expect print_of(letters.read(cells("3456 1 3456 12 1"))) == "12a"
 }

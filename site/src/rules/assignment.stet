@@ -1,6 +1,6 @@
 // Lays a label out on the sheet.
 import unicode
-import ./alphabet { Alphabet, Letter, UnknownLetter, cells_of, space }
+import ./alphabet { Alphabet, Letter, MissingSign, Sign, UnknownLetter, cells_of, space }
 import ./cell { Cell, blank }
 import ./sheet { CellIndex, LineIndex, Sheet, cells_per_line, line_count, opposite }
 
@@ -9,12 +9,18 @@ part tracing_proofs
 // Each line leaves a window spare, so that skipping one can't push a letter off the sheet.
 pub const longest_line = cells_per_line - 1
 
-pub type Misfit = empty | unknown_letter(Text) | long_word(Text) | too_many_lines(Int)
+pub type Misfit =
+  | empty
+  | unknown_letter(Text)
+  | missing_sign(Sign)
+  | long_word(Text)
+  | too_many_lines(Int)
 
 pub fn Misfit.explain(self) -> Text {
   match self {
     :empty => "A label needs at least one letter."
     :unknown_letter(print) => "The letter table has no “{print}”."
+    :missing_sign(sign) => "The letter table has no {sign.title}."
     :long_word(word) => "“{word}” takes more than the {longest_line} cells that fit on a line."
     :too_many_lines(count) => "This takes {count} lines, and the sheet has {line_count}."
   }
@@ -27,10 +33,10 @@ pub fn Line.cells(self) -> List<Cell> { cells_of(@letters) }
 pub fn Line.print(self) -> Text { alphabet.print_of(@letters) }
 
 // The letter that each cell belongs to.
-pub fn Line.captions(self) -> List<Text> {
+pub fn Line.captions(self) -> List<Letter> {
   claim result.size == @cells().size
 
-  @letters.flat_map(letter => letter.cells.map(_ => letter.print))
+  @letters.flat_map(letter => letter.cells.map(_ => letter))
 }
 
 pub type Assignment { pub readonly lines: List<Line>, pub readonly alphabet: Alphabet }
@@ -101,7 +107,13 @@ fn wrap(paragraph: Str, letters: Alphabet) -> List<Line> fails Misfit {
     invariant so_far.fills(lines)
     invariant words[..done].all(word => can_be_written(word, letters))
 
-    spelled = letters.spell(print) catch unknown { fail Misfit.unknown_letter(unknown.print) }
+    spelled = letters.spell(print) catch lack {
+      match lack {
+        UnknownLetter(it) => fail Misfit.unknown_letter(it.print)
+        MissingSign(it) => fail Misfit.missing_sign(it.sign)
+      }
+    }
+
     word = Line { letters: spelled }
     if word.cells().size > longest_line { fail Misfit.long_word(print) }
 
@@ -157,7 +169,7 @@ fn windows(cells: [Cell]) -> [Cell; cells_per_line] {
 }
 
 // What to press in one window of the guide, and the letter that it's for.
-pub data Target { caption: Text, from_back: Cell }
+pub data Target { caption: Letter, from_back: Cell }
 
 pub fn Assignment.target(self, line: LineIndex, window: CellIndex) -> Target? {
   claim never panics

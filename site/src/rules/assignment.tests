@@ -15,7 +15,7 @@ test "a line takes fifteen cells, and wraps at sixteen" {
 
 test "a label that can't be written says why" {
   expect laid_out(" \n\u{200d}") fails Misfit.empty
-  expect laid_out("room 4") fails Misfit.unknown_letter("4")
+  expect laid_out("room #4") fails Misfit.unknown_letter("#")
   expect laid_out("misunderstanding") fails Misfit.long_word("misunderstanding")
   expect laid_out("a\n".repeat(6)).size == 6
   expect laid_out("a\n".repeat(7)) fails Misfit.too_many_lines(7)
@@ -23,8 +23,20 @@ test "a label that can't be written says why" {
 
 test "a letter of two cells takes two windows" {
   letters = letter_table.parse("a = 1\n1 = 3456 1").alphabet
-  expect Assignment("a1", letters).lines[0].captions() == ["a", "1", "1"]
+  expect Assignment("a1", letters).lines[0].captions().map(it => it.print) == ["a", "1", "1"]
   expect Assignment("11111111", letters) fails Misfit.long_word(_)
+}
+
+test "the number sign takes room on the line" {
+  expect Assignment("7".repeat(14), english).lines[0].cells().size == 15
+  expect Assignment("7".repeat(15), english) fails Misfit.long_word(_)
+}
+
+test "a label that needs a letter sign is refused if the table has none" {
+  letters = letter_table.parse("a 1 = 1\nk = 13\n[number] = 3456").alphabet
+  expect Assignment("1a", letters) fails Misfit.missing_sign(:letter)
+  expect Misfit.missing_sign(:letter).explain() == "The letter table has no letter sign."
+  expect Assignment("1k a1", letters).lines[0].cells() == cells("3456 1 13 _ 1 3456 1")
 }
 
 test "the अ before a full vowel takes room on the line" {

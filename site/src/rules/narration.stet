@@ -71,5 +71,7 @@ pub fn line(slate: Slate) -> Text {
 // What the rings in a window show.
 pub fn hint(target: Target) -> Text {
   if target.from_back == cell.blank { return "Leave it blank for the space." }
-  "“{target.caption}” is {target.from_back.mirrored().describe()}."
+  dots = target.from_back.mirrored().describe()
+  if target.caption.sign is some(sign) { return "The {sign.title} is {dots}." }
+  "“{target.caption.print}” is {dots}."
 }

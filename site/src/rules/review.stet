@@ -1,7 +1,7 @@
 // Sets a debrief out for the writer: each line cell by cell, and each error as a sentence.
 import ./accounting { has_each_cell_once, is_true_to }
 import ./alignment { Step }
-import ./alphabet { Alphabet, print_of, printed }
+import ./alphabet { Alphabet, Letter, print_of, printed }
 import ./assignment { Assignment, Line }
 import ./cell { Cell, blank }
 import ./debrief { Debrief }
@@ -17,7 +17,7 @@ part review_proofs
 // line beside its own is slipped.
 pub data Comparison {
   step: Step,
-  caption: Text,
+  caption: Letter?,
   line: LineIndex,
   index: Int,
   is_past_edge: Bool,
@@ -86,8 +86,8 @@ spec fn asked(comparisons: [Comparison]) -> [Cell] {
   comparisons.filter_map(it => it.step.wanted())
 }
 
-spec fn captions_of(comparisons: [Comparison]) -> [Text] {
-  comparisons.filter(it => it.step.wanted() is not none).map(it => it.caption)
+spec fn captions_of(comparisons: [Comparison]) -> [Letter] {
+  comparisons.filter(it => it.step.wanted() is not none).filter_map(it => it.caption)
 }
 
 // This is true of every debrief that the page makes, as `every_debrief_is_of_its_sheet` proves.
@@ -169,7 +169,7 @@ pub fn review_lines(assigned: Assignment, front: Sheet, outcome: Debrief) -> Lis
 fn review_line(
   title: Text,
   report: LineReport,
-  captions: [Text],
+  captions: [Letter],
   front: Sheet,
   letters: Alphabet,
 ) -> LineReview {
@@ -194,7 +194,7 @@ fn review_line(
 
 fn reading_of(cells: [Cell], letters: Alphabet) -> Text { print_of(letters.read(cells)).trim() }
 
-fn compare(report: LineReport, captions: [Text]) -> List<Comparison> {
+fn compare(report: LineReport, captions: [Letter]) -> List<Comparison> {
   claim has_the_errors_of(result, report.alignment.steps)
   claim result.all(it => it.is_fairly_marked(report.line))
   claim asked(result) == report.wanted()
@@ -216,7 +216,7 @@ fn compare(report: LineReport, captions: [Text]) -> List<Comparison> {
     prove if step.found() is some(found) { report.found().get(found_so_far) == found }
     position = min(found_so_far, cells_per_line - 1)
     index = if report.slips.has(:backward) { cells_per_line - 1 - position } else { position }
-    caption = if step.wanted() is none { "" } else { captions[wanted_so_far] }
+    caption: Letter? = if step.wanted() is none { none } else { captions[wanted_so_far] }
     line = report.line_of(index)
     mark = if step.verdict() == :right and line != report.line {
       Verdict.slipped
@@ -298,7 +298,7 @@ fn explain_cells(comparisons: [Comparison], front: Sheet, letters: Alphabet) -> 
 
 fn explain(comparison: Comparison, front: Sheet, letters: Alphabet) -> Text {
   place = "Cell {comparison.index + 1}"
-  name = if comparison.caption == " " { "the space" } else { "“{comparison.caption}”" }
+  name = comparison.caption?.name() else ""
   match comparison.step {
     :left_out(_) if comparison.is_past_edge =>
       "Past cell {comparison.index + 1}, {name} was left out."

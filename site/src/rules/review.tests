@@ -44,7 +44,7 @@ test "whatever is punched in a cell, its sentence names the letter that a reader
     if found == wanted[at] { continue }
     punched = wanted[..at] + [found] + wanted[at + 1..]
     sentence = first_line(label, letters, punched).findings[0].text
-    print = Line { letters: letters.read(punched) }.captions()[at]
+    print = Line { letters: letters.read(punched) }.captions()[at].print
     if print == " " or print == alphabet.unreadable {
       expect not sentence.contains("It reads as")
     } else {
@@ -58,6 +58,16 @@ test "each kind of skip has its own sentence" {
   expect findings("rice", "ri ce") == ["Cell 3 was passed over, which leaves a gap."]
   expect findings("rice", "ric") == ["Cell 4 should be “e”, but is blank."]
   expect findings("a cup", "a") == ["3 cells are still to be written, and each counts as skipped."]
+}
+
+test "a sentence calls a sign by its name" {
+  (punched, sentence) = each(
+    ("15 56 12", "At cell 1, the number sign was left out."),
+    ("3456 15 12", "At cell 3, the letter sign was left out."),
+    ("3456 15 _ 12", "Cell 3 should be the letter sign, but is blank."),
+    ("3456 15 23 12", "Cell 3 should be the letter sign, but its columns are swapped."),
+  )
+  expect first_line("5b", english, helpers.cells(punched)).findings.map(it => it.text) == [sentence]
 }
 
 test "any skip in a line with an added अ is one error" {

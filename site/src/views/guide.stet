@@ -92,7 +92,7 @@ view GuideWindow(row: GuideRow, index: CellIndex) {
 view Rings(row: GuideRow, index: CellIndex) {
   target = course.traced(desk.slate.top_line() + row, index) else return
 
-  <text class="prompt" x={cell_x(index)} y={geometry.caption_y(row)}>{target.caption}</text>
+  <text class="prompt" x={cell_x(index)} y={geometry.caption_y(row)}>{target.caption.print}</text>
   for spot in target.from_back.dots() key spot.number() {
     <circle class="ring" cx={dot_x(index, spot)} cy={dot_y(row, spot)} r="6"/>
   }

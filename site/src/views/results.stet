@@ -78,7 +78,7 @@ view Column(comparison: Comparison) {
   live step = comparison.step
 
   <div data-verdict={comparison.mark.name}>
-    <b>{comparison.caption}</b>
+    <b>{comparison.caption?.print else ""}</b>
     <span class="asked">
       if @step.wanted() is some(wanted) { <Braille shown={wanted}/> }
     </span>

@@ -25,6 +25,17 @@ x = 1346
 y = 13456
 z = 1356
 
+1 = 1
+2 = 12
+3 = 14
+4 = 145
+5 = 15
+6 = 124
+7 = 1245
+8 = 125
+9 = 24
+0 = 245
+
 . = 256
 , = 2
 ' = 3
