@@ -53,6 +53,7 @@ test "a sign has a caption in the hints and the debrief, and is described by its
   expect tab.count(css(".label-lines [aria-label='letter sign']")) == 1
   tab.press("t")
   expect tab.texts(css(".alignment [data-verdict] b")) == ["#", "5", "ⓐ", "b"]
+  expect tab.texts(css(".caption")) == ["5"] and tab.attribute(css(".caption"), "x") == "142"
 }
 
 test "a label that can't be written is refused, and stays in the form to be mended" {

@@ -230,39 +230,30 @@ spec fn Alphabet.reads_at(self, cells: [Cell], at: Int, letter: Letter) -> Bool 
 // What a reader who knows only this table makes of some cells. Every cell is in just one letter.
 pub fn Alphabet.read(self, cells: [Cell]) -> List<Letter> {
   claim result.flat_map(letter => letter.cells) == cells
-  claim @reads_as(cells, result)
-  claim every at, letter in result { letter.is_added == @is_parting_at(result, at) }
+  claim every at, letter in result {
+    letter.is_added == (letter.sign is not none or @is_parting_at(result, at))
+  }
 
-  var letters = List<Letter>(), at = 0, expects_mark = false
+  var letters = @find_letters(cells)
+  for at in 1..letters.size - 1 {
+    if letters[at].print == inherent_vowel and @must_part(letters[at - 1], letters[at + 1]) {
+      letters[at].is_added = true
+    }
+  }
+
+  letters
+}
+
+fn Alphabet.find_letters(self, cells: [Cell]) -> List<Letter> {
+  claim result.flat_map(letter => letter.cells) == cells
+  claim @reads_as(cells, result)
+
+  var letters = List<Letter>(), at = 0
   while at < cells.size {
     invariant 0 <= at <= cells.size and letters.flat_map(letter => letter.cells) == cells[..at]
     invariant @reads_as(cells, letters)
-    invariant every index, it in letters[..max(0, letters.size - 1)] {
-      it.is_added == @is_parting_at(letters, index)
-    }
 
-    // Whether the last letter was added depends on the one that's about to be read.
-    invariant if letters.last() is some(last) {
-      if last.print == inherent_vowel and @lists(last) and letters.size > 1 and at < cells.size {
-        not expects_mark
-          and last.is_added
-            == @must_part(letters[letters.size - 2], @first_letter(cells[at..], false))
-      } else {
-        not last.is_added
-      }
-    }
-
-    var letter = @first_letter(cells[at..], expects_mark)
-    as_added = Letter { print: inherent_vowel, cells: letter.cells, is_added: true }
-    rest = cells[at + letter.cells.size..]
-    if letters.last() is some(before)
-        and @lists(as_added)
-        and not rest.is_empty()
-        and @must_part(before, @first_letter(rest, false)) {
-      letter = as_added
-    }
-
-    expects_mark = @can_carry_mark(letter)
+    letter = @next_letter(letters, cells[at..])
     at += letter.cells.size
     letters.push(letter)
   }
@@ -270,9 +261,42 @@ pub fn Alphabet.read(self, cells: [Cell]) -> List<Letter> {
   letters
 }
 
+// What these cells start with, for a reader who has found the letters `before` them.
+fn Alphabet.next_letter(self, before: [Letter], cells: [Cell]) -> Letter {
+  if @is_in_number(before) and @rest_of_number(cells) is some(part) { return part }
+  for kind in Sign.all {
+    if @sign(kind) is some(sign)
+        and sign.begins(cells)
+        and @has_work(kind, before, cells[sign.cells.size..]) {
+      return sign
+    }
+  }
+
+  last = before.last() else return @first_letter(cells, false)
+  letter = @first_letter(cells, @can_carry_mark(last))
+
+  // Another letter may have the cells of an अ that parts two others.
+  parting = Letter { print: inherent_vowel, cells: letter.cells }
+  rest = cells[letter.cells.size..]
+  if @lists(parting) and not rest.is_empty() and @must_part(last, @first_letter(rest, false)) {
+    return parting
+  }
+
+  letter
+}
+
+// A sign here would change how the cells `after` it are read.
+fn Alphabet.has_work(self, kind: Sign, before: [Letter], after: [Cell]) -> Bool {
+  match kind {
+    :number => @first_digit(after) is not none and @can_start_number(before)
+    :letter => @first_digit(after) is not none and @is_in_number(before)
+    :capital => false
+  }
+}
+
 // A Devanagari vowel shares its cell with its sign, and it's the sign that follows a consonant.
 fn Alphabet.first_letter(self, cells: [Cell], expects_mark: Bool) -> Letter {
-  fitting = @letters.filter(letter => letter.begins(cells))
+  fitting = @letters.filter(letter => letter.begins(cells) and not @needs_number_sign(letter))
   fitting.min_by(it => (-it.cells.size, it.is_mark() != expects_mark)) else unlisted(cells[0])
 }
 
@@ -304,6 +328,7 @@ fn Letter.is_mark(self) -> Bool { unicode.mark_category(@first_character()) is n
 fn Alphabet.can_carry_mark(self, letter: Letter) -> Bool {
   claim if letter.print == inherent_vowel { not result }
 
+  if letter.sign is not none { return false }
   last = letter.last_character()
   if is_consonant(last) { return true }
   unicode.is_letter(last)
@@ -311,8 +336,8 @@ fn Alphabet.can_carry_mark(self, letter: Letter) -> Bool {
     and not @letters.any(it => it.is_mark() and it.begins(letter.cells))
 }
 
-// The letter of the table that a reader takes one of these cells to belong to, if there is one.
+// The letter or sign that a reader takes one of these cells to belong to, if there is one.
 pub fn Alphabet.letter_at(self, cells: [Cell], index: Int) -> Letter? {
   letter = @read(cells).flat_map(it => List.filled(it.cells.size, it))[index]
-  if @lists(letter) { letter } else { none }
+  if letter == unlisted(cells[index]) { none } else { letter }
 }

@@ -166,6 +166,29 @@ test "a number has one number sign, and a letter sign ends it only before a to j
     ("5'a", "3456 15 3 1"),
   )
   expect cells_of(english.spell(word)) == cells(numbers) and print_of(english.spell(word)) == word
+  expect print_of(english.read(cells(numbers))) == word
+}
+
+test "a sign that has no work to do is unreadable, and doesn't spoil what follows" {
+  (numbers, reading) = each(
+    ("3456", "□"),
+    ("3456 13 1", "□ka"),
+    ("3456 _ 1", "□ a"),
+    ("3456 256 15", "□.e"),
+    ("3456 3456 1", "□1"),
+    ("3456 1 3456 12 14", "1□23"),
+    ("56 1", "□a"),
+    ("3456 1 56", "1□"),
+    ("3456 1 56 13", "1□k"),
+  )
+  expect print_of(english.read(cells(numbers))) == reading
+}
+
+test "a digit is read only in a number, which anything but a full stop or a comma ends" {
+  expect print_of(english.read(cells("1 12 _ 3456 1 2 256 12 _ 1"))) == "ab 1,.2 a"
+  expect print_of(english.read(cells("3456 1 46 12 _ 3456 1 25 12"))) == "1□b 1:b"
+  expect print_of(letter_table.parse("1 = 2\n[number] = 3456").alphabet.read(cells("2 3456 2")))
+    == "□1"
 }
 
 test "without a number sign, digits are spelled and read as they were entered" {

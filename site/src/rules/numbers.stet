@@ -34,3 +34,36 @@ fn Alphabet.with_number_signs(self, letters: [Letter]) -> List<Letter> {
 fn Alphabet.passes_for_digit(self, letter: Letter) -> Bool {
   letter.sign is none and @first_digit(letter.cells) is not none
 }
+
+fn Alphabet.needs_number_sign(self, letter: Letter) -> Bool {
+  @signs.has(:number) and letter.is_digit()
+}
+
+// A reader who has found these letters would take a digit's cell for a digit. That goes by cells,
+// so a danda doesn't end a number if it has those of a full stop. Nor does a spare number sign.
+fn Alphabet.is_in_number(self, before: [Letter]) -> Bool {
+  start = before.find_last_where(it => it.sign == :number) else return false
+  before[start + 1..].all(letter => {
+    letter.is_digit()
+      or @letters.any(it => it.is_separator() and it.cells == letter.cells)
+      or (letter.print == unreadable and letter.cells == before[start].cells)
+  })
+}
+
+// The digit that these cells start with, or else a full stop or a comma that leads on to one.
+fn Alphabet.rest_of_number(self, cells: [Cell]) -> Letter? {
+  if @first_digit(cells) is some(digit) { return digit }
+  separator = try @letters.first_where(it => it.is_separator() and it.begins(cells))
+  if @rest_of_number(cells[separator.cells.size..]) is none { none } else { separator }
+}
+
+// A number sign that's also a letter, as ण is, has to start a word or follow punctuation.
+fn Alphabet.can_start_number(self, before: [Letter]) -> Bool {
+  last = before.last() else return true
+  if @is_in_number(before) and (last.is_digit() or last.is_separator()) { return false }
+  last == space or last.is_punctuation() or not @letters.any(it => @signs.get(:number) == it.cells)
+}
+
+fn Letter.is_punctuation(self) -> Bool {
+  not @is_added and @print != unreadable and unicode.is_punctuation_or_symbol(@last_character())
+}

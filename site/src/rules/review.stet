@@ -316,9 +316,9 @@ fn explain(comparison: Comparison, front: Sheet, letters: Alphabet) -> Text {
 fn misreading(comparison: Comparison, front: Sheet, letters: Alphabet) -> Text {
   letter = letters.letter_at(front.lines[comparison.line], comparison.index) else return ""
   if letter.cells.size == 1 {
-    " It reads as “{letter.print}”."
+    " It reads as {letter.name()}."
   } else {
-    " It reads as part of “{letter.print}”."
+    " It reads as part of {letter.name()}."
   }
 }
 

@@ -70,6 +70,13 @@ test "a sentence calls a sign by its name" {
   expect first_line("5b", english, helpers.cells(punched)).findings.map(it => it.text) == [sentence]
 }
 
+test "a faulty cell can read as a digit, or as a sign" {
+  expect first_line("5b", english, helpers.cells("3456 24 56 12")).findings[0].text
+    == "Cell 2 should be “5”, but its columns are swapped. It reads as “9”."
+  expect first_line("vb", english, helpers.cells("3456 12")).findings[0].text
+    == "Cell 1 should be “v”, but its columns are swapped. It reads as the number sign."
+}
+
 test "any skip in a line with an added अ is one error" {
   rightly = helpers.cells("45 1 15 13 135 _ 1245 1 35")
   at = each(0, 1, 2, 3, 4, 6, 7, 8)
