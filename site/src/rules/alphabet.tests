@@ -28,8 +28,11 @@ test "a vowel is read as its sign only after a consonant" {
   expect print_of(nepali.read(cells_of(nepali.spell(word)))) == word
 }
 
+// The sample as it was before it had numbers, which is how teachers may have saved it.
+const old_sample_text: Text = devanagari_text.cut_text("[number]").0
+
 const with_numbers =
-  letter_table.parse(devanagari_text + "\n१ = 3456 1\n- = 36\nड\u{093c} = 12456").alphabet
+  letter_table.parse(old_sample_text + "\n१ = 3456 1\n- = 36\nड\u{093c} = 12456").alphabet
 
 fn read_back(word: Str) -> Text {
   print_of(with_numbers.read(cells_of(with_numbers.spell(word))))
@@ -79,15 +82,19 @@ test "a teacher's own entry for a consonant and a vowel is used as entered" {
 
 test "no consonant of the sample is spelled alike with a full vowel and with its sign" {
   vowels = "आा इि ईी उ\u{0941} ऊ\u{0942} ए\u{0947} ऐ\u{0948} ओ\u{094b} औ\u{094c} ऋ\u{0943}"
-  letters = letter_table.parse("{devanagari_text}\nड\u{093c} = 12456").alphabet
+  text = each(old_sample_text, Text(devanagari_text))
+  letters = letter_table.parse("{text}\nड\u{093c} = 12456").alphabet
   for consonant in consonants.words() {
     for pair in vowels.words() {
       // Each of these characters takes three bytes.
       (full, signed) = (consonant + pair[..3], consonant + pair[3..])
       (with_vowel, with_sign) = (cells_of(letters.spell(full)), cells_of(letters.spell(signed)))
       expect with_vowel != with_sign
-      expect print_of(letters.read(with_vowel)) == full
-      expect print_of(letters.read(with_sign)) == signed
+
+      // At the start of a word, ण can pass for the number sign.
+      start = if consonant == "ण" and letters.signs.has(:number) { "क" } else { "" }
+      expect print_of(letters.read(cells_of(letters.spell(start + full)))) == start + full
+      expect print_of(letters.read(cells_of(letters.spell(start + signed)))) == start + signed
     }
   }
 }
@@ -195,4 +202,36 @@ test "without a number sign, digits are spelled and read as they were entered" {
   letters = letter_table.parse("a = 1\nb = 12\n1 = 3456 1\n2 = 3456 12").alphabet
   expect cells_of(letters.spell("12a")) == cells("3456 1 3456 12 1")
   expect print_of(letters.read(cells("3456 1 3456 12 1"))) == "12a"
+}
+
+test "the sample has numbers, and tells its signs from ण and a nasal, and a full stop from a danda" {
+  (word, numbers) = each(
+    ("१२३४५६७८९०", "3456 1 12 14 145 15 124 1245 125 24 245"),
+    ("२.५", "3456 12 256 15"),
+    ("१,२५०।", "3456 1 2 12 15 245 256"),
+    ("५।६", "3456 15 256 3456 124"),
+    ("५ग", "3456 15 56 1245"),
+    ("५ए", "3456 15 56 15"),
+    ("५क?", "3456 15 13 236"),
+    ("क-५", "13 36 3456 15"),
+    ("गणेश", "1245 3456 15 146"),
+    ("गंगा।", "1245 56 1245 345 256"),
+    ("णा", "3456 345"),
+  )
+  expect cells_of(sample.spell(word)) == cells(numbers)
+  expect print_of(sample.read(cells(numbers))) == word
+}
+
+test "these words of the sample have the cells of others, and read as those" {
+  (word, reading) = each(("वडा५", "वडाणे"), ("णे", "५"), ("५।ग", "५.७"), ("५.ग", "५।ग"))
+  expect print_of(sample.read(cells_of(sample.spell(word)))) == reading
+}
+
+test "a word that the old sample could spell has the same cells in the new one" (picks: List<u8>) {
+  earlier = letter_table.parse(old_sample_text).alphabet
+  word = picks.map(pick => earlier.letters[pick % earlier.letters.size].print).join("")
+
+  // Two letters can run together, as ज् and ञ् do, and leave a halant that neither table has.
+  spelled = earlier.spell(word) catch _ { return }
+  expect sample.spell(word) == spelled
 }

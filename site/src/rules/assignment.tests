@@ -39,6 +39,17 @@ test "a label that needs a letter sign is refused if the table has none" {
   expect Assignment("1k a1", letters).lines[0].cells() == cells("3456 1 13 _ 1 3456 1")
 }
 
+test "the Devanagari sample can write a class's number, and needs its letter sign only for some" {
+  letters = letter_table.parse(devanagari_text).alphabet
+  line = Assignment("कक्षा ५", letters).lines[0]
+  expect line.cells() == cells("13 12345 345 _ 3456 15")
+  expect alphabet.print_of(letters.read(line.cells())) == "कक्षा ५"
+
+  lacking = letter_table.parse(devanagari_text.replace("[letter] = 56\n", "")).alphabet
+  expect Assignment("५ग", lacking) fails Misfit.missing_sign(:letter)
+  expect Assignment("५क", lacking).lines[0].cells() == cells("3456 15 13")
+}
+
 test "the अ before a full vowel takes room on the line" {
   letters = letter_table.parse(devanagari_text).alphabet
   expect Assignment("गई".repeat(5), letters).lines[0].cells().size == 15

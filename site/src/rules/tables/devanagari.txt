@@ -85,3 +85,22 @@
 स् = 4 234
 ह् = 4 125
 क्ष् = 4 12345
+
+[number] = 3456
+[letter] = 56
+
+१ = 1
+२ = 12
+३ = 14
+४ = 145
+५ = 15
+६ = 124
+७ = 1245
+८ = 125
+९ = 24
+० = 245
+
+. = 256
+, = 2
+- = 36
+? = 236
