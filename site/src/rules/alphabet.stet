@@ -1,5 +1,6 @@
 // A table of letters, which turns print into cells and cells back into print.
 import unicode
+import ./capitals { Case, pieces_of }
 import ./cell { Cell, blank }
 import ./devanagari { inherent_vowel, is_consonant, is_full_vowel, is_vowel_sign }
 
@@ -46,13 +47,13 @@ pub const unreadable = "□"
 
 // Text that looks the same has to be spelled the same, whichever keyboard typed it. Nepali ones
 // often put invisible joiners between letters.
-pub fn normalize(text: Str) -> Text {
+pub fn normalize(text: Str, keeps_capitals: Bool = false) -> Text {
   var visible = ""
   for character in text.chars {
     if not unicode.is_default_ignorable(character) { visible.push_char(character) }
   }
 
-  unicode.nfc(unicode.lower(visible))
+  unicode.nfc(if keeps_capitals { visible } else { unicode.lower(visible) })
 }
 
 // Many keyboards type ’ for an apostrophe. A table that has its own entry for that keeps it.
@@ -126,12 +127,35 @@ pub spec fn Alphabet.gets_stuck_on(self, text: [u8]) -> Bool {
   @gets_stuck_on(text[longest..])
 }
 
-// Spells one word, with the signs that it needs.
-pub fn Alphabet.spell(self, word: Str) -> List<Letter> { @with_number_signs(@spell_letters(word)) }
+// Spells one word that's been normalized, with the signs that it needs.
+pub fn Alphabet.spell(self, word: Str) -> List<Letter> {
+  var letters = List<Letter>()
+  for piece in pieces_of(word) {
+    spelled = @in_case(piece.case).spell_letters(piece.text)
+    if piece.case != :small {
+      sign = @sign(:capital) else fail MissingSign { sign: :capital }
+      letters.grow_by(piece.case.sign_count, sign)
+    }
+
+    letters.append(spelled)
+  }
+
+  @with_number_signs(letters)
+}
+
+// The table, with the forms that its letters can have in a piece of this case.
+fn Alphabet.in_case(self, case: Case) -> Alphabet {
+  if case == :small { return self }
+  Alphabet { ..self, letters: @letters + @letters.map(letter => letter.in_case(case)) }
+}
+
+fn Letter.in_case(self, case: Case) -> Letter {
+  if @is_added { self } else { Letter { ..self, print: capitals.in_case(@print, case) } }
+}
 
 // Puts an अ before each full vowel that a reader would otherwise take for a vowel sign.
 fn Alphabet.spell_letters(self, word: Str) -> List<Letter> {
-  claim if succeeds { @spells(result, normalize(word)) }
+  claim if succeeds { @spells(result, word) }
   claim succeeds
     == (@longest_letters(word) returns longest
       and (@letters.any(it => it.print == inherent_vowel) or not @needs_parting(longest)))
@@ -179,15 +203,14 @@ fn Alphabet.lists(self, letter: Letter) -> Bool {
 }
 
 // Takes the longest letter that fits at each point.
-fn Alphabet.longest_letters(self, word: Str) -> List<Letter> {
+fn Alphabet.longest_letters(self, text: Str) -> List<Letter> {
   claim if succeeds {
-    @starts_to_spell(result, normalize(word)) and printed(result) == normalize(word).bytes
+    @starts_to_spell(result, text) and printed(result) == text.bytes
   }
 
-  claim fails == @gets_stuck_on(normalize(word))
+  claim fails == @gets_stuck_on(text)
 
-  text = normalize(word)
-  var letters = List<Letter>(), rest: Str = text
+  var letters = List<Letter>(), rest = text
   while not rest.is_empty() {
     invariant printed(letters) + rest.bytes == text.bytes and @starts_to_spell(letters, text)
     invariant @gets_stuck_on(rest) == @gets_stuck_on(text)

@@ -5,12 +5,12 @@ const nepali = letter_table.parse(
   "क = 13\nक्ष = 12345\nम = 134\nआ ा = 345\nउ \u{0941} = 136\nर = 1235\n' = 5\nऋ = 5 1235"
 ).alphabet
 
-test "capitals are spelled as small letters" {
-  expect cells_of(english.spell("Hi")) == cells("125 24")
+test "capitals that aren't kept are spelled as small letters" {
+  expect cells_of(english.spell(normalize("Hi"))) == cells("125 24")
 }
 
 test "the longest letter that fits is taken, whatever joiners were typed" {
-  expect cells_of(nepali.spell(each("क्षमा", "क्\u{200d}षमा"))) == cells("12345 134 345")
+  expect cells_of(nepali.spell(normalize(each("क्षमा", "क्\u{200d}षमा")))) == cells("12345 134 345")
 }
 
 test "the first letter that the table lacks is named" {
@@ -234,4 +234,42 @@ test "a word that the old sample could spell has the same cells in the new one" 
   // Two letters can run together, as ज् and ञ् do, and leave a halant that neither table has.
   spelled = earlier.spell(word) catch _ { return }
   expect sample.spell(word) == spelled
+}
+
+test "a run that's all capitals has two signs, and in any other each capital has one" {
+  (word, numbers) = each(
+    ("Room", "6 1235 135 135 134"),
+    ("I", "6 24"),
+    ("NO", "6 6 1345 135"),
+    ("PDFs", "6 1234 6 145 6 124 234"),
+    ("eBOX", "15 6 12 6 135 6 1346"),
+    ("RAM'S", "6 6 1235 1 134 3 6 234"),
+    ("RAM's", "6 6 1235 1 134 3 234"),
+    ("AB/CD", "6 6 1 12 456 34 6 6 14 145"),
+    ("AB4k", "6 6 1 12 3456 145 13"),
+    ("A4", "6 1 3456 145"),
+    ("5B", "3456 15 6 12"),
+    ("5Ba2", "3456 15 6 12 1 3456 12"),
+  )
+  expect cells_of(english.spell(word)) == cells(numbers) and print_of(english.spell(word)) == word
+}
+
+const with_digraph = letter_table.parse(
+  letter_table.english_text + "ch = 16\né = 123456\nı = 35\nq\u{0303} = 346"
+).alphabet
+
+test "a teacher's letters have capitals too, and no sign is lost inside a long one" {
+  (word, numbers) = each(
+    ("Chat", "6 16 1 2345"),
+    ("CH", "6 6 16"),
+    ("RICH", "6 6 1235 24 16"),
+    ("cH", "14 6 125"),
+    ("CHs", "6 14 6 125 234"),
+    ("ÉTÉ", "6 6 123456 2345 123456"),
+    ("Iı", "6 24 35"),
+    ("Q\u{0303}", "6 346"),
+    ("Q\u{0303}A", "6 6 346 1"),
+  )
+  spelled = with_digraph.spell(word)
+  expect cells_of(spelled) == cells(numbers) and print_of(spelled) == word
 }

@@ -44,15 +44,20 @@ pub type Assignment { pub readonly lines: List<Line>, pub readonly alphabet: Alp
   claim every line in @lines { line.cells().size < cells_per_line }
 
 // Keeps the label's own line breaks, apart from empty lines, and adds others between words.
-pub fn Assignment.new(label: Str, letters: Alphabet) -> Assignment fails Misfit {
-  spec wrapped = label.lines().flat_map(paragraph => wrap(paragraph, letters) catch _ { [] })
+pub fn Assignment.new(label: Str, letters: Alphabet, marks_capitals: Bool = false) -> Assignment
+    fails Misfit {
+  spec shown = as_shown(label, letters, marks_capitals)
+  spec wrapped = shown.lines().flat_map(paragraph => wrap(paragraph, letters) catch _ { [] })
   claim if succeeds { result.lines == wrapped and result.alphabet == letters }
   claim succeeds
-    == ((every paragraph in label.lines() { wrap(paragraph, letters) succeeds })
+    == ((every paragraph in shown.lines() { wrap(paragraph, letters) succeeds })
       and 1 <= wrapped.size <= line_count)
 
   var lines = List<Line>()
-  for paragraph in label.lines() { lines.append(wrap(paragraph, letters)) }
+  for paragraph in as_shown(label, letters, marks_capitals).lines() {
+    lines.append(wrap(paragraph, letters))
+  }
+
   if lines.is_empty() { fail Misfit.empty }
   if lines.size > line_count { fail Misfit.too_many_lines(lines.size) }
   Assignment { lines, alphabet: letters }
@@ -64,8 +69,7 @@ spec data Wrapping { rows: List<List<List<Letter>>> = [] }
 // It has these words, each once, whole and in order.
 spec fn Wrapping.spells(self, words: [Str], letters: Alphabet) -> Bool {
   spelled = @rows.flat_map(row => row)
-  spelled.size == words.size
-    and every at, word in words { letters.spells(spelled[at], alphabet.normalize(word)) }
+  spelled.size == words.size and every at, word in words { letters.spells(spelled[at], word) }
 }
 
 // Each line has its words with one space between them, and ends only if the next word won't fit.
@@ -84,8 +88,8 @@ spec fn can_be_written(word: Str, letters: Alphabet) -> Bool {
   width(spelled) < cells_per_line
 }
 
-fn as_shown(typed: Str, letters: Alphabet) -> Text {
-  letters.with_apostrophes(alphabet.normalize(typed))
+fn as_shown(typed: Str, letters: Alphabet, marks_capitals: Bool) -> Text {
+  letters.with_apostrophes(alphabet.normalize(typed, keeps_capitals: marks_capitals))
 }
 
 fn wrap(paragraph: Str, letters: Alphabet) -> List<Line> fails Misfit {
@@ -93,7 +97,7 @@ fn wrap(paragraph: Str, letters: Alphabet) -> List<Line> fails Misfit {
     every line in result { line.cells().size <= longest_line }
   }
 
-  spec words = unicode.words(as_shown(paragraph, letters))
+  spec words = unicode.words(paragraph)
   claim if succeeds {
     any wrapping: Wrapping { wrapping.spells(words, letters) and wrapping.fills(result) }
   }
@@ -102,7 +106,7 @@ fn wrap(paragraph: Str, letters: Alphabet) -> List<Line> fails Misfit {
 
   var lines = List<Line>()
   spec var so_far = Wrapping {}
-  for done, print in unicode.words(as_shown(paragraph, letters)) {
+  for done, print in unicode.words(paragraph) {
     invariant so_far.spells(words[..done], letters)
     invariant so_far.fills(lines)
     invariant words[..done].all(word => can_be_written(word, letters))

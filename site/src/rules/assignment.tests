@@ -27,6 +27,26 @@ test "a letter of two cells takes two windows" {
   expect Assignment("11111111", letters) fails Misfit.long_word(_)
 }
 
+test "a label keeps its capitals only if they're marked, and their signs take room" {
+  (label, marks_capitals, lines) = each(
+    ("Pokhara 33700", true, "Pokhara 33700 in 15"),
+    ("POKHARA 33700", true, "POKHARA in 9, 33700 in 6"),
+    ("POKHARA 33700", false, "pokhara 33700 in 14"),
+    ("RAM’S", true, "RAM'S in 8"),
+  )
+  assigned = Assignment(label, english, marks_capitals)
+  expect assigned.lines.map(line => "{line.print()} in {line.cells().size}").join(", ") == lines
+  expect Assignment("5B", english).lines[0].cells() == cells("3456 15 56 12")
+}
+
+test "a label that needs a capital sign is refused if the table has none" {
+  letters = letter_table.parse("a = 1\nb = 12\n1 = 3456 1\n2 = 3456 12").alphabet
+  expect Assignment("Ab", letters, marks_capitals: true) fails Misfit.missing_sign(:capital)
+  expect Misfit.missing_sign(:capital).explain() == "The letter table has no capital sign."
+  expect Assignment("Ab", letters).lines[0].cells() == cells("1 12")
+  expect Assignment("12", letters, marks_capitals: true).lines[0].cells() == cells("3456 1 3456 12")
+}
+
 test "the number sign takes room on the line" {
   expect Assignment("7".repeat(14), english).lines[0].cells().size == 15
   expect Assignment("7".repeat(15), english) fails Misfit.long_word(_)
@@ -82,16 +102,22 @@ data Typed { is_capital: Bool, has_joiner: Bool, is_accented: Bool, gaps: List<G
 type Keystrokes = List<Typed> where 1 <= it.size <= line_count
 
 test "a label has the same words, however it was typed" (keystrokes: Keystrokes) {
+  marks_capitals = each(false, true)
   var typed = "", plain = ""
   for it in keystrokes {
     typed.add(if it.is_capital { "E" } else { "e" })
     if it.has_joiner { typed.add("\u{200d}") }
     if it.is_accented { typed.add("\u{0301}") }
-    plain.add(if it.is_accented { "é" } else { "e" })
+    small = if it.is_accented { "é" } else { "e" }
+    plain.add(if it.is_capital and marks_capitals { unicode.upper(small) } else { small })
     for gap in it.gaps { typed.add([" ", "\t", "\u{00a0}", "\n", "\r\n"][Int(gap)]) }
     if not it.gaps.is_empty() { plain.add(" ") }
   }
 
-  assigned = Assignment(typed, letter_table.parse("e = 15\né = 123456").alphabet)
+  assigned = Assignment(
+    typed,
+    letter_table.parse("e = 15\né = 123456\n[capital] = 6").alphabet,
+    marks_capitals,
+  )
   expect assigned.lines.map(line => line.print()).join(" ") == plain.trim()
 }

@@ -16,7 +16,7 @@ pub fn written(text: Str) -> Sheet {
   for line, letters in text.lines() {
     for index, letter in letters.bytes {
       if letter == ' ' { continue }
-      cell = english.spell("{Char(letter)}")[0].cells[0]
+      cell = english.spell("{Char(letter)}".lower_ascii())[0].cells[0]
       front.lines[line][index] = if letter is 'A'..='Z' { cell.mirrored() } else { cell }
     }
   }
