@@ -1,6 +1,6 @@
 // A table of letters, which turns print into cells and cells back into print.
 import unicode
-import ./capitals { Case, pieces_of }
+import ./capitals { Case, is_in_run, pieces_of }
 import ./cell { Cell, blank }
 import ./devanagari { inherent_vowel, is_consonant, is_full_vowel, is_vowel_sign }
 
@@ -296,7 +296,7 @@ fn Alphabet.next_letter(self, before: [Letter], cells: [Cell]) -> Letter {
   }
 
   last = before.last() else return @first_letter(cells, false)
-  letter = @first_letter(cells, @can_carry_mark(last))
+  letter = @first_letter(cells, @can_carry_mark(last), case: case_after(before))
 
   // Another letter may have the cells of an अ that parts two others.
   parting = Letter { print: inherent_vowel, cells: letter.cells }
@@ -313,14 +313,41 @@ fn Alphabet.has_work(self, kind: Sign, before: [Letter], after: [Cell]) -> Bool 
   match kind {
     :number => @first_digit(after) is not none and @can_start_number(before)
     :letter => @first_digit(after) is not none and @is_in_number(before)
-    :capital => false
+    :capital => match case_after(before) {
+      :small => @has_capital(after) or @has_capital(after.strip_prefix(@signs[kind]) else [])
+      :initial => @has_capital(after)
+      :capitals => false
+    }
   }
 }
 
+// These cells start with a letter that can be a capital.
+fn Alphabet.has_capital(self, cells: [Cell]) -> Bool {
+  not cells.is_empty()
+    and @first_letter(cells, false, case: :initial) != @first_letter(cells, false)
+}
+
+// How the letter after these is printed. Two capital signs last until the end of their run, which
+// an unreadable cell doesn't end.
+fn case_after(before: [Letter]) -> Case {
+  run = before[(before.find_last_where(it => it.ends_run()) else -1) + 1..]
+  for at in 1..run.size {
+    if run[at - 1].sign == :capital and run[at].sign == :capital { return :capitals }
+  }
+
+  if run.last()?.sign == :capital { :initial } else { :small }
+}
+
+fn Letter.ends_run(self) -> Bool {
+  @sign is none and @print != unreadable and not is_in_run(@last_character())
+}
+
 // A Devanagari vowel shares its cell with its sign, and it's the sign that follows a consonant.
-fn Alphabet.first_letter(self, cells: [Cell], expects_mark: Bool) -> Letter {
+fn Alphabet.first_letter(self, cells: [Cell], expects_mark: Bool, case: Case = :small) -> Letter {
   fitting = @letters.filter(letter => letter.begins(cells) and not @needs_number_sign(letter))
-  fitting.min_by(it => (-it.cells.size, it.is_mark() != expects_mark)) else unlisted(cells[0])
+  letter = fitting.min_by(it => (-it.cells.size, it.is_mark() != expects_mark))
+    else return unlisted(cells[0])
+  letter.in_case(case)
 }
 
 fn unlisted(cell: Cell) -> Letter {

@@ -252,6 +252,23 @@ test "a run that's all capitals has two signs, and in any other each capital has
     ("5Ba2", "3456 15 6 12 1 3456 12"),
   )
   expect cells_of(english.spell(word)) == cells(numbers) and print_of(english.spell(word)) == word
+  expect print_of(english.read(cells(numbers))) == word
+}
+
+test "a capital sign works only before a letter, and two last until the run ends" {
+  (numbers, reading) = each(
+    ("6", "□"),
+    ("6 6", "□□"),
+    ("6 _ 1", "□ a"),
+    ("6 3 1", "□'a"),
+    ("6 3456 1", "□1"),
+    ("6 6 6 1 12", "□AB"),
+    ("6 6 1345", "N"),
+    ("6 6 1 46 12 _ 14", "A□B c"),
+    ("6 6 1 6 12 14", "A□BC"),
+    ("3456 15 56 6 12", "5□B"),
+  )
+  expect print_of(english.read(cells(numbers))) == reading
 }
 
 const with_digraph = letter_table.parse(
@@ -272,4 +289,5 @@ test "a teacher's letters have capitals too, and no sign is lost inside a long o
   )
   spelled = with_digraph.spell(word)
   expect cells_of(spelled) == cells(numbers) and print_of(spelled) == word
+  expect print_of(with_digraph.read(cells(numbers))) == word
 }

@@ -121,3 +121,88 @@ test "a label has the same words, however it was typed" (keystrokes: Keystrokes)
   )
   expect assigned.lines.map(line => line.print()).join(" ") == plain.trim()
 }
+
+const english_characters = "abcdefghijklmnopqrstuvwxyzABCDEFGHIJKLMNOPQRSTUVWXYZ1234567890.,'-:?!/ "
+
+const letter_dots = "1 12 14 145 15 124 1245 125 24 245 13 123 134 1345 135 1234 12345 1235 234 "
+  + "2345 136 1236 2456 1346 13456 1356"
+
+// A slow model of English, which looks around each character and shares nothing with the table.
+fn model_cells(line: Str) -> List<Cell> {
+  (text, by_letter) = (line.bytes, letter_dots.words().list())
+  var numbers = List<Text>()
+  for at, character in text {
+    follows_number = (text[..at].last_where(it => it is not '.' | ',') else ' ').is_digit()
+    start = (text[..at].find_last_where(it => it is not 'a'..='z' | 'A'..='Z') else -1) + 1
+    end = at + (text[at..].find_where(it => it is not 'a'..='z' | 'A'..='Z') else text.size - at)
+    match character {
+      '0'..='9' => {
+        if not follows_number { numbers.push("3456") }
+        numbers.push(by_letter[(character - '0' + 9) % 10])
+      }
+      'a'..='z' => {
+        if follows_number and character <= 'j' { numbers.push("56") }
+        numbers.push(by_letter[character - 'a'])
+      }
+      'A'..='Z' => {
+        is_all_capitals = end - start >= 2 and text[start..end].all(it => it is 'A'..='Z')
+        numbers.push(if not is_all_capitals { "6" } else if at == start { "6 6" } else { "" })
+        numbers.push(by_letter[character - 'A'])
+      }
+      else => numbers.push(
+        ["256", "2", "3", "36", "25", "236", "235", "456 34", "_"][
+          ".,'-:?!/ ".bytes.find(character) else panic("that isn't English")
+        ]
+      )
+    }
+  }
+
+  cells(numbers.join(" "))
+}
+
+fn expect_read_back(label: Str, marks_capitals: Bool) {
+  assigned = Assignment(label, english, marks_capitals)
+  typed = label.words().list().join(" ")
+  expect assigned.lines.map(line => line.print()).join(" ")
+    == if marks_capitals { typed } else { typed.lower_ascii() }
+  for at, line in assigned.lines {
+    expect line.cells() == model_cells(line.print())
+    expect alphabet.print_of(english.read(assigned.front().lines[at])).trim() == line.print()
+  }
+}
+
+test "every pair of English characters is spelled as the model has it, and reads back" {
+  set_time_limit(120s)
+  for first in english_characters.trim().chars {
+    for second in english_characters.chars { expect_read_back("{first}{second}", true) }
+  }
+}
+
+// Each kind of character that the rules tell apart is here.
+const kinds = "akAK1.,/ "
+
+test "every short run of each kind of character is spelled as the model has it, and reads back" {
+  set_time_limit(120s)
+  first = Char(kinds[each(0..kinds.size - 1)])
+  for code in 0..kinds.size.pow(4) {
+    rest = List.filled_by(4, place => kinds[code / kinds.size.pow(place) % kinds.size])
+    expect_read_back("{first}{rest.utf8_lossy()}", true)
+  }
+}
+
+type Picks = List<u8> where it.size <= 40
+
+test "any English label that fits is spelled as the model has it, and reads back" (
+  picks: Picks,
+  marks_capitals: Bool,
+) {
+  choices = each(english_characters + " ".repeat(12), Text(kinds))
+  label = picks.map(pick => choices[pick % choices.size]).utf8_lossy()
+  fits = not label.is_blank()
+    and label.words()
+      .list()
+      .all(word => model_cells(if marks_capitals { word } else { word.lower_ascii() }).size <= 15)
+  expect_read_back(label, marks_capitals) catch misfit {
+    expect not fits or misfit is :too_many_lines(_)
+  }
+}
