@@ -37,25 +37,30 @@ fn letters_of(source: Source) -> Alphabet {
 pub fn shown_text(label: Label) -> Text { letters_of(label.source).with_apostrophes(label.text) }
 
 // A label is spelled afresh each time, so a correction to the table reaches every label.
-pub fn assign(text: Str, source: Source) -> Assignment fails Misfit {
-  Assignment(text, letters_of(source))
+pub fn assign(text: Str, source: Source, marks_capitals: Bool) -> Assignment fails Misfit {
+  Assignment(text, letters_of(source), marks_capitals)
 }
 
 // Why this can't be written, if it can't.
-pub fn problem_with(text: Str, source: Source) -> Text? {
-  _ = assign(text, source) catch misfit { return misfit.explain() }
+pub fn problem_with(text: Str, source: Source, marks_capitals: Bool) -> Text? {
+  _ = assign(text, source, marks_capitals) catch misfit { return misfit.explain() }
   none
 }
 
-pub fn add_label(text: Str, source: Source) {
-  id = @added.change(it => it.add(text, source))
+pub fn add_label(text: Str, source: Source, marks_capitals: Bool) {
+  id = @added.change(it => it.add(text, source, marks_capitals))
   if @added.has_failed { @added.change(it => it.to_retry.push(copy id)) }
 }
 
 // Returns the label's id. If this is another try, the label is already there.
-fn Added.add(edit self, text: Str, source: Source) -> Text {
-  earlier =
-    @labels.first_where(it => @to_retry.has(it.id) and it.text == text and it.source == source)
+fn Added.add(edit self, text: Str, source: Source, marks_capitals: Bool) -> Text {
+  earlier = @labels.first_where(it => {
+    @to_retry.has(it.id)
+      and it.text == text
+      and it.source == source
+      and it.marks_capitals == marks_capitals
+  })
+
   if earlier is some(label) {
     @to_retry.retain(id => id != label.id)
     return label.id
@@ -63,7 +68,7 @@ fn Added.add(edit self, text: Str, source: Source) -> Text {
 
   @last_number += 1
   id = "own-{@last_number}"
-  @labels.push(Label { id, title: "Label {@last_number}", text, source })
+  @labels.push(Label { id, title: "Label {@last_number}", text, source, marks_capitals })
   id
 }
 

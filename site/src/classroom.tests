@@ -16,15 +16,25 @@ fn submit_label(tab: BrowserTab, text: Str) {
 }
 
 test "a label of one's own is kept, and can be written" {
+  (is_ticked, numbers, shown) =
+    each((true, "6 125 24 _ 6 134 1", "Hi Ma"), (false, "125 24 _ 134 1", "hi ma"))
   tab = open_tab("/")
+  go_to(tab, "Labels")
+  expect tab.is_checked("Mark capitals")
+  if not is_ticked { tab.click("Mark capitals") }
   submit_label(tab, "Hi Ma")
   expect tab.value("New label") == ""
+
+  // The label keeps its own choice.
+  tab.click("Mark capitals")
   tab.reload()
   go_to(tab, "Labels")
   tab.click("Write Label 1")
-  punch(tab, "125 24 _ 134 1")
+  expect tab.texts(css(".label-lines > li")) == [shown]
+  punch(tab, numbers)
   tab.press("t")
-  expect tab.texts(css(".hint")) == ["A reader finds “hi ma”. A clean label."]
+  expect tab.texts(css(".hint")) == ["A reader finds “{shown}”. A clean label."]
+  expect badges(tab) == ["Clean"]
 }
 
 test "a typed ’ is an apostrophe on the card, in the brief and to a reader" {
@@ -214,6 +224,7 @@ test "whatever is entered in a field is still there after any interruption" {
     tab.type(field, entry)
   }
 
+  tab.click("Mark capitals")
   match interruption {
     :other_screen => go_to(tab, "Slate")
     :reload => tab.reload()
@@ -229,8 +240,11 @@ test "whatever is entered in a field is still there after any interruption" {
     expect tab.value(field) == entry
 
     // A field that's added later has to be tried here too.
-    expect tab.count(css("input, select, textarea")) == entries.count(it => it.0 == screen)
+    expect tab.count(css("input, select, textarea"))
+      == entries.count(it => it.0 == screen) + Int(screen == "Labels")
   }
+
+  expect not tab.is_checked("Mark capitals")
 }
 
 test "a table that the browser couldn't store isn't called saved, and can be saved again" {
@@ -352,6 +366,56 @@ test "an old badge is kept for an English label, or if the saved sheet is right 
   expect badges(tab).has("Clean") == is_kept
 }
 
+fn prompts(tab: BrowserTab, title: Str) -> Text {
+  go_to(tab, "Labels")
+  tab.click("Write {title}")
+  tab.texts(css(".prompt")).reversed().join("")
+}
+
+test "a label from before capitals were marked keeps its cells, its sheet and its badge" {
+  set_time_limit(120s)
+  sugar = "234 136 1245 1 1235"
+  tab = open_with_old_badge("Sugar", "english", sugar)
+  if each(false, true) {
+    var front = Sheet {}
+    for index, cell in cells(sugar) { front.lines[0][index] = cell }
+    earned = `{"clean_front": ` + json.encode(front) + ", " + old_attempt(sugar)[1..]
+    tab.store(:local, "attempts", `{"own-1": ` + earned + "}")
+  }
+
+  tab.store(:local, "label-draft", `{"text": "Sugar", "source": "english"}`)
+  tab.reload()
+  go_to(tab, "Labels")
+  tab.click("Add label")
+  for _ in 0..2 {
+    expect badges(tab) == ["Clean"]
+    expect prompts(tab, "Label 2") == "⇧Sugar" and prompts(tab, "Label 1") == "sugar"
+    tab.reload()
+  }
+
+  tab.press("t")
+  expect tab.texts(css(".hint")) == ["A reader finds “sugar”. A clean label."]
+  expect prompts(tab, "Label 2") == "⇧Sugar"
+  punch(tab, "6 {sugar}")
+  tab.press("t")
+  expect badges(tab) == ["Clean", "Clean"]
+}
+
+test "a label is refused, or waits, while its table lacks a sign that it needs" {
+  set_time_limit(120s)
+  tab = open_nepali_label("a = 1\nb = 12\n[capital] = 6", "Ab")
+  enter_table(tab, "a = 1\nb = 12")
+  go_to(tab, "Slate")
+  expect tab.has_text(css("main"), "can't be written now. The letter table has no capital sign.")
+  submit_label(tab, "Ab")
+  expect tab.texts(css("form [role=alert]")) == ["The letter table has no capital sign."]
+  expect tab.is_disabled("Write Label 1")
+  tab.click("Mark capitals")
+  expect tab.count(css("form [role=alert]")) == 0
+  tab.click("Add label")
+  expect prompts(tab, "Label 2") == "ab"
+}
+
 test "an old badge that was lost comes back only when the mended sheet is turned over" {
   tab = open_with_old_badge("घर", "teacher", "12 1235")
   expect badges(tab) == ["Started"]
@@ -442,6 +506,16 @@ test "adding a label again, after storage was full, saves the one that's listed"
   expect own_labels(tab) == ["sugar"] and tab.is_visible("The label was added.")
   tab.reload()
   expect own_labels(tab) == ["sugar"]
+}
+
+test "a label that's added again with the other choice of capitals is a new one" {
+  tab = open_tab("/")
+  tab.set_storage_full(true)
+  submit_label(tab, "Ink")
+  tab.set_storage_full(false)
+  tab.click("Mark capitals")
+  tab.click("Add label")
+  expect prompts(tab, "Label 1") == "⇧Ink" and prompts(tab, "Label 2") == "ink"
 }
 
 type Meanwhile = another_try | another_label | removal | reload | second_tab

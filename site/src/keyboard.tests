@@ -86,6 +86,9 @@ test "a sample, a label's letters, its removal and the help need no pointer eith
   type_keys(tab, "ink")
   reach(tab, "Spell it with")
   tab.press("down")
+  reach(tab, "Mark capitals")
+  tab.press("space")
+  expect not tab.is_checked("Mark capitals")
   use(tab, "Add label")
   expect tab.texts(css(".own .muted")) == ["Teacher's table"]
 

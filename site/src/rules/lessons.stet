@@ -10,7 +10,7 @@ pub table Source | title: Str {
 pub Source is Json
 
 // What's saved for a label goes by its id, so a lesson's id and text should change together.
-pub data Label { key id: Text, title: Text, text: Text, note: Text = "", source: Source = :english }
+pub data Label { key id: Text, title: Text, text: Text, note: Text = "", source: Source = :english, marks_capitals: Bool = false }
 pub Label is Json
 
 pub const lessons: List<Label> = [

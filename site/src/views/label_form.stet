@@ -6,16 +6,19 @@ import ../classroom
 import ../rules/lessons { Source }
 
 // A label that hasn't been added yet.
-data Draft { text: Text = "", source: Source = :english }
+data Draft { text: Text = "", source: Source = :english, marks_capitals: Bool = true }
 Draft is Json
 
 live draft = storage.slot("label-draft", Draft {})
 live text = @draft.value.text
 live source = @draft.value.source
+live marks_capitals = @draft.value.marks_capitals
 
 fn enter_text(entered: Str) { @draft.change(it => it.text = entered) }
 
 fn choose_source(chosen: Source) { @draft.change(it => it.source = chosen) }
+
+fn mark_capitals(is_ticked: Bool) { @draft.change(it => it.marks_capitals = is_ticked) }
 
 pub fn begin(chosen: Source) {
   choose_source(chosen)
@@ -24,12 +27,12 @@ pub fn begin(chosen: Source) {
 
 pub view LabelForm() {
   var was_refused = false
-  live problem = if @was_refused { classroom.problem_with(@text, @source) } else { none }
+  live problem = if @was_refused { classroom.problem_with(@text, @source, @marks_capitals) } else { none }
 
   fn submit() {
-    @was_refused = classroom.problem_with(@text, @source) is not none
+    @was_refused = classroom.problem_with(@text, @source, @marks_capitals) is not none
     if @was_refused { return }
-    classroom.add_label(@text.trim(), @source)
+    classroom.add_label(@text.trim(), @source, @marks_capitals)
     if not classroom.are_labels_stored { return }
     enter_text("")
     toasts.show("The label was added.", kind: :success)
@@ -50,6 +53,10 @@ pub view LabelForm() {
       <select value={@source} on.change={choose_source(value)}>
         for choice in Source.all { <option value={choice.name}>{choice.title}</option> }
       </select>
+    </label>
+    <label>
+      <input type="checkbox" checked={@marks_capitals} on.change={mark_capitals(checked)}/>
+      "Mark capitals"
     </label>
     if @problem is some(problem) { <p class="danger" role="alert">{problem}</p> }
     <div><button class="primary">"Add label"</button></div>

@@ -49,7 +49,7 @@ pub view Labels() {
 
 view LabelCard(label: Label, is_removable: Bool = false) {
   live attempt = desk.attempt_at(label.id)
-  live problem = classroom.problem_with(label.text, label.source)
+  live problem = classroom.problem_with(label.text, label.source, label.marks_capitals)
 
   <li class="panel" aria-current={label.id == course.label.id}>
     <h3>{label.title}</h3>

@@ -25,9 +25,10 @@ pub view Practice(assigned: Assignment) {
 
 // A label can stop fitting when the teacher changes the table.
 pub view Unwritable() {
-  live problem = classroom.problem_with(course.label.text, course.label.source) else ""
+  live label = course.label
+  live problem = classroom.problem_with(@label.text, @label.source, @label.marks_capitals) else ""
 
   <p class="empty" role="alert">
-    "{course.label.title} can't be written now. {@problem} Mend the letter table, or choose another label."
+    "{@label.title} can't be written now. {@problem} Mend the letter table, or choose another label."
   </p>
 }
