@@ -432,7 +432,7 @@ test "a lesson keeps its old badge, whatever is on its sheet" {
   tab.store(:local, "attempts", `{"jars": ` + old_attempt("123456") + "}")
   tab.visit("/")
   tab.press("n")
-  expect badges(tab) == ["Clean"] and tab.has_text(css("main"), "1 of 7 written cleanly")
+  expect badges(tab) == ["Clean"] and tab.has_text(css("main"), "1 of 8 written cleanly")
 }
 
 // Opening a tab is slow, so this is one long run and not many generated ones.

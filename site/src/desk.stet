@@ -15,7 +15,10 @@ live attempts = storage.slot("attempts", Map<Text, Attempt>(), on.outside_change
 pub fn attempt_at(label_id: Str) -> Attempt { @attempts.value.get(label_id) else Attempt {} }
 
 pub fn shows_clean(label: Label) -> Bool {
-  assigned = classroom.assign(label.text, label.source, label.marks_capitals) catch _ { return false }
+  assigned = classroom.assign(label.text, label.source, label.marks_capitals) catch _ {
+    return false
+  }
+
   attempt_at(label.id).shows_clean(assigned, label.source)
 }
 

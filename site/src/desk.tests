@@ -38,7 +38,7 @@ test "a label counts as clean once it's turned over with no errors, and stays so
   press_keys(tab, "t")
   write_first_lesson(tab)
   tab.click("Labels")
-  expect tab.has_text(css("main"), "0 of 7 written cleanly")
+  expect tab.has_text(css("main"), "0 of 8 written cleanly")
   tab.click(test_tabs.role(:tab, "Slate"))
   tab.click("Turn over")
   tab.click("Next: The first ten letters")
@@ -47,7 +47,7 @@ test "a label counts as clean once it's turned over with no errors, and stays so
   tab.click("Write Kitchen jars")
   tab.press("n")
   tab.click("Labels")
-  expect tab.has_text(css("main"), "1 of 7 written cleanly")
+  expect tab.has_text(css("main"), "1 of 8 written cleanly")
   expect tab.texts(css(".cards .badge")) == ["Clean"]
 }
 

@@ -10,7 +10,15 @@ pub table Source | title: Str {
 pub Source is Json
 
 // What's saved for a label goes by its id, so a lesson's id and text should change together.
-pub data Label { key id: Text, title: Text, text: Text, note: Text = "", source: Source = :english, marks_capitals: Bool = false }
+pub data Label {
+  key id: Text,
+  title: Text,
+  text: Text,
+  note: Text = "",
+  source: Source = :english,
+  marks_capitals: Bool = false,
+}
+
 pub Label is Json
 
 pub const lessons: List<Label> = [
@@ -55,5 +63,12 @@ pub const lessons: List<Label> = [
     title: "Every letter",
     text: "how\nquickly\ndaft\njumping\nzebras\nvex",
     note: "This takes the whole alphabet, and the whole sheet.",
+  },
+  Label {
+    id: "doors",
+    title: "Doors and shelves",
+    text: "Room 12\nClass 5b\nRs. 1,250\nNO ENTRY",
+    note: "Each sign has a window of its own. Without the number sign, 12 is ab.",
+    marks_capitals: true,
   },
 ]

@@ -1,5 +1,6 @@
 import ./helpers { written }
 import ./letter_table { english }
+import ./lessons
 
 fn reviewed(label: Str, front: Sheet, letters: Alphabet = english) -> List<LineReview> {
   assigned = Assignment(label, letters)
@@ -207,4 +208,62 @@ test "the description ends with how the sheet did" {
   expect announced("{twins} water", written("{twins}\n      water"))
     == "A reader finds “fire door”, “wide jar”, “fresh”, “water”. 1 error."
   expect announced("tea", Sheet {}) == "A reader finds nothing. 3 errors."
+}
+
+const doors = Assignment(lessons.lessons[7].text, english, marks_capitals: true)
+
+// The lesson is written cleanly, but for this line.
+fn doors_with(line: LineIndex, punched: [Cell]) -> List<LineReview> {
+  var front = doors.front()
+  for index in 0..cells_per_line { front.lines[line][index] = punched.get(index) else blank }
+  review_lines(doors, front, Debrief(doors.wanted(), front))
+}
+
+test "one slip with a sign or a digit is one error, and changes what a reader finds" {
+  (line, punched, kind, sentence, reading) = each(
+    (
+      0,
+      "6 1235 135 135 134 _ 1 12",
+      Verdict.skipped,
+      "At cell 7, the number sign was left out.",
+      "Room ab",
+    ),
+    (
+      0,
+      "3 1235 135 135 134 _ 3456 1 12",
+      Verdict.mirrored,
+      "Cell 1 should be the capital sign, but its columns are swapped. It reads as “'”.",
+      "'room 12",
+    ),
+    (
+      1,
+      "6 14 123 1 234 234 _ 3456 15 12",
+      Verdict.skipped,
+      "At cell 10, the letter sign was left out.",
+      "Class 52",
+    ),
+    (
+      1,
+      "6 14 123 1 234 234 _ 3456 24 56 12",
+      Verdict.mirrored,
+      "Cell 9 should be “5”, but its columns are swapped. It reads as “9”.",
+      "Class 9b",
+    ),
+  )
+  lines = doors_with(line, helpers.cells(punched))
+  expect lines.flat_map(it => it.findings) == [Finding { verdict: kind, text: sentence }]
+  expect lines[line].reading == reading
+}
+
+test "any skip in the lesson that has signs is one error" {
+  set_time_limit(120s)
+  line = each(0, 1, 2, 3)
+  rightly = doors.lines[line].cells()
+  for at, cell in rightly {
+    (before, after) = (rightly[..at], rightly[at + 1..])
+    for punched in [before + after, before + [blank] + after, before + [blank, cell] + after] {
+      expect doors_with(line, punched).flat_map(it => it.findings).map(it => (it.verdict, it.count))
+        == if punched == rightly { [] } else { [(Verdict.skipped, 1)] }
+    }
+  }
 }

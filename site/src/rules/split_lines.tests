@@ -1,7 +1,7 @@
 import sim { Sim }
 import ./assignment { Assignment }
 import ./debrief { Debrief }
-import ./lessons { lessons }
+import ./lessons { Label, lessons }
 import ./letter_table { english }
 import ./verdict { Verdict }
 
@@ -28,6 +28,10 @@ fn sheet_of(lines: [List<Cell>]) -> Sheet {
   front
 }
 
+fn wanted_for(lesson: Label) -> List<List<Cell>> {
+  Assignment(lesson.text, english, lesson.marks_capitals).wanted()
+}
+
 // The errors in the order of the tally.
 fn errors(wanted: [List<Cell>], front: Sheet) -> List<Verdict> {
   debrief = Debrief(wanted, front)
@@ -37,7 +41,7 @@ fn errors(wanted: [List<Cell>], front: Sheet) -> List<Verdict> {
 test "wherever part of a faulty line slips, that adds one slipped row and nothing else" (
   fault: Fault,
 ) {
-  wanted = Assignment(lessons[Sim.below(lessons.size)].text, english).wanted()
+  wanted = wanted_for(lessons[Sim.below(lessons.size)])
   home = Sim.below(wanted.count(cells => not cells.is_empty()))
   at = Sim.below(wanted[home].size)
   var lines = copy wanted
@@ -76,8 +80,9 @@ test "wherever part of a line slips on a sheet whose lines have moved, that adds
   goes_up: Bool,
   is_start: Bool,
 ) {
-  // The last lesson fills the sheet, so it has nowhere to move.
-  wanted = Assignment(lessons[Sim.below(lessons.size - 1)].text, english).wanted()
+  // One lesson fills the sheet, so it has nowhere to move.
+  with_room = lessons.filter(lesson => lesson.id != "pangram")
+  wanted = wanted_for(with_room[Sim.below(with_room.size)])
   count = wanted.count(cells => not cells.is_empty())
   (gap_at, gap) = (Sim.below(count), 1 + Sim.below(line_count - count))
   moved = sheet_of(wanted[..gap_at] + List.filled(gap, List<Cell>()) + wanted[gap_at..count])
@@ -102,7 +107,7 @@ fn with_dots(lines: [List<Cell>]) -> Int { lines.sum(cells => cells.count(cell =
 
 test "wherever a row is dropped on an unfinished sheet, only that and what's unwritten count" {
   set_time_limit(120s)
-  wanted = Assignment(lessons[each(0..lessons.size)].text, english).wanted()
+  wanted = wanted_for(lessons[each(0..lessons.size)])
   for home in 0..line_count - 1 {
     for cut in 1..wanted[home].size {
       dropped = List.filled(cut, blank) + wanted[home][cut..]
@@ -122,7 +127,7 @@ test "wherever part of a faulty line slips onto an unwritten one, that adds at m
   fault: Fault,
   goes_up: Bool,
 ) {
-  wanted = Assignment(lessons[Sim.below(lessons.size)].text, english).wanted()
+  wanted = wanted_for(lessons[Sim.below(lessons.size)])
   upper = Sim.below(wanted.count(cells => not cells.is_empty()) - 1)
   (home, onto) = if goes_up { (upper + 1, upper) } else { (upper, upper + 1) }
   at = Sim.below(wanted[home].size)

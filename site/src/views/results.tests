@@ -220,3 +220,23 @@ test "whichever cells slip, a cell is ticked if it's right and in place, or else
 
   expect tab.count(css(".mark:not([data-verdict=skipped])")) == signs.count(it => it != "✓")
 }
+
+test "the lesson with signs reads back as it's shown, and its signs aren't printed" {
+  set_time_limit(120s)
+  tab = open_tab("/")
+  tab.click("Labels")
+  tab.click("Write Doors and shelves")
+  expect tab.texts(css(".label-lines > li")) == ["Room 12", "Class 5b", "Rs. 1,250", "NO ENTRY"]
+  expect tab.texts(css(".hint")) == ["The capital sign is dot 6."]
+  punch(tab, "6 1235 135 135 134 _ 3456 1 12")
+  tab.press("enter")
+  punch(tab, "6 14 123 1 234 234 _ 3456 15 56 12")
+  tab.press("g")
+  punch(tab, "6 1235 234 256 _ 3456 1 2 12 15 245")
+  tab.press("enter")
+  punch(tab, "6 6 1345 135 _ 6 6 15 1345 2345 1235 13456")
+  tab.press("t")
+  expect tab.texts(css(".hint"))
+    == ["A reader finds “Room 12”, “Class 5b”, “Rs. 1,250”, “NO ENTRY”. A clean label."]
+  expect tab.texts(css(".caption")).join("") == "Room12Class5bRs.1,250NOENTRY"
+}
