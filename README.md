@@ -14,7 +14,7 @@ A web page for learning to write braille with a slate and stylus. You punch a la
 - **The Clean badge** is earned by turning over a sheet that has no errors. It belongs to the cells that last earned it, and shows only while the label is spelled with those. A fresh sheet doesn't remove it. Earlier versions didn't save those cells. Lessons and English labels keep such an old badge. With the teacher's table, it belongs to the sheet that was saved with it, and shows only while that sheet is right.
 - **Letter table.** A teacher enters lines such as `क = 13`, with one entry on each. A letter can have several cells (`ऋ = 5 1235`), and letters can share theirs (`आ ा = 345`). A label is spelled with the longest letter that fits at each point, and follows later changes to the table.
 - **English** follows Unified English Braille, uncontracted. It has the 26 letters, the digits, `. , ' - : ? ! /` and the three signs below. A typed ’ is shown and spelled as '. That goes for a teacher's table too, if it has ' and no entry with ’.
-- **Signs.** The number sign (3456), letter sign (56) and capital sign (6) take room, are in the hints and the chart, and are judged like any other cell. Their captions are #, ⓐ and ⇧, and sentences call them by name. A teacher's table gives them as `[number] = 3456`, `[letter] = 56` and `[capital] = 6`. A label that needs a letter sign or a capital sign is refused if its table has none.
+- **Signs.** The number sign (3456), letter sign (56) and capital sign (6) take room, are in the hints and the chart, and are judged like any other cell. Their captions are #, ltr and ⇧, and sentences call them by name. A teacher's table gives them as `[number] = 3456`, `[letter] = 56` and `[capital] = 6`. A label that needs a letter sign or a capital sign is refused if its table has none.
 - **Numbers.** A number starts at a digit of any script, with one number sign, and runs on through digits, full stops and commas. If the letter that ends it starts with a digit's cells, the letter sign goes before that letter, unless it has a capital sign. So 2.5g is `3456 12 256 15 56 1245`. In a table without `[number]`, digits are spelled as entered.
 - **Capitals.** Each label keeps the choice of “Mark capitals” that it was added with. The box is ticked at first, and then stays as it was left. An unticked label, as all older ones are, is written in small letters. A ticked one is spelled by runs of letters, which end at a space, a digit or punctuation. A run of two or more letters, all capitals, has two capital signs before it, and in any other run each capital has one. An entry such as `ch = 16` is used for Ch and CHURCH, but not where a sign has to go inside it, as in cH.
 - **Reading** goes by the cells and the table, never by the label. It gives digits and capitals, and doesn't print the signs. A sign with no work to do reads as the letter that has its cells, or else as “□”. That includes a second number sign inside a number, and a capital sign in a run that's already in capitals. Where the number sign is also a letter, as ण is, it's the sign only if it starts a word or follows punctuation, and a digit's cell comes next. A table that has a number sign has its digits read only in numbers. In the Devanagari sample, 256 reads as “.” between digits, and as “।” elsewhere.

@@ -54,15 +54,15 @@ test "a sign has a caption in the hints and the debrief, and is described by its
   submit_label(tab, "5b")
   tab.click("Write Label 1")
   expect tab.texts(css(".label-lines > li")) == ["5b"]
-  expect tab.texts(css(".prompt")).reversed() == ["#", "5", "ⓐ", "b"]
+  expect tab.texts(css(".prompt")).reversed() == ["#", "5", "ltr", "b"]
   expect tab.texts(css(".hint")) == ["The number sign is dots 3-4-5-6."]
   punch(tab, "3456 15")
   expect tab.texts(css(".hint")) == ["The letter sign is dots 5-6."]
   tab.click("Mirror it")
-  expect tab.texts(css(".label-lines b")) == ["#", "5", "ⓐ", "b"]
+  expect tab.texts(css(".label-lines b")) == ["#", "5", "ltr", "b"]
   expect tab.count(css(".label-lines [aria-label='letter sign']")) == 1
   tab.press("t")
-  expect tab.texts(css(".alignment [data-verdict] b")) == ["#", "5", "ⓐ", "b"]
+  expect tab.texts(css(".alignment [data-verdict] b")) == ["#", "5", "ltr", "b"]
   expect tab.texts(css(".caption")) == ["5"] and tab.attribute(css(".caption"), "x") == "142"
 }
 

@@ -63,7 +63,7 @@ test "the harder hints show the reader's cells, and then none" {
 
 test "the chart has each sign's caption, name and cell" {
   tab = open_tab("/")
-  expect tab.texts(css(".chart [role=img]:not(svg)")) == ["#", "ⓐ", "⇧"]
+  expect tab.texts(css(".chart [role=img]:not(svg)")) == ["#", "ltr", "⇧"]
   expect tab.texts(css(".chart small")) == ["number sign", "letter sign", "capital sign"]
   for from_end, dots in ["dot 6", "dots 5-6", "dots 3-4-5-6"] {
     expect tab.attribute(css(".chart li:nth-last-child({from_end + 1}) svg"), "aria-label") == dots

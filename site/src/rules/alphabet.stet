@@ -9,7 +9,7 @@ part numbers
 // A sign tells a reader how to take the cells after it, and has no print.
 pub table Sign | caption: Str | title: Str {
   number       | "#"          | "number sign"
-  letter       | "ⓐ"          | "letter sign"
+  letter       | "ltr"          | "letter sign"
   capital      | "⇧"          | "capital sign"
 }
 
