@@ -1,6 +1,6 @@
 // A table of letters, which turns print into cells and cells back into print.
 import unicode
-import ./capitals { Case, is_in_run, pieces_of }
+import ./capitals { Case, Piece, is_in_run, pieces_of }
 import ./cell { Cell, blank }
 import ./devanagari { inherent_vowel, is_consonant, is_full_vowel, is_vowel_sign }
 
@@ -9,7 +9,7 @@ part numbers
 // A sign tells a reader how to take the cells after it, and has no print.
 pub table Sign | caption: Str | title: Str {
   number       | "#"          | "number sign"
-  letter       | "ltr"          | "letter sign"
+  letter       | "ltr"        | "letter sign"
   capital      | "⇧"          | "capital sign"
 }
 
@@ -129,18 +129,59 @@ pub spec fn Alphabet.gets_stuck_on(self, text: [u8]) -> Bool {
 
 // Spells one word that's been normalized, with the signs that it needs.
 pub fn Alphabet.spell(self, word: Str) -> List<Letter> {
-  var letters = List<Letter>()
-  for piece in pieces_of(word) {
-    spelled = @in_case(piece.case).spell_letters(piece.text)
-    if piece.case != :small {
-      sign = @sign(:capital) else fail MissingSign { sign: :capital }
-      letters.grow_by(piece.case.sign_count, sign)
-    }
-
-    letters.append(spelled)
+  claim if succeeds { printed(result) == word.bytes and @marks_numbers(result) }
+  claim if succeeds {
+    @spell_pieces(word) returns letters and without_number_signs(result) == letters
   }
 
-  @with_number_signs(letters)
+  claim succeeds == (@spell_pieces(word) returns letters and not @lacks_letter_sign_for(letters))
+
+  @with_number_signs(@spell_pieces(word))
+}
+
+fn Alphabet.spell_pieces(self, word: Str) -> List<Letter> {
+  claim if succeeds {
+    printed(result) == word.bytes and has_no_number_signs(result)
+  }
+
+  claim if succeeds {
+    result == pieces_of(word).flat_map(piece => @spell_piece(piece) catch _ { [] })
+  }
+
+  claim succeeds == every piece in pieces_of(word) { @spell_piece(piece) succeeds }
+
+  var letters = List<Letter>()
+  pieces = pieces_of(word)
+  for done, piece in pieces {
+    invariant printed(letters) == pieces[..done].flat_map(it => it.text.bytes)
+
+    letters.append(@spell_piece(piece))
+  }
+
+  letters
+}
+
+// The piece's capital signs, and then its letters.
+fn Alphabet.spell_piece(self, piece: Piece) -> List<Letter> {
+  spec count = piece.case.sign_count
+  claim if succeeds {
+    result.size >= count
+      and result[..count].all(it => it == @sign(:capital))
+      and @in_case(piece.case).spells(result[count..], piece.text)
+  }
+
+  claim if succeeds {
+    printed(result) == piece.text.bytes and has_no_number_signs(result)
+  }
+
+  claim succeeds
+    == (@in_case(piece.case).spell_letters(piece.text) succeeds
+      and (count == 0 or @signs.has(:capital)))
+
+  letters = @in_case(piece.case).spell_letters(piece.text)
+  if piece.case == :small { return letters }
+  sign = @sign(:capital) else fail MissingSign { sign: :capital }
+  List.filled(piece.case.sign_count, sign) + letters
 }
 
 // The table, with the forms that its letters can have in a piece of this case.
@@ -155,7 +196,7 @@ fn Letter.in_case(self, case: Case) -> Letter {
 
 // Puts an अ before each full vowel that a reader would otherwise take for a vowel sign.
 fn Alphabet.spell_letters(self, word: Str) -> List<Letter> {
-  claim if succeeds { @spells(result, word) }
+  claim if succeeds { @spells(result, word) and result.all(it => it.sign is none) }
   claim succeeds
     == (@longest_letters(word) returns longest
       and (@letters.any(it => it.print == inherent_vowel) or not @needs_parting(longest)))
@@ -164,6 +205,8 @@ fn Alphabet.spell_letters(self, word: Str) -> List<Letter> {
   written = @longest_letters(word)
   for done, letter in written {
     invariant letters.filter(it => not it.is_added) == written[..done]
+    invariant letters.all(it => it.sign is none)
+    invariant printed(letters) == printed(written[..done])
     invariant letters.last() == written[..done].last()
     invariant every at, it in letters { not it.is_added or @is_parting_at(letters, at) }
     invariant not @needs_parting(letters)
@@ -229,39 +272,69 @@ fn first_of(text: Str) -> Text {
   ""
 }
 
-// Each letter is one of the longest in the table that fit there. If none fits, it's a space for a
-// blank cell, and otherwise it's unreadable.
 pub spec fn Alphabet.reads_as(self, cells: [Cell], letters: [Letter]) -> Bool {
   every position, letter in letters {
-    @reads_at(cells, letters[..position].flat_map(it => it.cells).size, letter)
+    at = letters[..position].flat_map(it => it.cells).size
+    at < cells.size and @reads_next(letters[..position], cells[at..], letter)
   }
 }
 
-spec fn Alphabet.reads_at(self, cells: [Cell], at: Int, letter: Letter) -> Bool {
-  if not (0 <= at < cells.size) { return false }
-  fitting = @letters.filter(it => it.cells.is_prefix_of(cells[at..]))
+// In a number, a digit's cells are always a digit. Otherwise it's a full stop or a comma in a
+// number, a sign that has work to do, or failing those a letter.
+spec fn Alphabet.reads_next(self, before: [Letter], cells: [Cell], letter: Letter) -> Bool {
+  if not letter.cells.is_prefix_of(cells) { return false }
+  if @is_in_number(before) and @starts_with_digit(cells) {
+    return @letters.has(letter) and letter.is_digit()
+  }
+
+  if @is_in_number(before) and @letters.has(letter) and letter.is_separator() { return true }
+  if letter.sign is some(kind) {
+    return letter == @sign(kind) and @is_working(kind, before, cells)
+  }
+
+  (every kind: Sign { not @is_working(kind, before, cells) })
+    and @is_longest_at(cells, letter, case_after(before))
+}
+
+spec fn Alphabet.is_working(self, kind: Sign, before: [Letter], cells: [Cell]) -> Bool {
+  @signs.get(kind) is some(own)
+    and own.is_prefix_of(cells)
+    and @has_work(kind, before, cells[own.size..])
+}
+
+// It's one of the longest letters that fit, leaving out digits that need a number sign. If none
+// fits, it's a space for a blank cell, and otherwise it's unreadable.
+spec fn Alphabet.is_longest_at(self, cells: [Cell], letter: Letter, case: Case) -> Bool {
+  fitting = @letters.filter(it => it.cells.is_prefix_of(cells) and not @needs_number_sign(it))
   if fitting.is_empty() {
-    letter.cells == [cells[at]]
-      and letter.print == if cells[at] == blank { " " } else { unreadable }
+    letter.cells == cells[..1] and letter.print == if cells[0] == blank { " " } else { unreadable }
   } else {
-    @lists(letter)
-      and letter.cells.is_prefix_of(cells[at..])
+    (@lists(letter) or any it in fitting { letter == it.in_case(case) })
+      and letter.cells.is_prefix_of(cells)
       and fitting.all(it => it.cells.size <= letter.cells.size)
   }
 }
 
 // What a reader who knows only this table makes of some cells. Every cell is in just one letter.
 pub fn Alphabet.read(self, cells: [Cell]) -> List<Letter> {
+  spec plain = @find_letters(cells)
   claim result.flat_map(letter => letter.cells) == cells
-  claim every at, letter in result {
-    letter.is_added == (letter.sign is not none or @is_parting_at(result, at))
+  claim @reads_as(cells, plain) and result.size == plain.size
+  claim every at, letter in plain {
+    result[at]
+      == Letter { ..letter, is_added: letter.sign is not none or @is_parting_at(plain, at) }
   }
 
-  var letters = @find_letters(cells)
-  for at in 1..letters.size - 1 {
-    if letters[at].print == inherent_vowel and @must_part(letters[at - 1], letters[at + 1]) {
-      letters[at].is_added = true
-    }
+  found = @find_letters(cells)
+  var letters = List<Letter>()
+  for at, letter in found {
+    invariant letters.flat_map(it => it.cells) == found[..at].flat_map(it => it.cells)
+
+    is_parting = letter.print == inherent_vowel
+      and 0 < at < found.size - 1
+      and @lists(letter)
+      and @must_part(found[at - 1], found[at + 1])
+    letters.push(Letter { ..letter, is_added: letter.sign is not none or is_parting })
   }
 
   letters
@@ -286,14 +359,36 @@ fn Alphabet.find_letters(self, cells: [Cell]) -> List<Letter> {
 
 // What these cells start with, for a reader who has found the letters `before` them.
 fn Alphabet.next_letter(self, before: [Letter], cells: [Cell]) -> Letter {
+  proved require not cells.is_empty()
+  claim @reads_next(before, cells, result)
+
   if @is_in_number(before) and @rest_of_number(cells) is some(part) { return part }
-  for kind in Sign.all {
+  @first_sign(before, cells) else @letter_after(before, cells)
+}
+
+// The sign that these cells start with, if it has work to do here.
+fn Alphabet.first_sign(self, before: [Letter], cells: [Cell]) -> Letter? {
+  claim match result {
+    some(it) => it.sign is some(kind) and it == @sign(kind) and @is_working(kind, before, cells)
+    none => every kind: Sign { not @is_working(kind, before, cells) }
+  }
+
+  for done, kind in Sign.all {
+    invariant Sign.all[..done].all(it => not @is_working(it, before, cells))
+
     if @sign(kind) is some(sign)
         and sign.begins(cells)
         and @has_work(kind, before, cells[sign.cells.size..]) {
       return sign
     }
   }
+
+  none
+}
+
+fn Alphabet.letter_after(self, before: [Letter], cells: [Cell]) -> Letter {
+  proved require not cells.is_empty()
+  claim result.sign is none and @is_longest_at(cells, result, case_after(before))
 
   last = before.last() else return @first_letter(cells, false)
   letter = @first_letter(cells, @can_carry_mark(last), case: case_after(before))
@@ -344,6 +439,8 @@ fn Letter.ends_run(self) -> Bool {
 
 // A Devanagari vowel shares its cell with its sign, and it's the sign that follows a consonant.
 fn Alphabet.first_letter(self, cells: [Cell], expects_mark: Bool, case: Case = :small) -> Letter {
+  claim result.sign is none and @is_longest_at(cells, result, case)
+
   fitting = @letters.filter(letter => letter.begins(cells) and not @needs_number_sign(letter))
   letter = fitting.min_by(it => (-it.cells.size, it.is_mark() != expects_mark))
     else return unlisted(cells[0])

@@ -69,7 +69,8 @@ spec data Wrapping { rows: List<List<List<Letter>>> = [] }
 // It has these words, each once, whole and in order.
 spec fn Wrapping.spells(self, words: [Str], letters: Alphabet) -> Bool {
   spelled = @rows.flat_map(row => row)
-  spelled.size == words.size and every at, word in words { letters.spells(spelled[at], word) }
+  spelled.size == words.size
+    and every at, word in words { letters.spell(word) returns own and spelled[at] == own }
 }
 
 // Each line has its words with one space between them, and ends only if the next word won't fit.

@@ -30,7 +30,9 @@ pub view Letters(letters: List<Letter>, names_signs: Bool = false, ...ul) {
         <span>
           for index, part in letter.cells key index { <Braille shown={part}/> }
         </span>
-        if names_signs and letter.sign is some(sign) { <small aria-hidden="true">{sign.title}</small> }
+        if names_signs and letter.sign is some(sign) {
+          <small aria-hidden="true">{sign.title}</small>
+        }
       </li>
     }
   </ul>

@@ -27,7 +27,11 @@ pub fn begin(chosen: Source) {
 
 pub view LabelForm() {
   var was_refused = false
-  live problem = if @was_refused { classroom.problem_with(@text, @source, @marks_capitals) } else { none }
+  live problem = if @was_refused {
+    classroom.problem_with(@text, @source, @marks_capitals)
+  } else {
+    none
+  }
 
   fn submit() {
     @was_refused = classroom.problem_with(@text, @source, @marks_capitals) is not none

@@ -77,7 +77,11 @@ view TableForm() {
     <p id="table-format" class="muted">
       "Give each line a letter and its dots, as a reader finds them: "<code>"b = 12"</code>". "
       "Put a space between the cells of one letter, or between letters that share their dots. "
-      "The signs are called "<code>"[number]"</code>", "<code>"[letter]"</code>" and "<code>"[capital]"</code>"."
+      "The signs are called "
+      <code>"[number]"</code>", "
+      <code>"[letter]"</code>
+      " and "
+      <code>"[capital]"</code>"."
     </p>
     <ul class="problems danger" aria-live="polite">
       for problem in @parsed.problems {
