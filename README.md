@@ -66,13 +66,15 @@ These hold of the rules, for every call that returns. No proof covers the state 
 
 **Labels**
 
-- A word is spelled in full, with the table's longest letter at each point. Spelling fails only where no letter fits, or where an अ is needed and the table has none.
-- The table's अ is added between every two letters that need it, and nothing else is added. Telling which letters need it is only tested, on each consonant and vowel of the sample and on words drawn from other tables.
+- A word is spelled in full, and its letters print just that word, with its capitals. It's cut into pieces where capital signs go, and each piece has its signs and then the table's longest letter at each point. Finding those pieces, and each letter's capital, is only tested.
+- Spelling fails only where no letter fits, or where an अ, a letter sign or a capital sign is needed and the table has none.
+- If the table has a number sign, every number starts with it, and no letter that starts with a digit's cells directly follows a number. There's no number sign or letter sign that isn't needed for that, so a table without a number sign adds neither. Telling which entries are digits is only tested.
+- The table's अ is added between every two letters that need it, and nothing else is added but the signs. Telling which letters need it is only tested, on each consonant and vowel of the sample and on words drawn from other tables.
 - Each word is kept whole and in order, with one space between words. A line ends only at the label's own line break, or where the next word won't fit.
 - A label is accepted just when its words can be spelled and it takes one to six lines, with a spare window on each for a skip.
 - Pressing just the Trace rings gives a clean sheet, and no other dots do. Drawing the rings is only tested.
 
-These start from the label's words. Finding those, and dealing with capitals, accents and joiners, is only tested.
+These start from the label's words. Finding those, and dealing with accents, joiners, ’ and the capitals of an unticked label, is only tested.
 
 **Judging a sheet**
 
@@ -93,7 +95,7 @@ These start from the label's words. Finding those, and dealing with capitals, ac
 
 - The sentences list as many errors of each kind as the tally has, and the tally adds up to the total. A sentence that stands for several unwritten cells says how many. "A clean label" is said just when the total is 0.
 - Each punched cell is in the comparisons once, and is marked at its own place. It's ticked just when it's right and on the line where the rest of its line was found. Otherwise it shows its fault, or that it slipped. Each wanted cell is there too, in order.
-- The description of a turned sheet reads out every line that has dots, once, from top to bottom. Each cell is read once, as part of the table's longest letter that fits, or else as a space or “□”. An अ goes unprinted just when it's between two letters that need it.
+- The description of a turned sheet reads out every line that has dots, once, from top to bottom. Each cell is read once. In a number, a digit's cells are always read as a digit. Otherwise a cell is part of a full stop or comma in a number, a sign that has work to do, or the table's longest letter that fits, or else it's a space or “□”. Signs go unprinted, and so does an अ just when it's between two letters that need it. Telling where a reader's number ends, whether a sign has work to do, and which letters are read as capitals, is only tested.
 
 **The Clean badge**
 
@@ -108,6 +110,8 @@ These start from the label's words. Finding those, and dealing with capitals, ac
 ### Only tested
 
 - Every action has a key, or is an ordinary control that Tab reaches, and each move is described in words. One test does the whole job by keys alone, from entering a table to a clean label. Nobody has tried it with a screen reader.
+- A clean English label reads back exactly as it's shown, and has the cells that a separate model gives it. That's tried on every pair of characters, on every run of five drawn from each kind of character, and on generated labels.
+- Labels that were saved before capitals were marked keep their cells, sheets and badges.
 - Reading a teacher's table, the built-in letters and their dot numbers, and choosing between letters that share their cells.
 - The wording of the debrief's sentences and titles, the reading beside each line, the letter that's shown with each cell, and where a caret, a margin's mark or an unwritten line's boxes go.
 - That an extra cell, which is paired with no wanted one, is called stray dots.
