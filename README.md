@@ -11,12 +11,15 @@ A web page for learning to write braille with a slate and stylus. You punch a la
 
 - **Slate.** Click dots in the brass guide, or use the keys below. On a phone, tap a window and press its dots in the close-up. The hints go from rings to trace, to the reader's cells for you to mirror, to print alone. Turn the sheet over at any time for a debrief, and back to mend it.
 - **Labels.** Choose one of eight lessons, or add a label. Each keeps its own sheet. If the browser can't store a new label, it's listed until the page is closed, and its text stays in the form. Adding it again saves that same label.
+- **Long words.** A word that fits in a line's 15 cells is never divided. A longer one starts on a new line, and is divided after the last hyphen of its own that fits there. Failing that, the line takes as many whole letters as fit with an added hyphen, which is shown, hinted, judged and read like any other. The rest starts the next line, is divided again if it's still too long, and may have later words after it. The label's card shows the word undivided. The word is refused if the table has no `-`, or if even one letter and a hyphen won't fit. A label of more than six lines is refused.
+  - Each part is spelled as a word of its own, since a hyphen ends a number and a run of capitals. So the rest of a number has a new number sign, the rest of a word in capitals has its own capital signs, and no sign or added अ is left at the end of a line.
+  - A whole letter is an entry of the table, such as `ch` or क्ष, with any marks that are printed on it. So कि isn't divided, since ि would be read as इ at the start of a line.
 - **The Clean badge** is earned by turning over a sheet that has no errors. It belongs to the cells that last earned it, and shows only while the label is spelled with those. A fresh sheet doesn't remove it. Earlier versions didn't save those cells. Lessons and English labels keep such an old badge. With the teacher's table, it belongs to the sheet that was saved with it, and shows only while that sheet is right.
 - **Letter table.** A teacher enters lines such as `क = 13`, with one entry on each. A letter can have several cells (`ऋ = 5 1235`), and letters can share theirs (`आ ा = 345`). A label is spelled with the longest letter that fits at each point, and follows later changes to the table.
 - **English** follows Unified English Braille, uncontracted. It has the 26 letters, the digits, `. , ' - : ? ! /` and the three signs below. A typed ’ is shown and spelled as '. That goes for a teacher's table too, if it has ' and no entry with ’.
 - **Signs.** The number sign (3456), letter sign (56) and capital sign (6) take room, are in the hints and the chart, and are judged like any other cell. Their captions are #, ltr and ⇧, and sentences call them by name. A teacher's table gives them as `[number] = 3456`, `[letter] = 56` and `[capital] = 6`. A label that needs a letter sign or a capital sign is refused if its table has none.
 - **Numbers.** A number starts at a digit of any script, with one number sign, and runs on through digits, full stops and commas. If the letter that ends it starts with a digit's cells, the letter sign goes before that letter, unless it has a capital sign. So 2.5g is `3456 12 256 15 56 1245`. In a table without `[number]`, digits are spelled as entered.
-- **Capitals.** Each label keeps the choice of “Mark capitals” that it was added with. The box is ticked at first, and then stays as it was left. An unticked label, as all older ones are, is written in small letters. A ticked one is spelled by runs of letters, which end at a space, a digit or punctuation. A run of two or more letters, all capitals, has two capital signs before it, and in any other run each capital has one. An entry such as `ch = 16` is used for Ch and CHURCH, but not where a sign has to go inside it, as in cH.
+- **Capitals.** Each label keeps the choice of “Mark capitals” that it was added with. The box is ticked at first, and then stays as it was left. An unticked label, as all older ones are, is written in small letters, and its card shows it in them. A ticked one is spelled by runs of letters, which end at a space, a digit or punctuation. A run of two or more letters, all capitals, has two capital signs before it, and in any other run each capital has one. An entry such as `ch = 16` is used for Ch and CHURCH, but not where a sign has to go inside it, as in cH.
 - **Reading** goes by the cells and the table, never by the label. It gives digits and capitals, and doesn't print the signs. A sign with no work to do reads as the letter that has its cells, or else as “□”. That includes a second number sign inside a number, and a capital sign in a run that's already in capitals. Where the number sign is also a letter, as ण is, it's the sign only if it starts a word or follows punctuation, and a digit's cell comes next. A table that has a number sign has its digits read only in numbers. In the Devanagari sample, 256 reads as “.” between digits, and as “।” elsewhere.
 - **Full vowels.** Where a full vowel directly follows a Devanagari consonant, and the table gives that vowel the cells of a vowel sign, the table's अ goes between them. So भएको is `45 1 15 13 135`, and भेको is `45 15 13 135`. The added अ is in the hints, takes room and is judged like any other letter, but isn't printed when the cells are read. Nothing is added after a sign, a halant or a vowel, and a nukta counts as part of its consonant. An entry for the pair, such as `भए = 45 6 15`, is used as entered. A label that needs an अ is refused if the table has none.
 
@@ -120,6 +123,7 @@ These start from the label's words. Finding those, and dealing with accents, joi
 ## Limits
 
 - English has no contractions, and no sign for a whole passage in capitals. Other punctuation needs a teacher's table.
+- A long word is divided where the line is full, and not between syllables, as in “misunderstandi-” and “ngs”. That goes for a number too.
 - In the Devanagari sample the number sign is also ण, so वडा५ and णे are judged rightly but read back wrongly, as वडाणे and ५. And ५।ग, with no space after the danda, has the cells of ५.७ and reads as that.
 - The Devanagari sample was written from memory of Bharati braille, and **hasn't been checked against Nepal's standard.** Apart from the signs, the added अ is the only rule of context. A written अ in the same place has the same cells, so भअए reads back as भए. The longest letter is still read first, so with `१ = 3456 1` in a table that has no `[number]`, णए reads back as १ए. Devanagari is tested as text, but we had no font with which to look at it.
 - Slipped parts are put back one at a time. Where several compete for the same cells, or several slip on a sheet whose lines have moved, that can miss the account with the fewest errors.
