@@ -1,6 +1,7 @@
 // What the teacher has added: a letter table, and labels to write.
 import json { Json }
 import storage
+import unicode
 import ./rules/alphabet { Alphabet }
 import ./rules/assignment { Assignment, Misfit }
 import ./rules/lessons { Label, Source }
@@ -34,7 +35,10 @@ fn letters_of(source: Source) -> Alphabet {
   }
 }
 
-pub fn shown_text(label: Label) -> Text { letters_of(label.source).with_apostrophes(label.text) }
+pub fn shown_text(label: Label) -> Text {
+  text = if label.marks_capitals { label.text } else { unicode.lower(label.text) }
+  letters_of(label.source).with_apostrophes(text)
+}
 
 // A label is spelled afresh each time, so a correction to the table reaches every label.
 pub fn assign(text: Str, source: Source, marks_capitals: Bool) -> Assignment fails Misfit {

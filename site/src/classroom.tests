@@ -28,7 +28,7 @@ test "a label of one's own is kept, and can be written" {
   // The label keeps its own choice.
   tab.click("Mark capitals")
   tab.reload()
-  go_to(tab, "Labels")
+  expect own_labels(tab) == [shown]
   tab.click("Write Label 1")
   expect tab.texts(css(".label-lines > li")) == [shown]
   punch(tab, numbers)
@@ -124,6 +124,15 @@ test "a teacher's table is kept, and is used to trace, read and check a label" {
   tab.press("t")
   expect tab.texts(css(".hint")) == ["A reader finds “घ□”. 1 error."]
   expect tab.texts(css(".findings b")) == ["Mirrored cell."]
+}
+
+test "an unticked label's card has small letters in any script" {
+  tab = open_tab("/")
+  enter_table(tab, "é = 123456\nд = 145")
+  tab.click("Set a label with it")
+  tab.click("Mark capitals")
+  submit_label(tab, "ÉД")
+  expect own_labels(tab) == ["éд"]
 }
 
 test "a letter of two cells is prompted in both windows, and captioned once" {
@@ -388,7 +397,7 @@ test "a label from before capitals were marked keeps its cells, its sheet and it
   go_to(tab, "Labels")
   tab.click("Add label")
   for _ in 0..2 {
-    expect badges(tab) == ["Clean"]
+    expect badges(tab) == ["Clean"] and own_labels(tab) == ["sugar", "Sugar"]
     expect prompts(tab, "Label 2") == "⇧Sugar" and prompts(tab, "Label 1") == "sugar"
     tab.reload()
   }
