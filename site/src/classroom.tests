@@ -70,7 +70,7 @@ test "a label that can't be written is refused, and stays in the form to be mend
   (text, problem) = each(
     (" ", "A label needs at least one letter."),
     ("room #4", "The letter table has no “#”."),
-    ("misunderstanding", "“misunderstanding” takes more than the 15 cells that fit on a line."),
+    ("a".repeat(86), "This takes 7 lines, and the sheet has 6."),
     ("a\nb\nc\nd\ne\nf\ng", "This takes 7 lines, and the sheet has 6."),
   )
   tab = open_tab("/")

@@ -468,7 +468,7 @@ fn Letter.last_character(self) -> Char {
 }
 
 // A mark is printed on the letter before it, as ा is in का.
-fn Letter.is_mark(self) -> Bool { unicode.mark_category(@first_character()) is not none }
+pub fn Letter.is_mark(self) -> Bool { unicode.mark_category(@first_character()) is not none }
 
 // A digit, a stop, a halant or a vowel can't. In other scripts, a vowel is known by sharing its
 // cells with a sign.

@@ -4,6 +4,7 @@ import ./alphabet { Alphabet, Letter, MissingSign, Sign, UnknownLetter, cells_of
 import ./cell { Cell, blank }
 import ./sheet { CellIndex, LineIndex, Sheet, cells_per_line, line_count, opposite }
 
+part division
 part tracing_proofs
 
 // Each line leaves a window spare, so that skipping one can't push a letter off the sheet.
@@ -43,7 +44,7 @@ pub type Assignment { pub readonly lines: List<Line>, pub readonly alphabet: Alp
   claim 1 <= @lines.size <= line_count
   claim every line in @lines { line.cells().size < cells_per_line }
 
-// Keeps the label's own line breaks, apart from empty lines, and adds others between words.
+// Keeps the label's own line breaks, apart from empty lines, and adds others where a line is full.
 pub fn Assignment.new(label: Str, letters: Alphabet, marks_capitals: Bool = false) -> Assignment
     fails Misfit {
   spec shown = as_shown(label, letters, marks_capitals)
@@ -63,31 +64,26 @@ pub fn Assignment.new(label: Str, letters: Alphabet, marks_capitals: Bool = fals
   Assignment { lines, alphabet: letters }
 }
 
-// The words that are on each line, as they're spelled.
-spec data Wrapping { rows: List<List<List<Letter>>> = [] }
+// The words, or parts of words, that are on each line.
+spec data Wrapping { rows: List<List<Part>> = [] }
 
-// It has these words, each once, whole and in order.
-spec fn Wrapping.spells(self, words: [Str], letters: Alphabet) -> Bool {
-  spelled = @rows.flat_map(row => row)
-  spelled.size == words.size
-    and every at, word in words { letters.spell(word) returns own and spelled[at] == own }
-}
+// It has these parts, each once, whole and in order.
+spec fn Wrapping.holds(self, parts: [Part]) -> Bool { @rows.flat_map(row => row) == parts }
 
-// Each line has its words with one space between them, and ends only if the next word won't fit.
+// Each line has its parts with one space between them. It ends before each part of a divided word,
+// and otherwise only if the next word won't fit.
 spec fn Wrapping.fills(self, lines: [Line]) -> Bool {
   @rows.size == lines.size and every at, row in @rows {
     not row.is_empty()
-      and lines[at].letters + [space] == row.flat_map(word => word + [space])
-      and (at == 0 or width(lines[at - 1].letters) + 1 + width(row[0]) >= cells_per_line)
+      and lines[at].letters + [space] == row.flat_map(it => it.letters + [space])
+      and row[1..].all(it => not it.starts_line)
+      and (at == 0
+        or row[0].starts_line
+        or width(lines[at - 1].letters) + 1 + width(row[0].letters) >= cells_per_line)
   }
 }
 
 spec fn width(letters: [Letter]) -> Int { letters.flat_map(letter => letter.cells).size }
-
-spec fn can_be_written(word: Str, letters: Alphabet) -> Bool {
-  spelled = letters.spell(word) catch _ { return false }
-  width(spelled) < cells_per_line
-}
 
 fn as_shown(typed: Str, letters: Alphabet, marks_capitals: Bool) -> Text {
   letters.with_apostrophes(alphabet.normalize(typed, keeps_capitals: marks_capitals))
@@ -99,38 +95,37 @@ fn wrap(paragraph: Str, letters: Alphabet) -> List<Line> fails Misfit {
   }
 
   spec words = unicode.words(paragraph)
+  spec in_order = words.flat_map(word => parts_of(word, letters) catch _ { [] })
   claim if succeeds {
-    any wrapping: Wrapping { wrapping.spells(words, letters) and wrapping.fills(result) }
+    any wrapping: Wrapping { wrapping.holds(in_order) and wrapping.fills(result) }
   }
 
-  claim succeeds == words.all(word => can_be_written(word, letters))
+  claim succeeds == every word in words { parts_of(word, letters) succeeds }
+
+  var parts = List<Part>()
+  for word in unicode.words(paragraph) { parts.append(parts_of(word, letters)) }
+  fill_lines(parts)
+}
+
+fn fill_lines(parts: [Part]) -> List<Line> {
+  proved require parts.all(it => width(it.letters) <= longest_line)
+  claim every line in result { line.cells().size <= longest_line }
+  claim any wrapping: Wrapping { wrapping.holds(parts) and wrapping.fills(result) }
 
   var lines = List<Line>()
   spec var so_far = Wrapping {}
-  for done, print in unicode.words(paragraph) {
-    invariant so_far.spells(words[..done], letters)
-    invariant so_far.fills(lines)
-    invariant words[..done].all(word => can_be_written(word, letters))
+  for done, next in parts {
+    invariant so_far.holds(parts[..done]) and so_far.fills(lines)
 
-    spelled = letters.spell(print) catch lack {
-      match lack {
-        UnknownLetter(it) => fail Misfit.unknown_letter(it.print)
-        MissingSign(it) => fail Misfit.missing_sign(it.sign)
-      }
-    }
-
-    word = Line { letters: spelled }
-    if word.cells().size > longest_line { fail Misfit.long_word(print) }
-
-    joined = lines.last().map(last => Line { letters: last.letters + [space] + word.letters })
-    if joined is some(line) and line.cells().size <= longest_line {
+    joined = lines.last().map(last => Line { letters: last.letters + [space] + next.letters })
+    if not next.starts_line and joined is some(line) and line.cells().size <= longest_line {
       lines[lines.size - 1] = line
       spec so_far = Wrapping {
-        rows: so_far.rows[..lines.size - 1] + [so_far.rows[lines.size - 1] + [word.letters]],
+        rows: so_far.rows[..lines.size - 1] + [so_far.rows[lines.size - 1] + [next]],
       }
     } else {
-      spec so_far = Wrapping { rows: so_far.rows + [[word.letters]] }
-      lines.push(word)
+      spec so_far = Wrapping { rows: so_far.rows + [[next]] }
+      lines.push(Line { letters: next.letters })
     }
   }
 

@@ -16,7 +16,6 @@ test "a line takes fifteen cells, and wraps at sixteen" {
 test "a label that can't be written says why" {
   expect laid_out(" \n\u{200d}") fails Misfit.empty
   expect laid_out("room #4") fails Misfit.unknown_letter("#")
-  expect laid_out("misunderstanding") fails Misfit.long_word("misunderstanding")
   expect laid_out("a\n".repeat(6)).size == 6
   expect laid_out("a\n".repeat(7)) fails Misfit.too_many_lines(7)
 }
@@ -49,7 +48,7 @@ test "a label that needs a capital sign is refused if the table has none" {
 
 test "the number sign takes room on the line" {
   expect Assignment("7".repeat(14), english).lines[0].cells().size == 15
-  expect Assignment("7".repeat(15), english) fails Misfit.long_word(_)
+  expect laid_out("7".repeat(15)) == ["7".repeat(13) + "-", "77"]
 }
 
 test "a label that needs a letter sign is refused if the table has none" {
@@ -73,7 +72,8 @@ test "the Devanagari sample can write a class's number, and needs its letter sig
 test "the अ before a full vowel takes room on the line" {
   letters = letter_table.parse(devanagari_text).alphabet
   expect Assignment("गई".repeat(5), letters).lines[0].cells().size == 15
-  expect Assignment("गई".repeat(5) + "क", letters) fails Misfit.long_word(_)
+  expect Assignment("गई".repeat(5) + "क", letters).lines.map(line => line.print())
+    == ["गई".repeat(4) + "ग-", "ईक"]
   expect Assignment("भएको भएको भेको", letters).lines.map(line => line.print())
     == ["भएको भएको", "भेको"]
 }
@@ -160,11 +160,36 @@ fn model_cells(line: Str) -> List<Cell> {
   cells(numbers.join(" "))
 }
 
+fn model_fits(line: Str) -> Bool { model_cells(line).size <= 15 }
+
+// A slow model of laying out English, which tries every place in a long word.
+fn model_lines(label: Str) -> List<Text> {
+  var lines = List<Text>()
+  for word in label.words() {
+    if lines.last() is some(last) and model_fits("{last} {word}") {
+      lines[lines.size - 1] = "{last} {word}"
+      continue
+    }
+
+    var rest = word
+    while not model_fits(rest) {
+      places = List.filled_by(rest.size - 1, at => at + 1)
+      own = places.last_where(at => rest[at - 1] == '-' and model_fits(rest[..at]))
+      end = own else places.last_where(at => model_fits("{rest[..at]}-")) else panic("none fits")
+      lines.push(if own is none { "{rest[..end]}-" } else { Text(rest[..end]) })
+      rest = rest[end..]
+    }
+
+    lines.push(rest)
+  }
+
+  lines
+}
+
 fn expect_read_back(label: Str, marks_capitals: Bool) {
   assigned = Assignment(label, english, marks_capitals)
-  typed = label.words().list().join(" ")
-  expect assigned.lines.map(line => line.print()).join(" ")
-    == if marks_capitals { typed } else { typed.lower_ascii() }
+  expect assigned.lines.map(line => line.print())
+    == model_lines(if marks_capitals { label } else { label.lower_ascii() })
   for at, line in assigned.lines {
     expect line.cells() == model_cells(line.print())
     expect alphabet.print_of(english.read(assigned.front().lines[at])).trim() == line.print()
@@ -196,13 +221,15 @@ test "any English label that fits is spelled as the model has it, and reads back
   picks: Picks,
   marks_capitals: Bool,
 ) {
-  choices = each(english_characters + " ".repeat(12), Text(kinds))
+  choices =
+    each(english_characters + " ".repeat(12), Text(kinds), "akAK1.,/-", "AAAAAK1a", "1112.,a")
   label = picks.map(pick => choices[pick % choices.size]).utf8_lossy()
-  fits = not label.is_blank()
-    and label.words()
-      .list()
-      .all(word => model_cells(if marks_capitals { word } else { word.lower_ascii() }).size <= 15)
+  count = model_lines(if marks_capitals { label } else { label.lower_ascii() }).size
   expect_read_back(label, marks_capitals) catch misfit {
-    expect not fits or misfit is :too_many_lines(_)
+    expect if count == 0 {
+      misfit == :empty
+    } else {
+      count > 6 and misfit == :too_many_lines(count)
+    }
   }
 }

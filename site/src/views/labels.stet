@@ -37,7 +37,7 @@ pub view Labels() {
     <hgroup>
       <h2>"Your own labels"</h2>
       <p>
-        "Set any text that fits {line_count} lines of {longest_line} cells. Longer lines wrap between words."
+        "Set any text that fits {line_count} lines of {longest_line} cells. Longer lines wrap between words, and a word that's too long for a line is divided."
       </p>
     </hgroup>
     <ul class="cards own" tabindex="-1">
