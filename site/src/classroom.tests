@@ -81,6 +81,60 @@ test "a label that can't be written is refused, and stays in the form to be mend
   expect tab.value("New label") == text
 }
 
+test "a divided word has its hyphen beside the slate and in the hints, and is whole on its card" {
+  set_time_limit(120s)
+  tab = open_tab("/")
+  submit_label(tab, "Kavrepalanchowk")
+  tab.click("Mark capitals")
+  submit_label(tab, "Kavrepalanchowk")
+  expect own_labels(tab) == ["Kavrepalanchowk", "kavrepalanchowk"]
+  expect prompts(tab, "Label 2") == "kavrepalanchowk"
+  expect tab.texts(css(".label-lines > li")) == ["kavrepalanchowk"]
+
+  go_to(tab, "Labels")
+  tab.click("Write Label 1")
+  expect tab.texts(css(".label-lines > li")) == ["Kavrepalancho-", "wk"]
+  expect tab.texts(css(".prompt")).join("") == "-ohcnalapervaK⇧kw"
+  punch(tab, "_ ".repeat(14))
+  expect tab.texts(css(".hint")) == ["“-” is dots 3-6."]
+  tab.click("Mirror it")
+  expect tab.texts(css(".label-lines b")).join("") == "⇧Kavrepalancho-wk"
+}
+
+test "an added hyphen is judged and read like any other" {
+  set_time_limit(120s)
+  (hyphen, reading, verdict, finding) = each(
+    ("36", "-", "A clean label", ""),
+    ("", "", "1 error", "Skipped cell."),
+    ("25", ":", "1 error", "Slipped row."),
+  )
+  tab = open_tab("/")
+  submit_label(tab, "Kavrepalanchowk")
+  tab.click("Write Label 1")
+  punch(tab, "6 13 1 1236 1235 15 1234 1 123 1 1345 14 125 135 {hyphen}")
+  tab.press("enter")
+  punch(tab, "2456 13")
+  tab.press("t")
+  expect tab.texts(css(".hint")) == ["A reader finds “Kavrepalancho{reading}”, “wk”. {verdict}."]
+  expect tab.texts(css(".findings b")).join("") == finding
+  expect badges(tab) == [if finding.is_empty() { "Clean" } else { "Started" }]
+}
+
+test "a long word is refused until the teacher's table has a hyphen" {
+  set_time_limit(120s)
+  word = "a".repeat(16)
+  tab = open_tab("/")
+  enter_table(tab, "a = 1")
+  tab.click("Set a label with it")
+  submit_label(tab, word)
+  expect tab.texts(css("form [role=alert]"))
+    == ["“{word}” takes more than the 15 cells that fit on a line."]
+  enter_table(tab, "a = 1\n- = 36")
+  submit_label(tab, word)
+  tab.click("Write Label 1")
+  expect tab.texts(css(".label-lines > li")) == ["a".repeat(14) + "-", "aa"]
+}
+
 test "removing the label that's being written asks first, and leaves nothing of it" {
   tab = open_tab("/")
   submit_label(tab, "ink")
