@@ -1,6 +1,6 @@
 // Lays a label out on the sheet.
 import unicode
-import ./alphabet { Alphabet, Letter, MissingSign, Sign, UnknownLetter, cells_of, space }
+import ./alphabet { Alphabet, Letter, MissingSign, Sign, UnknownLetter, cells_of, printed, space }
 import ./cell { Cell, blank }
 import ./sheet { CellIndex, LineIndex, Sheet, cells_per_line, line_count, opposite }
 
@@ -103,7 +103,13 @@ fn wrap(paragraph: Str, letters: Alphabet) -> List<Line> fails Misfit {
   claim succeeds == every word in words { parts_of(word, letters) succeeds }
 
   var parts = List<Part>()
-  for word in unicode.words(paragraph) { parts.append(parts_of(word, letters)) }
+  for done, word in unicode.words(paragraph) {
+    invariant parts == words[..done].flat_map(it => parts_of(it, letters) catch _ { [] })
+
+    parts.append(parts_of(word, letters))
+  }
+
+  prove parts == in_order
   fill_lines(parts)
 }
 
