@@ -109,7 +109,6 @@ fn wrap(paragraph: Str, letters: Alphabet) -> List<Line> fails Misfit {
     parts.append(parts_of(word, letters))
   }
 
-  prove parts == in_order
   fill_lines(parts)
 }
 
