@@ -84,3 +84,22 @@ test "a mark stays with its letter, and an added अ goes when its vowel starts 
   expect divided(word, letters) == ["न".repeat(start) + head + "-", Text(rest)]
   expect Assignment(word, letters).lines[1].cells() == cells(numbers)
 }
+
+test "णे at the start of a line reads as a number, as it does at the start of a word" {
+  letters = with_entries(devanagari_text)
+  rest = Assignment("न".repeat(13) + "गणेश", letters).lines[1]
+  expect rest.print() == "णेश" and alphabet.print_of(letters.read(rest.cells())) == "५श"
+}
+
+type Syllables = List<u8> where 1 <= it.size <= 18
+
+test "a Devanagari word reads back, however it's divided" (picks: Syllables) {
+  syllables = ["क", "कि", "भे", "भए", "गई", "क्षा", "स्त", "मां", "आ", "कृ", "-", "-१२क"]
+  word = "न".repeat(each(0, 13)) + picks.map(pick => syllables[pick % syllables.size]).join("")
+  lines = divided(word, with_entries(devanagari_text)) catch misfit {
+    expect misfit is :too_many_lines(_)
+    return
+  }
+
+  expect lines.join("").replace("-", "") == word.replace("-", "")
+}
