@@ -73,8 +73,10 @@ These hold of the rules, for every call that returns. No proof covers the state 
 - Spelling fails only where no letter fits, or where an अ, a letter sign or a capital sign is needed and the table has none.
 - If the table has a number sign, every number starts with it, and no letter that starts with a digit's cells directly follows a number. There's no number sign or letter sign that isn't needed for that, so a table without a number sign adds neither. Telling which entries are digits is only tested.
 - The table's अ is added between every two letters that need it, and nothing else is added but the signs. Telling which letters need it is only tested, on each consonant and vowel of the sample and on words drawn from other tables.
-- Each word is kept whole and in order, with one space between words. A line ends only at the label's own line break, or where the next word won't fit.
-- A label is accepted just when its words can be spelled and it takes one to six lines, with a spare window on each for a skip.
+- The words are in order, with one space between those on a line, and one that fits a line is kept whole. A line ends only at the label's own line break, before each part of a divided word, or where the next word won't fit. So a label with no long word is laid out as it always was.
+- No letter of a divided word is lost, doubled or out of order: without their added hyphens, its parts print just that word. Each part fits a line and is spelled as a word of its own, and each but the last ends with a hyphen.
+- Of the places within the next 15 letters, a line takes all the rest of a word if that fits, or else goes to the last hyphen of its own that fits, or else takes the most letters that fit with a hyphen and aren't followed by a mark. That no later place would fit, and telling which letters are marks, is only tested.
+- A label is accepted just when its words can be spelled, any long ones can be divided in that way with the table's `-`, and it takes one to six lines, with a spare window on each for a skip.
 - Pressing just the Trace rings gives a clean sheet, and no other dots do. Drawing the rings is only tested.
 
 These start from the label's words. Finding those, and dealing with accents, joiners, ’ and the capitals of an unticked label, is only tested.
@@ -113,18 +115,18 @@ These start from the label's words. Finding those, and dealing with accents, joi
 ### Only tested
 
 - Every action has a key, or is an ordinary control that Tab reaches, and each move is described in words. One test does the whole job by keys alone, from entering a table to a clean label. Nobody has tried it with a screen reader.
-- A clean English label reads back exactly as it's shown, and has the cells that a separate model gives it. That's tried on every pair of characters, on every run of five drawn from each kind of character, and on generated labels.
+- A clean English label reads back exactly as it's shown, and has the lines and cells that a separate model gives it. That's tried on every pair of characters, on every run of five drawn from each kind of character, and on generated labels, including ones with divided words.
 - Labels that were saved before capitals were marked keep their cells, sheets and badges.
 - Reading a teacher's table, the built-in letters and their dot numbers, and choosing between letters that share their cells.
 - The wording of the debrief's sentences and titles, the reading beside each line, the letter that's shown with each cell, and where a caret, a margin's mark or an unwritten line's boxes go.
 - That an extra cell, which is paired with no wanted one, is called stray dots.
-- All that's drawn, undo and saving.
+- All that's drawn, including the text on a label's card, undo and saving.
 
 ## Limits
 
 - English has no contractions, and no sign for a whole passage in capitals. Other punctuation needs a teacher's table.
 - A long word is divided where the line is full, and not between syllables, as in “misunderstandi-” and “ngs”. That goes for a number too.
-- In the Devanagari sample the number sign is also ण, so वडा५ and णे are judged rightly but read back wrongly, as वडाणे and ५. And ५।ग, with no space after the danda, has the cells of ५.७ and reads as that.
+- In the Devanagari sample the number sign is also ण, so वडा५ and णे are judged rightly but read back wrongly, as वडाणे and ५. So is a long word that's divided just before णे. And ५।ग, with no space after the danda, has the cells of ५.७ and reads as that.
 - The Devanagari sample was written from memory of Bharati braille, and **hasn't been checked against Nepal's standard.** Apart from the signs, the added अ is the only rule of context. A written अ in the same place has the same cells, so भअए reads back as भए. The longest letter is still read first, so with `१ = 3456 1` in a table that has no `[number]`, णए reads back as १ए. Devanagari is tested as text, but we had no font with which to look at it.
 - Slipped parts are put back one at a time. Where several compete for the same cells, or several slip on a sheet whose lines have moved, that can miss the account with the fewest errors.
 - A skip can cost more than one error. Once a line's spare window is used up, each cell that's pushed off the sheet is another skip. And a skip can leave too little of a slipped line or part to tell it from a scribble: for “tea”, `txa` on the wrong line is 2 errors, but `tx` is 5.
