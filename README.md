@@ -58,54 +58,66 @@ The rules are in site/src/rules, the state is in site/src, and the views are in 
 
 ### Proved
 
-These hold of the rules, for every call that returns. No proof covers the state or the views. `stet prove --list-claims` prints the claims.
+The proofs cover the rules, whenever they give an answer. They don't cover what the page draws or saves. `stet prove --list-claims` prints the claims.
 
 **The slate**
 
 - Turning the sheet reverses the order of each line's cells and swaps the two columns of each, and changes nothing else. Turning it twice gives the same sheet.
 - Turning always brings the other side up, and no other move does. A sheet that's face up can't be written on.
-- A press adds just its own dot, and flattening empties the cell. No move changes any cell but the one under the stylus, and only those two change that. Undo and a fresh sheet aren't moves, and are only tested.
+- A press adds just its own dot to the cell under the stylus, and flattening empties that cell. No other move changes a dot. Undo and a fresh sheet are only tested.
 - On the back, the stylus and the guide go where they're sent, and are stopped only by the edge of the guide or the sheet.
 
-**Labels**
+**Spelling a label**
 
-- A word is spelled in full, and its letters print just that word, with its capitals. It's cut into pieces where capital signs go, and each piece has its signs and then the table's longest letter at each point. Finding those pieces, and each letter's capital, is only tested.
+- A word is spelled in full, with the table's longest letter at each point. That starts afresh at each capital sign, and after a run of capitals. Nothing is added but the signs and अ.
 - Spelling fails only where no letter fits, or where an अ, a letter sign or a capital sign is needed and the table has none.
-- If the table has a number sign, every number starts with it, and no letter that starts with a digit's cells directly follows a number. There's no number sign or letter sign that isn't needed for that, so a table without a number sign adds neither. Telling which entries are digits is only tested.
-- The table's अ is added between every two letters that need it, and nothing else is added but the signs. Telling which letters need it is only tested, on each consonant and vowel of the sample and on words drawn from other tables.
-- The words are in order, with one space between those on a line, and one that fits a line is kept whole. A line ends only at the label's own line break, before each part of a divided word, or where the next word won't fit. So a label with no long word is laid out as it always was.
-- No letter of a divided word is lost, doubled or out of order: without their added hyphens, its parts print just that word. Each part fits a line and is spelled as a word of its own, and each but the last ends with a hyphen.
-- Of the places within the next 15 letters, a line takes all the rest of a word if that fits, or else goes to the last hyphen of its own that fits, or else takes the most letters that fit with a hyphen and aren't followed by a mark. That no later place would fit, and telling which letters are marks, is only tested.
-- A label is accepted just when its words can be spelled, any long ones can be divided in that way with the table's `-`, and it takes one to six lines, with a spare window on each for a skip.
-- Pressing just the Trace rings gives a clean sheet, and no other dots do. Drawing the rings is only tested.
+- If the table has a number sign, every number starts with it, and the letter after a number never starts with a digit's cells. That leaves out a full stop or comma, which a table can give a digit's cells. No number sign or letter sign is added without need.
+- The table's अ is added between every two letters that need it.
+- Pressing just the Trace rings gives a clean sheet, and no other dots do.
 
-These start from the label's words. Finding those, and dealing with accents, joiners, ’ and the capitals of an unticked label, is only tested.
+These rely on steps that are only tested: finding the label's words, tidying its accents, joiners and ’, putting an unticked label in small letters, deciding where capital signs go, matching a capital to its small letter, and telling which entries are digits and which letters need an अ.
+
+**Laying it out**
+
+- The words are in order, with one space between those on a line, and one that fits a line is kept whole. A line ends only at the label's own line break, before each part of a divided word, or where the next word won't fit.
+- No letter of a divided word is lost, doubled or out of order. Each part fits a line and is spelled as a word of its own, and each but the last ends with a hyphen.
+- A line takes all the rest of a long word if that fits. Otherwise it ends at the word's last hyphen that fits. Failing that, it takes as many letters as fit with an added hyphen, and never parts a letter from its mark. This is proved for the next 15 letters. That no later place would fit, and telling which letters are marks, is only tested.
+- An accepted label takes one to six lines, with a spare window on each for a skip. A label is refused only if it's empty or takes more lines, or if a word can't be spelled, or if a long one can't be divided, for want of a `-` or of a place that fits.
 
 **Judging a sheet**
 
-- The debrief finds no errors if and only if the sheet has exactly the wanted cells.
-- A cell that's paired with a wanted one is called mirrored, slipped, skipped, stray, missing dots or wrong just when the definitions above say so.
-- Each punched cell is in the debrief exactly once, at the place where it was punched, and no other dots are. So putting a part back loses, copies and invents nothing. Each wanted cell is there once, in order.
-- A written line is called moved just when it's found out of place, and doesn't follow the written line before it at the right distance. A backward line is compared from the other end. A slipped part was punched on the line above or below, and has a cell that's exactly right. That the searches find every such slip, and pass over scribbles, is only tested.
-- The cells found for each line get the fewest errors that can explain them, and the lowest cost. A sheet never gets more errors than it would with each line read forward in its own place.
+The debrief first decides which punched cells belong to each line of the label, and then pairs them with the wanted cells. **It isn't proved that either choice is what the writer did.** It can miss a moved line or a slipped part, and can report a mirrored cell as skips (see REVIEWS.md). Finding moved, backward and partly slipped lines, and passing over scribbles, is only tested.
 
-**Skips** of one cell, of any of the three kinds
+- The debrief finds no errors if and only if the sheet has exactly the wanted cells.
+- Once a cell is paired with a wanted one, it's called mirrored, slipped, skipped, stray, missing dots or wrong just when the definitions above say so.
+- Each punched cell is in the debrief exactly once, at the place where it was punched, and no other dots are. Each wanted cell is there once, in order.
+- A line is called moved just when the debrief puts it out of place, unless it follows the written line before it at the right distance. A line that's called backward is compared from the other end. A part that's called slipped was punched just above or below the line that it's put back on, and has a cell that's exactly right.
+- The cells that are given to a line get the fewest errors that can explain them. A sheet never gets more errors than it would with each line read forward in its own place.
+
+**Skips,** whether a cell is left out, left blank or passed over
 
 - On a sheet that's otherwise perfect, a skip gives exactly one error, which is called a skip.
-- The same goes for a line whose cells are otherwise perfect, whatever else is on the sheet, and even if it's found to have moved, run backward or partly slipped.
-- However many faulty cells, strays and skips a sheet has, another skip adds at most one error. It can add none, as when it leaves out a faulty cell. This leaves out a window that's passed over on a line with none to spare, and a sheet that already has a moved, backward or partly slipped line. Those are only tested, and there a skip can cost more (see Limits).
-- A line that's short of cells with dots gets at least that many skips.
+- On any sheet, if the cells that are given to a line are perfect but for a skip, they get just that error. A line that has moved, run backward or partly slipped has its own error for that.
+- However many faulty cells, strays and skips a sheet has, another skip adds at most one error. There are two exceptions, where it can cost more (see Limits): a window that's passed over on a line with none to spare, and a sheet that's already found to have a moved, backward or partly slipped line.
+- A line that's given too few cells with dots gets a skip for each that it lacks, at least.
 
 **Showing the debrief**
 
 - The sentences list as many errors of each kind as the tally has, and the tally adds up to the total. A sentence that stands for several unwritten cells says how many. "A clean label" is said just when the total is 0.
-- Each punched cell is in the comparisons once, and is marked at its own place. It's ticked just when it's right and on the line where the rest of its line was found. Otherwise it shows its fault, or that it slipped. Each wanted cell is there too, in order.
-- The description of a turned sheet reads out every line that has dots, once, from top to bottom. Each cell is read once. In a number, a digit's cells are always read as a digit. Otherwise a cell is part of a full stop or comma in a number, a sign that has work to do, or the table's longest letter that fits, or else it's a space or “□”. Signs go unprinted, and so does an अ just when it's between two letters that need it. Telling where a reader's number ends, whether a sign has work to do, and which letters are read as capitals, is only tested.
+- The comparison has each punched cell once, with the place where it was punched, and each wanted cell in order. A cell is ticked just when it's right and on the line where the rest of its line was found. Otherwise it shows its fault, or that it slipped.
+
+**Reading a turned sheet**
+
+- The description reads out every line that has dots, from top to bottom, and reads each cell once.
+- In a number, a digit's cells are always read as a digit. Any other cell is read as a full stop or comma in a number, a sign that has work to do, or the table's longest letter that fits. Failing those, it's a space or “□”.
+- Signs aren't printed, and nor is an अ between two letters that need it.
+
+**It isn't proved that a clean label reads back as its print.** That's tested for English, and with a teacher's table it can be false (see Limits). Telling where a reader's number ends, whether a sign has work to do, and which letters are read as capitals, is only tested.
 
 **The Clean badge**
 
 - It shows just when the sheet that last earned it has exactly the cells that the label is spelled with now. An old badge shows if the label is English, or its saved sheet has those cells.
-- Only such a sheet earns it, face up, and no other change to the sheet takes it away. That the page asks about the right label, with the present table, is only tested.
+- Only a clean sheet that's face up earns it, and no other change to the sheet takes it away. That the page asks about the right label, with the present table, is only tested.
 
 ### Checked as it runs
 
