@@ -32,3 +32,24 @@ These follow README.md's rules, or fall in a gap that it or a claim leaves, but 
 - **It can name slips that the sheet plainly doesn't have.** In "Kitchen jars", `tea` in the last three windows of line 1 is taken for "salt", moved and backward. With all three words at the ends of their lines, "tea" is said to have landed on line 4, which is blank.
 - **Another tab ends Undo.** Take a fresh sheet, and press Space in a second tab. The first says "There's nothing to undo", and the old sheet is gone. README.md names only a reload and a change of label.
 - **The hint for a letter of two cells gives each as the whole letter.** It says "“/” is dots 4-5-6", and in the next window "“/” is dots 3-4".
+
+## 2027-01-08, a second review, of 67a031e
+
+The program is the same as above, so that review's findings stand, and aren't repeated.
+
+**Tried,** through the rules: about 16,000 sheets, with backward, shuffled, repeated and one-cell lines, two slipped parts at once, and unfinished lines that had moved or slipped. Also about 90 Nepali words and numbers, and tables with contractions, accents, Greek and more punctuation. In Chromium: sheets, labels and badges that three earlier builds had saved, damaged and blocked storage, double clicks and taps, Caps Lock, keys under a dialog, each of the 576 dots by mouse and then undone, dark and high-contrast colors, a table of 1,525 letters, 300 labels, and a word of 10,000 characters. Nothing panicked, and the old work was kept. Not tried: a screen reader, another browser, or Devanagari by eye.
+
+### Bug
+
+**3. On an unfinished sheet, a slipped row can be reported as a backward line, or not at all.** Like bug 1 it's a tie, but it loses a different slip, so try it when that one is mended.
+
+- Input: in "A medicine bottle", write `cough_syru` on line 1, and drop a row for the last letter, so that line 2 is `__________p`. Turn the sheet.
+- Right: 36 errors, which are one slipped row and 35 cells still to be written. The p is just below its own blank window, in one that "one spoon" doesn't need, and is exactly right. That's README.md's slipped part, and dropping a row for `up` gets just this answer. Both accounts have 36 errors, so README.md prefers the likelier. One slipped row is likelier than a missed letter and then a backward line that starts with five blank windows.
+- Seen: "Slipped row 0" and "Backward line 1". It says of "one spoon", which hasn't been begun, "This was punched from the left", and ticks the p as that line's.
+- Likewise, in "Small words", `this_way_up`, `do_not_ben` and `__________d` has "keep it dry" called backward. In "Mirror twins", `fire_doo` and `________r` gets 18 skips and no slipped row. In "A parcel of books", starting a line too low with `si` gets no slipped row, and seven cells "left out" of "school library".
+- Of 537 sheets that stop after one slipped part or moved line, 11 lose it in such a tie.
+
+### For the owner to decide
+
+- **A misnamed sign is taken for a letter, with no warning.** The chart calls it the "number sign". Start from English, and change that entry to `[number sign] = 3456`. The table is saved, with the letters "[number" and "sign]". "Room 12" is then taught without a number sign, and is "A clean label" that reads “Room ab”. Should an unknown name in brackets be refused?
+- **Punctuation that a teacher adds to the Devanagari sample can spoil the number after it.** The sample has no `:`, so add `: = 25`, as in English. The time १२:३० is then clean, and reads as “१२ञणचज”, since 25 is also ञ. With `/ = 34`, the date २०८१/०१/०२ reads as “२०८१ऐणजऐणजब”. README.md's limits name neither. Should the form warn of a label that won't read back as its print?
