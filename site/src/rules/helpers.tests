@@ -1,3 +1,5 @@
+import sim { Sim }
+import ./assignment { Assignment }
 import ./cell { Cell, blank }
 import ./letter_table { english }
 import ./sheet { Sheet }
@@ -22,4 +24,29 @@ pub fn written(text: Str) -> Sheet {
   }
 
   front
+}
+
+pub fn sheet_of(lines: [List<Cell>]) -> Sheet {
+  var front = Sheet {}
+  for line, cells in lines {
+    for index, cell in cells { front.lines[line][index] = cell }
+  }
+
+  front
+}
+
+pub fn with_dots(lines: [List<Cell>]) -> Int { lines.sum(cells => cells.count(cell => cell != blank)) }
+
+// Draws a label of so few letters, and those so alike, that its sheets can often be explained in
+// several ways.
+pub fn lookalike_label() -> List<List<Cell>> {
+  letters = ["d", "f", "e", "i", "o", " r"]
+  var text = ""
+  for _ in 0..2 + Sim.below(4) {
+    var line = ""
+    for _ in 0..=Sim.below(12) { line.add(letters[Sim.below(letters.size)]) }
+    text.add("{line.first_bytes(15)}\n")
+  }
+
+  Assignment(text, english).wanted()
 }

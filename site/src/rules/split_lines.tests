@@ -1,6 +1,7 @@
 import sim { Sim }
 import ./assignment { Assignment }
 import ./debrief { Debrief }
+import ./helpers { sheet_of, with_dots }
 import ./lessons { Label, lessons }
 import ./letter_table { english }
 import ./verdict { Verdict }
@@ -17,15 +18,6 @@ fn with_fault(take cells: List<Cell>, fault: Fault, at: Int) -> List<Cell> {
   }
 
   cells
-}
-
-fn sheet_of(lines: [List<Cell>]) -> Sheet {
-  var front = Sheet {}
-  for line, cells in lines {
-    for index, cell in cells { front.lines[line][index] = cell }
-  }
-
-  front
 }
 
 fn wanted_for(lesson: Label) -> List<List<Cell>> {
@@ -103,8 +95,6 @@ test "wherever part of a line slips on a sheet whose lines have moved, that adds
   }
 }
 
-fn with_dots(lines: [List<Cell>]) -> Int { lines.sum(cells => cells.count(cell => cell != blank)) }
-
 test "wherever a row is dropped on an unfinished sheet, only that and what's unwritten count" {
   set_time_limit(120s)
   wanted = wanted_for(lessons[each(0..lessons.size)])
@@ -113,9 +103,7 @@ test "wherever a row is dropped on an unfinished sheet, only that and what's unw
       dropped = List.filled(cut, blank) + wanted[home][cut..]
       found = errors(wanted, sheet_of(wanted[..home] + [wanted[home][..cut].list(), dropped]))
       expect found.size <= 1 + with_dots(wanted[home + 1..])
-
-      // One cell by itself can fit a backward line just as well.
-      if found.size == 1 + with_dots(wanted[home + 1..]) and cut < wanted[home].size - 1 {
+      if found.size == 1 + with_dots(wanted[home + 1..]) {
         expect found.count(kind => kind == :slipped) <= 1
           and found.all(kind => kind is :slipped | :skipped)
       }
