@@ -50,7 +50,7 @@ Part of a line has slipped if it's on the line above or below, in windows that t
 
 A part may also be in windows that the label needs, if that line of the sheet holds nothing but the part. That line then counts as still unwritten. If none of the part's own line stayed behind, it's judged as a whole line that has moved.
 
-When a sheet can be explained in several ways, the debrief prefers fewer errors, then the likelier ones, and then the lines in their order. That isn't always what the writer did.
+When a sheet can be explained in several ways, the debrief prefers fewer errors, then the likelier ones, and then the lines in their order. Among accounts with equally many errors, one mirrored cell or slipped row, with the rest still to be written, is likelier than several slips. That goes for each line as well as for the sheet. It's likeliest if all that's unwritten comes after the last punched cell. The account that's preferred isn't always what the writer did.
 
 ## The rules that it keeps
 
@@ -86,7 +86,7 @@ These rely on steps that are only tested: finding the label's words, tidying its
 
 **Judging a sheet**
 
-The debrief first decides which punched cells belong to each line of the label, and then pairs them with the wanted cells. **It isn't proved that either choice is what the writer did.** It can miss a moved line or a slipped part, and can report a mirrored cell as skips (see REVIEWS.md). Finding moved, backward and partly slipped lines, and passing over scribbles, is only tested.
+The debrief first decides which punched cells belong to each line of the label, and then pairs them with the wanted cells. **It isn't proved that either choice is what the writer did.** It can miss a moved line or a slipped part (see Limits). Finding moved, backward and partly slipped lines, and passing over scribbles, is only tested.
 
 - The debrief finds no errors if and only if the sheet has exactly the wanted cells.
 - Once a cell is paired with a wanted one, it's called mirrored, slipped, skipped, stray, missing dots or wrong just when the definitions above say so.
@@ -128,6 +128,7 @@ The debrief first decides which punched cells belong to each line of the label, 
 
 - Every action has a key, or is an ordinary control that Tab reaches, and each move is described in words. One test does the whole job by keys alone, from entering a table to a clean label. Nobody has tried it with a screen reader.
 - A clean English label reads back exactly as it's shown, and has the lines and cells that a separate model gives it. That's tried on every pair of characters, on every run of five drawn from each kind of character, and on generated labels, including ones with divided words.
+- If a sheet is right as far as it goes, but for one mirrored cell or slipped row, that slip is named, unless another account has fewer errors or is also a single slip. That's tried wherever a lesson can stop, and on generated labels.
 - Labels that were saved before capitals were marked keep their cells, sheets and badges.
 - Reading a teacher's table, the built-in letters and their dot numbers, and choosing between letters that share their cells.
 - The wording of the debrief's sentences and titles, the reading beside each line, the letter that's shown with each cell, and where a caret, a margin's mark or an unwritten line's boxes go.
@@ -142,7 +143,7 @@ The debrief first decides which punched cells belong to each line of the label, 
 - The Devanagari sample was written from memory of Bharati braille, and **hasn't been checked against Nepal's standard.** Apart from the signs, the added अ is the only rule of context. A written अ in the same place has the same cells, so भअए reads back as भए. The longest letter is still read first, so with `१ = 3456 1` in a table that has no `[number]`, णए reads back as १ए. Devanagari is tested as text, but we had no font with which to look at it.
 - Slipped parts are put back one at a time. Where several compete for the same cells, or several slip on a sheet whose lines have moved, that can miss the account with the fewest errors.
 - A skip can cost more than one error. Once a line's spare window is used up, each cell that's pushed off the sheet is another skip. And a skip can leave too little of a slipped line or part to tell it from a scribble: for “tea”, `txa` on the wrong line is 2 errors, but `tx` is 5.
-- The account with fewer errors wins, even over a likelier one. “braille library”, punched from the left and unmirrored, gets 14 assorted errors, and isn't called backward.
+- The account with fewer errors wins, even over a likelier one. “braille library”, punched from the left and unmirrored, gets 14 assorted errors, and isn't called backward. Unwritten cells count too, so in “Mirror twins”, `fe` for `fi` is two letters left out, and not a mirrored cell.
 - A fresh sheet doesn't ask first. Undo brings the old one back, but doesn't outlast a reload or a change of label.
 
 ## Stet's parts

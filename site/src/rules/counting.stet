@@ -1,8 +1,7 @@
 // Proves that the debrief's costs only break ties, so that it counts as few errors as it can.
-import ./accounting { accounts_for }
 import ./alignment { Alignment, Step, cost_of, is_best, least_cost }
 import ./cell { Cell, blank }
-import ./line_report { LineReport, total_cost }
+import ./line_report { LineReport }
 import ./sheet { Sheet, cells_per_line, line_count }
 import ./sheet_proofs { is_in_place }
 
@@ -36,7 +35,7 @@ const error_cost = 10_000
 const tie_breaker = 4
 
 pub proof fn best_has_fewest_errors(best: Alignment, wanted: [Cell], found: [Cell]) {
-  require is_best(best, wanted, found) and found.size == cells_per_line
+  require is_best(best, wanted, found) and found.size <= cells_per_line
   claim errors_in(best.steps) == fewest_errors(wanted, found)
 
   steps_cost_their_errors(best.steps)
@@ -61,33 +60,13 @@ proof fn least_cost_has_fewest_errors(wanted: [Cell], found: [Cell]) {
   }
 }
 
-// All the tie-breakers on a sheet come to less than one error.
-pub proof fn cheaper_has_no_more_errors(
-  chosen: [LineReport],
-  in_place: [LineReport],
-  wanted: [List<Cell>],
-  front: Sheet,
-) {
-  require accounts_for(chosen, wanted, front) and is_in_place(in_place, wanted, front)
-  require chosen == in_place or total_cost(chosen) < total_cost(in_place)
-  claim in_place.sum(report => report.error_count()) == fewest_in_place(wanted, front)
-  claim chosen.sum(report => report.error_count()) <= fewest_in_place(wanted, front)
-
-  prove every report in chosen { error_cost * report.error_count() <= report.cost() } by {
-    steps_cost_their_errors(report.alignment.steps)
-  }
+pub proof fn in_place_has_fewest_errors(reports: [LineReport], wanted: [List<Cell>], front: Sheet) {
+  require wanted.size == line_count and is_in_place(reports, wanted, front)
+  claim reports.sum(report => report.error_count()) == fewest_in_place(wanted, front)
 
   prove every line in 0..line_count {
-    in_place[line].error_count() == fewest_errors(wanted[line], front.lines[line])
-      and in_place[line].cost()
-        <= error_cost * in_place[line].error_count() + tie_breaker * cells_per_line
+    reports[line].error_count() == fewest_errors(wanted[line], front.lines[line])
   } by {
-    steps_cost_their_errors(in_place[line].alignment.steps)
-    best_has_fewest_errors(in_place[line].alignment, wanted[line], front.lines[line])
+    best_has_fewest_errors(reports[line].alignment, wanted[line], front.lines[line])
   }
-
-  prove error_cost * chosen.sum(report => report.error_count()) <= total_cost(chosen)
-  prove total_cost(in_place)
-    <= error_cost * in_place.sum(report => report.error_count())
-      + tie_breaker * cells_per_line * in_place.size
 }

@@ -5,6 +5,7 @@ import ./cell { Cell }
 import ./counting { errors_in, fewest_errors, fewest_in_place }
 import ./line_report { LineReport, total_cost }
 import ./placement
+import ./ranking { rank }
 import ./sheet { Sheet, line_count }
 import ./sheet_proofs { has_one_skip, is_flawless, is_in_place }
 import ./split_lines
@@ -43,8 +44,8 @@ pub fn Debrief.new(wanted: [List<Cell>], front: Sheet) -> Debrief {
   claim if result.has_no_slips() { result.error_count() == fewest_in_place(wanted, front) }
 
   var reports = compare_in_place(wanted, front)
-  spec in_place = reports
   proof accounting.whole_lines_account_for(reports, wanted, front)
+  proof counting.in_place_has_fewest_errors(reports, wanted, front)
   proof sheet_proofs.one_skip_is_the_only_error(reports, wanted, front)
   proof sheet_proofs.only_a_flawless_sheet_passes(reports, wanted, front)
 
@@ -56,7 +57,6 @@ pub fn Debrief.new(wanted: [List<Cell>], front: Sheet) -> Debrief {
     reports = rejoined
   }
 
-  proof counting.cheaper_has_no_more_errors(reports, in_place, wanted, front)
   prove every at, report in reports {
     errors_in(report.alignment.steps) == fewest_errors(wanted[at], report.found())
   } by {
@@ -77,11 +77,11 @@ fn compare_in_place(wanted: [List<Cell>], front: Sheet) -> List<LineReport> {
   })
 }
 
-// A search is only believed if it names a slip, and that makes for a cheaper account.
+// A search is only believed if it names a slip, and that makes for a better account.
 fn explains_more(proposed: [LineReport], current: [LineReport]) -> Bool {
-  claim if result {
-    proposed.sum(report => report.error_count()) > 0 and total_cost(current) > Verdict.skipped.cost
-  }
+  spec errors = current.sum(report => report.error_count())
+  claim if result { 0 < proposed.sum(report => report.error_count()) <= errors }
+  claim if result { errors > 1 or total_cost(current) > Verdict.skipped.cost }
 
-  proposed.any(report => not report.slips.is_empty()) and total_cost(proposed) < total_cost(current)
+  proposed.any(report => not report.slips.is_empty()) and rank(proposed) < rank(current)
 }

@@ -35,7 +35,9 @@ pub fn sheet_of(lines: [List<Cell>]) -> Sheet {
   front
 }
 
-pub fn with_dots(lines: [List<Cell>]) -> Int { lines.sum(cells => cells.count(cell => cell != blank)) }
+pub fn with_dots(lines: [List<Cell>]) -> Int {
+  lines.sum(cells => cells.count(cell => cell != blank))
+}
 
 // Draws a label of so few letters, and those so alike, that its sheets can often be explained in
 // several ways.

@@ -82,4 +82,4 @@ pub fn LineReport.cost(self) -> Int {
   @slips.sum(slip => slip.verdict().cost) + @alignment.cost
 }
 
-pub fn total_cost(reports: [LineReport]) -> Int { reports.sum(report => report.cost()) }
+pub spec fn total_cost(reports: [LineReport]) -> Int { reports.sum(report => report.cost()) }

@@ -2,7 +2,8 @@
 import ./accounting { drifts, is_new_drift, last_drift, names_moves, reads_line, reads_sheet }
 import ./alignment { align }
 import ./cell { Cell, blank }
-import ./line_report { LineReport, Slip }
+import ./line_report { LineReport }
+import ./ranking { Rank, Score, rank }
 import ./sheet { LineIndex, Sheet, is_blank, line_count }
 
 // A placement says which line of the sheet each wanted line is on. There are only 720.
@@ -37,9 +38,9 @@ fn all_placements() -> List<Placement> {
 
 // How one wanted line compares with one line of the sheet. If either is blank, they can be paired
 // anywhere, and nothing has moved.
-data Match { report: LineReport, has_writing: Bool, is_recognizable: Bool }
+data Match { report: LineReport, score: Score, has_writing: Bool, is_recognizable: Bool }
 
-// The cheapest account of the sheet in which lines may have moved or run backward.
+// The best account of the sheet in which lines may have moved or run backward.
 pub fn find_lines(wanted: [List<Cell>], front: Sheet) -> List<LineReport> {
   require wanted.size == line_count
   claim reads_sheet(result, wanted, front) and names_moves(result, wanted)
@@ -47,7 +48,7 @@ pub fn find_lines(wanted: [List<Cell>], front: Sheet) -> List<LineReport> {
 
   matches = wanted.map(cells => List.filled_by(line_count, line => compare(cells, front, line)))
   placements = all_placements().filter(it => is_plausible(matches, it))
-  best = placements.min_by(it => (cost(matches, it), disorder(wanted, it)))
+  best = placements.min_by(it => (rank_of(matches, it), disorder(wanted, it)))
     else panic("lines can always stay in place")
 
   var reports = List.filled_by(line_count, index => matches[index][best[index]].report)
@@ -77,7 +78,7 @@ fn compare(wanted: [Cell], front: Sheet, line: LineIndex) -> Match {
 
   report = report_on(wanted, front, line)
   has_writing = not wanted.is_empty() and not is_blank(front.lines[line])
-  Match { is_recognizable: is_recognizable(report), report, has_writing }
+  Match { is_recognizable: is_recognizable(report), score: Score(report), report, has_writing }
 }
 
 // Reads one line of the sheet as the wanted cells, in whichever direction explains it better.
@@ -89,12 +90,12 @@ pub fn report_on(wanted: [Cell], front: Sheet, line: LineIndex) -> LineReport {
   forward = LineReport { line, alignment: align(wanted, found) }
   if wanted.is_empty() or is_blank(found) { return forward }
   backward = LineReport { line, alignment: align(wanted, found.reversed()), slips: [:backward] }
-  if is_recognizable(backward) and backward.cost() < forward.cost() { backward } else { forward }
+  if is_recognizable(backward) and rank([backward]) < rank([forward]) { backward } else { forward }
 }
 
 // Most of what's written has to look like the wanted cells, or a scribble could pass for any line.
 fn is_recognizable(report: LineReport) -> Bool {
-  written = report.alignment.steps.filter(step => (step.found() else blank) != blank)
+  written = report.alignment.steps.filter(step => step.has_dots())
   2 * written.count(step => step.verdict() is :right | :mirrored | :slipped) > written.size
 }
 
@@ -135,10 +136,10 @@ fn slipped_lines(matches: [List<Match>], placement: Placement) -> List<Int> {
   slipped
 }
 
-fn cost(matches: [List<Match>], placement: Placement) -> Int {
-  var total = slipped_lines(matches, placement).size * Slip.moved.verdict().cost
-  for index, line in placement { total += matches[index][line].report.cost() }
-  total
+fn rank_of(matches: [List<Match>], placement: Placement) -> Rank {
+  var scores = List.filled_by(placement.size, index => matches[index][placement[index]].score)
+  for index in slipped_lines(matches, placement) { scores[index] = scores[index].with_slip(:moved) }
+  Rank(scores)
 }
 
 // How many of the label's lines are above the one before. An unwritten line costs the same on any

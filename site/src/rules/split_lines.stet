@@ -4,8 +4,9 @@ import ./accounting {
 }
 import ./alignment { Step }
 import ./cell { Cell, blank }
-import ./line_report { LineReport, Slip, total_cost }
+import ./line_report { LineReport, Slip }
 import ./placement { find_lines, report_on }
+import ./ranking { Rank, Score, rank }
 import ./sheet { CellIndex, LineIndex, Sheet, cells_per_line, is_blank, line_count }
 
 part split_proofs
@@ -21,7 +22,7 @@ data Account {
   reports: List<LineReport>,
 }
 
-// The cheapest account that's found with such cells put back, or none if that's no better than
+// The best account that's found with such cells put back, or none if that's no better than
 // `placed`, in which only whole lines have moved.
 pub fn rejoin(wanted: [List<Cell>], front: Sheet, placed: [LineReport]) -> List<LineReport>? {
   proved require reads_sheet(placed, wanted, front) and placed.all(report => report.is_whole())
@@ -35,7 +36,7 @@ pub fn rejoin(wanted: [List<Cell>], front: Sheet, placed: [LineReport]) -> List<
   gathered = start.with_lone_parts(wanted)
   if not gathered.splits.is_empty() { found.append(gathered.searched(wanted)) }
 
-  found.min_by(reports => total_cost(reports))
+  found.min_by(reports => rank(reports))
 }
 
 // The accounts that come of putting back parts from windows that the label doesn't need.
@@ -47,7 +48,7 @@ fn Account.searched(self, wanted: [List<Cell>]) -> List<List<LineReport>> {
   var found = List<List<LineReport>>()
 
   for layout in likely_layouts(wanted, as_placed, @mended) {
-    // So it doesn't matter which of them turns out cheapest.
+    // So it doesn't matter which of them turns out best.
     invariant every reports in found { is_faithful(reports, wanted, @punched) }
 
     from_top = @improved(wanted, layout, neighbors())
@@ -110,7 +111,7 @@ fn Account.improved(
   for (home, onto) in pairs {
     split = likeliest_part(layout, best.mended, home, onto) else continue
     next = best.with_split(wanted, split) else continue
-    if total_cost(next.reports) < total_cost(best.reports) { best = next }
+    if rank(next.reports) < rank(best.reports) { best = next }
   }
 
   best
@@ -125,7 +126,7 @@ fn Account.with_lone_parts(self, wanted: [List<Cell>]) -> Account {
   for (home, onto) in neighbors() {
     split = @lone_part(home, onto) else continue
     next = @with_split(wanted, split) else continue
-    if total_cost(next.reports) < total_cost(best.reports) { best = next }
+    if rank(next.reports) < rank(best.reports) { best = next }
   }
 
   if best.splits == @splits { best } else { best.with_lone_parts(wanted) }
@@ -192,15 +193,17 @@ fn likeliest_part(layout: [List<Cell>], front: Sheet, home: LineIndex, onto: Lin
   claim if result is some(split) { split.is_loose_on(front) }
 
   loose = loose_cells(layout, front, home, onto)
-  var best: Split? = none, least = Int.max_value()
+  var best: Split? = none, least: Rank? = none
   for size in 1..=loose.size {
     for from in 0..=loose.size - size {
       part = Split { home, onto, indexes: loose[from..from + size] }
       mended = part.put_back(front)
       report = report_on(layout[home], mended, home)
       if not part.is_recognizable(report) { continue }
-      cost = report.cost() + report_on(layout[onto], mended, onto).cost()
-      if cost < least { (best, least) = (part, cost) }
+      rest = report_on(layout[onto], mended, onto)
+      ranked = Rank([Score(report).with_slip(:split(onto, part.indexes)), Score(rest)])
+      if least is some(earlier) and earlier <= ranked { continue }
+      (best, least) = (part, ranked)
     }
   }
 

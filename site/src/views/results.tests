@@ -240,3 +240,16 @@ test "the lesson with signs reads back as it's shown, and its signs aren't print
     == ["A reader finds “Room 12”, “Class 5b”, “Rs. 1,250”, “NO ENTRY”. A clean label."]
   expect tab.texts(css(".caption")).join("") == "Room12Class5bRs.1,250NOENTRY"
 }
+
+test "a sheet that's turned after one mirrored cell shows it, and what's still to be written" {
+  tab = open_tab("/")
+  tab.click("Labels")
+  tab.click("Write Mirror twins")
+  punch(tab, "145")
+  tab.press("t")
+  expect tab.texts(css(".tally dd")) == ["1", "0", "24", "0"]
+  expect tab.texts(css(".findings li"))[..2] == [
+    "Mirrored cell. Cell 1 should be “f”, but its columns are swapped. It reads as “d”.",
+    "Skipped cell. 7 cells are still to be written, and each counts as skipped.",
+  ]
+}
