@@ -177,6 +177,21 @@ test "most of a line can slip when it follows one that has moved" {
   expect errors("fire door\nfresh water", "\nfire door\nfres\n    h water") == [:slipped, :slipped]
 }
 
+test "a slipped part doesn't hide that the lines have moved" {
+  expect errors(
+    "how\nquickly\ndaft\njumping\nzebras\nvex",
+    "\nhow kly\nquic\ndaft\njumping\nzebras",
+  ) == [:slipped, :slipped, :skipped, :skipped, :skipped]
+}
+
+test "a slipped part is found beside a moved line on a finished sheet" {
+  wanted = Assignment("Ward 4\nKavrepalanchowk\nNepal", english, marks_capitals: true).wanted()
+  (rest, nepal) = (wanted[2], wanted[3])
+  front = helpers.sheet_of(wanted[..2] + [[], rest + [cell.blank] + nepal[3..], nepal[..3].list()])
+  debrief = Debrief(wanted, front)
+  expect (debrief.error_count(), debrief.count(:slipped)) == (2, 2)
+}
+
 test "each slipped part is one error, and goes to the line that it best explains" {
   expect errors("a\nlibrary", "a b\nli\n   ary") == [:slipped, :slipped, :skipped]
   expect errors("milk tea\ncup\ngreen tea", "milk te\ncup   tea\ngreen") == [:skipped, :slipped]
