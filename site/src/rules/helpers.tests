@@ -2,7 +2,7 @@ import sim { Sim }
 import ./assignment { Assignment }
 import ./cell { Cell, blank }
 import ./letter_table { english }
-import ./sheet { Sheet }
+import ./sheet { LineIndex, Sheet, is_blank }
 
 // A cell from its dot numbers, where "_" is a blank one.
 pub fn dots(numbers: Str) -> Cell {
@@ -51,4 +51,30 @@ pub fn lookalike_label() -> List<List<Cell>> {
   }
 
   Assignment(text, english).wanted()
+}
+
+// The sheets on which these windows of the line are a line out, where README.md calls that a part.
+// `needed` has the cells that belong on each line of the sheet.
+pub fn with_slipped_part(
+  needed: [List<Cell>],
+  right: Sheet,
+  home: Int,
+  from: Int,
+  to: Int,
+) -> List<Sheet> {
+  var sheets = List<Sheet>()
+  for onto in [home - 1, home + 1].filter_map(it => LineIndex.of(it)) {
+    var front = right, is_spare = true
+    for index in from..to {
+      if right.lines[home][index] == blank { continue }
+      if (needed[onto].get(index) else blank) != blank { is_spare = false }
+      front.lines[onto][index] = replace(edit front.lines[home][index], blank)
+    }
+
+    is_alone = is_blank(right.lines[onto])
+    stays = not is_blank(front.lines[home])
+    if front != right and if is_alone { stays } else { is_spare } { sheets.push(front) }
+  }
+
+  sheets
 }

@@ -1,7 +1,7 @@
 import sim { Sim }
 import ./assignment { Assignment }
 import ./debrief { Debrief }
-import ./helpers { sheet_of, with_dots }
+import ./helpers { lookalike_label, sheet_of, with_dots, with_slipped_part }
 import ./lessons { Label, lessons }
 import ./letter_table { english }
 import ./verdict { Verdict }
@@ -92,6 +92,48 @@ test "wherever part of a line slips on a sheet whose lines have moved, that adds
 
     // If the part has slipped back to where a lone moved line belongs, one slip explains both.
     expect errors(wanted, front) is [:slipped] | [:slipped, :slipped]
+  }
+}
+
+test "wherever a lesson has a gap, the start or end of any line can slip for one more error" {
+  set_time_limit(120s)
+  wanted = wanted_for(lessons[each(0..lessons.size)])
+  for gap_at in 0..min(wanted.count(cells => not cells.is_empty()), line_count - 1) {
+    lines = wanted[..gap_at] + [List<Cell>()] + wanted[gap_at..line_count - 1]
+    made = 2 + with_dots(wanted) - with_dots(lines)
+    for home, cells in lines {
+      for cut in 1..cells.size {
+        sheets = with_slipped_part(lines, sheet_of(lines), home, 0, cut)
+          + with_slipped_part(lines, sheet_of(lines), home, cut, cells.size)
+        for front in sheets { expect errors(wanted, front).size <= made }
+      }
+    }
+  }
+}
+
+test "however a label's lines have moved, and however far they go, a slipped part is one error" (
+  is_finished: Bool,
+) {
+  set_time_limit(120s)
+  wanted = lookalike_label()
+  var free: List<Int> = [0, 1, 2, 3, 4, 5], drift = 0, moves = 0
+  var needed = List.filled(line_count, List<Cell>()), lines = List.filled(line_count, List<Cell>())
+  for at, cells in wanted.filter(cells => not cells.is_empty()) {
+    line = free.remove(Sim.below(free.size))
+    if line != at and line - at != drift { moves += 1 }
+    drift = line - at
+    needed[line] = cells
+    lines[line] = cells[..if is_finished { cells.size } else { 1 + Sim.below(cells.size) }]
+  }
+
+  made = moves + 1 + with_dots(wanted) - with_dots(lines)
+  for home, cells in lines {
+    if cells.is_empty() { continue }
+    from = Sim.below(cells.size)
+    to = cells.size - Sim.below(cells.size - from)
+    for front in with_slipped_part(needed, sheet_of(lines), home, from, to) {
+      expect errors(wanted, front).size <= made
+    }
   }
 }
 

@@ -3,11 +3,11 @@ import sim { Sim }
 import ./assignment { Assignment }
 import ./cell { Cell, Spot, blank }
 import ./debrief { Debrief }
-import ./helpers { lookalike_label, sheet_of, with_dots, written }
+import ./helpers { lookalike_label, sheet_of, with_dots, with_slipped_part, written }
 import ./lessons { lessons }
 import ./letter_table { english }
 import ./review
-import ./sheet { LineIndex, Sheet, is_blank, line_count }
+import ./sheet { Sheet, is_blank, line_count }
 import ./verdict { judge }
 
 const twins = "fire door\nwide jar\nfresh water"
@@ -64,31 +64,6 @@ fn with_faulty_cell(right: Sheet, line: Int, index: Int) -> List<Sheet> {
     var front = right
     front.lines[line][index] = found
     sheets.push(front)
-  }
-
-  sheets
-}
-
-// The sheets on which these windows of the line are a line out, where README.md calls that a part.
-fn with_slipped_part(
-  wanted: [List<Cell>],
-  right: Sheet,
-  home: Int,
-  from: Int,
-  to: Int,
-) -> List<Sheet> {
-  var sheets = List<Sheet>()
-  for onto in [home - 1, home + 1].filter_map(it => LineIndex.of(it)) {
-    var front = right, is_spare = true
-    for index in from..to {
-      if right.lines[home][index] == blank { continue }
-      if (wanted[onto].get(index) else blank) != blank { is_spare = false }
-      front.lines[onto][index] = replace(edit front.lines[home][index], blank)
-    }
-
-    is_alone = is_blank(right.lines[onto])
-    stays = not is_blank(front.lines[home])
-    if front != right and if is_alone { stays } else { is_spare } { sheets.push(front) }
   }
 
   sheets
