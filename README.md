@@ -50,6 +50,8 @@ Part of a line has slipped if it's on the line above or below, in windows that t
 
 A part may also be in windows that the label needs, if that line of the sheet holds nothing but the part. That line then counts as still unwritten. If none of the part's own line stayed behind, it's judged as a whole line that has moved.
 
+A part is one error on a sheet whose lines have moved too. There, the windows that the label needs have moved with their lines.
+
 When a sheet can be explained in several ways, the debrief prefers fewer errors, then the likelier ones, and then the lines in their order. Among accounts with equally many errors, one mirrored cell or slipped row, with the rest still to be written, is likelier than several slips. That goes for each line as well as for the sheet. It's likeliest if all that's unwritten comes after the last punched cell. The account that's preferred isn't always what the writer did.
 
 ## The rules that it keeps
@@ -129,6 +131,7 @@ The debrief first decides which punched cells belong to each line of the label, 
 - Every action has a key, or is an ordinary control that Tab reaches, and each move is described in words. One test does the whole job by keys alone, from entering a table to a clean label. Nobody has tried it with a screen reader.
 - A clean English label reads back exactly as it's shown, and has the lines and cells that a separate model gives it. That's tried on every pair of characters, on every run of five drawn from each kind of character, and on generated labels, including ones with divided words.
 - If a sheet is right as far as it goes, but for one mirrored cell or slipped row, that slip is named, unless another account has fewer errors or is also a single slip. That's tried wherever a lesson can stop, and on generated labels.
+- One slipped part adds at most one error on a sheet whose lines have moved. That's tried with a gap before each line of each lesson, and on generated labels with their lines anywhere, finished or not.
 - Labels that were saved before capitals were marked keep their cells, sheets and badges.
 - Reading a teacher's table, the built-in letters and their dot numbers, and choosing between letters that share their cells.
 - The wording of the debrief's sentences and titles, the reading beside each line, the letter that's shown with each cell, and where a caret, a margin's mark or an unwritten line's boxes go.

@@ -94,7 +94,7 @@ pub fn report_on(wanted: [Cell], front: Sheet, line: LineIndex) -> LineReport {
 }
 
 // Most of what's written has to look like the wanted cells, or a scribble could pass for any line.
-fn is_recognizable(report: LineReport) -> Bool {
+pub fn is_recognizable(report: LineReport) -> Bool {
   written = report.alignment.steps.filter(step => step.has_dots())
   2 * written.count(step => step.verdict() is :right | :mirrored | :slipped) > written.size
 }

@@ -5,7 +5,7 @@ import ./accounting {
 import ./alignment { Step }
 import ./cell { Cell, blank }
 import ./line_report { LineReport, Slip }
-import ./placement { find_lines, report_on }
+import ./placement { find_lines, is_recognizable, report_on }
 import ./ranking { Rank, Score, rank }
 import ./sheet { CellIndex, LineIndex, Sheet, cells_per_line, is_blank, line_count }
 
@@ -36,6 +36,7 @@ pub fn rejoin(wanted: [List<Cell>], front: Sheet, placed: [LineReport]) -> List<
   gathered = start.with_lone_parts(wanted)
   if not gathered.splits.is_empty() { found.append(gathered.searched(wanted)) }
 
+  found.append(start.with_one_part(wanted))
   found.min_by(reports => rank(reports))
 }
 
@@ -44,10 +45,9 @@ fn Account.searched(self, wanted: [List<Cell>]) -> List<List<LineReport>> {
   proved require @is_sound(wanted)
   claim every reports in result { is_faithful(reports, wanted, @punched) }
 
-  as_placed = List.filled_by(line_count, line => wanted[@index_on(line)])
   var found = List<List<LineReport>>()
 
-  for layout in likely_layouts(wanted, as_placed, @mended) {
+  for layout in likely_layouts(wanted, @layout(wanted), @mended) {
     // So it doesn't matter which of them turns out best.
     invariant every reports in found { is_faithful(reports, wanted, @punched) }
 
@@ -88,6 +88,57 @@ fn likely_layouts(
   layouts
 }
 
+// A slipped part can hide where the lines have moved to, so no layout may have them right. These
+// accounts each put back one part, and go only by what its two lines of the sheet look like.
+fn Account.with_one_part(self, wanted: [List<Cell>]) -> List<List<LineReport>> {
+  proved require @is_sound(wanted)
+  claim every reports in result { is_faithful(reports, wanted, @punched) }
+
+  var found = List<List<LineReport>>()
+  for (home, onto) in neighbors() {
+    for split in possible_parts(wanted, @mended, home, onto) {
+      next = @with_split(wanted, split) else continue
+
+      // The line that was found there in the end may need other windows.
+      loose = loose_cells(next.layout(wanted)[onto], @mended, home, onto)
+      if not split.indexes.all(index => loose.has(index)) { continue }
+      proof a_sound_account_is_true(next, wanted)
+      found.push(next.reports)
+    }
+  }
+
+  found
+}
+
+// For each wanted line that `onto` could be, the likeliest part among the cells that it doesn't
+// need.
+fn possible_parts(
+  wanted: [List<Cell>],
+  front: Sheet,
+  home: LineIndex,
+  onto: LineIndex,
+) -> List<Split> {
+  proved require are_adjacent(home, onto)
+  claim every split in result { split.is_loose_on(front) }
+
+  var parts = List<Split>()
+  lines = wanted.filter(cells => not cells.is_empty())
+  for other in lines {
+    loose = loose_cells(other, front, home, onto)
+    if loose.is_empty() { continue }
+    mended = Split { home, onto, indexes: loose }.put_back(front)
+    if is_blank(mended.lines[onto]) { continue }  // That's a lone part, or a line that has moved.
+    if other != wanted[onto] and not is_recognizable(report_on(other, mended, onto)) { continue }
+    own = lines.min_by(cells => slip_count(report_on(cells, mended, home))) else continue
+    part = likeliest_part(own, other, front, home, onto) else continue
+    if not parts.has(part) { parts.push(part) }
+  }
+
+  parts
+}
+
+fn slip_count(report: LineReport) -> Int { report.error_count() - report.alignment.unwritten() }
+
 // Each line, with each line that part of it could land on.
 fn neighbors() -> List<(LineIndex, LineIndex)> {
   claim result.all(((home, onto)) => are_adjacent(home, onto))
@@ -109,7 +160,7 @@ fn Account.improved(
 
   var best = self
   for (home, onto) in pairs {
-    split = likeliest_part(layout, best.mended, home, onto) else continue
+    split = likeliest_part(layout[home], layout[onto], best.mended, home, onto) else continue
     next = best.with_split(wanted, split) else continue
     if rank(next.reports) < rank(best.reports) { best = next }
   }
@@ -186,21 +237,33 @@ fn Account.index_on(self, line: LineIndex) -> Int {
   @reports.find_where(report => report.line == line) else panic("every line has a report")
 }
 
+fn Account.layout(self, wanted: [List<Cell>]) -> List<List<Cell>> {
+  List.filled_by(line_count, line => wanted[@index_on(line)])
+}
+
 // The run of loose cells that does the two lines most good by being put back. The rest may be
 // strays, or letters of the other line that a skip pushed along, so a tie goes to the shortest.
-fn likeliest_part(layout: [List<Cell>], front: Sheet, home: LineIndex, onto: LineIndex) -> Split? {
+// The line `home` is taken to need the cells `own`, and `onto` to need `other`.
+fn likeliest_part(
+  own: [Cell],
+  other: [Cell],
+  front: Sheet,
+  home: LineIndex,
+  onto: LineIndex,
+) -> Split? {
   proved require are_adjacent(home, onto)
   claim if result is some(split) { split.is_loose_on(front) }
 
-  loose = loose_cells(layout, front, home, onto)
+  if own.is_empty() { return none }
+  loose = loose_cells(other, front, home, onto)
   var best: Split? = none, least: Rank? = none
   for size in 1..=loose.size {
     for from in 0..=loose.size - size {
       part = Split { home, onto, indexes: loose[from..from + size] }
       mended = part.put_back(front)
-      report = report_on(layout[home], mended, home)
+      report = report_on(own, mended, home)
       if not part.is_recognizable(report) { continue }
-      rest = report_on(layout[onto], mended, onto)
+      rest = report_on(other, mended, onto)
       ranked = Rank([Score(report).with_slip(:split(onto, part.indexes)), Score(rest)])
       if least is some(earlier) and earlier <= ranked { continue }
       (best, least) = (part, ranked)
@@ -212,22 +275,17 @@ fn likeliest_part(layout: [List<Cell>], front: Sheet, home: LineIndex, onto: Lin
 
 // A cell may have wandered if its own window is blank, and it's just above or below that, where
 // nothing should be. If a whole line is on one that should be blank, then it has moved instead.
-fn loose_cells(
-  layout: [List<Cell>],
-  front: Sheet,
-  home: LineIndex,
-  onto: LineIndex,
-) -> List<CellIndex> {
+fn loose_cells(needed: [Cell], front: Sheet, home: LineIndex, onto: LineIndex) -> List<CellIndex> {
   claim is_ascending(result)
   claim every index in result {
     front.lines[home][index] == blank and front.lines[onto][index] != blank
   }
 
   var indexes = List<CellIndex>()
-  has_moved = is_blank(front.lines[home]) and layout[onto].is_empty()
-  if has_moved or layout[home].is_empty() { return indexes }
+  has_moved = is_blank(front.lines[home]) and needed.is_empty()
+  if has_moved { return indexes }
   for index, cell in front.lines[onto] {
-    is_intruding = cell != blank and (layout[onto].get(index) else blank) == blank
+    is_intruding = cell != blank and (needed.get(index) else blank) == blank
     if front.lines[home][index] == blank and is_intruding { indexes.push(index) }
   }
 
