@@ -184,6 +184,12 @@ test "a slipped part doesn't hide that the lines have moved" {
   ) == [:slipped, :slipped, :skipped, :skipped, :skipped]
 }
 
+test "a part that slips into a gap is found, even with a stray cell beside it" {
+  label = "cough syrup\none spoon\ntwice a day\nafter food"
+  expect errors(label, "cough syrup\n     'oon\none sp\ntwice a").filter(it => it != :skipped)
+    == [:slipped, :slipped, :stray]
+}
+
 test "a slipped part is found beside a moved line on a finished sheet" {
   wanted = Assignment("Ward 4\nKavrepalanchowk\nNepal", english, marks_capitals: true).wanted()
   (rest, nepal) = (wanted[2], wanted[3])

@@ -111,7 +111,7 @@ fn Account.with_one_part(self, wanted: [List<Cell>]) -> List<List<LineReport>> {
 }
 
 // For each wanted line that `onto` could be, the likeliest part among the cells that it doesn't
-// need.
+// need. It could also be a gap between the lines, with a few stray dots.
 fn possible_parts(
   wanted: [List<Cell>],
   front: Sheet,
@@ -123,12 +123,19 @@ fn possible_parts(
 
   var parts = List<Split>()
   lines = wanted.filter(cells => not cells.is_empty())
-  for other in lines {
+  for other in lines + [List<Cell>()] {
     loose = loose_cells(other, front, home, onto)
     if loose.is_empty() { continue }
     mended = Split { home, onto, indexes: loose }.put_back(front)
-    if is_blank(mended.lines[onto]) { continue }  // That's a lone part, or a line that has moved.
-    if other != wanted[onto] and not is_recognizable(report_on(other, mended, onto)) { continue }
+    rest = mended.lines[onto].count(cell => cell != blank)
+    if rest == 0 { continue }  // That's a lone part, or a line that has moved.
+    could_be = if other.is_empty() {
+      rest <= loose.size
+    } else {
+      other == wanted[onto] or is_recognizable(report_on(other, mended, onto))
+    }
+
+    if not could_be { continue }
     own = lines.min_by(cells => slip_count(report_on(cells, mended, home))) else continue
     part = likeliest_part(own, other, front, home, onto) else continue
     if not parts.has(part) { parts.push(part) }
