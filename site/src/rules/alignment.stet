@@ -100,7 +100,7 @@ pub fn align(wanted: [Cell], found: [Cell]) -> Alignment {
   require found.size <= cells_per_line
   claim is_best(result, wanted, found)
 
-  least = row_for(wanted, found)[0]
+  least = cheapest(least_costs(wanted, found), wanted, found, 0)
   if least.is_one_slip() { return least }
 
   // On an unfinished line, a faulty cell can also pass for a later letter, with all those before it
@@ -117,53 +117,69 @@ pub fn align(wanted: [Cell], found: [Cell]) -> Alignment {
 // Takes each window to hold the cell that belongs in it.
 fn window_by_window(wanted: [Cell], found: [Cell]) -> Alignment {
   claim lines_up(result, wanted, found)
+  claim if wanted.is_empty() or found.is_empty() { is_cheapest(result, wanted, found) }
 
-  if wanted.is_empty() or found.is_empty() { return row_for(wanted, found)[0] }
+  if wanted.is_empty() and found.is_empty() { return Alignment {} }
+  if wanted.is_empty() {
+    return window_by_window([], found[1..]).preceded_by(:margin(found[0]))
+  }
+
+  if found.is_empty() {
+    return window_by_window(wanted[1..], []).preceded_by(:left_out(wanted[0]))
+  }
+
   window_by_window(wanted[1..], found[1..]).preceded_by(:paired(wanted[0], found[0]))
 }
 
-// This is the usual table for an edit distance, filled in from the ends of the lines. An entry
-// `row[from]` is the cheapest alignment with `found[from..]`.
-fn row_for(wanted: [Cell], found: [Cell]) -> List<Alignment> {
-  claim result.size == found.size + 1
-  claim every from in 0..=found.size { is_cheapest(result[from], wanted, found[from..]) }
-
-  var row = List.filled(found.size + 1, Alignment {})
-  if wanted.is_empty() {
-    for at in reverse 0..found.size { row[at] = row[at + 1].preceded_by(:margin(found[at])) }
-    return row
-  }
-
-  below = row_for(wanted[1..], found)
-  row[found.size] = below[found.size].preceded_by(:left_out(wanted[0]))
-  for at in reverse 0..found.size {
-    row[at] = cheapest(wanted, found[at..], below[at + 1], below[at], row[at + 1])
-  }
-
-  row
+// `costs[at][from]` is the least cost of lining `wanted[at..]` up with `found[from..]`.
+spec fn are_least_costs(costs: [List<Int>], wanted: [Cell], found: [Cell]) -> Bool {
+  costs.size == wanted.size + 1 and every at, row in costs { is_row_for(row, wanted[at..], found) }
 }
 
-// Chooses the first step, given the best way to go on after each kind. A tie goes to pairing, so
-// that a letter whose window was left blank is shown in that window.
-fn cheapest(
-  wanted: [Cell],
-  found: [Cell],
-  after_pair: Alignment,
-  after_omission: Alignment,
-  after_insertion: Alignment,
-) -> Alignment {
-  proved require not wanted.is_empty() and not found.is_empty()
-  proved require is_cheapest(after_pair, wanted[1..], found[1..])
-  proved require is_cheapest(after_omission, wanted[1..], found)
-  proved require is_cheapest(after_insertion, wanted, found[1..])
-  claim is_cheapest(result, wanted, found)
+spec fn is_row_for(row: [Int], wanted: [Cell], found: [Cell]) -> Bool {
+  row.size == found.size + 1
+    and every from, cost in row { cost == least_cost(wanted, found[from..]) }
+}
 
-  (pair, omission, insertion) =
-    (Step.paired(wanted[0], found[0]), Step.left_out(wanted[0]), Step.inserted(found[0]))
-  by_pairing = cost_of(pair) + after_pair.cost
-  by_leaving_out = cost_of(omission) + after_omission.cost
-  by_inserting = cost_of(insertion) + after_insertion.cost
-  if by_pairing <= min(by_leaving_out, by_inserting) { return after_pair.preceded_by(pair) }
-  if by_leaving_out <= by_inserting { return after_omission.preceded_by(omission) }
-  after_insertion.preceded_by(insertion)
+// This is the usual table for an edit distance, filled in from the ends of the lines.
+fn least_costs(wanted: [Cell], found: [Cell]) -> List<List<Int>> {
+  claim are_least_costs(result, wanted, found)
+
+  var row = List.filled(found.size + 1, 0)
+  if wanted.is_empty() {
+    for at in reverse 0..found.size { row[at] = cost_of(:margin(found[at])) + row[at + 1] }
+    return [row]
+  }
+
+  var costs = least_costs(wanted[1..], found)
+  below = costs[0]
+  row[found.size] = cost_of(:left_out(wanted[0])) + below[found.size]
+  for at in reverse 0..found.size {
+    invariant every from in at..=found.size { row[from] == least_cost(wanted, found[from..]) }
+
+    by_pairing = cost_of(:paired(wanted[0], found[at])) + below[at + 1]
+    by_leaving_out = cost_of(:left_out(wanted[0])) + below[at]
+    by_inserting = cost_of(:inserted(found[at])) + row[at + 1]
+    row[at] = min(by_pairing, min(by_leaving_out, by_inserting))
+  }
+
+  costs.insert(0, row)
+  costs
+}
+
+// Follows the table from the window `from`. A tie goes to pairing, so that a letter whose window
+// was left blank is shown in that window.
+fn cheapest(costs: [List<Int>], wanted: [Cell], found: [Cell], from: Int) -> Alignment {
+  proved require are_least_costs(costs, wanted, found) and 0 <= from <= found.size
+  claim is_cheapest(result, wanted, found[from..])
+
+  if wanted.is_empty() or from == found.size { return window_by_window(wanted, found[from..]) }
+  (pair, omission) = (Step.paired(wanted[0], found[from]), Step.left_out(wanted[0]))
+  if cost_of(pair) + costs[1][from + 1] == costs[0][from] {
+    cheapest(costs[1..], wanted[1..], found, from + 1).preceded_by(pair)
+  } else if cost_of(omission) + costs[1][from] == costs[0][from] {
+    cheapest(costs[1..], wanted[1..], found, from).preceded_by(omission)
+  } else {
+    cheapest(costs, wanted, found, from + 1).preceded_by(:inserted(found[from]))
+  }
 }
