@@ -85,10 +85,30 @@ test "a mark stays with its letter, and an added अ goes when its vowel starts 
   expect Assignment(word, letters).lines[1].cells() == cells(numbers)
 }
 
-test "णे at the start of a line reads as a number, as it does at the start of a word" {
+test "no hyphen is added just before letters that would then be read as a number" {
+  (word, letters) = ("स्वास्थ्यउपकरणहरू", with_entries(devanagari_text))
+  expect divided(word, letters) == ["स्वास्थ्यउपक-", "रणहरू"]
+  expect Assignment(word, letters).wanted()[..2] == [
+    cells("4 234 1236 345 4 234 4 1456 13456 1 136 1234 13 36"),
+    cells("1235 3456 125 1235 1256"),
+  ]
+}
+
+test "a line may start with ण, unless a digit's cell comes next" {
+  (head, rest) = each(("", "गणेश"), ("ग", "णना"), ("", "गणएक"))
+  start = "न".repeat(13) + head
+  expect divided(start + rest, with_entries(devanagari_text)) == [start + "-", Text(rest)]
+}
+
+test "णे still starts a line after the word's own hyphen, or if there's no other place" {
   letters = with_entries(devanagari_text)
-  rest = Assignment("न".repeat(13) + "गणेश", letters).lines[1]
-  expect rest.print() == "णेश" and alphabet.print_of(letters.read(rest.cells())) == "५श"
+  (word, head) = each(
+    ("न".repeat(13) + "-णेश", "न".repeat(13) + "-"),
+    ("क" + "णे".repeat(8), "क" + "णे".repeat(6) + "-"),
+  )
+  lines = Assignment(word, letters).lines
+  expect lines[0].print() == head
+  expect alphabet.print_of(letters.read(lines[1].cells())).starts_with("५")
 }
 
 type Syllables = List<u8> where 1 <= it.size <= 18
