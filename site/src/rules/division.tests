@@ -114,7 +114,9 @@ test "णे still starts a line after the word's own hyphen, or if there's no o
 type Syllables = List<u8> where 1 <= it.size <= 18
 
 test "a Devanagari word reads back, however it's divided" (picks: Syllables) {
-  syllables = ["क", "कि", "भे", "भए", "गई", "क्षा", "स्त", "मां", "आ", "कृ", "-", "-१२क"]
+  syllables = [
+    "क", "कि", "भे", "भए", "गई", "क्षा", "स्त", "मां", "आ", "कृ", "-", "-१२क", "गणे", "रणह", "मणि",
+  ]
   word = "न".repeat(each(0, 13)) + picks.map(pick => syllables[pick % syllables.size]).join("")
   lines = divided(word, with_entries(devanagari_text)) catch misfit {
     expect misfit is :too_many_lines(_)
@@ -122,4 +124,16 @@ test "a Devanagari word reads back, however it's divided" (picks: Syllables) {
   }
 
   expect lines.join("").replace("-", "") == word.replace("-", "")
+}
+
+test "wherever a word is divided, any two of the sample's letters in it read back" {
+  set_time_limit(120s)
+  letters = with_entries(devanagari_text)
+  first = letters.letters[each(0..letters.letters.size)]
+  for second in letters.letters {
+    // This is about words that a reader would find rightly if they weren't divided.
+    pair = "ग{first.print}{second.print}न"
+    if alphabet.print_of(letters.read(cells_of(letters.spell(pair)))) != pair { continue }
+    _ = divided("न".repeat(13) + pair, letters)
+  }
 }
