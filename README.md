@@ -14,6 +14,7 @@ A web page for learning to write braille with a slate and stylus. You punch a la
 - **Long words.** A word that fits in a line's 15 cells is never divided. A longer one starts on a new line, and is divided after the last hyphen of its own that fits there. Failing that, the line takes as many whole letters as fit with an added hyphen, which is shown, hinted, judged and read like any other. The rest starts the next line, is divided again if it's still too long, and may have later words after it. The label's card shows the word undivided. The word is refused if the table has no `-`, or if even one letter and a hyphen won't fit. A label of more than six lines is refused.
   - Each part is spelled as a word of its own, since a hyphen ends a number and a run of capitals. So the rest of a number has a new number sign, the rest of a word in capitals has its own capital signs, and no sign or added अ is left at the end of a line.
   - A whole letter is an entry of the table, such as `ch` or क्ष, with any marks that are printed on it. So कि isn't divided, since ि would be read as इ at the start of a line.
+  - No hyphen is added just before letters that would then be read as a number, which happens where the number sign is also a letter. The line takes as many whole letters as fit without that, so स्वास्थ्यउपकरणहरू is divided before रणहरू, since णहरू would read as ८रू. If there's no such place, it takes as many as fit. This doesn't affect a word's own hyphens.
 - **The Clean badge** is earned by turning over a sheet that has no errors. It belongs to the cells that last earned it, and shows only while the label is spelled with those. A fresh sheet doesn't remove it. Earlier versions didn't save those cells. Lessons and English labels keep such an old badge. With the teacher's table, it belongs to the sheet that was saved with it, and shows only while that sheet is right.
 - **Letter table.** A teacher enters lines such as `क = 13`, with one entry on each. A letter can have several cells (`ऋ = 5 1235`), and letters can share theirs (`आ ा = 345`). A label is spelled with the longest letter that fits at each point, and follows later changes to the table.
 - **English** follows Unified English Braille, uncontracted. It has the 26 letters, the digits, `. , ' - : ? ! /` and the three signs below. A typed ’ is shown and spelled as '. That goes for a teacher's table too, if it has ' and no entry with ’.
@@ -83,7 +84,7 @@ These rely on steps that are only tested: finding the label's words, tidying its
 
 - The words are in order, with one space between those on a line, and one that fits a line is kept whole. A line ends only at the label's own line break, before each part of a divided word, or where the next word won't fit.
 - No letter of a divided word is lost, doubled or out of order. Each part fits a line and is spelled as a word of its own, and each but the last ends with a hyphen.
-- A line takes all the rest of a long word if that fits. Otherwise it ends at the word's last hyphen that fits. Failing that, it takes as many letters as fit with an added hyphen, and never parts a letter from its mark. This is proved for the next 15 letters. That no later place would fit, and telling which letters are marks, is only tested.
+- A line takes all the rest of a long word if that fits. Otherwise it ends at the word's last hyphen that fits. Failing that, it takes as many letters as fit with an added hyphen, and never parts a letter from its mark. It passes over each place where the rest would be read as a number, unless they're all like that. This is proved for the next 15 letters. That no later place would fit, and telling which letters are marks and which would be read as a number, is only tested.
 - An accepted label takes one to six lines, with a spare window on each for a skip. A label is refused only if it's empty or takes more lines, or if a word can't be spelled, or if a long one can't be divided, for want of a `-` or of a place that fits.
 
 **Judging a sheet**
@@ -141,8 +142,8 @@ The debrief first decides which punched cells belong to each line of the label, 
 ## Limits
 
 - English has no contractions, and no sign for a whole passage in capitals. Other punctuation needs a teacher's table.
-- A long word is divided where the line is full, and not between syllables, as in “misunderstandi-” and “ngs”. That goes for a number too.
-- In the Devanagari sample the number sign is also ण, so वडा५ and णे are judged rightly but read back wrongly, as वडाणे and ५. So is a long word that's divided just before णे. And ५।ग, with no space after the danda, has the cells of ५.७ and reads as that.
+- A long word is divided where the line is full, and not between syllables, as in “misunderstandi-” and “ngs”. That goes for a number too. A hyphen that comes early to avoid a false number leaves more for later lines, and the label still has to fit on six.
+- In the Devanagari sample the number sign is also ण, so वडा५ and णे are judged rightly but read back wrongly, as वडाणे and ५. So is णे after a word's own hyphen, or after an added one that has nowhere else to go. And ५।ग, with no space after the danda, has the cells of ५.७ and reads as that.
 - The Devanagari sample was written from memory of Bharati braille, and **hasn't been checked against Nepal's standard.** Apart from the signs, the added अ is the only rule of context. A written अ in the same place has the same cells, so भअए reads back as भए. The longest letter is still read first, so with `१ = 3456 1` in a table that has no `[number]`, णए reads back as १ए. Devanagari is tested as text, but we had no font with which to look at it.
 - Slipped parts are put back one at a time. Where several compete for the same cells, or several slip on a sheet whose lines have moved, that can miss the account with the fewest errors.
 - A skip can cost more than one error. Once a line's spare window is used up, each cell that's pushed off the sheet is another skip. And a skip can leave too little of a slipped line or part to tell it from a scribble: for “tea”, `txa` on the wrong line is 2 errors, but `tx` is 5.

@@ -125,6 +125,17 @@ spec fn can_hyphenate(rest: [Letter], count: Int, letters: Alphabet) -> Bool {
     and fitted(rest[..count], letters, adds_hyphen: true) is not none
 }
 
+// Of two places for a hyphen, one that doesn't make a number is better, and then the later one.
+spec fn is_as_good(rest: [Letter], count: Int, other: Int, letters: Alphabet) -> Bool {
+  require 0 <= count <= rest.size and 0 <= other <= rest.size
+
+  if passes_for_number(rest[count..], letters) == passes_for_number(rest[other..], letters) {
+    count >= other
+  } else {
+    passes_for_number(rest[other..], letters)
+  }
+}
+
 // What the next line takes of these letters, and how many of them that is.
 fn first_part(rest: [Letter], letters: Alphabet) -> (Part, Int)? {
   spec tried = reach(rest, letters)
@@ -136,10 +147,13 @@ fn first_part(rest: [Letter], letters: Alphabet) -> (Part, Int)? {
   }
 
   // A hyphen is added only if there's no place to stop without one, and the last place is taken.
+  // But a place where the rest would be read as a number is taken only if they're all like that.
   claim match result {
     some((first, count)) if first.has_added_hyphen => can_hyphenate(rest, count, letters)
       and (every other in 1..=tried { not can_stop(rest, other, letters) })
-      and every other in count + 1..=tried { not can_hyphenate(rest, other, letters) }
+      and every other in 1..=tried {
+        not can_hyphenate(rest, other, letters) or is_as_good(rest, count, other, letters)
+      }
     some((_, count)) => can_stop(rest, count, letters)
       and every other in count + 1..=tried { not can_stop(rest, other, letters) }
     none => every other in 1..=tried {
@@ -155,16 +169,35 @@ fn first_part(rest: [Letter], letters: Alphabet) -> (Part, Int)? {
     if needs_no_hyphen and fitted(rest[..count], letters) is some(first) { return (first, count) }
   }
 
+  var last_resort: (Part, Int)? = none
   for count in reverse 1..most + 1 {
-    invariant every other in count..=most { not can_hyphenate(rest, other, letters) }
-
-    can_divide = count < rest.size and not rest[count].is_mark()
-    if can_divide and fitted(rest[..count], letters, adds_hyphen: true) is some(first) {
-      return (first, count)
+    invariant if last_resort is some((first, taken)) {
+      count <= taken
+        and can_hyphenate(rest, taken, letters)
+        and fitted(rest[..taken], letters, adds_hyphen: true) == first
+        and passes_for_number(rest[taken..], letters)
     }
+
+    invariant every other in count..=most {
+      not can_hyphenate(rest, other, letters)
+        or (last_resort is some((_, taken)) and is_as_good(rest, taken, other, letters))
+    }
+
+    if count == rest.size or rest[count].is_mark() { continue }
+    first = fitted(rest[..count], letters, adds_hyphen: true) else continue
+    if not passes_for_number(rest[count..], letters) { return (first, count) }
+    if last_resort is none { last_resort = (first, count) }
   }
 
-  none
+  last_resort
+}
+
+// A reader would take a line that starts with these letters to start with a number, though it
+// doesn't. That happens where the number sign is also a letter, as ण is.
+fn passes_for_number(rest: [Letter], letters: Alphabet) -> Bool {
+  print = alphabet.print_of(rest[..min(longest_line, rest.size)])
+  spelled = letters.spell(print) catch _ { return false }
+  spelled.first()?.sign != :number and letters.read(cells_of(spelled)).first()?.sign == :number
 }
 
 // How far a line looks into a word, so that a huge one isn't spelled again for each line. It can

@@ -133,7 +133,8 @@ test "wherever a word is divided, any two of the sample's letters in it read bac
   for second in letters.letters {
     // This is about words that a reader would find rightly if they weren't divided.
     pair = "ग{first.print}{second.print}न"
-    if alphabet.print_of(letters.read(cells_of(letters.spell(pair)))) != pair { continue }
+    whole = letters.spell(pair) catch _ { continue }
+    if alphabet.print_of(letters.read(cells_of(whole))) != pair { continue }
     _ = divided("न".repeat(13) + pair, letters)
   }
 }
