@@ -202,6 +202,38 @@ test "a letter of two cells is prompted in both windows, and captioned once" {
   expect tab.attribute(css(".caption", text: "a"), "x") == "194"
 }
 
+// The hints in the first windows, which a screen reader gets as the slate's description.
+fn hints(tab: BrowserTab, count: Int) -> List<Text> {
+  description = tab.attribute(css("#slate"), "aria-describedby") else ""
+  var found = List<Text>()
+  for _ in 0..count {
+    expect tab.is_visible(css("#{description} .hint"))
+    found.append(tab.texts(css(".hint")))
+    tab.press("space")
+  }
+
+  found
+}
+
+test "the hint for a letter of two cells says which part this is" {
+  set_time_limit(120s)
+  tab = open_nepali_label(devanagari_text, "नमस्ते")
+  expect hints(tab, 4)[2..] == ["Part 1 of 2 of “स्” is dot 4.", "Part 2 of 2 of “स्” is dots 2-3-4."]
+}
+
+test "the hints for a slash have its parts, and those beside it have none" {
+  tab = open_tab("/")
+  submit_label(tab, "1/2")
+  tab.click("Write Label 1")
+  expect hints(tab, 5) == [
+    "The number sign is dots 3-4-5-6.",
+    "“1” is dot 1.",
+    "Part 1 of 2 of “/” is dots 4-5-6.",
+    "Part 2 of 2 of “/” is dots 3-4.",
+    "The number sign is dots 3-4-5-6.",
+  ]
+}
+
 test "a label waits, with its sheet, while the table lacks one of its letters" {
   tab = open_nepali_label()
   punch(tab, "126 123")
