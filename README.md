@@ -9,7 +9,7 @@ A web page for learning to write braille with a slate and stylus. You punch a la
 
 ## Using it
 
-- **Slate.** Click dots in the brass guide, or use the keys below. On a phone, tap a window and press its dots in the close-up. The hints go from rings to trace, to the reader's cells for you to mirror, to print alone. Turn the sheet over at any time for a debrief, and back to mend it.
+- **Slate.** Click dots in the brass guide, or use the keys below. On a phone, tap a window and press its dots in the close-up. The hints go from rings to trace, to the reader's cells for you to mirror, to print alone. For a letter or sign of several cells, the hint says which part this is, as in “Part 1 of 2 of “/” is dots 4-5-6.” Turn the sheet over at any time for a debrief, and back to mend it.
 - **Labels.** Choose one of eight lessons, or add a label. Each keeps its own sheet. If the browser can't store a new label, it's listed until the page is closed, and its text stays in the form. Adding it again saves that same label.
 - **Long words.** A word that fits in a line's 15 cells is never divided. A longer one starts on a new line, and is divided after the last hyphen of its own that fits there. Failing that, the line takes as many whole letters as fit with an added hyphen, which is shown, hinted, judged and read like any other. The rest starts the next line, is divided again if it's still too long, and may have later words after it. The label's card shows the word undivided. The word is refused if the table has no `-`, or if even one letter and a hyphen won't fit. A label of more than six lines is refused.
   - Each part is spelled as a word of its own, since a hyphen ends a number and a run of capitals. So the rest of a number has a new number sign, the rest of a word in capitals has its own capital signs, and no sign or added अ is left at the end of a line.
@@ -135,6 +135,7 @@ The debrief first decides which punched cells belong to each line of the label, 
 - One slipped part adds at most one error on a sheet whose lines have moved. That's tried with a gap before each line of each lesson, and on generated labels with their lines anywhere, finished or not.
 - Labels that were saved before capitals were marked keep their cells, sheets and badges.
 - Reading a teacher's table, the built-in letters and their dot numbers, and choosing between letters that share their cells.
+- The wording of the hints, and which part of a letter each one names.
 - The wording of the debrief's sentences and titles, the reading beside each line, the letter that's shown with each cell, and where a caret, a margin's mark or an unwritten line's boxes go.
 - That an extra cell, which is paired with no wanted one, is called stray dots.
 - All that's drawn, including the text on a label's card, undo and saving.

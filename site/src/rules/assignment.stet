@@ -40,6 +40,13 @@ pub fn Line.captions(self) -> List<Letter> {
   @letters.flat_map(letter => letter.cells.map(_ => letter))
 }
 
+// Where each cell comes in its letter, counting from 0.
+fn Line.positions(self) -> List<Int> {
+  claim result.size == @cells().size
+
+  @letters.flat_map(letter => List.filled_by(letter.cells.size, at => at))
+}
+
 pub type Assignment { pub readonly lines: List<Line>, pub readonly alphabet: Alphabet }
   claim 1 <= @lines.size <= line_count
   claim every line in @lines { line.cells().size < cells_per_line }
@@ -173,8 +180,9 @@ fn windows(cells: [Cell]) -> [Cell; cells_per_line] {
   line
 }
 
-// What to press in one window of the guide, and the letter that it's for.
-pub data Target { caption: Letter, from_back: Cell }
+// What to press in one window of the guide, the letter that it's for, and which of that letter's
+// cells it is.
+pub data Target { caption: Letter, position: Int, from_back: Cell }
 
 pub fn Assignment.target(self, line: LineIndex, window: CellIndex) -> Target? {
   claim never panics
@@ -183,5 +191,9 @@ pub fn Assignment.target(self, line: LineIndex, window: CellIndex) -> Target? {
   assigned = try @lines.get(line)
   (cells, index) = (assigned.cells(), opposite(window))
   if index >= cells.size { return none }
-  Target { caption: assigned.captions()[index], from_back: cells[index].mirrored() }
+  Target {
+    caption: assigned.captions()[index],
+    position: assigned.positions()[index],
+    from_back: cells[index].mirrored(),
+  }
 }

@@ -72,6 +72,11 @@ pub fn line(slate: Slate) -> Text {
 pub fn hint(target: Target) -> Text {
   if target.from_back == cell.blank { return "Leave it blank for the space." }
   dots = target.from_back.mirrored().describe()
+  count = target.caption.cells.size
+  if count > 1 {
+    return "Part {target.position + 1} of {count} of {target.caption.name()} is {dots}."
+  }
+
   if target.caption.sign is some(sign) { return "The {sign.title} is {dots}." }
   "“{target.caption.print}” is {dots}."
 }

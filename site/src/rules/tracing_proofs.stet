@@ -36,6 +36,11 @@ pub proof fn tracing_gives_a_clean_sheet(assigned: Assignment, back: Sheet) {
   }
 
   flawless_cell_by_cell(assigned, back.turned())
+  prove is_flawless(assigned.wanted(), back.turned()) == every line in 0..line_count {
+    every window in 0..cells_per_line {
+      is_as_wanted(assigned, back.turned(), line, opposite(window))
+    }
+  }
 }
 
 spec fn is_as_wanted(
