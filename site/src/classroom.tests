@@ -656,3 +656,27 @@ test "whatever happens between the tries, adding a label makes one copy of it" {
   submit_label(tab, "sugar")
   expect own_labels(tab).count(text => text == "sugar") == 2
 }
+
+// Opens the label that was added last, which has to be as good as new.
+fn expect_fresh_label(tab: BrowserTab, text: Str) {
+  go_to(tab, "Labels")
+  expect tab.texts(css(".own > :last-child .swatch")) == [text]
+  expect tab.count(css(".own > :last-child .badge")) == 0
+  tab.click(css(".own > :last-child [aria-label^='Write']"))
+  expect told(tab).starts_with("The sheet is face down") and tab.count(css(".back .dot")) == 0
+}
+
+test "a new label doesn't get the sheet of one that was never stored" {
+  set_time_limit(120s)
+  tab = open_tab("/")
+  tab.set_storage_full(true)
+  submit_label(tab, "oil")
+  tab.set_storage_full(false)
+  tab.click("Write Label 1")
+  punch(tab, "135 24 123")
+  tab.press("t")
+  expect badges(tab) == ["Clean"]
+  tab.reload()
+  submit_label(tab, "milk")
+  expect_fresh_label(tab, "milk")
+}
