@@ -680,3 +680,48 @@ test "a new label doesn't get the sheet of one that was never stored" {
   submit_label(tab, "milk")
   expect_fresh_label(tab, "milk")
 }
+
+// The ways in which a label's sheet can be saved while the list of labels doesn't have it.
+type Loss = closed_tab | other_tab | unstored_in_both_tabs | damaged_list | lost_list
+
+test "however the list of labels loses one, a new label starts with no sheet and no badge" {
+  set_time_limit(120s)
+  loss = Loss.all[each(0..Loss.all.size)]
+  text = each("a", "b")
+  first = open_tab("/")
+  first.set_storage_full(loss is not :damaged_list | :lost_list)
+  submit_label(first, "a")
+
+  // This tab may add its label before the first has any sheet.
+  var later = open_tab("/")
+  if loss == :unstored_in_both_tabs {
+    later.set_storage_full(true)
+    submit_label(later, text)
+    later.set_storage_full(false)
+  }
+
+  first.set_storage_full(false)
+  first.click("Write Label 1")
+  press_keys(first, "1 t")
+  expect badges(first) == ["Clean"]
+  match loss {
+    :closed_tab => {
+      first.close()
+      later = open_tab("/")
+    }
+    :other_tab | :unstored_in_both_tabs => {}
+    :damaged_list => later.store(:local, "labels", "[")
+    :lost_list => later.store(:local, "labels", `{}`)
+  }
+
+  if loss != :unstored_in_both_tabs { submit_label(later, text) }
+  expect_fresh_label(later, text)
+}
+
+test "a sheet and a badge that an earlier version left behind go to no new label" {
+  tab = open_blank_tab()
+  tab.store(:local, "attempts", `{"own-1": ` + old_attempt("135 24 123") + "}")
+  tab.visit("/")
+  submit_label(tab, "milk")
+  expect_fresh_label(tab, "milk")
+}
