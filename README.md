@@ -10,7 +10,7 @@ A web page for learning to write braille with a slate and stylus. You punch a la
 ## Using it
 
 - **Slate.** Click dots in the brass guide, or use the keys below. On a phone, tap a window and press its dots in the close-up. The hints go from rings to trace, to the reader's cells for you to mirror, to print alone. For a letter or sign of several cells, the hint says which part this is, as in “Part 1 of 2 of “/” is dots 4-5-6.” Turn the sheet over at any time for a debrief, and back to mend it.
-- **Labels.** Choose one of eight lessons, or add a label. Each keeps its own sheet. If the browser can't store a new label, it's listed until the page is closed, and its text stays in the form. Adding it again saves that same label.
+- **Labels.** Choose one of eight lessons, or add a label. Each keeps its own sheet, and a new one always starts blank, face down and with no badge. If the browser can't store a new label, it's listed until the page is closed, and its text stays in the form. Adding it again saves that same label.
 - **Long words.** A word that fits in a line's 15 cells is never divided. A longer one starts on a new line, and is divided after the last hyphen of its own that fits there. Failing that, the line takes as many whole letters as fit with an added hyphen, which is shown, hinted, judged and read like any other. The rest starts the next line, is divided again if it's still too long, and may have later words after it. The label's card shows the word undivided. The word is refused if the table has no `-`, or if even one letter and a hyphen won't fit. A label of more than six lines is refused.
   - Each part is spelled as a word of its own, since a hyphen ends a number and a run of capitals. So the rest of a number has a new number sign, the rest of a word in capitals has its own capital signs, and no sign or added अ is left at the end of a line.
   - A whole letter is an entry of the table, such as `ch` or क्ष, with any marks that are printed on it. So कि isn't divided, since ि would be read as इ at the start of a line.
@@ -133,6 +133,7 @@ The debrief first decides which punched cells belong to each line of the label, 
 - A clean English label reads back exactly as it's shown, and has the lines and cells that a separate model gives it. That's tried on every pair of characters, on every run of five drawn from each kind of character, and on generated labels, including ones with divided words.
 - If a sheet is right as far as it goes, but for one mirrored cell or slipped row, that slip is named, unless another account has fewer errors or is also a single slip. That's tried wherever a lesson can stop, and on generated labels.
 - One slipped part adds at most one error on a sheet whose lines have moved. That's tried with a gap before each line of each lesson, and on generated labels with their lines anywhere, finished or not.
+- A new label never starts with another's sheet or badge, even if that one couldn't be stored, or the list of labels was damaged. This rests on each new label's having a random id.
 - Labels that were saved before capitals were marked keep their cells, sheets and badges.
 - Reading a teacher's table, the built-in letters and their dot numbers, and choosing between letters that share their cells.
 - The wording of the hints, and which part of a letter each one names.

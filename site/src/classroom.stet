@@ -1,5 +1,6 @@
 // What the teacher has added: a letter table, and labels to write.
 import json { Json }
+import page
 import storage
 import unicode
 import ./rules/alphabet { Alphabet }
@@ -7,9 +8,9 @@ import ./rules/assignment { Assignment, Misfit }
 import ./rules/lessons { Label, Source }
 import ./rules/letter_table { english }
 
-// A number is never used again, so a new label can't inherit an old one's sheet. `to_retry` has the
-// ids of labels that couldn't be stored when they were added. It's saved with them, since any later
-// save stores them, and their text can still be in the form after a reload.
+// `last_number` is for titles. `to_retry` has the ids of labels that couldn't be stored when they
+// were added. It's saved with them, since any later save stores them, and their text can still be
+// in the form after a reload.
 data Added { labels: List<Label> = [], last_number: Int = 0, to_retry: List<Text> = [] }
 Added is Json
 
@@ -52,12 +53,15 @@ pub fn problem_with(text: Str, source: Source, marks_capitals: Bool) -> Text? {
 }
 
 pub fn add_label(text: Str, source: Source, marks_capitals: Bool) {
-  id = @added.change(it => it.add(text, source, marks_capitals))
+  // Sheets are saved apart from this list, and can outlast it. So an id that was counted here could
+  // already have one.
+  new_id = "own-{page.uuid()}"
+  id = @added.change(it => it.add(new_id, text, source, marks_capitals))
   if @added.has_failed { @added.change(it => it.to_retry.push(copy id)) }
 }
 
 // Returns the label's id. If this is another try, the label is already there.
-fn Added.add(edit self, text: Str, source: Source, marks_capitals: Bool) -> Text {
+fn Added.add(edit self, id: Str, text: Str, source: Source, marks_capitals: Bool) -> Text {
   earlier = @labels.first_where(it => {
     @to_retry.has(it.id)
       and it.text == text
@@ -66,12 +70,11 @@ fn Added.add(edit self, text: Str, source: Source, marks_capitals: Bool) -> Text
   })
 
   if earlier is some(label) {
-    @to_retry.retain(id => id != label.id)
+    @to_retry.retain(it => it != label.id)
     return label.id
   }
 
   @last_number += 1
-  id = "own-{@last_number}"
   @labels.push(Label { id, title: "Label {@last_number}", text, source, marks_capitals })
   id
 }
