@@ -1,5 +1,7 @@
 # Reviews
 
+The three bugs below have been mended, and so have the divided Nepali word and the hint for a letter of two cells. The owner left the other questions as they are, and README.md has them under Limits.
+
 ## 2027-01-08, of 447f7d1
 
 **Tried,** through the rules: about 70 odd labels (long words, numbers, capitals, Devanagari and other tables), about 15,000 sheets with known slips, finished and unfinished, and 1,500 scribbles. In Chromium: the keys, an input method, a phone's width, undo, reloads, two tabs, full storage, and changing the table under a label. Words were divided as the ticket says, nothing panicked, and the slowest debrief took 2 s. Not tried: a screen reader, a real Nepali keyboard, or Devanagari by eye.
