@@ -148,6 +148,8 @@ The debrief first decides which punched cells belong to each line of the label, 
 - In the Devanagari sample the number sign is also ण, so वडा५ and णे are judged rightly but read back wrongly, as वडाणे and ५. So is णे after a word's own hyphen, or after an added one that has nowhere else to go. And ५।ग, with no space after the danda, has the cells of ५.७ and reads as that.
 - A teacher's table isn't checked for reading back. A misnamed sign, such as `[number sign] = 3456`, is taken for letters. Punctuation that shares a digit's or a letter's cells can spoil a number: with `: = 25` added to the sample, १२:३० is clean and reads as “१२ञणचज”.
 - The Devanagari sample was written from memory of Bharati braille, and **hasn't been checked against Nepal's standard.** Apart from the signs, the added अ is the only rule of context. A written अ in the same place has the same cells, so भअए reads back as भए. The longest letter is still read first, so with `१ = 3456 1` in a table that has no `[number]`, णए reads back as १ए. Devanagari is tested as text, but we had no font with which to look at it.
+- The Devanagari sample can't spell ज्ञ्, so such a label is refused.
+- The debrief's sentences name the whole letter for each cell of a letter that has several.
 - Slipped parts are put back one at a time. Where several compete for the same cells, or several slip on a sheet whose lines have moved, that can miss the account with the fewest errors.
 - A skip can cost more than one error. Once a line's spare window is used up, each cell that's pushed off the sheet is another skip. And a skip can leave too little of a slipped line or part to tell it from a scribble: for “tea”, `txa` on the wrong line is 2 errors, but `tx` is 5.
 - The account with fewer errors wins, even over a likelier one. “braille library”, punched from the left and unmirrored, gets 14 assorted errors, and isn't called backward. Unwritten cells count too, so in “Mirror twins”, `fe` for `fi` is two letters left out, and not a mirrored cell.
