@@ -1,6 +1,6 @@
 import random
 import test_tabs { BrowserTab, css, open_blank_tab, open_tab, role }
-import ./page_helpers { press_keys, punch, told }
+import ./page_helpers { press_keys, punch, told, write_last_lesson }
 import ./rules/helpers { cells }
 import ./rules/letter_table { devanagari_text }
 import ./rules/sheet { Sheet }
@@ -153,6 +153,26 @@ test "removing the label that's being written asks first, and leaves nothing of 
   expect tab.texts(css(".label-lines > li")) == ["tea", "rice", "salt"]
 }
 
+test "the last lesson leads on to one's own labels, whose numbers aren't used twice" {
+  set_time_limit(120s)
+  tab = open_tab("/")
+  go_to(tab, "Labels")
+  tab.click("Write Doors and shelves")
+  write_last_lesson(tab)
+  tab.press("t")
+  expect tab.texts(css(".results h2")) == ["A clean label"]
+  expect tab.count(css(".results button")) == 0
+
+  submit_label(tab, "ink")
+  submit_label(tab, "oil")
+  tab.click("Remove Label 2")
+  tab.click("Remove")
+  submit_label(tab, "milk")
+  expect tab.texts(css(".own h3")) == ["Label 1", "Label 3"] and own_labels(tab) == ["ink", "milk"]
+  go_to(tab, "Slate")
+  expect tab.texts(css(".results button")) == ["Next: Label 1"]
+}
+
 fn enter_table(tab: BrowserTab, text: Str) {
   go_to(tab, "Letter table")
   tab.type("Letters", text)
@@ -263,6 +283,20 @@ test "a table with a mistake can't be saved, and is kept until it's discarded" {
   tab.click("Discard changes")
   tab.click("Discard")
   expect tab.value("Letters") == "a = 1"
+}
+
+test "each kind of mistake in a table is listed with its line" {
+  tab = open_tab("/")
+  go_to(tab, "Letter table")
+  tab.type("Letters", "a = 1\nb 12\n= 14\nd =\ne = 15 f = 124\nA = 12")
+  expect tab.texts(css(".preview h3")) == ["1 letter"] and tab.is_disabled("Save table")
+  expect tab.texts(css(".problems li")) == [
+    "Line 2: Put “=” between the letter and its dots.",
+    "Line 3: There's no letter before the “=”.",
+    "Line 4: There are no dots after the “=”.",
+    "Line 5: There are dots after more than one “=”. Start a new line for each.",
+    "Line 6: “a” is already in the table.",
+  ]
 }
 
 test "a sample asks before it replaces what was typed" {

@@ -49,6 +49,31 @@ test "every other action has a key, and says what it did" {
   }
 }
 
+test "a key that can do nothing on a fresh sheet says why" {
+  (keys, refusal) = each(
+    ("right", "That's the first cell of the line. Writing goes to the left."),
+    ("up", "That's the guide's top row. To go higher, move the guide up."),
+    ("left ".repeat(16), "That's the last cell of the line."),
+    ("g g g", "The guide is already at the bottom of the sheet."),
+    ("ctrl+shift+z", "There's nothing to redo."),
+  )
+  tab = open_tab("/")
+  press_keys(tab, keys)
+  expect told(tab) == refusal
+}
+
+test "a line's cells, a space's hint and the loss of a sheet are all put in words" {
+  tab = open_tab("/")
+  tab.click("Labels")
+  tab.click("Write Small words")
+  press_keys(tab, "1 space 1 2 space space 1 4 l")
+  expect told(tab) == "On line 1, cell 1 has dot 1, cell 2 has dots 1-2, cell 4 has dots 1-4."
+  tab.press("space")
+  expect tab.texts(css(".hint")) == ["Leave it blank for the space."]
+  tab.press("n")
+  expect told(tab) == "Here's a fresh sheet. Undo brings the old one back."
+}
+
 test "any move has a key, apart from a jump to a window, which the arrows stand in for" (
   move: Move,
 ) {

@@ -36,3 +36,14 @@ pub fn write_first_lesson(tab: BrowserTab) {
   tab.press("g")
   punch(tab, "234 1 123 2345")
 }
+
+// Writes "Doors and shelves" without a slip.
+pub fn write_last_lesson(tab: BrowserTab) {
+  punch(tab, "6 1235 135 135 134 _ 3456 1 12")
+  tab.press("enter")
+  punch(tab, "6 14 123 1 234 234 _ 3456 15 56 12")
+  tab.press("g")
+  punch(tab, "6 1235 234 256 _ 3456 1 2 12 15 245")
+  tab.press("enter")
+  punch(tab, "6 6 1345 135 _ 6 6 15 1345 2345 1235 13456")
+}

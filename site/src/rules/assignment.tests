@@ -84,6 +84,13 @@ test "a label that needs an अ is refused if the table has none" {
   expect Assignment("भेको", letters).lines[0].cells() == cells("45 15 13 135")
 }
 
+test "the Devanagari sample can't spell ज्ञ्" {
+  expect Assignment("ज्ञ्", letter_table.parse(devanagari_text).alphabet) fails Misfit.unknown_letter(
+    "\u{094d}"
+  )
+  expect Misfit.unknown_letter("\u{094d}").explain() == "The letter table has no “्”."
+}
+
 test "a typed ’ is shown and spelled as ', unless the table has an entry of its own for it" {
   expect laid_out("children’s") == ["children's"]
   (entries, print, numbers) = each(

@@ -100,6 +100,14 @@ test "a line may start with ण, unless a digit's cell comes next" {
   expect divided(start + rest, with_entries(devanagari_text)) == [start + "-", Text(rest)]
 }
 
+test "a hyphen that comes early to avoid a number can push a label off the sheet" {
+  (start, end) = ("क\n".repeat(4) + "न".repeat(13), "न".repeat(12))
+  letters = with_entries(devanagari_text)
+  expect divided("{start}गणेश{end}", letters) fails Misfit.too_many_lines(7)
+  expect Misfit.too_many_lines(7).explain() == "This takes 7 lines, and the sheet has 6."
+  expect divided("{start}गमेश{end}", letters)[5] == "मेश{end}"
+}
+
 test "णे still starts a line after the word's own hyphen, or if there's no other place" {
   letters = with_entries(devanagari_text)
   (word, head) = each(

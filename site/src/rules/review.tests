@@ -61,6 +61,14 @@ test "each kind of skip has its own sentence" {
   expect findings("a cup", "a") == ["3 cells are still to be written, and each counts as skipped."]
 }
 
+test "each cell that's left out of a letter is a skip, and its sentence names the whole letter" {
+  (punched, count) = each(("1345 134 234 2345 15", 1), ("1345 134 2345 15", 2))
+  line = first_line("नमस्ते", devanagari, helpers.cells(punched))
+  expect line.findings
+    == List.filled(count, Finding { verdict: :skipped, text: "At cell 3, “स्” was left out." })
+  expect line.reading == if count == 1 { "नमसते" } else { "नमते" }
+}
+
 test "a sentence calls a sign by its name" {
   (punched, sentence) = each(
     ("15 56 12", "At cell 1, the number sign was left out."),

@@ -48,6 +48,15 @@ test "a slipped row isn't taken for a line that hasn't been begun" {
   expect tallied(label, text) == "1 slipped, {unwritten} skipped"
 }
 
+test "slips keep their names where several lines are unfinished or have slipped" {
+  (text, tally) = each(
+    ("fire\n     door\nfresh\n      water", "2 slipped, 7 skipped"),
+    ("fire doo\nwide jarr\nfresh\n      water", "2 slipped"),
+    ("d\nwide jar\nfr", "1 mirrored, 15 skipped"),
+  )
+  expect tallied(twins, text) == tally
+}
+
 // The sheets on which one of this line's cells, at this place, is mirrored or a row of dots out.
 fn with_faulty_cell(right: Sheet, line: Int, index: Int) -> List<Sheet> {
   wanted = right.lines[line][index]

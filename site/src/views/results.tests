@@ -1,5 +1,5 @@
 import test_tabs { BrowserTab, css, open_tab }
-import ../page_helpers { center, press_keys, punch, write_first_lesson }
+import ../page_helpers { center, press_keys, punch, write_first_lesson, write_last_lesson }
 
 with test_tabs
 
@@ -40,6 +40,26 @@ test "the debrief tallies and explains each kind of error" {
   expect tab.attribute(css(".mark[data-verdict=slipped]"), "x") == "120"
   expect tab.attribute(css(".mark[data-verdict=slipped]"), "y") == "108"
   expect (tab.attribute(css("path.mark"), "d") else "").starts_with("M168 112v")
+}
+
+test "the rarer kinds of error are tallied only when the sheet has them" {
+  tab = open_tab("/")
+  punch(tab, "2345 1 1")
+  tab.press("enter")
+  punch(tab, "1235 24 14 15")
+  tab.press("g")
+  punch(tab, "234 1 123 13")
+  tab.press("t")
+  expect tab.texts(css(".hint")) == ["A reader finds “taa”, “rice”, “salk”. 2 errors."]
+  expect tab.texts(css(".tally dt")) == [
+    "⇄ Mirrored cell", "⇅ Slipped row", "∅ Skipped cell", "+ Stray dots", "− Missing dots",
+    "✕ Wrong cell",
+  ]
+  expect tab.texts(css(".tally dd")) == ["0", "0", "0", "0", "1", "1"]
+  expect tab.texts(css(".findings li")) == [
+    "Missing dots. Cell 2 should be “e”, but lacks dot 5. It reads as “a”.",
+    "Wrong cell. Cell 4 should be “t”, but has dots 1-3 in place of dots 2-3-4-5. It reads as “k”.",
+  ]
 }
 
 test "after a letter that's left out, each cell is drawn under the one that it should be" {
@@ -228,13 +248,7 @@ test "the lesson with signs reads back as it's shown, and its signs aren't print
   tab.click("Write Doors and shelves")
   expect tab.texts(css(".label-lines > li")) == ["Room 12", "Class 5b", "Rs. 1,250", "NO ENTRY"]
   expect tab.texts(css(".hint")) == ["The capital sign is dot 6."]
-  punch(tab, "6 1235 135 135 134 _ 3456 1 12")
-  tab.press("enter")
-  punch(tab, "6 14 123 1 234 234 _ 3456 15 56 12")
-  tab.press("g")
-  punch(tab, "6 1235 234 256 _ 3456 1 2 12 15 245")
-  tab.press("enter")
-  punch(tab, "6 6 1345 135 _ 6 6 15 1345 2345 1235 13456")
+  write_last_lesson(tab)
   tab.press("t")
   expect tab.texts(css(".hint"))
     == ["A reader finds “Room 12”, “Class 5b”, “Rs. 1,250”, “NO ENTRY”. A clean label."]
