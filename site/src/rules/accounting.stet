@@ -74,7 +74,7 @@ pub spec fn last_drift(drifts: [Int?]) -> Int {
 // A part that's called slipped was punched on the line just above or below, and has a right cell.
 pub spec fn has_real_parts(report: LineReport) -> Bool {
   every slip in report.slips {
-    if slip is :split(onto, indexes) {
+    if slip is :slipped_part(onto, indexes) {
       (onto == report.line - 1 or onto == report.line + 1)
         and (every index in indexes { report.has_cell(onto, index) })
         and any index in indexes { report.is_right_at(index) }

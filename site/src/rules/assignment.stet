@@ -72,10 +72,10 @@ pub fn Assignment.new(label: Str, letters: Alphabet, marks_capitals: Bool = fals
 }
 
 // The words, or parts of words, that are on each line.
-spec data Wrapping { rows: List<List<Part>> = [] }
+spec data Wrapping { rows: List<List<WordPart>> = [] }
 
 // It has these parts, each once, whole and in order.
-spec fn Wrapping.holds(self, parts: [Part]) -> Bool { @rows.flat_map(row => row) == parts }
+spec fn Wrapping.holds(self, parts: [WordPart]) -> Bool { @rows.flat_map(row => row) == parts }
 
 // Each line has its parts with one space between them. It ends before each part of a divided word,
 // and otherwise only if the next word won't fit.
@@ -109,7 +109,7 @@ fn wrap(paragraph: Str, letters: Alphabet) -> List<Line> fails Misfit {
 
   claim succeeds == every word in words { parts_of(word, letters) succeeds }
 
-  var parts = List<Part>()
+  var parts = List<WordPart>()
   for done, word in unicode.words(paragraph) {
     invariant parts == words[..done].flat_map(it => parts_of(it, letters) catch _ { [] })
 
@@ -119,7 +119,7 @@ fn wrap(paragraph: Str, letters: Alphabet) -> List<Line> fails Misfit {
   fill_lines(parts)
 }
 
-fn fill_lines(parts: [Part]) -> List<Line> {
+fn fill_lines(parts: [WordPart]) -> List<Line> {
   proved require parts.all(it => width(it.letters) <= longest_line)
   claim every line in result { line.cells().size <= longest_line }
   claim any wrapping: Wrapping { wrapping.holds(parts) and wrapping.fills(result) }

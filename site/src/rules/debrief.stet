@@ -8,7 +8,7 @@ import ./placement
 import ./ranking { rank }
 import ./sheet { Sheet, line_count }
 import ./sheet_proofs { has_one_skip, is_flawless, is_in_place }
-import ./split_lines
+import ./slipped_parts
 import ./verdict { Verdict }
 
 part skip_proofs
@@ -52,7 +52,7 @@ pub fn Debrief.new(wanted: [List<Cell>], front: Sheet) -> Debrief {
   placed = placement.find_lines(wanted, front)
   proof accounting.whole_lines_account_for(placed, wanted, front)
   if explains_more(placed, reports) { reports = placed }
-  if split_lines.rejoin(wanted, front, placed) is some(rejoined)
+  if slipped_parts.rejoin(wanted, front, placed) is some(rejoined)
       and explains_more(rejoined, reports) {
     reports = rejoined
   }

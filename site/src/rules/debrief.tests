@@ -97,7 +97,7 @@ test "a line that's punched from the left is backward, and its cells may be mirr
 
 test "wandering into the next row partway through a line is one error" {
   reports = Debrief(Assignment("library", english).wanted(), written("lib   y\n   rar")).reports
-  expect reports[0].slips == [:split(1, [3, 4, 5])]
+  expect reports[0].slips == [:slipped_part(1, [3, 4, 5])]
   expect errors("library", "li\n  brary") == [:slipped]
   expect errors("a\nlibrary", "a  rary\nLib") == [:slipped, :mirrored]
 }
@@ -137,13 +137,13 @@ fn slips(label: Str, text: Str) -> List<Slip> {
 
 test "a part can't be in windows that the label needs if their line holds anything else" {
   label = "library\ncabbage\nschoolbook"
-  expect slips(label, "lib\n   rary") == [:split(1, [3, 4, 5, 6])]
+  expect slips(label, "lib\n   rary") == [:slipped_part(1, [3, 4, 5, 6])]
   expect slips(label, "lib\nc  rary") == []
-  expect slips(label, "lib\n   rary ok\nschoolbo") == [:split(1, [8, 9])]
+  expect slips(label, "lib\n   rary ok\nschoolbo") == [:slipped_part(1, [8, 9])]
 }
 
 test "the rules for scribbles hold on a line that's still unwritten" {
-  expect slips("salt\nrice", "sa\n  lT") == [:split(1, [2, 3])]
+  expect slips("salt\nrice", "sa\n  lT") == [:slipped_part(1, [2, 3])]
   expect slips("salt\nrice", "sa\n  LT") == []
   expect slips("library\ncabbage", "\nlibrxxx") == [:moved]
   expect slips("library\ncabbage", "\nlibxxxx") == []
@@ -161,7 +161,7 @@ test "one right cell is what tells a slipped part from a scribble" {
 test "the line that a part landed on keeps its own errors" {
   expect errors("cabbage\nbag", "cab\nba gage") == [:slipped, :skipped, :skipped]
   reports = Debrief(Assignment("salt", english).wanted(), written("sa\n  lt  x")).reports
-  expect reports[0].slips == [:split(1, [2, 3])] and reports[1].count(:stray) == 1
+  expect reports[0].slips == [:slipped_part(1, [2, 3])] and reports[1].count(:stray) == 1
 }
 
 test "a part is found even if all that didn't slip was skipped" {
@@ -253,7 +253,7 @@ test "every cell of any sheet is accounted for once" (front: Sheet) {
   var rejoined = copy front, lifted = List<(Int, Int, Cell)>()
   for report in reports {
     for slip in report.slips {
-      :split(onto, indexes) = slip else continue
+      :slipped_part(onto, indexes) = slip else continue
       for index in indexes {
         lifted.push((report.line, index, replace(edit rejoined.lines[onto][index], cell.blank)))
       }

@@ -4,10 +4,10 @@ part of assignment
 const hyphen = "-"
 
 // As much of a word as goes on one line, which is usually all of it. `print` has any added hyphen.
-data Part { print: Text, letters: List<Letter>, has_added_hyphen: Bool, starts_line: Bool }
+data WordPart { print: Text, letters: List<Letter>, has_added_hyphen: Bool, starts_line: Bool }
 
 // It fits on a line, and has just the letters and signs that a word with its print would have.
-spec fn Part.is_spelled_with(self, letters: Alphabet) -> Bool {
+spec fn WordPart.is_spelled_with(self, letters: Alphabet) -> Bool {
   letters.spell(@print) returns own
     and @letters == own
     and width(own) < cells_per_line
@@ -15,7 +15,7 @@ spec fn Part.is_spelled_with(self, letters: Alphabet) -> Bool {
 }
 
 // What it has of the word.
-spec fn Part.own_print(self) -> [u8] {
+spec fn WordPart.own_print(self) -> [u8] {
   if @has_added_hyphen and not @print.is_empty() {
     @print.bytes[..@print.size - 1]
   } else {
@@ -23,17 +23,17 @@ spec fn Part.own_print(self) -> [u8] {
   }
 }
 
-spec fn rejoined(parts: [Part]) -> [u8] { parts.flat_map(it => it.own_print()) }
+spec fn rejoined(parts: [WordPart]) -> [u8] { parts.flat_map(it => it.own_print()) }
 
 // Each starts a line, and each but the last ends with a hyphen.
-spec fn shows_division(parts: [Part]) -> Bool {
+spec fn shows_division(parts: [WordPart]) -> Bool {
   every at, it in parts {
     it.starts_line
       and if at == parts.size - 1 { not it.has_added_hyphen } else { it.print.bytes.last() == '-' }
   }
 }
 
-fn parts_of(word: Str, letters: Alphabet) -> List<Part> fails Misfit {
+fn parts_of(word: Str, letters: Alphabet) -> List<WordPart> fails Misfit {
   // No letter is lost, doubled or out of order.
   claim if succeeds { rejoined(result) == word.bytes }
   claim if succeeds { result.all(it => it.is_spelled_with(letters)) }
@@ -61,7 +61,7 @@ fn parts_of(word: Str, letters: Alphabet) -> List<Part> fails Misfit {
   }
 
   if cells_of(spelled).size <= longest_line {
-    return [Part { print: word, letters: spelled, has_added_hyphen: false, starts_line: false }]
+    return [WordPart { print: word, letters: spelled, has_added_hyphen: false, starts_line: false }]
   }
 
   if not letters.letters.any(it => it.print == hyphen) { fail Misfit.long_word(word) }
@@ -71,7 +71,7 @@ fn parts_of(word: Str, letters: Alphabet) -> List<Part> fails Misfit {
 fn without_added(spelled: [Letter]) -> List<Letter> { spelled.filter(it => not it.is_added) }
 
 // `word` has no signs, since each part needs its own.
-fn divide(word: [Letter], letters: Alphabet) -> List<Part>? {
+fn divide(word: [Letter], letters: Alphabet) -> List<WordPart>? {
   proved require word.all(it => not it.is_added)
   claim if result is some(parts) { rejoined(parts) == printed(word) }
   claim if result is some(parts) { parts.all(it => it.is_spelled_with(letters)) }
@@ -81,7 +81,7 @@ fn divide(word: [Letter], letters: Alphabet) -> List<Part>? {
     any done in 0..word.size { first_part(word[done..], letters) is none }
   }
 
-  var parts = List<Part>(), done = 0
+  var parts = List<WordPart>(), done = 0
   while done < word.size {
     invariant 0 <= done <= word.size and rejoined(parts) == printed(word[..done])
     invariant parts.all(it => it.is_spelled_with(letters))
@@ -101,7 +101,7 @@ fn divide(word: [Letter], letters: Alphabet) -> List<Part>? {
 }
 
 // Each is what a line takes of the letters that the ones before it left.
-spec fn takes_in_turn(parts: [Part], word: [Letter], letters: Alphabet) -> Bool {
+spec fn takes_in_turn(parts: [WordPart], word: [Letter], letters: Alphabet) -> Bool {
   every at, it in parts {
     any done in 0..word.size {
       printed(word[..done]) == rejoined(parts[..at])
@@ -137,7 +137,7 @@ spec fn is_as_good(rest: [Letter], count: Int, other: Int, letters: Alphabet) ->
 }
 
 // What the next line takes of these letters, and how many of them that is.
-fn first_part(rest: [Letter], letters: Alphabet) -> (Part, Int)? {
+fn first_part(rest: [Letter], letters: Alphabet) -> (WordPart, Int)? {
   spec tried = reach(rest, letters)
   claim if result is some((first, count)) {
     0 < count <= rest.size
@@ -169,7 +169,7 @@ fn first_part(rest: [Letter], letters: Alphabet) -> (Part, Int)? {
     if needs_no_hyphen and fitted(rest[..count], letters) is some(first) { return (first, count) }
   }
 
-  var last_resort: (Part, Int)? = none
+  var last_resort: (WordPart, Int)? = none
   for count in reverse 1..most + 1 {
     invariant if last_resort is some((first, taken)) {
       count <= taken
@@ -214,7 +214,7 @@ fn reach(rest: [Letter], letters: Alphabet) -> Int {
 
 // These letters as a part, if the table can spell that within a line. It's spelled as a word of its
 // own, because a hyphen ends a number or a run of capitals, and a reader starts each line afresh.
-fn fitted(own: [Letter], letters: Alphabet, adds_hyphen: Bool = false) -> Part? {
+fn fitted(own: [Letter], letters: Alphabet, adds_hyphen: Bool = false) -> WordPart? {
   claim if result is some(it) {
     it.own_print() == printed(own)
       and it.is_spelled_with(letters)
@@ -229,7 +229,7 @@ fn fitted(own: [Letter], letters: Alphabet, adds_hyphen: Bool = false) -> Part? 
   print = part_print(own, adds_hyphen)
   spelled = letters.spell(print) catch _ { return none }
   if cells_of(spelled).size > longest_line { return none }
-  Part { print, letters: spelled, has_added_hyphen: adds_hyphen, starts_line: true }
+  WordPart { print, letters: spelled, has_added_hyphen: adds_hyphen, starts_line: true }
 }
 
 fn part_print(own: [Letter], adds_hyphen: Bool) -> Text {

@@ -8,17 +8,17 @@ import ./verdict { Verdict }
 pub type Slip =
   | moved  // The line is higher or lower on the sheet than it should be.
   | backward  // The line was punched from left to right.
-  | split(onto: LineIndex, indexes: List<CellIndex>)  // Some cells are on the line beside it.
+  | slipped_part(onto: LineIndex, indexes: List<CellIndex>)  // Some cells are on the line beside it.
 
 pub table Slip.verdict(self) -> Verdict {
   :moved       => :slipped
   :backward    => :backward
-  :split(_, _) => :slipped
+  :slipped_part(_, _) => :slipped
 }
 
 // The line that this slip took a cell to, if it took that one.
 pub spec fn Slip.landing(self, index: CellIndex) -> LineIndex? {
-  if self is :split(onto, indexes) and indexes.has(index) { onto } else { none }
+  if self is :slipped_part(onto, indexes) and indexes.has(index) { onto } else { none }
 }
 
 // `line` is where it was found on the sheet. Its cells are aligned as if the slips were undone.
@@ -33,14 +33,14 @@ pub fn LineReport.line_of(self, index: CellIndex) -> LineIndex {
   }
 
   for slip in @slips {
-    if slip is :split(onto, indexes) and indexes.has(index) { return onto }
+    if slip is :slipped_part(onto, indexes) and indexes.has(index) { return onto }
   }
 
   @line
 }
 
 pub spec fn LineReport.is_whole(self) -> Bool {
-  every slip in @slips { slip is not :split(_, _) }
+  every slip in @slips { slip is not :slipped_part(_, _) }
 }
 
 pub spec fn LineReport.wanted(self) -> [Cell] { @alignment.steps.filter_map(step => step.wanted()) }

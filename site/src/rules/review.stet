@@ -257,7 +257,7 @@ fn explain_slip(slip: Slip, line: LineIndex) -> Finding {
   text = match slip {
     :moved => "This landed on line {line + 1}. Check the guide's place, and which row you start in."
     :backward => "This was punched from the left. On the back, a line starts at the right."
-    :split(onto, indexes) => "{indexes.size.with_noun("cell", "cells")} landed on line {onto + 1}, starting at cell {indexes[0] + 1}."
+    :slipped_part(onto, indexes) => "{indexes.size.with_noun("cell", "cells")} landed on line {onto + 1}, starting at cell {indexes[0] + 1}."
   }
 
   Finding { verdict: slip.verdict(), text }

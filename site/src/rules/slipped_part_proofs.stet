@@ -1,5 +1,5 @@
 // Proves that putting slipped parts back never loses, copies or invents a cell.
-part of split_lines
+part of slipped_parts
 
 spec fn are_adjacent(home: LineIndex, onto: LineIndex) -> Bool {
   onto == home - 1 or onto == home + 1
@@ -12,18 +12,18 @@ spec fn is_ascending(indexes: [CellIndex]) -> Bool {
 }
 
 // The part has dots where it landed, and its own windows are blank.
-spec fn Split.is_loose_on(self, side: Sheet) -> Bool {
+spec fn SlippedPart.is_loose_on(self, side: Sheet) -> Bool {
   are_adjacent(@home, @onto) and is_ascending(@indexes) and every index in @indexes {
     side.lines[@home][index] == blank and side.lines[@onto][index] != blank
   }
 }
 
-spec fn Split.is_home_on(self, side: Sheet) -> Bool {
+spec fn SlippedPart.is_home_on(self, side: Sheet) -> Bool {
   every index in @indexes { side.lines[@home][index] != blank }
 }
 
 // The two lines have exchanged the part's windows, and no other cell has changed.
-spec fn Split.is_put_back(self, before: Sheet, after: Sheet) -> Bool {
+spec fn SlippedPart.is_put_back(self, before: Sheet, after: Sheet) -> Bool {
   every line in 0..line_count {
     every index in 0..cells_per_line {
       after.lines[line][index] == before.lines[@exchanged(line, index)][index]
@@ -31,30 +31,30 @@ spec fn Split.is_put_back(self, before: Sheet, after: Sheet) -> Bool {
   }
 }
 
-spec fn Split.exchanged(self, line: LineIndex, index: CellIndex) -> LineIndex {
+spec fn SlippedPart.exchanged(self, line: LineIndex, index: CellIndex) -> LineIndex {
   if not @indexes.has(index) { return line }
   if line == @home { @onto } else if line == @onto { @home } else { line }
 }
 
 // The line on which a cell of the mended sheet was punched.
-spec fn origin(splits: [Split], line: LineIndex, index: CellIndex) -> LineIndex {
-  claim result == line or splits.any(split => split.home == line and split.indexes.has(index))
+spec fn origin(parts: [SlippedPart], line: LineIndex, index: CellIndex) -> LineIndex {
+  claim result == line or parts.any(part => part.home == line and part.indexes.has(index))
 
-  last = splits.last() else return line
+  last = parts.last() else return line
   if last.home == line and last.indexes.has(index) { return last.onto }
-  origin(splits[..splits.size - 1], line, index)
+  origin(parts[..parts.size - 1], line, index)
 }
 
 // In this column of windows, `origin` pairs the mended sheet's cells with the punched ones.
-spec fn keeps_column(punched: Sheet, splits: [Split], mended: Sheet, index: CellIndex) -> Bool {
+spec fn keeps_column(punched: Sheet, parts: [SlippedPart], mended: Sheet, index: CellIndex) -> Bool {
   none_invented = every line in 0..line_count {
     mended.lines[line][index] == blank
-      or mended.lines[line][index] == punched.lines[origin(splits, line, index)][index]
+      or mended.lines[line][index] == punched.lines[origin(parts, line, index)][index]
   }
 
   none_lost = every from in 0..line_count {
     punched.lines[from][index] == blank or any line in 0..line_count {
-      mended.lines[line][index] != blank and origin(splits, line, index) == from
+      mended.lines[line][index] != blank and origin(parts, line, index) == from
     }
   }
 
@@ -63,66 +63,66 @@ spec fn keeps_column(punched: Sheet, splits: [Split], mended: Sheet, index: Cell
       line == other
         or mended.lines[line][index] == blank
         or mended.lines[other][index] == blank
-        or origin(splits, line, index) != origin(splits, other, index)
+        or origin(parts, line, index) != origin(parts, other, index)
     }
   }
 
   none_invented and none_lost and none_copied
 }
 
-spec fn is_mended(punched: Sheet, splits: [Split], mended: Sheet) -> Bool {
-  (every index in 0..cells_per_line { keeps_column(punched, splits, mended, index) })
-    and every split in splits {
-      are_adjacent(split.home, split.onto)
-        and split.is_home_on(mended)
-        and every index in split.indexes { origin(splits, split.home, index) == split.onto }
+spec fn is_mended(punched: Sheet, parts: [SlippedPart], mended: Sheet) -> Bool {
+  (every index in 0..cells_per_line { keeps_column(punched, parts, mended, index) })
+    and every part in parts {
+      are_adjacent(part.home, part.onto)
+        and part.is_home_on(mended)
+        and every index in part.indexes { origin(parts, part.home, index) == part.onto }
     }
 }
 
-// The report's slipped parts are just the splits that belong to its line.
-spec fn names_splits(report: LineReport, splits: [Split]) -> Bool {
-  (every split in splits {
-    split.home != report.line or report.slips.has(:split(split.onto, split.indexes))
+// The report's slipped parts are just the parts that belong to its line.
+spec fn names_parts(report: LineReport, parts: [SlippedPart]) -> Bool {
+  (every part in parts {
+    part.home != report.line or report.slips.has(:slipped_part(part.onto, part.indexes))
   })
     and every slip in report.slips {
-      if slip is :split(onto, indexes) {
-        splits.has(Split { home: report.line, onto, indexes })
+      if slip is :slipped_part(onto, indexes) {
+        parts.has(SlippedPart { home: report.line, onto, indexes })
           and any index in indexes { report.is_right_at(index) }
       }
     }
 }
 
 spec fn Account.is_sound(self, wanted: [List<Cell>]) -> Bool {
-  is_mended(@punched, @splits, @mended)
+  is_mended(@punched, @parts, @mended)
     and reads_sheet(@reports, wanted, @mended)
     and names_moves(@reports, wanted)
-    and every report in @reports { names_splits(report, @splits) }
+    and every report in @reports { names_parts(report, @parts) }
 }
 
-proof fn one_more_split(
+proof fn one_more_part(
   punched: Sheet,
-  splits: [Split],
+  parts: [SlippedPart],
   before: Sheet,
-  added: Split,
+  added: SlippedPart,
   after: Sheet,
 ) {
-  require is_mended(punched, splits, before)
+  require is_mended(punched, parts, before)
   require added.is_loose_on(before) and added.is_put_back(before, after)
-  require every split in splits { split.is_home_on(after) }
-  claim is_mended(punched, splits + [added], after)
+  require every part in parts { part.is_home_on(after) }
+  claim is_mended(punched, parts + [added], after)
 
   prove every index in 0..cells_per_line {
-    keeps_column(punched, splits + [added], after, index)
+    keeps_column(punched, parts + [added], after, index)
   } by {
     // No earlier part has lost a cell, so this one's cells are where they were punched.
-    prove if added.indexes.has(index) { origin(splits, added.onto, index) == added.onto }
+    prove if added.indexes.has(index) { origin(parts, added.onto, index) == added.onto }
     prove every line in 0..line_count {
       after.lines[line][index] == blank
-        or origin(splits + [added], line, index)
-          == origin(splits, added.exchanged(line, index), index)
+        or origin(parts + [added], line, index)
+          == origin(parts, added.exchanged(line, index), index)
     }
 
-    prove keeps_column(punched, splits, before, index)
+    prove keeps_column(punched, parts, before, index)
     cases added.indexes.has(index)
   }
 }
@@ -131,10 +131,10 @@ proof fn a_sound_account_is_true(account: Account, wanted: [List<Cell>]) {
   require account.is_sound(wanted)
   claim is_faithful(account.reports, wanted, account.punched)
 
-  (punched, splits, mended, reports) =
-    (account.punched, account.splits, account.mended, account.reports)
+  (punched, parts, mended, reports) =
+    (account.punched, account.parts, account.mended, account.reports)
   prove every report in reports {
-    every index in 0..cells_per_line { report.line_of(index) == origin(splits, report.line, index) }
+    every index in 0..cells_per_line { report.line_of(index) == origin(parts, report.line, index) }
   }
 
   prove every line in 0..line_count {
@@ -149,19 +149,19 @@ proof fn a_sound_account_is_true(account: Account, wanted: [List<Cell>]) {
 }
 
 proof fn one_report_has_the_cell(account: Account, from: LineIndex, index: CellIndex) {
-  require keeps_column(account.punched, account.splits, account.mended, index)
+  require keeps_column(account.punched, account.parts, account.mended, index)
   require accounting.has_each_line_once(account.reports)
   require every report in account.reports {
-    report.line_of(index) == origin(account.splits, report.line, index)
+    report.line_of(index) == origin(account.parts, report.line, index)
       and report.cell_at(index) == account.mended.lines[report.line][index]
   }
 
   require account.punched.lines[from][index] != blank
   claim account.reports.count(report => report.has_cell(from, index)) == 1
 
-  (splits, mended, reports) = (account.splits, account.mended, account.reports)
+  (parts, mended, reports) = (account.parts, account.mended, account.reports)
   prove every line in 0..line_count {
-    if mended.lines[line][index] != blank and origin(splits, line, index) == from {
+    if mended.lines[line][index] != blank and origin(parts, line, index) == from {
       reports.count(report => report.has_cell(from, index)) == 1
     }
   } by {

@@ -9,16 +9,16 @@ import ./placement { find_lines, is_recognizable, report_on }
 import ./ranking { Rank, Score, rank }
 import ./sheet { CellIndex, LineIndex, Sheet, cells_per_line, is_blank, line_count }
 
-part split_proofs
+part slipped_part_proofs
 
 // These cells belong to the line `home` of the sheet, but were punched on the line `onto`.
-data Split { home: LineIndex, onto: LineIndex, indexes: List<CellIndex> }
+data SlippedPart { home: LineIndex, onto: LineIndex, indexes: List<CellIndex> }
 
-// `mended` is `punched` with the splits put back, and the reports name each of them as a slip.
+// `mended` is `punched` with the parts put back, and the reports name each of them as a slip.
 data Account {
   punched: ProofOnly<Sheet>,
   mended: Sheet,
-  splits: List<Split> = [],
+  parts: List<SlippedPart> = [],
   reports: List<LineReport>,
 }
 
@@ -34,7 +34,7 @@ pub fn rejoin(wanted: [List<Cell>], front: Sheet, placed: [LineReport]) -> List<
 
   // Taking a line's cells for a lone part can hide a better account, so that's tried separately.
   gathered = start.with_lone_parts(wanted)
-  if not gathered.splits.is_empty() { found.append(gathered.searched(wanted)) }
+  if not gathered.parts.is_empty() { found.append(gathered.searched(wanted)) }
 
   found.append(start.with_one_part(wanted))
   found.min_by(reports => rank(reports))
@@ -52,7 +52,7 @@ fn Account.searched(self, wanted: [List<Cell>]) -> List<List<LineReport>> {
     invariant every reports in found { is_faithful(reports, wanted, @punched) }
 
     from_top = @improved(wanted, layout, neighbors())
-    if from_top.splits.is_empty() { continue }
+    if from_top.parts.is_empty() { continue }
 
     // Two parts can compete for a cell or a window, so each gets to go first.
     from_bottom = @improved(wanted, layout, neighbors().reversed())
@@ -96,12 +96,12 @@ fn Account.with_one_part(self, wanted: [List<Cell>]) -> List<List<LineReport>> {
 
   var found = List<List<LineReport>>()
   for (home, onto) in neighbors() {
-    for split in possible_parts(wanted, @mended, home, onto) {
-      next = @with_split(wanted, split) else continue
+    for part in possible_parts(wanted, @mended, home, onto) {
+      next = @with_part(wanted, part) else continue
 
       // The line that was found there in the end may need other windows.
       loose = loose_cells(next.layout(wanted)[onto], @mended, home, onto)
-      if not split.indexes.all(index => loose.has(index)) { continue }
+      if not part.indexes.all(index => loose.has(index)) { continue }
       proof a_sound_account_is_true(next, wanted)
       found.push(next.reports)
     }
@@ -117,16 +117,16 @@ fn possible_parts(
   front: Sheet,
   home: LineIndex,
   onto: LineIndex,
-) -> List<Split> {
+) -> List<SlippedPart> {
   proved require are_adjacent(home, onto)
-  claim every split in result { split.is_loose_on(front) }
+  claim every part in result { part.is_loose_on(front) }
 
-  var parts = List<Split>()
+  var parts = List<SlippedPart>()
   lines = wanted.filter(cells => not cells.is_empty())
   for other in lines + [List<Cell>()] {
     loose = loose_cells(other, front, home, onto)
     if loose.is_empty() { continue }
-    mended = Split { home, onto, indexes: loose }.put_back(front)
+    mended = SlippedPart { home, onto, indexes: loose }.put_back(front)
     rest = mended.lines[onto].count(cell => cell != blank)
     if rest == 0 { continue }  // That's a lone part, or a line that has moved.
     could_be = if other.is_empty() {
@@ -167,8 +167,8 @@ fn Account.improved(
 
   var best = self
   for (home, onto) in pairs {
-    split = likeliest_part(layout[home], layout[onto], best.mended, home, onto) else continue
-    next = best.with_split(wanted, split) else continue
+    part = likeliest_part(layout[home], layout[onto], best.mended, home, onto) else continue
+    next = best.with_part(wanted, part) else continue
     if rank(next.reports) < rank(best.reports) { best = next }
   }
 
@@ -182,21 +182,21 @@ fn Account.with_lone_parts(self, wanted: [List<Cell>]) -> Account {
 
   var best = self
   for (home, onto) in neighbors() {
-    split = @lone_part(home, onto) else continue
-    next = @with_split(wanted, split) else continue
+    part = @lone_part(home, onto) else continue
+    next = @with_part(wanted, part) else continue
     if rank(next.reports) < rank(best.reports) { best = next }
   }
 
-  if best.splits == @splits { best } else { best.with_lone_parts(wanted) }
+  if best.parts == @parts { best } else { best.with_lone_parts(wanted) }
 }
 
 // A part that has a line of the sheet to itself may be in any windows, even ones that the label
 // needs. But if nothing stayed behind, then the whole line has moved instead.
-fn Account.lone_part(self, home: LineIndex, onto: LineIndex) -> Split? {
+fn Account.lone_part(self, home: LineIndex, onto: LineIndex) -> SlippedPart? {
   proved require are_adjacent(home, onto)
-  claim if result is some(split) { split.is_loose_on(@mended) }
+  claim if result is some(part) { part.is_loose_on(@mended) }
 
-  is_as_punched = @splits.all(split => split.home != onto and split.onto != onto)
+  is_as_punched = @parts.all(part => part.home != onto and part.onto != onto)
   if not is_as_punched or is_blank(@mended.lines[home]) { return none }
 
   var indexes = List<CellIndex>()
@@ -206,11 +206,11 @@ fn Account.lone_part(self, home: LineIndex, onto: LineIndex) -> Split? {
     indexes.push(index)
   }
 
-  if indexes.is_empty() { none } else { Split { home, onto, indexes } }
+  if indexes.is_empty() { none } else { SlippedPart { home, onto, indexes } }
 }
 
 // Judges the whole sheet afresh. It's none if that leaves any part unrecognizable.
-fn Account.with_split(self, wanted: [List<Cell>], added: Split) -> Account? {
+fn Account.with_part(self, wanted: [List<Cell>], added: SlippedPart) -> Account? {
   proved require @is_sound(wanted) and added.is_loose_on(@mended)
   claim if result is some(account) { account.is_sound(wanted) and account.punched == @punched }
 
@@ -219,23 +219,23 @@ fn Account.with_split(self, wanted: [List<Cell>], added: Split) -> Account? {
     punched: @punched,
     reports: find_lines(wanted, mended),
     mended,
-    splits: @splits + [added],
+    parts: @parts + [added],
   }
 
-  for done, split in next.splits {
+  for done, part in next.parts {
     invariant reads_sheet(next.reports, wanted, next.mended)
     invariant names_moves(next.reports, wanted)
-    invariant every report in next.reports { names_splits(report, next.splits[..done]) }
-    invariant every earlier in next.splits[..done] { earlier.is_home_on(next.mended) }
+    invariant every report in next.reports { names_parts(report, next.parts[..done]) }
+    invariant every earlier in next.parts[..done] { earlier.is_home_on(next.mended) }
 
     spec before = next.reports
-    edit report = next.reports[next.index_on(split.home)]
-    if not split.is_recognizable(report) { return none }
-    report.slips.push(:split(split.onto, split.indexes))
+    edit report = next.reports[next.index_on(part.home)]
+    if not part.is_recognizable(report) { return none }
+    report.slips.push(:slipped_part(part.onto, part.indexes))
     prove accounting.drifts(next.reports, wanted) == accounting.drifts(before, wanted)
   }
 
-  proof one_more_split(@punched, @splits, @mended, added, next.mended)
+  proof one_more_part(@punched, @parts, @mended, added, next.mended)
   next
 }
 
@@ -257,21 +257,21 @@ fn likeliest_part(
   front: Sheet,
   home: LineIndex,
   onto: LineIndex,
-) -> Split? {
+) -> SlippedPart? {
   proved require are_adjacent(home, onto)
-  claim if result is some(split) { split.is_loose_on(front) }
+  claim if result is some(part) { part.is_loose_on(front) }
 
   if own.is_empty() { return none }
   loose = loose_cells(other, front, home, onto)
-  var best: Split? = none, least: Rank? = none
+  var best: SlippedPart? = none, least: Rank? = none
   for size in 1..=loose.size {
     for from in 0..=loose.size - size {
-      part = Split { home, onto, indexes: loose[from..from + size] }
+      part = SlippedPart { home, onto, indexes: loose[from..from + size] }
       mended = part.put_back(front)
       report = report_on(own, mended, home)
       if not part.is_recognizable(report) { continue }
       rest = report_on(other, mended, onto)
-      ranked = Rank([Score(report).with_slip(:split(onto, part.indexes)), Score(rest)])
+      ranked = Rank([Score(report).with_slip(:slipped_part(onto, part.indexes)), Score(rest)])
       if least is some(earlier) and earlier <= ranked { continue }
       (best, least) = (part, ranked)
     }
@@ -299,7 +299,7 @@ fn loose_cells(needed: [Cell], front: Sheet, home: LineIndex, onto: LineIndex) -
   indexes
 }
 
-fn Split.put_back(self, take front: Sheet) -> Sheet {
+fn SlippedPart.put_back(self, take front: Sheet) -> Sheet {
   proved require @is_loose_on(front)
   claim @is_put_back(front, result)
 
@@ -312,7 +312,7 @@ fn Split.put_back(self, take front: Sheet) -> Sheet {
 
 // It takes one cell that's exactly right to tell a part from a scribble. All of its cells have to
 // be in the report, so that no other part can carry one on to a third line.
-fn Split.is_recognizable(self, report: LineReport) -> Bool {
+fn SlippedPart.is_recognizable(self, report: LineReport) -> Bool {
   proved require report.found().size == cells_per_line
   claim if result {
     every index in @indexes { report.cell_at(index) != blank }
