@@ -52,9 +52,9 @@ pub fn Debrief.new(wanted: [List<Cell>], front: Sheet) -> Debrief {
   placed = placement.find_lines(wanted, front)
   proof accounting.whole_lines_account_for(placed, wanted, front)
   if explains_more(placed, reports) { reports = placed }
-  if slipped_parts.rejoin(wanted, front, placed) is some(rejoined)
-      and explains_more(rejoined, reports) {
-    reports = rejoined
+  if slipped_parts.find_parts(wanted, front, placed) is some(mended)
+      and explains_more(mended, reports) {
+    reports = mended
   }
 
   prove every at, report in reports {

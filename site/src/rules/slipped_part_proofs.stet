@@ -46,7 +46,12 @@ spec fn origin(parts: [SlippedPart], line: LineIndex, index: CellIndex) -> LineI
 }
 
 // In this column of windows, `origin` pairs the mended sheet's cells with the punched ones.
-spec fn keeps_column(punched: Sheet, parts: [SlippedPart], mended: Sheet, index: CellIndex) -> Bool {
+spec fn keeps_column(
+  punched: Sheet,
+  parts: [SlippedPart],
+  mended: Sheet,
+  index: CellIndex,
+) -> Bool {
   none_invented = every line in 0..line_count {
     mended.lines[line][index] == blank
       or mended.lines[line][index] == punched.lines[origin(parts, line, index)][index]
