@@ -2,6 +2,7 @@
 // slip isn't blamed on all the cells after it.
 import ./cell { Cell, blank }
 import ./counting { errors_in, fewest_errors }
+import ./ranking { Rank, Score, verdict_cost }
 import ./sheet { cells_per_line }
 import ./verdict { Verdict, judge }
 
@@ -36,29 +37,21 @@ pub fn Step.found(self) -> Cell? {
 
 pub fn Step.has_dots(self) -> Bool { (@found() else blank) != blank }
 
-pub fn cost_of(step: Step) -> Int { step.verdict().cost }
+pub fn cost_of(step: Step) -> Int { verdict_cost(step.verdict()) }
 
-pub data Alignment { steps: List<Step> = [], cost: Int = 0 } where cost >= 0
+pub type Alignment { pub readonly steps: List<Step> = [], pub readonly cost: Int = 0 }
+  where cost >= 0
+  claim @cost == @steps.sum(cost_of)
 
 fn Alignment.preceded_by(self, step: Step) -> Alignment {
   Alignment { steps: [step] + @steps, cost: cost_of(step) + @cost }
 }
-
-fn Alignment.error_count(self) -> Int { @steps.count(step => step.verdict() != :right) }
 
 // The skips after the last punched cell, which are still to be written.
 pub fn Alignment.unwritten(self) -> Int {
   last_written = @steps.find_last_where(step => step.has_dots()) else -1
   @steps[last_written + 1..].count(step => step.verdict() == :skipped)
 }
-
-// Apart from these unwritten cells, an account with this cost has at most one slip, and that's no
-// less likely than a slipped row.
-pub fn is_one_slip(cost: Int, unwritten: Int) -> Bool {
-  cost - unwritten * Verdict.skipped.cost <= Verdict.slipped.cost
-}
-
-fn Alignment.is_one_slip(self) -> Bool { is_one_slip(@cost, @unwritten()) }
 
 // The least cost of any way to line the cells up, found by trying them all.
 pub spec fn least_cost(wanted: [Cell], found: [Cell]) -> Int {
@@ -91,8 +84,8 @@ spec fn is_cheapest(alignment: Alignment, wanted: [Cell], found: [Cell]) -> Bool
 pub spec fn is_best(alignment: Alignment, wanted: [Cell], found: [Cell]) -> Bool {
   lines_up(alignment, wanted, found)
     and (alignment.cost == least_cost(wanted, found)
-      or (alignment.is_one_slip()
-        and least_cost(wanted, found) > Verdict.slipped.cost
+      or (Score.of_cells(alignment).is_one_slip()
+        and least_cost(wanted, found) > verdict_cost(:slipped)
         and 0 < errors_in(alignment.steps) == fewest_errors(wanted, found)))
 }
 
@@ -100,23 +93,23 @@ pub fn align(wanted: [Cell], found: [Cell]) -> Alignment {
   require found.size <= cells_per_line
   claim is_best(result, wanted, found)
 
+  // Only a likelier story can outrank the cheapest alignment.
   least = cheapest(least_costs(wanted, found), wanted, found, 0)
-  if least.is_one_slip() { return least }
+  score = Score.of_cells(least)
+  if score.is_one_slip() { return least }
 
   // On an unfinished line, a faulty cell can also pass for a later letter, with all those before it
   // left out. That's no more errors, but it's several slips in place of one.
   straight = window_by_window(wanted, found)
   proof counting.best_has_fewest_errors(least, wanted, found)
-  if straight.is_one_slip() and straight.error_count() == least.error_count() {
-    straight
-  } else {
-    least
-  }
+  if Rank([Score.of_cells(straight)]).is_better_than(Rank([score])) { straight } else { least }
 }
 
 // Takes each window to hold the cell that belongs in it.
 fn window_by_window(wanted: [Cell], found: [Cell]) -> Alignment {
   claim lines_up(result, wanted, found)
+  claim result.cost >= least_cost(wanted, found)
+  claim errors_in(result.steps) >= fewest_errors(wanted, found)
   claim if wanted.is_empty() or found.is_empty() { is_cheapest(result, wanted, found) }
 
   if wanted.is_empty() and found.is_empty() { return Alignment {} }
@@ -153,12 +146,13 @@ fn least_costs(wanted: [Cell], found: [Cell]) -> List<List<Int>> {
 
   var costs = least_costs(wanted[1..], found)
   below = costs[0]
-  row[found.size] = cost_of(:left_out(wanted[0])) + below[found.size]
+  omission_cost = cost_of(:left_out(wanted[0]))
+  row[found.size] = omission_cost + below[found.size]
   for at in reverse 0..found.size {
     invariant every from in at..=found.size { row[from] == least_cost(wanted, found[from..]) }
 
     by_pairing = cost_of(:paired(wanted[0], found[at])) + below[at + 1]
-    by_leaving_out = cost_of(:left_out(wanted[0])) + below[at]
+    by_leaving_out = omission_cost + below[at]
     by_inserting = cost_of(:inserted(found[at])) + row[at + 1]
     row[at] = min(by_pairing, min(by_leaving_out, by_inserting))
   }

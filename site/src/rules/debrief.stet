@@ -5,7 +5,7 @@ import ./cell { Cell }
 import ./counting { errors_in, fewest_errors, fewest_in_place }
 import ./line_report { LineReport, total_cost }
 import ./placement
-import ./ranking { rank }
+import ./ranking { rank, verdict_cost }
 import ./sheet { Sheet, line_count }
 import ./sheet_proofs { has_one_skip, is_flawless, is_in_place }
 import ./slipped_parts
@@ -81,7 +81,8 @@ fn compare_in_place(wanted: [List<Cell>], front: Sheet) -> List<LineReport> {
 fn explains_more(proposed: [LineReport], current: [LineReport]) -> Bool {
   spec errors = current.sum(report => report.error_count())
   claim if result { 0 < proposed.sum(report => report.error_count()) <= errors }
-  claim if result { errors > 1 or total_cost(current) > Verdict.skipped.cost }
+  claim if result { errors > 1 or total_cost(current) > verdict_cost(:skipped) }
 
-  proposed.any(report => not report.slips.is_empty()) and rank(proposed) < rank(current)
+  proposed.any(report => not report.slips.is_empty())
+    and rank(proposed).is_better_than(rank(current))
 }

@@ -1,7 +1,7 @@
 // Proves that one skipped cell counts as one error, and that only a perfect line has none.
 import ./alignment { Alignment, Step, cost_of, is_best, least_cost }
 import ./cell { Cell, blank }
-import ./verdict { Verdict }
+import ./ranking { verdict_cost }
 
 // The line has just the wanted cells, and then only blank ones.
 pub spec fn is_perfect(wanted: [Cell], found: [Cell]) -> Bool {
@@ -27,7 +27,7 @@ pub proof fn one_skip_is_one_error(best: Alignment, wanted: [Cell], found: [Cell
   require skips_at(wanted, found, at) and not is_perfect(wanted, found)
   claim best.steps.count(step => step.verdict() != :right) == 1
   claim best.steps.count(step => step.verdict() == :skipped) == 1
-  claim best.cost == Verdict.skipped.cost
+  claim best.cost == verdict_cost(:skipped)
 
   a_skip_is_cheap(wanted, found, at)
   only_perfect_is_free(wanted, found)
@@ -52,7 +52,7 @@ proof fn only_perfect_is_free(wanted: [Cell], found: [Cell]) {
 
 proof fn a_skip_is_cheap(wanted: [Cell], found: [Cell], at: Int) {
   require skips_at(wanted, found, at)
-  claim least_cost(wanted, found) <= Verdict.skipped.cost
+  claim least_cost(wanted, found) <= verdict_cost(:skipped)
 
   if at > 0 {
     a_skip_is_cheap(wanted[1..], found[1..], at - 1)
@@ -66,9 +66,9 @@ proof fn a_skip_is_cheap(wanted: [Cell], found: [Cell], at: Int) {
 proof fn cheap_errors_are_skips(steps: [Step]) {
   spec cost = steps.sum(cost_of)
   claim cost >= 0 and (cost == 0) == steps.all(step => step.verdict() == :right)
-  claim if cost <= Verdict.skipped.cost {
-    cost == Verdict.skipped.cost * steps.count(step => step.verdict() == :skipped)
-      and cost == Verdict.skipped.cost * steps.count(step => step.verdict() != :right)
+  claim if cost <= verdict_cost(:skipped) {
+    cost == verdict_cost(:skipped) * steps.count(step => step.verdict() == :skipped)
+      and cost == verdict_cost(:skipped) * steps.count(step => step.verdict() != :right)
   }
 
   if not steps.is_empty() { cheap_errors_are_skips(steps[1..]) }

@@ -1,18 +1,20 @@
 // What became of one line of the assignment.
 import ./alignment { Alignment }
 import ./cell { Cell, blank }
+import ./ranking { verdict_cost }
 import ./sheet { CellIndex, LineIndex, cells_per_line }
 import ./verdict { Verdict }
 
 // A slip that affects many cells, but is one error.
 pub type Slip =
-  | moved  // The line is higher or lower on the sheet than it should be.
+  | moved     // The line is higher or lower on the sheet than it should be.
   | backward  // The line was punched from left to right.
-  | slipped_part(onto: LineIndex, indexes: List<CellIndex>)  // Some cells are on the line beside it.
+  // Some cells are on the line beside it.
+  | slipped_part(onto: LineIndex, indexes: List<CellIndex>)
 
 pub table Slip.verdict(self) -> Verdict {
-  :moved       => :slipped
-  :backward    => :backward
+  :moved              => :slipped
+  :backward           => :backward
   :slipped_part(_, _) => :slipped
 }
 
@@ -77,9 +79,13 @@ pub fn LineReport.count(self, verdict: Verdict) -> Int {
 }
 
 pub fn LineReport.cost(self) -> Int {
-  claim result >= 0 and (@slips.is_empty() or result > Verdict.skipped.cost)
+  claim result >= 0 and (@slips.is_empty() or result > verdict_cost(:skipped))
+  claim result >= @error_count() * verdict_cost(:skipped)
 
-  @slips.sum(slip => slip.verdict().cost) + @alignment.cost
+  prove @alignment.cost
+    >= @alignment.steps.count(step => step.verdict() != :right) * verdict_cost(:skipped)
+  prove @slips.sum(slip => verdict_cost(slip.verdict())) >= @slips.size * verdict_cost(:skipped)
+  @slips.sum(slip => verdict_cost(slip.verdict())) + @alignment.cost
 }
 
 pub spec fn total_cost(reports: [LineReport]) -> Int { reports.sum(report => report.cost()) }

@@ -72,7 +72,9 @@ fn Account.with_part(self, wanted: [List<Cell>], added: SlippedPart) -> Account?
   next
 }
 
-fn Account.is_better_than(self, other: Account) -> Bool { rank(@reports) < rank(other.reports) }
+fn Account.is_better_than(self, other: Account) -> Bool {
+  rank(@reports).is_better_than(rank(other.reports))
+}
 
 // Which of the wanted lines was found on this line of the sheet.
 fn Account.index_on(self, line: LineIndex) -> Int {

@@ -44,7 +44,7 @@ fn likeliest_part(
       if not part.is_recognizable(report) { continue }
       rest = report_on(other, mended, onto)
       ranked = Rank([Score(report).with_slip(:slipped_part(onto, part.indexes)), Score(rest)])
-      if least is some(earlier) and earlier <= ranked { continue }
+      if least is some(earlier) and not ranked.is_better_than(earlier) { continue }
       (best, least) = (part, ranked)
     }
   }

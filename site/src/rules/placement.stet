@@ -3,7 +3,7 @@ import ./accounting { drifts, is_new_drift, last_drift, names_moves, reads_line,
 import ./alignment { align }
 import ./cell { Cell, blank }
 import ./line_report { LineReport }
-import ./ranking { Rank, Score, rank }
+import ./ranking { Rank, Score, disorder, rank }
 import ./sheet { LineIndex, Sheet, is_blank, line_count }
 
 // A placement says which line of the sheet each wanted line is on. There are only 720.
@@ -16,7 +16,8 @@ spec fn places(placement: Placement, count: Int) -> Bool {
   }
 }
 
-fn all_placements() -> List<Placement> {
+// Those that put no line where it would have to be taken for a scribble.
+fn plausible_placements(matches: [List<Match>]) -> List<Placement> {
   claim every placement in result { places(placement, line_count) }
 
   var placements: List<Placement> = [[]]
@@ -26,7 +27,9 @@ fn all_placements() -> List<Placement> {
     var longer = List<Placement>()
     for start in placements {
       for line in 0..line_count {
-        if not start.has(line) { longer.push(start + [line]) }
+        if not start.has(line) and is_plausible(matches, count, line) {
+          longer.push(start + [line])
+        }
       }
     }
 
@@ -47,8 +50,8 @@ pub fn find_lines(wanted: [List<Cell>], front: Sheet) -> List<LineReport> {
   claim every report in result { report.is_whole() }
 
   matches = wanted.map(cells => List.filled_by(line_count, line => compare(cells, front, line)))
-  placements = all_placements().filter(it => is_plausible(matches, it))
-  best = placements.min_by(it => (rank_of(matches, it), disorder(wanted, it)))
+  placements = plausible_placements(matches)
+  best = placements.min_by(it => (rank_of(matches, it).order(), disorder(wanted, it)))
     else panic("lines can always stay in place")
 
   var reports = List.filled_by(line_count, index => matches[index][best[index]].report)
@@ -90,7 +93,8 @@ pub fn report_on(wanted: [Cell], front: Sheet, line: LineIndex) -> LineReport {
   forward = LineReport { line, alignment: align(wanted, found) }
   if wanted.is_empty() or is_blank(found) { return forward }
   backward = LineReport { line, alignment: align(wanted, found.reversed()), slips: [:backward] }
-  if is_recognizable(backward) and rank([backward]) < rank([forward]) { backward } else { forward }
+  is_backward = is_recognizable(backward) and rank([backward]).is_better_than(rank([forward]))
+  if is_backward { backward } else { forward }
 }
 
 // Most of what's written has to look like the wanted cells, or a scribble could pass for any line.
@@ -99,13 +103,9 @@ pub fn is_recognizable(report: LineReport) -> Bool {
   2 * written.count(step => step.verdict() is :right | :mirrored | :slipped) > written.size
 }
 
-fn is_plausible(matches: [List<Match>], placement: Placement) -> Bool {
-  for index, line in placement {
-    found = matches[index][line]
-    if line != index and found.has_writing and not found.is_recognizable { return false }
-  }
-
-  true
+fn is_plausible(matches: [List<Match>], index: Int, line: LineIndex) -> Bool {
+  found = matches[index][line]
+  line == index or not found.has_writing or found.is_recognizable
 }
 
 spec fn drifts_in(matches: [List<Match>], placement: Placement) -> [Int?] {
@@ -140,15 +140,4 @@ fn rank_of(matches: [List<Match>], placement: Placement) -> Rank {
   var scores = List.filled_by(placement.size, index => matches[index][placement[index]].score)
   for index in slipped_lines(matches, placement) { scores[index] = scores[index].with_slip(:moved) }
   Rank(scores)
-}
-
-// How many of the label's lines are above the one before. An unwritten line costs the same on any
-// blank one, so this is what puts it where the writer would go on.
-fn disorder(wanted: [List<Cell>], placement: Placement) -> Int {
-  var count = 0
-  for index in 1..placement.size {
-    if not wanted[index].is_empty() and placement[index] < placement[index - 1] { count += 1 }
-  }
-
-  count
 }

@@ -3,8 +3,8 @@ import ./alignment { is_best }
 import ./cell { Cell }
 import ./line_proofs { is_perfect, skips_at }
 import ./line_report { LineReport, total_cost }
+import ./ranking { verdict_cost }
 import ./sheet { Sheet, cells_per_line, line_count }
-import ./verdict { Verdict }
 
 pub spec fn is_flawless(wanted: [List<Cell>], front: Sheet) -> Bool {
   every line in 0..line_count { is_perfect(wanted[line], front.lines[line]) }
@@ -45,7 +45,7 @@ pub proof fn one_skip_is_the_only_error(reports: [LineReport], wanted: [List<Cel
   claim if has_one_skip(wanted, front) {
     reports.sum(report => report.error_count()) == 1
       and reports.sum(report => report.count(:skipped)) == 1
-      and total_cost(reports) == Verdict.skipped.cost
+      and total_cost(reports) == verdict_cost(:skipped)
   }
 
   only_perfect_lines_pass(reports, wanted, front)
@@ -55,7 +55,7 @@ pub proof fn one_skip_is_the_only_error(reports: [LineReport], wanted: [List<Cel
           and not is_perfect(wanted[line], front.lines[line]) {
         reports[line].error_count() == 1
           and reports[line].count(:skipped) == 1
-          and reports[line].cost() == Verdict.skipped.cost
+          and reports[line].cost() == verdict_cost(:skipped)
       }
     }
   } by {
@@ -63,6 +63,18 @@ pub proof fn one_skip_is_the_only_error(reports: [LineReport], wanted: [List<Cel
   }
 
   prove reports == [reports[0], reports[1], reports[2], reports[3], reports[4], reports[5]]
+  prove total_cost(reports)
+    == reports[0].cost()
+      + reports[1].cost()
+      + reports[2].cost()
+      + reports[3].cost()
+      + reports[4].cost()
+      + reports[5].cost()
+  prove every line in 0..line_count {
+    if has_one_skip(wanted, front) {
+      reports[line].cost() == reports[line].error_count() * verdict_cost(:skipped)
+    }
+  }
 }
 
 proof fn only_perfect_lines_pass(reports: [LineReport], wanted: [List<Cell>], front: Sheet) {

@@ -32,7 +32,7 @@ pub fn find_parts(wanted: [List<Cell>], front: Sheet, placed: [LineReport]) -> L
   var found = start.search_spare_windows(wanted)
   found.append(start.search_lone_parts(wanted))
   found.append(start.search_hidden_moves(wanted))
-  found.min_by(reports => rank(reports))
+  found.min_by(reports => rank(reports).order())
 }
 
 // Goes down the sheet and then up it, for each guess at where the lines are.
@@ -115,7 +115,8 @@ fn Account.with_lone_parts(self, wanted: [List<Cell>]) -> Account {
   claim result.is_sound(wanted) and result.punched == @punched
 
   tried = neighbors().filter_map(((home, onto)) => @with_part(wanted, try @lone_part(home, onto)))
-  best = tried.min_by(account => rank(account.reports)) else return self
+  prove every account in tried { account.is_sound(wanted) and account.punched == @punched }
+  best = tried.min_by(account => rank(account.reports).order()) else return self
   if best.is_better_than(self) { best.with_lone_parts(wanted) } else { self }
 }
 

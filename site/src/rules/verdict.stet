@@ -1,17 +1,16 @@
 // What went wrong in one cell.
 import ./cell { Cell, blank, is_a_row_below }
 
-// Every error costs about the same, so the cheapest account of a sheet has the fewest errors. The
-// small differences break ties in favor of the likelier slip.
-pub table Verdict | cost: Int | title: Str {
-  right           | 0         | "Right"
-  mirrored        | 10_001    | "Mirrored cell"
-  slipped         | 10_002    | "Slipped row"
-  skipped         | 10_000    | "Skipped cell"
-  stray           | 10_003    | "Stray dots"
-  missing         | 10_003    | "Missing dots"
-  wrong           | 10_004    | "Wrong cell"
-  backward        | 10_001    | "Backward line"
+// How these are weighed against each other is in ranking.stet.
+pub table Verdict | title: Str {
+  right           | "Right"
+  mirrored        | "Mirrored cell"
+  slipped         | "Slipped row"
+  skipped         | "Skipped cell"
+  stray           | "Stray dots"
+  missing         | "Missing dots"
+  wrong           | "Wrong cell"
+  backward        | "Backward line"
 }
 
 // The whole shape is a row too high or too low, or else all the dots that differ are.
