@@ -1,6 +1,6 @@
 // Sets a debrief out for the writer: each line cell by cell, and each error as a sentence.
 import ./accounting { has_each_cell_once, is_true_to }
-import ./alignment { Step }
+import ./alignment { Alignment, Step }
 import ./alphabet { Alphabet, Letter, print_of, printed }
 import ./assignment { Assignment, Line }
 import ./cell { Cell, blank }
@@ -196,6 +196,7 @@ fn reading_of(cells: [Cell], letters: Alphabet) -> Text { print_of(letters.read(
 
 fn compare(report: LineReport, captions: [Letter]) -> List<Comparison> {
   claim has_the_errors_of(result, report.alignment.steps)
+  claim lists_the_errors_of(result, report.alignment.steps)
   claim result.all(it => it.is_fairly_marked(report.line))
   claim asked(result) == report.wanted()
   claim if captions.size == report.wanted().size { captions_of(result) == captions }
@@ -204,6 +205,7 @@ fn compare(report: LineReport, captions: [Letter]) -> List<Comparison> {
   var comparisons = List<Comparison>(), wanted_so_far = 0, found_so_far = 0
   for done, step in report.alignment.steps {
     invariant has_the_errors_of(comparisons, report.alignment.steps[..done])
+    invariant lists_the_errors_of(comparisons, report.alignment.steps[..done])
     invariant comparisons.all(it => it.is_fairly_marked(report.line))
     invariant asked(comparisons) == report.alignment.steps[..done].filter_map(it => it.wanted())
     invariant wanted_so_far == asked(comparisons).size and wanted_so_far <= captions.size
@@ -243,14 +245,16 @@ fn explain_line(
   letters: Alphabet,
 ) -> List<Finding> {
   proved require has_the_errors_of(comparisons, report.alignment.steps)
+  proved require lists_the_errors_of(comparisons, report.alignment.steps)
   claim every kind: Verdict {
     kind == :right or errors_listed(result, kind) == report.count(kind)
   }
 
   claim result.all(finding => finding.says_its_count())
 
+  proof the_last_errors_are_unwritten(report.alignment)
   report.slips.map(slip => explain_slip(slip, report.line))
-    + explain_cells(comparisons, front, letters)
+    + explain_cells(comparisons, report.alignment.unwritten(), front, letters)
 }
 
 fn explain_slip(slip: Slip, line: LineIndex) -> Finding {
@@ -263,8 +267,15 @@ fn explain_slip(slip: Slip, line: LineIndex) -> Finding {
   Finding { verdict: slip.verdict(), text }
 }
 
-// An unfinished line gets one sentence for all the letters that it lacks.
-fn explain_cells(comparisons: [Comparison], front: Sheet, letters: Alphabet) -> List<Finding> {
+// The last `unwritten` errors are cells that are still to be written. If there are several, they
+// share one sentence.
+fn explain_cells(
+  comparisons: [Comparison],
+  unwritten: Int,
+  front: Sheet,
+  letters: Alphabet,
+) -> List<Finding> {
+  proved require ends_in_skips(errors_among(comparisons), unwritten)
   claim every kind: Verdict {
     kind == :right
       or errors_listed(result, kind) == comparisons.count(it => it.step.verdict() == kind)
@@ -272,19 +283,15 @@ fn explain_cells(comparisons: [Comparison], front: Sheet, letters: Alphabet) -> 
 
   claim result.all(finding => finding.says_its_count())
 
-  last_written = comparisons.find_last_where(it => (it.step.found() else blank) != blank) else -1
-  unwritten = comparisons[last_written + 1..].count(it => it.step.verdict() == :skipped)
-  listed = if unwritten > 1 { comparisons[..last_written + 1] } else { comparisons }
-
-  proof unwritten_errors_are_skips(comparisons, last_written + 1)
-
-  var findings = listed
-    .filter(it => it.step.verdict() != :right)
-    .map(it => Finding { verdict: it.step.verdict(), text: explain(it, front, letters) })
+  errors = comparisons.filter(it => it.step.verdict() != :right)
+  listed = if unwritten > 1 { errors[..errors.size - unwritten] } else { errors[..] }
+  var findings =
+    listed.map(it => Finding { verdict: it.step.verdict(), text: explain(it, front, letters) })
   prove every kind: Verdict {
     kind == :right or errors_listed(findings, kind) == listed.count(it => it.step.verdict() == kind)
   }
 
+  proof unwritten_errors_are_skips(errors, unwritten)
   if unwritten > 1 {
     findings.push(Finding {
       verdict: :skipped,

@@ -28,6 +28,23 @@ spec fn has_the_errors_of(comparisons: [Comparison], steps: [Step]) -> Bool {
   }
 }
 
+spec fn errors_among(comparisons: [Comparison]) -> [Verdict] {
+  comparisons.filter(it => it.step.verdict() != :right).map(it => it.step.verdict())
+}
+
+spec fn errors_of(steps: [Step]) -> [Verdict] {
+  steps.filter(step => step.verdict() != :right).map(step => step.verdict())
+}
+
+// They have the same errors in the same order.
+spec fn lists_the_errors_of(comparisons: [Comparison], steps: [Step]) -> Bool {
+  errors_among(comparisons) == errors_of(steps)
+}
+
+spec fn ends_in_skips(errors: [Verdict], count: Int) -> Bool {
+  0 <= count <= errors.size and errors[errors.size - count..].all(it => it == :skipped)
+}
+
 spec fn have_the_errors_of(reviews: [LineReview], reports: [LineReport]) -> Bool {
   every kind: Verdict {
     kind == :right
@@ -66,15 +83,24 @@ proof fn unwanted_dots_are_errors(report: LineReport) {
 }
 
 // Where nothing is written, a skip is the only error that there can be.
-proof fn unwritten_errors_are_skips(comparisons: [Comparison], from: Int) {
-  require 0 <= from <= comparisons.size
-  require comparisons[from..].all(it => (it.step.found() else blank) == blank)
+proof fn the_last_errors_are_unwritten(alignment: Alignment) {
+  claim ends_in_skips(errors_of(alignment.steps), alignment.unwritten())
 
-  spec skips = comparisons[from..].count(it => it.step.verdict() == :skipped)
+  from = (alignment.steps.find_last_where(step => step.has_dots()) else -1) + 1
+  (written, rest) = (alignment.steps[..from], alignment.steps[from..])
+  prove rest.all(step => step.verdict() is :right | :skipped)
+  prove errors_of(alignment.steps) == errors_of(written) + errors_of(rest)
+  prove errors_of(rest).size == alignment.unwritten()
+  prove errors_of(rest).all(it => it == :skipped)
+}
+
+proof fn unwritten_errors_are_skips(errors: [Comparison], count: Int) {
+  require ends_in_skips(errors.map(it => it.step.verdict()), count)
   claim every kind: Verdict {
-    kind == :right
-      or comparisons.count(it => it.step.verdict() == kind)
-        == comparisons[..from].count(it => it.step.verdict() == kind)
-          + if kind == :skipped { skips } else { 0 }
+    errors.count(it => it.step.verdict() == kind)
+      == errors[..errors.size - count].count(it => it.step.verdict() == kind)
+        + if kind == :skipped { count } else { 0 }
   }
+
+  prove errors[errors.size - count..].all(it => it.step.verdict() == :skipped)
 }
