@@ -167,7 +167,7 @@ fn Alphabet.spell_piece(self, piece: Piece) -> List<Letter> {
   claim if succeeds {
     result.size >= count
       and result[..count].all(it => it == @sign(:capital))
-      and @in_case(piece.case).spells(result[count..], piece.text)
+      and @with_forms_for(piece.case).spells(result[count..], piece.text)
   }
 
   claim if succeeds {
@@ -175,23 +175,23 @@ fn Alphabet.spell_piece(self, piece: Piece) -> List<Letter> {
   }
 
   claim succeeds
-    == (@in_case(piece.case).spell_letters(piece.text) succeeds
+    == (@with_forms_for(piece.case).spell_letters(piece.text) succeeds
       and (count == 0 or @signs.has(:capital)))
 
-  letters = @in_case(piece.case).spell_letters(piece.text)
+  letters = @with_forms_for(piece.case).spell_letters(piece.text)
   if piece.case == :small { return letters }
   sign = @sign(:capital) else fail MissingSign { sign: :capital }
   List.filled(piece.case.sign_count, sign) + letters
 }
 
 // The table, with the forms that its letters can have in a piece of this case.
-fn Alphabet.in_case(self, case: Case) -> Alphabet {
+fn Alphabet.with_forms_for(self, case: Case) -> Alphabet {
   if case == :small { return self }
-  Alphabet { ..self, letters: @letters + @letters.map(letter => letter.in_case(case)) }
+  Alphabet { ..self, letters: @letters + @letters.map(letter => letter.printed_in(case)) }
 }
 
-fn Letter.in_case(self, case: Case) -> Letter {
-  if @is_added { self } else { Letter { ..self, print: capitals.in_case(@print, case) } }
+fn Letter.printed_in(self, case: Case) -> Letter {
+  if @is_added { self } else { Letter { ..self, print: capitals.capitalize(@print, case) } }
 }
 
 // Puts an अ before each full vowel that a reader would otherwise take for a vowel sign.
@@ -309,7 +309,7 @@ spec fn Alphabet.is_longest_at(self, cells: [Cell], letter: Letter, case: Case) 
   if fitting.is_empty() {
     letter.cells == cells[..1] and letter.print == if cells[0] == blank { " " } else { unreadable }
   } else {
-    (@lists(letter) or any it in fitting { letter == it.in_case(case) })
+    (@lists(letter) or any it in fitting { letter == it.printed_in(case) })
       and letter.cells.is_prefix_of(cells)
       and fitting.all(it => it.cells.size <= letter.cells.size)
   }
@@ -362,7 +362,7 @@ fn Alphabet.next_letter(self, before: [Letter], cells: [Cell]) -> Letter {
   proved require not cells.is_empty()
   claim @reads_next(before, cells, result)
 
-  if @is_in_number(before) and @rest_of_number(cells) is some(part) { return part }
+  if @is_in_number(before) and @rest_of_number(cells) is some(next) { return next }
   @first_sign(before, cells) else @letter_after(before, cells)
 }
 
@@ -390,13 +390,13 @@ fn Alphabet.letter_after(self, before: [Letter], cells: [Cell]) -> Letter {
   proved require not cells.is_empty()
   claim result.sign is none and @is_longest_at(cells, result, case_after(before))
 
-  last = before.last() else return @first_letter(cells, false)
-  letter = @first_letter(cells, @can_carry_mark(last), case: case_after(before))
+  last = before.last() else return @first_letter(cells)
+  letter = @first_letter(cells, prefers_mark: @can_carry_mark(last), case: case_after(before))
 
   // Another letter may have the cells of an अ that parts two others.
   parting = Letter { print: inherent_vowel, cells: letter.cells }
   rest = cells[letter.cells.size..]
-  if @lists(parting) and not rest.is_empty() and @must_part(last, @first_letter(rest, false)) {
+  if @lists(parting) and not rest.is_empty() and @must_part(last, @first_letter(rest)) {
     return parting
   }
 
@@ -418,8 +418,7 @@ fn Alphabet.has_work(self, kind: Sign, before: [Letter], after: [Cell]) -> Bool 
 
 // These cells start with a letter that can be a capital.
 fn Alphabet.has_capital(self, cells: [Cell]) -> Bool {
-  not cells.is_empty()
-    and @first_letter(cells, false, case: :initial) != @first_letter(cells, false)
+  not cells.is_empty() and @first_letter(cells, case: :initial) != @first_letter(cells)
 }
 
 // How the letter after these is printed. Two capital signs last until the end of their run, which
@@ -437,14 +436,20 @@ fn Letter.ends_run(self) -> Bool {
   @sign is none and @print != unreadable and not is_in_run(@last_character())
 }
 
-// A Devanagari vowel shares its cell with its sign, and it's the sign that follows a consonant.
-fn Alphabet.first_letter(self, cells: [Cell], expects_mark: Bool, case: Case = :small) -> Letter {
+// The longest letter that these cells start with. A Devanagari vowel shares its cell with its sign,
+// so `prefers_mark` asks for the sign, as it should be after a consonant.
+fn Alphabet.first_letter(
+  self,
+  cells: [Cell],
+  prefers_mark: Bool = false,
+  case: Case = :small,
+) -> Letter {
   claim result.sign is none and @is_longest_at(cells, result, case)
 
   fitting = @letters.filter(letter => letter.begins(cells) and not @needs_number_sign(letter))
-  letter = fitting.min_by(it => (-it.cells.size, it.is_mark() != expects_mark))
+  letter = fitting.min_by(it => (-it.cells.size, it.is_mark() != prefers_mark))
     else return unlisted(cells[0])
-  letter.in_case(case)
+  letter.printed_in(case)
 }
 
 fn unlisted(cell: Cell) -> Letter {

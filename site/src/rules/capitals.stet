@@ -78,7 +78,7 @@ fn is_all_capitals(run: Str) -> Bool {
 
 // A small letter, as it's printed in this case. It stays small if its capital is another letter's,
 // as I is i's and not ı's.
-pub fn in_case(print: Str, case: Case) -> Text {
+pub fn capitalize(print: Str, case: Case) -> Text {
   if case == :small { return print }
   var changed = ""
   for character in print.chars {
