@@ -7,6 +7,7 @@ import ./rules/alphabet { Alphabet }
 import ./rules/assignment { Assignment, Misfit }
 import ./rules/lessons { Label, Source }
 import ./rules/letter_table { english }
+import ./rules/typed_text
 
 // `last_number` is for titles. `to_retry` has the ids of labels that couldn't be stored when they
 // were added. It's saved with them, since any later save stores them, and their text can still be
@@ -38,7 +39,7 @@ fn letters_of(source: Source) -> Alphabet {
 
 pub fn shown_text(label: Label) -> Text {
   text = if label.marks_capitals { label.text } else { unicode.lower(label.text) }
-  letters_of(label.source).with_apostrophes(text)
+  typed_text.with_apostrophes(text, letters_of(label.source))
 }
 
 // A label is spelled afresh each time, so a correction to the table reaches every label.

@@ -1,5 +1,6 @@
 import ./helpers { cells }
 import ./letter_table { devanagari_text, english }
+import ./typed_text { normalize }
 
 const nepali = letter_table.parse(
   "क = 13\nक्ष = 12345\nम = 134\nआ ा = 345\nउ \u{0941} = 136\nर = 1235\n' = 5\nऋ = 5 1235"

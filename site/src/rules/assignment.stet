@@ -3,6 +3,7 @@ import unicode
 import ./alphabet { Alphabet, Letter, MissingSign, Sign, UnknownLetter, cells_of, printed, space }
 import ./cell { Cell, blank }
 import ./sheet { CellIndex, LineIndex, Sheet, cells_per_line, line_count, opposite }
+import ./typed_text
 
 part division
 part tracing_proofs
@@ -93,7 +94,7 @@ spec fn Wrapping.fills(self, lines: [Line]) -> Bool {
 spec fn width(letters: [Letter]) -> Int { letters.flat_map(letter => letter.cells).size }
 
 fn as_shown(typed: Str, letters: Alphabet, marks_capitals: Bool) -> Text {
-  letters.with_apostrophes(alphabet.normalize(typed, keeps_capitals: marks_capitals))
+  typed_text.with_apostrophes(typed_text.normalize(typed, keeps_capitals: marks_capitals), letters)
 }
 
 fn wrap(paragraph: Str, letters: Alphabet) -> List<Line> fails Misfit {

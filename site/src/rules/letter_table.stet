@@ -1,8 +1,9 @@
 // Reads a letter table, which has a line such as "b = 12" for each letter, and one such as
 // "[number] = 3456" for each sign.
 import unicode
-import ./alphabet { Alphabet, Letter, Sign, normalize }
+import ./alphabet { Alphabet, Letter, Sign }
 import ./cell { Cell }
+import ./typed_text { normalize }
 
 pub type Mistake = no_equals | no_letter | no_dots | two_entries | bad_cell(Text) | repeated(Text)
 pub data Problem { key line_number: Int, mistake: Mistake }
