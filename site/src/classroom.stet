@@ -5,9 +5,10 @@ import storage
 import unicode
 import ./rules/alphabet { Alphabet }
 import ./rules/assignment { Assignment, Misfit }
-import ./rules/lessons { Label, Source }
+import ./rules/lessons { Label }
 import ./rules/letter_table { english }
 import ./rules/typed_text
+import ./rules/wording { Source, Wording }
 
 // `last_number` is for titles. `to_retry` has the ids of labels that couldn't be stored when they
 // were added. It's saved with them, since any later save stores them, and their text can still be
@@ -37,46 +38,40 @@ fn letters_of(source: Source) -> Alphabet {
   }
 }
 
-pub fn shown_text(label: Label) -> Text {
-  text = if label.marks_capitals { label.text } else { unicode.lower(label.text) }
-  typed_text.with_apostrophes(text, letters_of(label.source))
+pub fn shown_text(wording: Wording) -> Text {
+  text = if wording.marks_capitals { wording.text } else { unicode.lower(wording.text) }
+  typed_text.with_apostrophes(text, letters_of(wording.source))
 }
 
 // A label is spelled afresh each time, so a correction to the table reaches every label.
-pub fn assign(text: Str, source: Source, marks_capitals: Bool) -> Assignment fails Misfit {
-  Assignment(text, letters_of(source), marks_capitals)
+pub fn assign(wording: Wording) -> Assignment fails Misfit {
+  Assignment(wording.text, letters_of(wording.source), wording.marks_capitals)
 }
 
 // Why this can't be written, if it can't.
-pub fn problem_with(text: Str, source: Source, marks_capitals: Bool) -> Text? {
-  _ = assign(text, source, marks_capitals) catch misfit { return misfit.explain() }
+pub fn problem_with(wording: Wording) -> Text? {
+  _ = assign(wording) catch misfit { return misfit.explain() }
   none
 }
 
-pub fn add_label(text: Str, source: Source, marks_capitals: Bool) {
+pub fn add_label(wording: Wording) {
   // Sheets are saved apart from this list, and can outlast it. So an id that was counted here could
   // already have one.
   new_id = "own-{page.uuid()}"
-  id = @added.change(it => it.add(new_id, text, source, marks_capitals))
+  id = @added.change(it => it.add(new_id, wording))
   if @added.has_failed { @added.change(it => it.to_retry.push(copy id)) }
 }
 
 // Returns the label's id. If this is another try, the label is already there.
-fn Added.add(edit self, id: Str, text: Str, source: Source, marks_capitals: Bool) -> Text {
-  earlier = @labels.first_where(it => {
-    @to_retry.has(it.id)
-      and it.text == text
-      and it.source == source
-      and it.marks_capitals == marks_capitals
-  })
-
+fn Added.add(edit self, id: Str, wording: Wording) -> Text {
+  earlier = @labels.first_where(it => @to_retry.has(it.id) and it.wording() == wording)
   if earlier is some(label) {
     @to_retry.retain(it => it != label.id)
     return label.id
   }
 
   @last_number += 1
-  @labels.push(Label { id, title: "Label {@last_number}", text, source, marks_capitals })
+  @labels.push(Label(id, "Label {@last_number}", wording))
   id
 }
 

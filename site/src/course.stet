@@ -27,11 +27,7 @@ live position = @labels.find_where(it => it.id == @choices.value.label_id) else 
 pub live label: Label = @labels[@position]
 pub live next_label: Label? = @labels.get(@position + 1)
 
-pub live assignment: Assignment? = classroom.assign(
-  @label.text, @label.source, @label.marks_capitals,
-) catch _ {
-  none
-}
+pub live assignment: Assignment? = classroom.assign(@label.wording()) catch _ { none }
 
 // What the hints show in a window, if anything.
 pub fn traced(line: LineIndex, window: CellIndex) -> Target? {

@@ -15,11 +15,9 @@ live attempts = storage.slot("attempts", Map<Text, Attempt>(), on.outside_change
 pub fn attempt_at(label_id: Str) -> Attempt { @attempts.value.get(label_id) else Attempt {} }
 
 pub fn shows_clean(label: Label) -> Bool {
-  assigned = classroom.assign(label.text, label.source, label.marks_capitals) catch _ {
-    return false
-  }
-
-  attempt_at(label.id).shows_clean(assigned, label.source)
+  wording = label.wording()
+  assigned = classroom.assign(wording) catch _ { return false }
+  attempt_at(label.id).shows_clean(assigned, wording.source)
 }
 
 pub live slate = attempt_at(course.label.id).slate
@@ -104,7 +102,7 @@ pub fn discard_sheet(label_id: Str) { @attempts.change(it => it.retain((id, _) =
 pub fn describe_line() { tell(narration.line(@slate)) }
 
 fn keep(next: Slate) {
-  (id, source) = (course.label.id, course.label.source)
+  (id, source) = (course.label.id, course.label.wording().source)
   assigned = course.assignment else panic("the slate is shown only for a label that can be written")
   @attempts.change(it => it.get_or_insert(id, Attempt {}).keep(next, assigned, source))
 }

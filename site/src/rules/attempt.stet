@@ -1,10 +1,10 @@
 // What's saved for each label: its sheet, and what earned its Clean badge.
 import json { Json }
 import ./assignment { Assignment }
-import ./lessons { Source }
 import ./sheet { Sheet }
 import ./sheet_proofs { is_flawless }
 import ./slate { Slate }
+import ./wording { Source }
 
 // `clean_front` is the last sheet that was turned over with no errors. An old badge, from before
 // that was saved, has only `was_clean`.

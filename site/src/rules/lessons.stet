@@ -1,25 +1,30 @@
 // The labels that come with the page, from easy to hard.
 import json { Json }
-
-// Which letters a label is spelled with.
-pub table Source | title: Str {
-  english        | "English alphabet"
-  teacher        | "Teacher's table"
-}
-
-pub Source is Json
+import ./wording { Source, Wording }
 
 // What's saved for a label goes by its id, so a lesson's id and text should change together.
-pub data Label {
-  key id: Text,
-  title: Text,
+//
+// Other modules see the private fields only as a `Wording`. They're separate here because labels
+// are saved that way, and one that was saved without `marks_capitals` has to open unticked.
+pub type Label {
+  pub readonly key id: Text,
+  pub readonly title: Text,
   text: Text,
-  note: Text = "",
+  pub readonly note: Text = "",
   source: Source = :english,
   marks_capitals: Bool = false,
 }
 
 pub Label is Json
+
+pub fn Label.new(id: Str, title: Str, wording: Wording) -> Label {
+  Wording { text, source, marks_capitals } = wording
+  Label { id, title, text, source, marks_capitals }
+}
+
+pub fn Label.wording(self) -> Wording {
+  Wording { text: @text, source: @source, marks_capitals: @marks_capitals }
+}
 
 pub const lessons: List<Label> = [
   Label {

@@ -218,7 +218,7 @@ test "the description ends with how the sheet did" {
   expect announced("tea", Sheet {}) == "A reader finds nothing. 3 errors."
 }
 
-const doors = Assignment(lessons.lessons[7].text, english, marks_capitals: true)
+const doors = Assignment(lessons.lessons[7].wording().text, english, marks_capitals: true)
 
 // The lesson is written cleanly, but for this line.
 fn doors_with(line: LineIndex, punched: [Cell]) -> List<LineReview> {

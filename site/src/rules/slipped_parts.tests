@@ -21,7 +21,7 @@ fn with_fault(take cells: List<Cell>, fault: Fault, at: Int) -> List<Cell> {
 }
 
 fn wanted_for(lesson: Label) -> List<List<Cell>> {
-  Assignment(lesson.text, english, lesson.marks_capitals).wanted()
+  Assignment(lesson.wording().text, english, lesson.wording().marks_capitals).wanted()
 }
 
 // The errors in the order of the tally.

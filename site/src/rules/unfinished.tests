@@ -131,7 +131,7 @@ fn expect_one_slip(
 test "wherever a lesson stops soon after one slip, it gets one slip or else fewer errors" {
   set_time_limit(120s)
   lesson = lessons[each(0..lessons.size)]
-  wanted = Assignment(lesson.text, english, lesson.marks_capitals).wanted()
+  wanted = Assignment(lesson.wording().text, english, lesson.wording().marks_capitals).wanted()
   for line, cells in wanted {
     for stop in 1..=cells.size {
       lines = wanted[..line] + [cells[..stop].list()]

@@ -1,18 +1,11 @@
 // The form for adding a label.
-import json { Json }
 import storage
 import widgets/toasts
 import ../classroom
-import ../rules/lessons { Source }
+import ../rules/wording { Source, Wording }
 
 // A label that hasn't been added yet.
-data Draft { text: Text = "", source: Source = :english, marks_capitals: Bool = true }
-Draft is Json
-
-live draft = storage.slot("label-draft", Draft {})
-live text = @draft.value.text
-live source = @draft.value.source
-live marks_capitals = @draft.value.marks_capitals
+live draft = storage.slot("label-draft", Wording {})
 
 fn enter_text(entered: Str) { @draft.change(it => it.text = entered) }
 
@@ -27,16 +20,12 @@ pub fn begin(chosen: Source) {
 
 pub view LabelForm() {
   var was_refused = false
-  live problem = if @was_refused {
-    classroom.problem_with(@text, @source, @marks_capitals)
-  } else {
-    none
-  }
+  live problem = if @was_refused { classroom.problem_with(@draft.value) } else { none }
 
   fn submit() {
-    @was_refused = classroom.problem_with(@text, @source, @marks_capitals) is not none
+    @was_refused = classroom.problem_with(@draft.value) is not none
     if @was_refused { return }
-    classroom.add_label(@text.trim(), @source, @marks_capitals)
+    classroom.add_label(Wording { ..@draft.value, text: @draft.value.text.trim() })
     if not classroom.are_labels_stored { return }
     enter_text("")
     toasts.show("The label was added.", kind: :success)
@@ -48,18 +37,22 @@ pub view LabelForm() {
       <textarea
         id="new-label"
         aria-invalid={@problem is not none}
-        value={@text}
+        value={@draft.value.text}
         on.input={enter_text(value)}
       ></textarea>
     </label>
     <label>
       "Spell it with"
-      <select value={@source} on.change={choose_source(value)}>
+      <select value={@draft.value.source} on.change={choose_source(value)}>
         for choice in Source.all { <option value={choice.name}>{choice.title}</option> }
       </select>
     </label>
     <label>
-      <input type="checkbox" checked={@marks_capitals} on.change={mark_capitals(checked)}/>
+      <input
+        type="checkbox"
+        checked={@draft.value.marks_capitals}
+        on.change={mark_capitals(checked)}
+      />
       "Mark capitals"
     </label>
     if @problem is some(problem) { <p class="danger" role="alert">{problem}</p> }

@@ -49,16 +49,17 @@ pub view Labels() {
 
 view LabelCard(label: Label, is_removable: Bool = false) {
   live attempt = desk.attempt_at(label.id)
-  live problem = classroom.problem_with(label.text, label.source, label.marks_capitals)
+  live wording = label.wording()
+  live problem = classroom.problem_with(@wording)
 
   <li class="panel" aria-current={label.id == course.label.id}>
     <h3>{label.title}</h3>
-    <p class="swatch">{classroom.shown_text(label)}</p>
+    <p class="swatch">{classroom.shown_text(@wording)}</p>
     if @problem is some(problem) {
       <p class="danger">{problem}</p>
     } else {
       <p class="muted">
-        if label.note.is_empty() { {label.source.title} } else { {label.note} }
+        if label.note.is_empty() { {@wording.source.title} } else { {label.note} }
       </p>
     }
     <footer class="row">

@@ -26,7 +26,7 @@ pub view Practice(assigned: Assignment) {
 // A label can stop fitting when the teacher changes the table.
 pub view Unwritable() {
   live label = course.label
-  live problem = classroom.problem_with(@label.text, @label.source, @label.marks_capitals) else ""
+  live problem = classroom.problem_with(@label.wording()) else ""
 
   <p class="empty" role="alert">
     "{@label.title} can't be written now. {@problem} Mend the letter table, or choose another label."
