@@ -2,7 +2,6 @@
 import json { Json }
 import page
 import storage
-import unicode
 import ./rules/alphabet { Alphabet }
 import ./rules/assignment { Assignment, Misfit }
 import ./rules/lessons { Label }
@@ -39,8 +38,7 @@ fn letters_of(source: Source) -> Alphabet {
 }
 
 pub fn shown_text(wording: Wording) -> Text {
-  text = if wording.marks_capitals { wording.text } else { unicode.lower(wording.text) }
-  typed_text.with_apostrophes(text, letters_of(wording.source))
+  typed_text.as_shown(wording.text, letters_of(wording.source), wording.marks_capitals)
 }
 
 // A label is spelled afresh each time, so a correction to the table reaches every label.

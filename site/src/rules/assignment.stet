@@ -3,7 +3,7 @@ import unicode
 import ./alphabet { Alphabet, Letter, MissingSign, Sign, UnknownLetter, cells_of, printed, space }
 import ./cell { Cell, blank }
 import ./sheet { CellIndex, LineIndex, Sheet, cells_per_line, line_count, opposite }
-import ./typed_text
+import ./typed_text { as_spelled }
 
 part division
 part tracing_proofs
@@ -55,15 +55,15 @@ pub type Assignment { pub readonly lines: List<Line>, pub readonly alphabet: Alp
 // Keeps the label's own line breaks, apart from empty lines, and adds others where a line is full.
 pub fn Assignment.new(label: Str, letters: Alphabet, marks_capitals: Bool = false) -> Assignment
     fails Misfit {
-  spec shown = as_shown(label, letters, marks_capitals)
-  spec wrapped = shown.lines().flat_map(paragraph => wrap(paragraph, letters) catch _ { [] })
+  spec text = as_spelled(label, letters, marks_capitals)
+  spec wrapped = text.lines().flat_map(paragraph => wrap(paragraph, letters) catch _ { [] })
   claim if succeeds { result.lines == wrapped and result.alphabet == letters }
   claim succeeds
-    == ((every paragraph in shown.lines() { wrap(paragraph, letters) succeeds })
+    == ((every paragraph in text.lines() { wrap(paragraph, letters) succeeds })
       and 1 <= wrapped.size <= line_count)
 
   var lines = List<Line>()
-  for paragraph in as_shown(label, letters, marks_capitals).lines() {
+  for paragraph in as_spelled(label, letters, marks_capitals).lines() {
     lines.append(wrap(paragraph, letters))
   }
 
@@ -92,10 +92,6 @@ spec fn Wrapping.fills(self, lines: [Line]) -> Bool {
 }
 
 spec fn width(letters: [Letter]) -> Int { letters.flat_map(letter => letter.cells).size }
-
-fn as_shown(typed: Str, letters: Alphabet, marks_capitals: Bool) -> Text {
-  typed_text.with_apostrophes(typed_text.normalize(typed, keeps_capitals: marks_capitals), letters)
-}
 
 fn wrap(paragraph: Str, letters: Alphabet) -> List<Line> fails Misfit {
   claim if succeeds {

@@ -103,7 +103,7 @@ test "a typed ’ is shown and spelled as ', unless the table has an entry of it
   expect line.print() == print and line.cells() == cells(numbers)
 }
 
-// The claims take `normalize` and the splitting into words as given, so this tries those.
+// The claims take `as_spelled` and the splitting into words as given, so this tries those.
 type Gap = space | tab | no_break | new_line | windows_line
 data Typed { is_capital: Bool, has_joiner: Bool, is_accented: Bool, gaps: List<Gap> }
 type Keystrokes = List<Typed> where 1 <= it.size <= line_count
