@@ -1,19 +1,14 @@
 import random
-import test_tabs { BrowserTab, css, open_blank_tab, open_tab, role }
-import ./page_helpers { press_keys, punch, told, write_last_lesson }
+import test_tabs { BrowserTab, css, open_blank_tab, open_tab }
+import ./page_helpers {
+  badges, enter_table, expect_fresh_label, go_to, open_label, open_nepali_label, own_labels,
+  press_keys, prompts, punch, submit_label, told, write_last_lesson,
+}
 import ./rules/helpers { cells }
 import ./rules/letter_table { devanagari_text }
 import ./rules/sheet { Sheet }
 
 with test_tabs
-
-fn go_to(tab: BrowserTab, screen: Str) { tab.click(role(:tab, screen)) }
-
-fn submit_label(tab: BrowserTab, text: Str) {
-  go_to(tab, "Labels")
-  tab.type("New label", text)
-  tab.click("Add label")
-}
 
 test "a label of one's own is kept, and can be written" {
   (is_ticked, numbers, shown) =
@@ -91,8 +86,7 @@ test "a divided word has its hyphen beside the slate and in the hints, and is wh
   expect prompts(tab, "Label 2") == "kavrepalanchowk"
   expect tab.texts(css(".label-lines > li")) == ["kavrepalanchowk"]
 
-  go_to(tab, "Labels")
-  tab.click("Write Label 1")
+  open_label(tab, "Label 1")
   expect tab.texts(css(".label-lines > li")) == ["Kavrepalancho-", "wk"]
   expect tab.texts(css(".prompt")).join("") == "-ohcnalapervaK⇧kw"
   punch(tab, "_ ".repeat(14))
@@ -156,8 +150,7 @@ test "removing the label that's being written asks first, and leaves nothing of 
 test "the last lesson leads on to one's own labels, whose numbers aren't used twice" {
   set_time_limit(120s)
   tab = open_tab("/")
-  go_to(tab, "Labels")
-  tab.click("Write Doors and shelves")
+  open_label(tab, "Doors and shelves")
   write_last_lesson(tab)
   tab.press("t")
   expect tab.texts(css(".results h2")) == ["A clean label"]
@@ -171,22 +164,6 @@ test "the last lesson leads on to one's own labels, whose numbers aren't used tw
   expect tab.texts(css(".own h3")) == ["Label 1", "Label 3"] and own_labels(tab) == ["ink", "milk"]
   go_to(tab, "Slate")
   expect tab.texts(css(".results button")) == ["Next: Label 1"]
-}
-
-fn enter_table(tab: BrowserTab, text: Str) {
-  go_to(tab, "Letter table")
-  tab.type("Letters", text)
-  tab.click("Save table")
-}
-
-fn open_nepali_label(letters: Str = "घ = 126\nर = १२३५", label: Str = "घर") -> BrowserTab {
-  tab = open_tab("/")
-  enter_table(tab, letters)
-  tab.click("Set a label with it")
-  expect tab.is_focused("New label")
-  submit_label(tab, label)
-  tab.click("Write Label 1")
-  tab
 }
 
 test "a teacher's table is kept, and is used to trace, read and check a label" {
@@ -441,11 +418,6 @@ test "the added अ is in the hints, and isn't printed in the label or on the fr
   expect tab.attribute(css(".caption", text: "ए"), "x") == "194"
 }
 
-fn badges(tab: BrowserTab) -> List<Text> {
-  go_to(tab, "Labels")
-  tab.texts(css(".cards .badge"))
-}
-
 test "a label shows Clean only while it's spelled with the cells that earned it" {
   tab = open_nepali_label()
   punch(tab, "126 1235")
@@ -493,12 +465,6 @@ test "an old badge is kept for an English label, or if the saved sheet is right 
   tab.press("n")
   tab.reload()
   expect badges(tab).has("Clean") == is_kept
-}
-
-fn prompts(tab: BrowserTab, title: Str) -> Text {
-  go_to(tab, "Labels")
-  tab.click("Write {title}")
-  tab.texts(css(".prompt")).reversed().join("")
 }
 
 test "a label from before capitals were marked keeps its cells, its sheet and its badge" {
@@ -620,11 +586,6 @@ test "no one click on the letter table's screen loses what was typed" {
   }
 }
 
-fn own_labels(tab: BrowserTab) -> List<Text> {
-  go_to(tab, "Labels")
-  tab.texts(css(".own .swatch"))
-}
-
 test "adding a label again, after storage was full, saves the one that's listed" {
   tab = open_tab("/")
   tab.set_storage_full(true)
@@ -689,15 +650,6 @@ test "whatever happens between the tries, adding a label makes one copy of it" {
   // Once it has been added, the same text is a new label, as it always was.
   submit_label(tab, "sugar")
   expect own_labels(tab).count(text => text == "sugar") == 2
-}
-
-// Opens the label that was added last, which has to be as good as new.
-fn expect_fresh_label(tab: BrowserTab, text: Str) {
-  go_to(tab, "Labels")
-  expect tab.texts(css(".own > :last-child .swatch")) == [text]
-  expect tab.count(css(".own > :last-child .badge")) == 0
-  tab.click(css(".own > :last-child [aria-label^='Write']"))
-  expect told(tab).starts_with("The sheet is face down") and tab.count(css(".back .dot")) == 0
 }
 
 test "a new label doesn't get the sheet of one that was never stored" {

@@ -1,5 +1,5 @@
 import test_tabs { css, open_tab, role }
-import ./page_helpers { center, told, press_keys }
+import ./page_helpers { center, open_label, press_keys, told }
 
 with test_tabs
 
@@ -64,8 +64,7 @@ test "a key that can do nothing on a fresh sheet says why" {
 
 test "a line's cells, a space's hint and the loss of a sheet are all put in words" {
   tab = open_tab("/")
-  tab.click("Labels")
-  tab.click("Write Small words")
+  open_label(tab, "Small words")
   press_keys(tab, "1 space 1 2 space space 1 4 l")
   expect told(tab) == "On line 1, cell 1 has dot 1, cell 2 has dots 1-2, cell 4 has dots 1-4."
   tab.press("space")

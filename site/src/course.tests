@@ -1,5 +1,5 @@
 import test_tabs { BrowserTab, css, open_tab }
-import ./page_helpers { center, click_dot, press_keys }
+import ./page_helpers { center, click_dot, press_keys, submit_label }
 
 with test_tabs
 
@@ -36,9 +36,7 @@ fn click_rings(tab: BrowserTab) -> Int {
 
 test "clicking just the rings that are drawn gives a clean label, at every stop of the guide" {
   tab = open_tab("/")
-  tab.click("Labels")
-  tab.type("New label", "a cab a bad ace\nw\nx\ni\nu\nh")
-  tab.click("Add label")
+  submit_label(tab, "a cab a bad ace\nw\nx\ni\nu\nh")
   tab.click("Write Label 1")
   for rings in [18 + 4, 4 + 2, 3 + 3] {
     expect tab.count(css(".ring")) == rings and click_rings(tab) == rings

@@ -1,6 +1,6 @@
 import random
 import test_tabs { BrowserTab, css, open_blank_tab, open_tab }
-import ./page_helpers { center, press_keys, told, write_first_lesson }
+import ./page_helpers { center, go_to, open_label, press_keys, told, write_first_lesson }
 
 with test_tabs
 
@@ -14,15 +14,13 @@ test "each label keeps its own sheet, and undo doesn't cross between them" {
   expect tab.is_focused(css("#slate"))
   tab.press("ctrl+z")
   expect told(tab) == "There's nothing to undo." and tab.count(css(".back .dot")) == 0
-  tab.click("Labels")
-  tab.click("Write Kitchen jars")
+  open_label(tab, "Kitchen jars")
   expect tab.count(css(".back .dot")) == 2
 }
 
 test "a reload keeps the label, the hints, the sheet and the stylus" {
   tab = open_tab("/")
-  tab.click("Labels")
-  tab.click("Write Small words")
+  open_label(tab, "Small words")
   tab.click("From memory")
   press_keys(tab, "1 g space")
   tab.reload()
@@ -39,12 +37,11 @@ test "a label counts as clean once it's turned over with no errors, and stays so
   write_first_lesson(tab)
   tab.click("Labels")
   expect tab.has_text(css("main"), "0 of 8 written cleanly")
-  tab.click(test_tabs.role(:tab, "Slate"))
+  go_to(tab, "Slate")
   tab.click("Turn over")
   tab.click("Next: The first ten letters")
   expect tab.texts(css(".label-lines > li")) == ["bag", "badge", "cabbage"]
-  tab.click("Labels")
-  tab.click("Write Kitchen jars")
+  open_label(tab, "Kitchen jars")
   tab.press("n")
   tab.click("Labels")
   expect tab.has_text(css("main"), "1 of 8 written cleanly")

@@ -1,5 +1,8 @@
 import test_tabs { BrowserTab, css, open_tab }
-import ../page_helpers { center, press_keys, punch, write_first_lesson, write_last_lesson }
+import ../page_helpers {
+  center, open_label, press_keys, punch, reach_third_line, submit_label, write_first_lesson,
+  write_last_lesson,
+}
 
 with test_tabs
 
@@ -85,10 +88,8 @@ test "a sheet can be turned back and mended" {
 
 test "a guide that's moved too far is one slipped row, marked in the margin where it landed" {
   tab = open_tab("/")
-  punch(tab, "2345 15 1")
-  tab.press("enter")
-  punch(tab, "1235 24 14 15")
-  press_keys(tab, "g g")
+  reach_third_line(tab)
+  tab.press("g")
   punch(tab, "234 1 123 2345")
   tab.press("t")
   expect tab.texts(css(".tally dd")) == ["0", "1", "0", "0"]
@@ -103,13 +104,6 @@ test "lines that changed places are read out in the sheet's order" {
   punch(tab, "2345 15 1")
   tab.press("t")
   expect tab.texts(css(".hint")) == ["A reader finds “rice”, “tea”. 6 errors."]
-}
-
-fn reach_third_line(tab: BrowserTab) {
-  punch(tab, "2345 15 1")
-  tab.press("enter")
-  punch(tab, "1235 24 14 15")
-  tab.press("g")
 }
 
 // Writes "tea", "rice" and "sa", and then these cells in the guide's lower row.
@@ -158,8 +152,7 @@ test "cells that slipped are marked in the comparison and where they landed, as 
 
 test "a row that's dropped on an unfinished sheet leaves the good cells ticked" {
   tab = open_tab("/")
-  tab.click("Labels")
-  tab.click("Write Mirror twins")
+  open_label(tab, "Mirror twins")
   punch(tab, "124 24 1235 15 _")
   tab.press("down")
   punch(tab, "145 135 135 1235")
@@ -192,9 +185,7 @@ test "the caret for a letter that's left out goes before the next cell, even if 
 
 test "the caret for a letter that was pushed off the sheet goes after the last cell" {
   tab = open_tab("/")
-  tab.click("Labels")
-  tab.type("New label", "abcdefghijklmno")
-  tab.click("Add label")
+  submit_label(tab, "abcdefghijklmno")
   tab.click("Write Label 1")
   punch(tab, "_ _ 1 12 14 145 15 124 1245 125 24 245 13 123 134 1345")
   tab.press("t")
@@ -244,8 +235,7 @@ test "whichever cells slip, a cell is ticked if it's right and in place, or else
 test "the lesson with signs reads back as it's shown, and its signs aren't printed" {
   set_time_limit(120s)
   tab = open_tab("/")
-  tab.click("Labels")
-  tab.click("Write Doors and shelves")
+  open_label(tab, "Doors and shelves")
   expect tab.texts(css(".label-lines > li")) == ["Room 12", "Class 5b", "Rs. 1,250", "NO ENTRY"]
   expect tab.texts(css(".hint")) == ["The capital sign is dot 6."]
   write_last_lesson(tab)
@@ -257,8 +247,7 @@ test "the lesson with signs reads back as it's shown, and its signs aren't print
 
 test "a sheet that's turned after one mirrored cell shows it, and what's still to be written" {
   tab = open_tab("/")
-  tab.click("Labels")
-  tab.click("Write Mirror twins")
+  open_label(tab, "Mirror twins")
   punch(tab, "145")
   tab.press("t")
   expect tab.texts(css(".tally dd")) == ["1", "0", "24", "0"]
