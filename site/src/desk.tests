@@ -1,6 +1,6 @@
 import random
 import test_tabs { BrowserTab, css, open_blank_tab, open_tab }
-import ./page_helpers { center, go_to, open_label, press_keys, told, write_first_lesson }
+import ./page_helpers { center, open_label, press_keys, told }
 
 with test_tabs
 
@@ -27,25 +27,6 @@ test "a reload keeps the label, the hints, the sheet and the stylus" {
   expect tab.texts(css(".label-lines > li")) == ["this way up", "do not bend", "keep it dry"]
   expect center(tab, ".back .dot") == "880,36" and tab.count(css(".ring")) == 0
   expect told(tab).ends_with("Line 3, cell 2 has no dots.")
-}
-
-test "a label counts as clean once it's turned over with no errors, and stays so" {
-  tab = open_tab("/")
-  press_keys(tab, "t")
-  expect not tab.is_visible("Next: The first ten letters")
-  press_keys(tab, "t")
-  write_first_lesson(tab)
-  tab.click("Labels")
-  expect tab.has_text(css("main"), "0 of 8 written cleanly")
-  go_to(tab, "Slate")
-  tab.click("Turn over")
-  tab.click("Next: The first ten letters")
-  expect tab.texts(css(".label-lines > li")) == ["bag", "badge", "cabbage"]
-  open_label(tab, "Kitchen jars")
-  tab.press("n")
-  tab.click("Labels")
-  expect tab.has_text(css("main"), "1 of 8 written cleanly")
-  expect tab.texts(css(".cards .badge")) == ["Clean"]
 }
 
 test "two tabs write on the same sheet, and neither can undo the other's work" {

@@ -1,6 +1,6 @@
 import test_tabs { BrowserTab, css, open_tab }
 import ../page_helpers {
-  center, open_label, press_keys, punch, reach_third_line, submit_label, write_first_lesson,
+  badges, center, open_label, press_keys, punch, reach_third_line, submit_label, write_first_lesson,
   write_last_lesson,
 }
 
@@ -255,4 +255,30 @@ test "a sheet that's turned after one mirrored cell shows it, and what's still t
     "Mirrored cell. Cell 1 should be “f”, but its columns are swapped. It reads as “d”.",
     "Skipped cell. 7 cells are still to be written, and each counts as skipped.",
   ]
+}
+
+test "an added hyphen is judged and read like any other" {
+  set_time_limit(120s)
+  (hyphen, reading, verdict, finding) = each(
+    ("36", "-", "A clean label", ""),
+    ("", "", "1 error", "Skipped cell."),
+    ("25", ":", "1 error", "Slipped row."),
+  )
+  tab = open_tab("/")
+  submit_label(tab, "Kavrepalanchowk")
+  tab.click("Write Label 1")
+  punch(tab, "6 13 1 1236 1235 15 1234 1 123 1 1345 14 125 135 {hyphen}")
+  tab.press("enter")
+  punch(tab, "2456 13")
+  tab.press("t")
+  expect tab.texts(css(".hint")) == ["A reader finds “Kavrepalancho{reading}”, “wk”. {verdict}."]
+  expect tab.texts(css(".findings b")).join("") == finding
+  expect badges(tab) == [if finding.is_empty() { "Clean" } else { "Started" }]
+}
+
+test "the front is captioned with what a reader finds, and not with what was assigned" {
+  tab = open_tab("/")
+  press_keys(tab, "1 2 5 space 2 4 space space 6 t")
+  expect tab.texts(css(".caption")) == ["h", "i", "□"]
+  expect tab.attribute(css(".caption", text: "□"), "x") == "246"
 }
