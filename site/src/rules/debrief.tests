@@ -1,25 +1,6 @@
-import ./assignment { Assignment }
 import ./cell
-import ./helpers { written }
-import ./letter_table { english }
+import ./helpers { by_kind, cells, errors, sheet_of, skips, wanted_for, written }
 import ./line_report { Slip }
-
-// The errors in reading order, which have to agree with the debrief's own totals.
-fn errors(label: Str, text: Str) -> List<Verdict> {
-  debrief = Debrief(Assignment(label, english).wanted(), written(text))
-  var found = List<Verdict>()
-  for report in debrief.reports {
-    found.append(report.slips.map(slip => slip.verdict()))
-    found.append(report.alignment.steps.map(step => step.verdict()).filter(it => it != :right))
-  }
-
-  expect debrief.error_count() == found.size
-  for verdict in found {
-    expect debrief.count(verdict) == found.count(it => it == verdict)
-  }
-
-  found
-}
 
 const jars = "tea\nrice\nsalt\nflour"
 
@@ -45,7 +26,7 @@ test "a skip among other errors is one more, and the others keep their names" {
     line[..at] + " " + line[at + 1..],
   )
   found = errors("tea\nfresh water", "tEa\n{skipped}\n\n   x")
-  expect found.sorted_by(kind => Int(kind)) == [:mirrored, :mirrored, :mirrored, :skipped, :stray]
+  expect by_kind(found) == [:mirrored, :mirrored, :mirrored, :skipped, :stray]
 }
 
 test "once a line's spare window is used up, a cell that's pushed off the sheet is a skip too" {
@@ -83,7 +64,7 @@ test "writing the missing lines where the debrief puts them never costs another 
       }
     }
 
-    unfinished = Debrief(Assignment(jars, english).wanted(), written(rows.join("\n")))
+    unfinished = Debrief(wanted_for(jars), written(rows.join("\n")))
     for at, line in lines { rows[unfinished.reports[at].line] = line }
     expect errors(jars, rows.join("\n")) == List.filled(unfinished.count(:slipped), Verdict.slipped)
     expect rows.filter(row => not row.is_empty()).join("\n") == jars
@@ -96,7 +77,7 @@ test "a line that's punched from the left is backward, and its cells may be mirr
 }
 
 test "wandering into the next row partway through a line is one error" {
-  reports = Debrief(Assignment("library", english).wanted(), written("lib   y\n   rar")).reports
+  reports = Debrief(wanted_for("library"), written("lib   y\n   rar")).reports
   expect reports[0].slips == [:slipped_part(1, [3, 4, 5])]
   expect errors("library", "li\n  brary") == [:slipped]
   expect errors("a\nlibrary", "a  rary\nLib") == [:slipped, :mirrored]
@@ -116,23 +97,19 @@ test "a skip or a faulty cell beside a slipped part adds one error, under its ow
   expect errors("bag\nbadge\ncabbage", "bag ge\nba d\ncabbage") == [:slipped, :skipped]
 }
 
-fn slip_and_skips(count: Int) -> List<Verdict> {
-  [Verdict.slipped] + List.filled(count, Verdict.skipped)
-}
-
 test "a part that's alone on a line that's still unwritten is one slipped row" {
   label = "fire door\nwide jar\nfresh water"
-  expect errors(label, "fire\n     door") == slip_and_skips(17)
-  expect errors(label, "fre\n    door") == slip_and_skips(18)
-  expect errors("tea\nrice\nsalt", "tea\nri\n  ce") == slip_and_skips(4)
+  expect errors(label, "fire\n     door") == [Verdict.slipped] + skips(17)
+  expect errors(label, "fre\n    door") == [Verdict.slipped] + skips(18)
+  expect errors("tea\nrice\nsalt", "tea\nri\n  ce") == [Verdict.slipped] + skips(4)
 }
 
 test "a part on an unwritten line isn't called slipped if that makes for more errors" {
-  expect errors("bag\nbadge\ncabbage", "b\n ag") == List.filled(12, Verdict.skipped)
+  expect errors("bag\nbadge\ncabbage", "b\n ag") == skips(12)
 }
 
 fn slips(label: Str, text: Str) -> List<Slip> {
-  Debrief(Assignment(label, english).wanted(), written(text)).reports.flat_map(it => it.slips)
+  Debrief(wanted_for(label), written(text)).reports.flat_map(it => it.slips)
 }
 
 test "a part can't be in windows that the label needs if their line holds anything else" {
@@ -160,7 +137,7 @@ test "one right cell is what tells a slipped part from a scribble" {
 
 test "the line that a part landed on keeps its own errors" {
   expect errors("cabbage\nbag", "cab\nba gage") == [:slipped, :skipped, :skipped]
-  reports = Debrief(Assignment("salt", english).wanted(), written("sa\n  lt  x")).reports
+  reports = Debrief(wanted_for("salt"), written("sa\n  lt  x")).reports
   expect reports[0].slips == [:slipped_part(1, [2, 3])] and reports[1].count(:stray) == 1
 }
 
@@ -191,9 +168,9 @@ test "a part that slips into a gap is found, even with a stray cell beside it" {
 }
 
 test "a slipped part is found beside a moved line on a finished sheet" {
-  wanted = Assignment("Ward 4\nKavrepalanchowk\nNepal", english, marks_capitals: true).wanted()
+  wanted = wanted_for("Ward 4\nKavrepalanchowk\nNepal")
   (rest, nepal) = (wanted[2], wanted[3])
-  front = helpers.sheet_of(wanted[..2] + [[], rest + [cell.blank] + nepal[3..], nepal[..3].list()])
+  front = sheet_of(wanted[..2] + [[], rest + [cell.blank] + nepal[3..], nepal[..3].list()])
   debrief = Debrief(wanted, front)
   expect (debrief.error_count(), debrief.count(:slipped)) == (2, 2)
 }
@@ -210,7 +187,7 @@ test "a cell doesn't slip two lines" {
 test "a stray dot under an unfinished line isn't a slipped part" {
   var front = written("tea\nrice\nsa")
   front.lines[3][2] = helpers.dots("6")
-  debrief = Debrief(Assignment("tea\nrice\nsalt", english).wanted(), front)
+  debrief = Debrief(wanted_for("tea\nrice\nsalt"), front)
   expect (debrief.error_count(), debrief.count(:skipped), debrief.count(:stray)) == (3, 2, 1)
 }
 
@@ -239,14 +216,13 @@ test "a line that reads as well either way is taken to run forward" {
 }
 
 test "a moved line is recognized even if all of its dots are a row too low" {
-  var front = Sheet {}
-  for index, sunk in helpers.cells("23 2 2356") { front.lines[2][index] = sunk }
-  debrief = Debrief(Assignment("bag", english).wanted(), front)
+  front = sheet_of([[], [], cells("23 2 2356")])
+  debrief = Debrief(wanted_for("bag"), front)
   expect (debrief.error_count(), debrief.count(:slipped)) == (4, 4)
 }
 
 test "every cell of any sheet is accounted for once" (front: Sheet) {
-  wanted = Assignment(jars, english).wanted()
+  wanted = wanted_for(jars)
   reports = Debrief(wanted, front).reports
   expect reports.map(report => report.line).sorted() == [0, 1, 2, 3, 4, 5]
 

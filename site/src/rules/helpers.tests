@@ -1,8 +1,11 @@
 import sim { Sim }
 import ./assignment { Assignment }
 import ./cell { Cell, blank }
+import ./debrief { Debrief }
 import ./letter_table { english }
+import ./review
 import ./sheet { LineIndex, Sheet, is_blank }
+import ./verdict { Verdict }
 
 // A cell from its dot numbers, where "_" is a blank one.
 pub fn dots(numbers: Str) -> Cell {
@@ -39,6 +42,35 @@ pub fn with_dots(lines: [List<Cell>]) -> Int {
   lines.sum(cells => cells.count(cell => cell != blank))
 }
 
+// The cells that this English label asks for on each line, with its capitals marked.
+pub fn wanted_for(label: Str) -> List<List<Cell>> {
+  Assignment(label, english, marks_capitals: true).wanted()
+}
+
+// The sheet's errors in reading order, which have to agree with the debrief's totals and its tally.
+pub fn sheet_errors(wanted: [List<Cell>], front: Sheet) -> List<Verdict> {
+  outcome = Debrief(wanted, front)
+  var found = List<Verdict>()
+  for report in outcome.reports {
+    found.append(report.slips.map(slip => slip.verdict()))
+    found.append(report.alignment.steps.map(step => step.verdict()).filter(it => it != :right))
+  }
+
+  expect outcome.error_count() == found.size
+  for kind in Verdict.all[1..] { expect outcome.count(kind) == found.count(it => it == kind) }
+  expect review.tally(outcome).flat_map(row => List.filled(row.count, row.kind)) == by_kind(found)
+  found
+}
+
+// The same, for an English label and a sheet that has this text on it.
+pub fn errors(label: Str, text: Str) -> List<Verdict> {
+  sheet_errors(wanted_for(label), written(text))
+}
+
+pub fn by_kind(found: [Verdict]) -> List<Verdict> { found.sorted_by(kind => Int(kind)) }
+
+pub fn skips(count: Int) -> List<Verdict> { List.filled(count, Verdict.skipped) }
+
 // Draws a label of so few letters, and those so alike, that its sheets can often be explained in
 // several ways.
 pub fn lookalike_label() -> List<List<Cell>> {
@@ -50,7 +82,22 @@ pub fn lookalike_label() -> List<List<Cell>> {
     text.add("{line.first_bytes(15)}\n")
   }
 
-  Assignment(text, english).wanted()
+  wanted_for(text)
+}
+
+// Moves the cells in these windows of the line `home` to the line `onto`, wherever that's blank.
+// Returns the windows whose dots moved.
+pub fn slip_part(edit front: Sheet, home: Int, onto: Int, windows: [Int]) -> List<Int> {
+  moved = windows.filter(at => front.lines[home][at] != blank and front.lines[onto][at] == blank)
+  for at in moved {
+    front.lines[onto][at] = replace(edit front.lines[home][at], blank)
+  }
+
+  moved
+}
+
+pub fn windows_between(from: Int, to: Int) -> List<Int> {
+  List.filled_by(to - from, at => from + at)
 }
 
 // The sheets on which these windows of the line are a line out, where README.md calls that a part.
@@ -62,15 +109,14 @@ pub fn with_slipped_part(
   from: Int,
   to: Int,
 ) -> List<Sheet> {
+  windows = windows_between(from, to)
   var sheets = List<Sheet>()
   for onto in [home - 1, home + 1].filter_map(it => LineIndex.of(it)) {
-    var front = right, is_spare = true
-    for index in from..to {
-      if right.lines[home][index] == blank { continue }
-      if (needed[onto].get(index) else blank) != blank { is_spare = false }
-      front.lines[onto][index] = replace(edit front.lines[home][index], blank)
-    }
-
+    var front = right
+    _ = slip_part(edit front, home, onto, windows)
+    is_spare = windows.all(
+      at => right.lines[home][at] == blank or (needed[onto].get(at) else blank) == blank
+    )
     is_alone = is_blank(right.lines[onto])
     stays = not is_blank(front.lines[home])
     if front != right and if is_alone { stays } else { is_spare } { sheets.push(front) }

@@ -3,20 +3,16 @@ import sim { Sim }
 import ./assignment { Assignment }
 import ./cell { Cell, Spot, blank }
 import ./debrief { Debrief }
-import ./helpers { lookalike_label, sheet_of, with_dots, with_slipped_part, written }
+import ./helpers {
+  errors, lookalike_label, sheet_of, skips, wanted_for, with_dots, with_slipped_part, written,
+}
 import ./lessons { lessons }
 import ./letter_table { english }
 import ./review
 import ./sheet { Sheet, is_blank, line_count }
-import ./verdict { judge }
+import ./verdict { Verdict, judge }
 
 const twins = "fire door\nwide jar\nfresh water"
-
-// The kinds of error that the sheet has, as in "1 mirrored, 24 skipped".
-fn tallied(label: Str, text: Str) -> Text {
-  rows = review.tally(Debrief(Assignment(label, english).wanted(), written(text)))
-  rows.filter(row => row.count > 0).map(row => "{row.count} {row.kind.name}").join(", ")
-}
 
 fn says_left_out(label: Str, text: Str) -> Bool {
   (assigned, front) = (Assignment(label, english), written(text))
@@ -26,16 +22,16 @@ fn says_left_out(label: Str, text: Str) -> Bool {
 
 test "a mirrored cell isn't taken for a later letter, with those before it left out" {
   (text, unwritten) = each(("d", 24), ("fer", 22), ("fire door\nr", 16))
-  expect tallied(twins, text) == "1 mirrored, {unwritten} skipped"
+  expect errors(twins, text) == [Verdict.mirrored] + skips(unwritten)
   expect not says_left_out(twins, text)
 }
 
 test "fewer errors still win over a mirrored cell" {
-  expect tallied(twins, "fe") == "23 skipped" and says_left_out(twins, "fe")
+  expect errors(twins, "fe") == skips(23) and says_left_out(twins, "fe")
 }
 
 test "one wrong cell isn't likelier than a skip and a mirrored cell" {
-  expect tallied(twins, "fire dow\nwide jar\nfresh water") == "1 mirrored, 1 skipped"
+  expect errors(twins, "fire dow\nwide jar\nfresh water") == [:skipped, :mirrored]
 }
 
 test "a slipped row isn't taken for a line that hasn't been begun" {
@@ -45,16 +41,14 @@ test "a slipped row isn't taken for a line that hasn't been begun" {
     (twins, "fire doo\n        r", 17),
     ("sita gurung\nschool library\npokhara\nnepal", "\nsi", 33),
   )
-  expect tallied(label, text) == "1 slipped, {unwritten} skipped"
+  expect errors(label, text) == [Verdict.slipped] + skips(unwritten)
 }
 
 test "slips keep their names where several lines are unfinished or have slipped" {
-  (text, tally) = each(
-    ("fire\n     door\nfresh\n      water", "2 slipped, 7 skipped"),
-    ("fire doo\nwide jarr\nfresh\n      water", "2 slipped"),
-    ("d\nwide jar\nfr", "1 mirrored, 15 skipped"),
-  )
-  expect tallied(twins, text) == tally
+  expect errors(twins, "fire\n     door\nfresh\n      water")
+    == [Verdict.slipped] + skips(7) + [:slipped]
+  expect errors(twins, "fire doo\nwide jarr\nfresh\n      water") == [:slipped, :slipped]
+  expect errors(twins, "d\nwide jar\nfr") == [Verdict.mirrored] + skips(15)
 }
 
 // The sheets on which one of this line's cells, at this place, is mirrored or a row of dots out.
@@ -130,8 +124,7 @@ fn expect_one_slip(
 
 test "wherever a lesson stops soon after one slip, it gets one slip or else fewer errors" {
   set_time_limit(120s)
-  lesson = lessons[each(0..lessons.size)]
-  wanted = Assignment(lesson.wording().text, english, lesson.wording().marks_capitals).wanted()
+  wanted = wanted_for(lessons[each(0..lessons.size)].wording().text)
   for line, cells in wanted {
     for stop in 1..=cells.size {
       lines = wanted[..line] + [cells[..stop].list()]
