@@ -4,15 +4,13 @@ import test_tabs { BrowserTab, css, open_blank_tab }
 import ./page_helpers {
   badges, expect_fresh_label, go_to, own_labels, prompts, punch, submit_label,
 }
-import ./rules/helpers { cells }
-import ./rules/sheet { Sheet }
+import ./rules/helpers { cells, sheet_of }
 
 with test_tabs
 
 // Earlier versions saved only that a label had been clean. The sheet has these cells on its front.
 fn old_attempt(front: Str) -> Text {
-  var side = Sheet {}
-  for index, cell in cells(front) { side.lines[0][index] = cell }
+  side = sheet_of([cells(front)])
   `{"was_clean": true, "slate": {"back": ` + json.encode(side.turned()) + "}}"
 }
 
@@ -66,8 +64,7 @@ test "a label from before capitals were marked keeps its cells, its sheet and it
   sugar = "234 136 1245 1 1235"
   tab = open_with_old_badge("Sugar", "english", sugar)
   if each(false, true) {
-    var front = Sheet {}
-    for index, cell in cells(sugar) { front.lines[0][index] = cell }
+    front = sheet_of([cells(sugar)])
     earned = `{"clean_front": ` + json.encode(front) + ", " + old_attempt(sugar)[1..]
     tab.store(:local, "attempts", `{"own-1": ` + earned + "}")
   }

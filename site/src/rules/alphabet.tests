@@ -1,10 +1,9 @@
-import ./helpers { cells }
+import ./helpers { cells, devanagari_sample, table_of }
 import ./letter_table { devanagari_text, english }
 import ./typed_text { normalize }
 
-const nepali = letter_table.parse(
-  "क = 13\nक्ष = 12345\nम = 134\nआ ा = 345\nउ \u{0941} = 136\nर = 1235\n' = 5\nऋ = 5 1235"
-).alphabet
+const nepali =
+  table_of("क = 13\nक्ष = 12345\nम = 134\nआ ा = 345\nउ \u{0941} = 136\nर = 1235\n' = 5\nऋ = 5 1235")
 
 test "capitals that aren't kept are spelled as small letters" {
   expect cells_of(english.spell(normalize("Hi"))) == cells("125 24")
@@ -32,8 +31,7 @@ test "a vowel is read as its sign only after a consonant" {
 // The sample as it was before it had numbers, which is how teachers may have saved it.
 const old_sample_text: Text = devanagari_text.cut_text("[number]").0
 
-const with_numbers =
-  letter_table.parse(old_sample_text + "\n१ = 3456 1\n- = 36\nड\u{093c} = 12456").alphabet
+const with_numbers = table_of(old_sample_text + "\n१ = 3456 1\n- = 36\nड\u{093c} = 12456")
 
 fn read_back(word: Str) -> Text {
   print_of(with_numbers.read(cells_of(with_numbers.spell(word))))
@@ -60,8 +58,6 @@ test "reading accounts for every cell" (line: List<Cell>) {
   expect cells_of(nepali.read(line)) == line
 }
 
-const sample = letter_table.parse(devanagari_text).alphabet
-
 test "अ goes between a consonant and a full vowel, and isn't read back" {
   (word, numbers) = each(
     ("भएको", "45 1 15 13 135"),
@@ -70,12 +66,12 @@ test "अ goes between a consonant and a full vowel, and isn't read back" {
     ("भाइ", "45 345 24"),
     ("आएको", "345 15 13 135"),
   )
-  expect cells_of(sample.spell(word)) == cells(numbers)
-  expect print_of(sample.read(cells(numbers))) == word
+  expect cells_of(devanagari_sample.spell(word)) == cells(numbers)
+  expect print_of(devanagari_sample.read(cells(numbers))) == word
 }
 
 test "a teacher's own entry for a consonant and a vowel is used as entered" {
-  letters = letter_table.parse("{devanagari_text}\nभए = 45 6 15").alphabet
+  letters = table_of("{devanagari_text}\nभए = 45 6 15")
   expect cells_of(letters.spell("भएको")) == cells("45 6 15 13 135")
   expect print_of(letters.read(cells("45 6 15 13 135"))) == "भएको"
   expect print_of(letters.read(cells("45 1 15 13 135"))) == "भअएको"
@@ -84,7 +80,7 @@ test "a teacher's own entry for a consonant and a vowel is used as entered" {
 test "no consonant of the sample is spelled alike with a full vowel and with its sign" {
   vowels = "आा इि ईी उ\u{0941} ऊ\u{0942} ए\u{0947} ऐ\u{0948} ओ\u{094b} औ\u{094c} ऋ\u{0943}"
   text = each(old_sample_text, Text(devanagari_text))
-  letters = letter_table.parse("{text}\nड\u{093c} = 12456").alphabet
+  letters = table_of("{text}\nड\u{093c} = 12456")
   for consonant in consonants.words() {
     for pair in vowels.words() {
       // Each of these characters takes three bytes.
@@ -152,7 +148,7 @@ test "with any table, अ is added just where a vowel would pass for a sign, and
     follows_consonant = syllable is :bare(_)
   }
 
-  letters = letter_table.parse("{entry}\n{odd_table}").alphabet
+  letters = table_of("{entry}\n{odd_table}")
   if numbers.contains("_") {
     expect letters.spell(word) fails UnknownLetter { print: "अ" }
   } else {
@@ -195,12 +191,11 @@ test "a sign that has no work to do is unreadable, and doesn't spoil what follow
 test "a digit is read only in a number, which anything but a full stop or a comma ends" {
   expect print_of(english.read(cells("1 12 _ 3456 1 2 256 12 _ 1"))) == "ab 1,.2 a"
   expect print_of(english.read(cells("3456 1 46 12 _ 3456 1 25 12"))) == "1□b 1:b"
-  expect print_of(letter_table.parse("1 = 2\n[number] = 3456").alphabet.read(cells("2 3456 2")))
-    == "□1"
+  expect print_of(table_of("1 = 2\n[number] = 3456").read(cells("2 3456 2"))) == "□1"
 }
 
 test "without a number sign, digits are spelled and read as they were entered" {
-  letters = letter_table.parse("a = 1\nb = 12\n1 = 3456 1\n2 = 3456 12").alphabet
+  letters = table_of("a = 1\nb = 12\n1 = 3456 1\n2 = 3456 12")
   expect cells_of(letters.spell("12a")) == cells("3456 1 3456 12 1")
   expect print_of(letters.read(cells("3456 1 3456 12 1"))) == "12a"
 }
@@ -219,22 +214,22 @@ test "the sample has numbers, and tells its signs from ण and a nasal, and a fu
     ("गंगा।", "1245 56 1245 345 256"),
     ("णा", "3456 345"),
   )
-  expect cells_of(sample.spell(word)) == cells(numbers)
-  expect print_of(sample.read(cells(numbers))) == word
+  expect cells_of(devanagari_sample.spell(word)) == cells(numbers)
+  expect print_of(devanagari_sample.read(cells(numbers))) == word
 }
 
 test "these words of the sample have the cells of others, and read as those" {
   (word, reading) = each(("वडा५", "वडाणे"), ("णे", "५"), ("५।ग", "५.७"), ("५.ग", "५।ग"))
-  expect print_of(sample.read(cells_of(sample.spell(word)))) == reading
+  expect print_of(devanagari_sample.read(cells_of(devanagari_sample.spell(word)))) == reading
 }
 
 test "a word that the old sample could spell has the same cells in the new one" (picks: List<u8>) {
-  earlier = letter_table.parse(old_sample_text).alphabet
+  earlier = table_of(old_sample_text)
   word = picks.map(pick => earlier.letters[pick % earlier.letters.size].print).join("")
 
   // Two letters can run together, as ज् and ञ् do, and leave a halant that neither table has.
   spelled = earlier.spell(word) catch _ { return }
-  expect sample.spell(word) == spelled
+  expect devanagari_sample.spell(word) == spelled
 }
 
 test "a run that's all capitals has two signs, and in any other each capital has one" {
@@ -272,9 +267,8 @@ test "a capital sign works only before a letter, and two last until the run ends
   expect print_of(english.read(cells(numbers))) == reading
 }
 
-const with_digraph = letter_table.parse(
-  letter_table.english_text + "ch = 16\né = 123456\nı = 35\nq\u{0303} = 346"
-).alphabet
+const with_digraph =
+  table_of(letter_table.english_text + "ch = 16\né = 123456\nı = 35\nq\u{0303} = 346")
 
 test "a teacher's letters have capitals too, and no sign is lost inside a long one" {
   (word, numbers) = each(

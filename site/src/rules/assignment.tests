@@ -1,4 +1,4 @@
-import ./helpers { cells }
+import ./helpers { cells, devanagari_sample, table_of }
 import ./letter_table { devanagari_text, english }
 
 fn laid_out(label: Str) -> List<Text> { Assignment(label, english).lines.map(line => line.print()) }
@@ -21,7 +21,7 @@ test "a label that can't be written says why" {
 }
 
 test "a letter of two cells takes two windows" {
-  letters = letter_table.parse("a = 1\n1 = 3456 1").alphabet
+  letters = table_of("a = 1\n1 = 3456 1")
   expect Assignment("a1", letters).lines[0].captions().map(it => it.print) == ["a", "1", "1"]
   expect Assignment("11111111", letters) fails Misfit.long_word(_)
 }
@@ -39,7 +39,7 @@ test "a label keeps its capitals only if they're marked, and their signs take ro
 }
 
 test "a label that needs a capital sign is refused if the table has none" {
-  letters = letter_table.parse("a = 1\nb = 12\n1 = 3456 1\n2 = 3456 12").alphabet
+  letters = table_of("a = 1\nb = 12\n1 = 3456 1\n2 = 3456 12")
   expect Assignment("Ab", letters, marks_capitals: true) fails Misfit.missing_sign(:capital)
   expect Misfit.missing_sign(:capital).explain() == "The letter table has no capital sign."
   expect Assignment("Ab", letters).lines[0].cells() == cells("1 12")
@@ -52,42 +52,38 @@ test "the number sign takes room on the line" {
 }
 
 test "a label that needs a letter sign is refused if the table has none" {
-  letters = letter_table.parse("a 1 = 1\nk = 13\n[number] = 3456").alphabet
+  letters = table_of("a 1 = 1\nk = 13\n[number] = 3456")
   expect Assignment("1a", letters) fails Misfit.missing_sign(:letter)
   expect Misfit.missing_sign(:letter).explain() == "The letter table has no letter sign."
   expect Assignment("1k a1", letters).lines[0].cells() == cells("3456 1 13 _ 1 3456 1")
 }
 
 test "the Devanagari sample can write a class's number, and needs its letter sign only for some" {
-  letters = letter_table.parse(devanagari_text).alphabet
-  line = Assignment("कक्षा ५", letters).lines[0]
+  line = Assignment("कक्षा ५", devanagari_sample).lines[0]
   expect line.cells() == cells("13 12345 345 _ 3456 15")
-  expect alphabet.print_of(letters.read(line.cells())) == "कक्षा ५"
+  expect alphabet.print_of(devanagari_sample.read(line.cells())) == "कक्षा ५"
 
-  lacking = letter_table.parse(devanagari_text.replace("[letter] = 56\n", "")).alphabet
+  lacking = table_of(devanagari_text.replace("[letter] = 56\n", ""))
   expect Assignment("५ग", lacking) fails Misfit.missing_sign(:letter)
   expect Assignment("५क", lacking).lines[0].cells() == cells("3456 15 13")
 }
 
 test "the अ before a full vowel takes room on the line" {
-  letters = letter_table.parse(devanagari_text).alphabet
-  expect Assignment("गई".repeat(5), letters).lines[0].cells().size == 15
-  expect Assignment("गई".repeat(5) + "क", letters).lines.map(line => line.print())
+  expect Assignment("गई".repeat(5), devanagari_sample).lines[0].cells().size == 15
+  expect Assignment("गई".repeat(5) + "क", devanagari_sample).lines.map(line => line.print())
     == ["गई".repeat(4) + "ग-", "ईक"]
-  expect Assignment("भएको भएको भेको", letters).lines.map(line => line.print())
+  expect Assignment("भएको भएको भेको", devanagari_sample).lines.map(line => line.print())
     == ["भएको भएको", "भेको"]
 }
 
 test "a label that needs an अ is refused if the table has none" {
-  letters = letter_table.parse(devanagari_text.replace("अ = 1\n", "")).alphabet
+  letters = table_of(devanagari_text.replace("अ = 1\n", ""))
   expect Assignment("भएको", letters) fails Misfit.unknown_letter("अ")
   expect Assignment("भेको", letters).lines[0].cells() == cells("45 15 13 135")
 }
 
 test "the Devanagari sample can't spell ज्ञ्" {
-  expect Assignment("ज्ञ्", letter_table.parse(devanagari_text).alphabet) fails Misfit.unknown_letter(
-    "\u{094d}"
-  )
+  expect Assignment("ज्ञ्", devanagari_sample) fails Misfit.unknown_letter("\u{094d}")
   expect Misfit.unknown_letter("\u{094d}").explain() == "The letter table has no “्”."
 }
 
@@ -99,7 +95,7 @@ test "a typed ’ is shown and spelled as ', unless the table has an entry of it
     ("' = 3\n’ = 356", "a’", "1 356"),
     ("' = 3\na’ = 16", "a’", "16"),
   )
-  line = Assignment("a’", letter_table.parse("a = 1\n{entries}").alphabet).lines[0]
+  line = Assignment("a’", table_of("a = 1\n{entries}")).lines[0]
   expect line.print() == print and line.cells() == cells(numbers)
 }
 
@@ -121,11 +117,7 @@ test "a label has the same words, however it was typed" (keystrokes: Keystrokes)
     if not it.gaps.is_empty() { plain.add(" ") }
   }
 
-  assigned = Assignment(
-    typed,
-    letter_table.parse("e = 15\né = 123456\n[capital] = 6").alphabet,
-    marks_capitals,
-  )
+  assigned = Assignment(typed, table_of("e = 15\né = 123456\n[capital] = 6"), marks_capitals)
   expect assigned.lines.map(line => line.print()).join(" ") == plain.trim()
 }
 

@@ -1,11 +1,11 @@
 import ./cell
-import ./helpers { by_kind, cells, errors, sheet_of, skips, wanted_for, written }
+import ./helpers { by_kind, cells, errors, lesson_text, sheet_of, skips, wanted_for, written }
 import ./line_report { Slip }
 
-const jars = "tea\nrice\nsalt\nflour"
+const four_jars = lesson_text("jars") + "\nflour"
 
 test "a perfect sheet has no errors, and a blank one has a skip for each letter" {
-  expect errors(jars, jars) == []
+  expect errors(four_jars, four_jars) == []
   expect errors("a b\nc", "") == [:skipped, :skipped, :skipped]
 }
 
@@ -40,8 +40,8 @@ test "a skip can leave too little of a moved line to know it by" {
 }
 
 test "moving the guide too far is one error, however many lines follow" {
-  expect errors(jars, "tea\nrice\n\n\nsalt\nflour") == [:slipped]
-  expect errors(jars, "\ntea\nrice\n\nsalt\nflour") == [:slipped, :slipped]
+  expect errors(four_jars, "tea\nrice\n\n\nsalt\nflour") == [:slipped]
+  expect errors(four_jars, "\ntea\nrice\n\nsalt\nflour") == [:slipped, :slipped]
 }
 
 test "a line that slipped still has its cells checked" {
@@ -54,7 +54,7 @@ test "lines that changed places, or closed up over a missing one, are found" {
 }
 
 test "writing the missing lines where the debrief puts them never costs another slipped row" {
-  lines = jars.lines()
+  lines = four_jars.lines()
   (gap_at, gap) = (each(0..lines.size), each(0..=2))
   for unwritten in 1..1 << lines.size {
     var rows = List.filled(line_count, Text(""))
@@ -64,10 +64,11 @@ test "writing the missing lines where the debrief puts them never costs another 
       }
     }
 
-    unfinished = Debrief(wanted_for(jars), written(rows.join("\n")))
+    unfinished = Debrief(wanted_for(four_jars), written(rows.join("\n")))
     for at, line in lines { rows[unfinished.reports[at].line] = line }
-    expect errors(jars, rows.join("\n")) == List.filled(unfinished.count(:slipped), Verdict.slipped)
-    expect rows.filter(row => not row.is_empty()).join("\n") == jars
+    expect errors(four_jars, rows.join("\n"))
+      == List.filled(unfinished.count(:slipped), Verdict.slipped)
+    expect rows.filter(row => not row.is_empty()).join("\n") == four_jars
   }
 }
 
@@ -85,7 +86,7 @@ test "wandering into the next row partway through a line is one error" {
 
 // The errors in "Mirror twins", given what's on its third line and the one below.
 fn twins(third: Str, fourth: Str) -> List<Verdict> {
-  errors("fire door\nwide jar\nfresh water", "fire door\nwide jar\n{third}\n{fourth}")
+  errors(lesson_text("twins"), "fire door\nwide jar\n{third}\n{fourth}")
 }
 
 test "a skip or a faulty cell beside a slipped part adds one error, under its own name" {
@@ -94,18 +95,18 @@ test "a skip or a faulty cell beside a slipped part adds one error, under its ow
   expect twins("fre sh", "       water") == [:slipped, :skipped]
   expect twins("fresh", "      wter") == [:slipped, :skipped]
   expect twins("fresh", "      watir") == [:slipped, :mirrored]
-  expect errors("bag\nbadge\ncabbage", "bag ge\nba d\ncabbage") == [:slipped, :skipped]
+  expect errors(lesson_text("top-rows"), "bag ge\nba d\ncabbage") == [:slipped, :skipped]
 }
 
 test "a part that's alone on a line that's still unwritten is one slipped row" {
-  label = "fire door\nwide jar\nfresh water"
+  label = lesson_text("twins")
   expect errors(label, "fire\n     door") == [Verdict.slipped] + skips(17)
   expect errors(label, "fre\n    door") == [Verdict.slipped] + skips(18)
-  expect errors("tea\nrice\nsalt", "tea\nri\n  ce") == [Verdict.slipped] + skips(4)
+  expect errors(lesson_text("jars"), "tea\nri\n  ce") == [Verdict.slipped] + skips(4)
 }
 
 test "a part on an unwritten line isn't called slipped if that makes for more errors" {
-  expect errors("bag\nbadge\ncabbage", "b\n ag") == skips(12)
+  expect errors(lesson_text("top-rows"), "b\n ag") == skips(12)
 }
 
 fn slips(label: Str, text: Str) -> List<Slip> {
@@ -127,7 +128,7 @@ test "the rules for scribbles hold on a line that's still unwritten" {
 }
 
 test "a lone part isn't taken for the wrong line's" {
-  expect errors("bag\nbadge\ncabbage", "bag\n   ge\nbad\n\ncabbage") == [:slipped, :slipped]
+  expect errors(lesson_text("top-rows"), "bag\n   ge\nbad\n\ncabbage") == [:slipped, :slipped]
 }
 
 test "one right cell is what tells a slipped part from a scribble" {
@@ -155,10 +156,8 @@ test "most of a line can slip when it follows one that has moved" {
 }
 
 test "a slipped part doesn't hide that the lines have moved" {
-  expect errors(
-    "how\nquickly\ndaft\njumping\nzebras\nvex",
-    "\nhow kly\nquic\ndaft\njumping\nzebras",
-  ) == [:slipped, :slipped, :skipped, :skipped, :skipped]
+  expect errors(lesson_text("pangram"), "\nhow kly\nquic\ndaft\njumping\nzebras")
+    == [:slipped, :slipped, :skipped, :skipped, :skipped]
 }
 
 test "a part that slips into a gap is found, even with a stray cell beside it" {
@@ -187,7 +186,7 @@ test "a cell doesn't slip two lines" {
 test "a stray dot under an unfinished line isn't a slipped part" {
   var front = written("tea\nrice\nsa")
   front.lines[3][2] = helpers.dots("6")
-  debrief = Debrief(wanted_for("tea\nrice\nsalt"), front)
+  debrief = Debrief(wanted_for(lesson_text("jars")), front)
   expect (debrief.error_count(), debrief.count(:skipped), debrief.count(:stray)) == (3, 2, 1)
 }
 
@@ -222,7 +221,7 @@ test "a moved line is recognized even if all of its dots are a row too low" {
 }
 
 test "every cell of any sheet is accounted for once" (front: Sheet) {
-  wanted = wanted_for(jars)
+  wanted = wanted_for(four_jars)
   reports = Debrief(wanted, front).reports
   expect reports.map(report => report.line).sorted() == [0, 1, 2, 3, 4, 5]
 

@@ -1,5 +1,5 @@
-import ./helpers { cells }
-import ./letter_table { devanagari_text, english }
+import ./helpers { cells, devanagari_sample, table_of }
+import ./letter_table { english }
 
 // The label's lines, each of which a reader has to find just as it's shown.
 fn divided(label: Str, letters: Alphabet = english) -> List<Text> {
@@ -10,8 +10,6 @@ fn divided(label: Str, letters: Alphabet = english) -> List<Text> {
 
   lines.map(line => line.print())
 }
-
-fn with_entries(entries: Str) -> Alphabet { letter_table.parse(entries).alphabet }
 
 test "a word is divided only if its cells, with their signs, are too many for a line" {
   expect divided("Kavrepalanchowk") == ["Kavrepalancho-", "wk"]
@@ -44,11 +42,11 @@ test "the rest is divided again, until the sheet is full" {
 
 test "a table needs a hyphen to divide a word, and room for it after a letter" {
   word = "a".repeat(16)
-  expect divided(word, with_entries("a = 1")) fails Misfit.long_word("aaaaaaaaaaaaaaaa")
-  expect divided(word, with_entries("a = 1\na- = 16")) fails Misfit.long_word(_)
-  expect divided(word, with_entries("a = 1\n- = 36")) == ["a".repeat(14) + "-", "aa"]
-  expect divided(word, with_entries("a = 1\n- = 5 36")) == ["a".repeat(13) + "-", "aaa"]
-  expect divided("aa", with_entries("- = 36\na = {"1 ".repeat(15)}")) fails Misfit.long_word("aa")
+  expect divided(word, table_of("a = 1")) fails Misfit.long_word("aaaaaaaaaaaaaaaa")
+  expect divided(word, table_of("a = 1\na- = 16")) fails Misfit.long_word(_)
+  expect divided(word, table_of("a = 1\n- = 36")) == ["a".repeat(14) + "-", "aa"]
+  expect divided(word, table_of("a = 1\n- = 5 36")) == ["a".repeat(13) + "-", "aaa"]
+  expect divided("aa", table_of("- = 36\na = {"1 ".repeat(15)}")) fails Misfit.long_word("aa")
 }
 
 test "each part has the signs that it needs, and none is parted from its letter" {
@@ -66,7 +64,7 @@ test "each part has the signs that it needs, and none is parted from its letter"
 }
 
 test "a teacher's letter is kept whole, however many characters it has" {
-  letters = with_entries(letter_table.english_text + "ch = 16")
+  letters = table_of(letter_table.english_text + "ch = 16")
   expect divided("ch".repeat(16), letters) == ["ch".repeat(14) + "-", "chch"]
 
   // As a whole, this has a sign before each C and each H.
@@ -80,15 +78,15 @@ test "a mark stays with its letter, and an added अ goes when its vowel starts 
     (12, "भ", "एको", "15 13 135"),
     (12, "", "किंमत", "13 24 56 134 2345"),
   )
-  (word, letters) = ("न".repeat(start) + head + rest, with_entries(devanagari_text))
-  expect divided(word, letters) == ["न".repeat(start) + head + "-", Text(rest)]
-  expect Assignment(word, letters).lines[1].cells() == cells(numbers)
+  word = "न".repeat(start) + head + rest
+  expect divided(word, devanagari_sample) == ["न".repeat(start) + head + "-", Text(rest)]
+  expect Assignment(word, devanagari_sample).lines[1].cells() == cells(numbers)
 }
 
 test "no hyphen is added just before letters that would then be read as a number" {
-  (word, letters) = ("स्वास्थ्यउपकरणहरू", with_entries(devanagari_text))
-  expect divided(word, letters) == ["स्वास्थ्यउपक-", "रणहरू"]
-  expect Assignment(word, letters).wanted()[..2] == [
+  word = "स्वास्थ्यउपकरणहरू"
+  expect divided(word, devanagari_sample) == ["स्वास्थ्यउपक-", "रणहरू"]
+  expect Assignment(word, devanagari_sample).wanted()[..2] == [
     cells("4 234 1236 345 4 234 4 1456 13456 1 136 1234 13 36"),
     cells("1235 3456 125 1235 1256"),
   ]
@@ -97,26 +95,24 @@ test "no hyphen is added just before letters that would then be read as a number
 test "a line may start with ण, unless a digit's cell comes next" {
   (head, rest) = each(("", "गणेश"), ("ग", "णना"), ("", "गणएक"))
   start = "न".repeat(13) + head
-  expect divided(start + rest, with_entries(devanagari_text)) == [start + "-", Text(rest)]
+  expect divided(start + rest, devanagari_sample) == [start + "-", Text(rest)]
 }
 
 test "a hyphen that comes early to avoid a number can push a label off the sheet" {
   (start, end) = ("क\n".repeat(4) + "न".repeat(13), "न".repeat(12))
-  letters = with_entries(devanagari_text)
-  expect divided("{start}गणेश{end}", letters) fails Misfit.too_many_lines(7)
+  expect divided("{start}गणेश{end}", devanagari_sample) fails Misfit.too_many_lines(7)
   expect Misfit.too_many_lines(7).explain() == "This takes 7 lines, and the sheet has 6."
-  expect divided("{start}गमेश{end}", letters)[5] == "मेश{end}"
+  expect divided("{start}गमेश{end}", devanagari_sample)[5] == "मेश{end}"
 }
 
 test "णे still starts a line after the word's own hyphen, or if there's no other place" {
-  letters = with_entries(devanagari_text)
   (word, head) = each(
     ("न".repeat(13) + "-णेश", "न".repeat(13) + "-"),
     ("क" + "णे".repeat(8), "क" + "णे".repeat(6) + "-"),
   )
-  lines = Assignment(word, letters).lines
+  lines = Assignment(word, devanagari_sample).lines
   expect lines[0].print() == head
-  expect alphabet.print_of(letters.read(lines[1].cells())).starts_with("५")
+  expect alphabet.print_of(devanagari_sample.read(lines[1].cells())).starts_with("५")
 }
 
 type Syllables = List<u8> where 1 <= it.size <= 18
@@ -126,7 +122,7 @@ test "a Devanagari word reads back, however it's divided" (picks: Syllables) {
     "क", "कि", "भे", "भए", "गई", "क्षा", "स्त", "मां", "आ", "कृ", "-", "-१२क", "गणे", "रणह", "मणि",
   ]
   word = "न".repeat(each(0, 13)) + picks.map(pick => syllables[pick % syllables.size]).join("")
-  lines = divided(word, with_entries(devanagari_text)) catch misfit {
+  lines = divided(word, devanagari_sample) catch misfit {
     expect misfit is :too_many_lines(_)
     return
   }
@@ -136,13 +132,12 @@ test "a Devanagari word reads back, however it's divided" (picks: Syllables) {
 
 test "wherever a word is divided, any two of the sample's letters in it read back" {
   set_time_limit(120s)
-  letters = with_entries(devanagari_text)
-  first = letters.letters[each(0..letters.letters.size)]
-  for second in letters.letters {
+  first = devanagari_sample.letters[each(0..devanagari_sample.letters.size)]
+  for second in devanagari_sample.letters {
     // This is about words that a reader would find rightly if they weren't divided.
     pair = "ग{first.print}{second.print}न"
-    whole = letters.spell(pair) catch _ { continue }
-    if alphabet.print_of(letters.read(cells_of(whole))) != pair { continue }
-    _ = divided("न".repeat(13) + pair, letters)
+    whole = devanagari_sample.spell(pair) catch _ { continue }
+    if alphabet.print_of(devanagari_sample.read(cells_of(whole))) != pair { continue }
+    _ = divided("न".repeat(13) + pair, devanagari_sample)
   }
 }

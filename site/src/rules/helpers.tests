@@ -1,8 +1,10 @@
 import sim { Sim }
+import ./alphabet { Alphabet }
 import ./assignment { Assignment }
 import ./cell { Cell, blank }
 import ./debrief { Debrief }
-import ./letter_table { english }
+import ./lessons { lessons }
+import ./letter_table { devanagari_text, english }
 import ./review
 import ./sheet { LineIndex, Sheet, is_blank }
 import ./verdict { Verdict }
@@ -14,6 +16,15 @@ pub fn dots(numbers: Str) -> Cell {
 
 // A run of cells, such as "125 24 _ 1".
 pub fn cells(numbers: Str) -> List<Cell> { numbers.words().list().map(word => dots(word)) }
+
+pub fn table_of(entries: Str) -> Alphabet { letter_table.parse(entries).alphabet }
+
+pub const devanagari_sample = table_of(devanagari_text)
+
+pub fn lesson_text(id: Str) -> Text {
+  lesson = lessons.first_where(it => it.id == id) else panic("there's no such lesson")
+  lesson.wording().text
+}
 
 // The front of a sheet with these English letters on it. A capital stands for a mirrored cell.
 pub fn written(text: Str) -> Sheet {

@@ -1,6 +1,5 @@
-import ./helpers { written }
+import ./helpers { cells, devanagari_sample, lesson_text, sheet_of, table_of, written }
 import ./letter_table { english }
-import ./lessons
 
 fn reviewed(label: Str, front: Sheet, letters: Alphabet = english) -> List<LineReview> {
   assigned = Assignment(label, letters)
@@ -20,26 +19,24 @@ test "a faulty cell is explained, with what a reader takes it for" {
     == ["Cell 1 should be “k”, but has dots 1-2 in place of dots 1-3. It reads as “b”."]
 }
 
-const with_digits = letter_table.parse("e = 15\ni = 24\n5 = 3456 15\n9 = 3456 24").alphabet
-const devanagari = letter_table.parse(letter_table.devanagari_text).alphabet
+const with_digits = table_of("e = 15\ni = 24\n5 = 3456 15\n9 = 3456 24")
 
 fn first_line(label: Str, letters: Alphabet, punched: [Cell]) -> LineReview {
-  var front = Sheet {}
-  for index, found in punched { front.lines[0][index] = found }
-  reviewed(label, front, letters)[0]
+  reviewed(label, sheet_of([punched.list()]), letters)[0]
 }
 
 test "a faulty cell is read together with its neighbors" {
-  expect first_line("5", with_digits, helpers.cells("3456 24")).findings[0].text
+  expect first_line("5", with_digits, cells("3456 24")).findings[0].text
     == "Cell 2 should be “5”, but its columns are swapped. It reads as part of “9”."
-  expect first_line("के", devanagari, helpers.cells("13 24")).findings[0].text
+  expect first_line("के", devanagari_sample, cells("13 24")).findings[0].text
     == "Cell 2 should be “े”, but its columns are swapped. It reads as “ि”."
 }
 
 test "whatever is punched in a cell, its sentence names the letter that a reader finds there" (
   found: Cell,
 ) {
-  (label, letters) = each(("5i", with_digits), ("स्ते", devanagari), ("कृपा", devanagari))
+  (label, letters) =
+    each(("5i", with_digits), ("स्ते", devanagari_sample), ("कृपा", devanagari_sample))
   wanted = alphabet.cells_of(letters.spell(label))
   for at in 0..wanted.size {
     if found == wanted[at] { continue }
@@ -63,7 +60,7 @@ test "each kind of skip has its own sentence" {
 
 test "each cell that's left out of a letter is a skip, and its sentence names the whole letter" {
   (punched, count) = each(("1345 134 234 2345 15", 1), ("1345 134 2345 15", 2))
-  line = first_line("नमस्ते", devanagari, helpers.cells(punched))
+  line = first_line("नमस्ते", devanagari_sample, cells(punched))
   expect line.findings
     == List.filled(count, Finding { verdict: :skipped, text: "At cell 3, “स्” was left out." })
   expect line.reading == if count == 1 { "नमसते" } else { "नमते" }
@@ -76,22 +73,23 @@ test "a sentence calls a sign by its name" {
     ("3456 15 _ 12", "Cell 3 should be the letter sign, but is blank."),
     ("3456 15 23 12", "Cell 3 should be the letter sign, but its columns are swapped."),
   )
-  expect first_line("5b", english, helpers.cells(punched)).findings.map(it => it.text) == [sentence]
+  expect first_line("5b", english, cells(punched)).findings.map(it => it.text) == [sentence]
 }
 
 test "a faulty cell can read as a digit, or as a sign" {
-  expect first_line("5b", english, helpers.cells("3456 24 56 12")).findings[0].text
+  expect first_line("5b", english, cells("3456 24 56 12")).findings[0].text
     == "Cell 2 should be “5”, but its columns are swapped. It reads as “9”."
-  expect first_line("vb", english, helpers.cells("3456 12")).findings[0].text
+  expect first_line("vb", english, cells("3456 12")).findings[0].text
     == "Cell 1 should be “v”, but its columns are swapped. It reads as the number sign."
 }
 
 test "any skip in a line with an added अ is one error" {
-  rightly = helpers.cells("45 1 15 13 135 _ 1245 1 35")
+  rightly = cells("45 1 15 13 135 _ 1245 1 35")
   at = each(0, 1, 2, 3, 4, 6, 7, 8)
   (before, after) = (rightly[..at], rightly[at + 1..])
   punched = each(before + after, before + [blank] + after, before + [blank] + rightly[at..])
-  expect first_line("भएको गई", devanagari, punched).findings.map(it => (it.verdict, it.count))
+  expect first_line("भएको गई", devanagari_sample, punched).findings
+      .map(it => (it.verdict, it.count))
     == [(Verdict.skipped, 1)]
 }
 
@@ -135,7 +133,7 @@ test "an error beside a slipped part is explained as if the part were on its own
 }
 
 test "the line that a part landed on is still to be written" {
-  expect findings("fire door\nwide jar\nfresh water", "fre\n    door") == [
+  expect findings(lesson_text("twins"), "fre\n    door") == [
     "4 cells landed on line 2, starting at cell 5.",
     "At cell 2, “i” was left out.",
     "7 cells are still to be written, and each counts as skipped.",
@@ -212,18 +210,18 @@ test "a sheet with slipped, backward and scribbled lines always gets its review"
 }
 
 test "the description ends with how the sheet did" {
-  twins = "fire door\nwide jar\nfresh"
-  expect announced("{twins} water", written("{twins}\n      water"))
+  expect announced(lesson_text("twins"), written("fire door\nwide jar\nfresh\n      water"))
     == "A reader finds “fire door”, “wide jar”, “fresh”, “water”. 1 error."
   expect announced("tea", Sheet {}) == "A reader finds nothing. 3 errors."
 }
 
-const doors = Assignment(lessons.lessons[7].wording().text, english, marks_capitals: true)
+const doors = Assignment(lesson_text("doors"), english, marks_capitals: true)
 
 // The lesson is written cleanly, but for this line.
 fn doors_with(line: LineIndex, punched: [Cell]) -> List<LineReview> {
-  var front = doors.front()
-  for index in 0..cells_per_line { front.lines[line][index] = punched.get(index) else blank }
+  var lines = doors.wanted()
+  lines[line] = punched.list()
+  front = sheet_of(lines)
   review_lines(doors, front, Debrief(doors.wanted(), front))
 }
 
@@ -258,7 +256,7 @@ test "one slip with a sign or a digit is one error, and changes what a reader fi
       "Class 9b",
     ),
   )
-  lines = doors_with(line, helpers.cells(punched))
+  lines = doors_with(line, cells(punched))
   expect lines.flat_map(it => it.findings) == [Finding { verdict: kind, text: sentence }]
   expect lines[line].reading == reading
 }

@@ -4,7 +4,8 @@ import ./assignment { Assignment }
 import ./cell { Cell, Spot, blank }
 import ./debrief { Debrief }
 import ./helpers {
-  errors, lookalike_label, sheet_of, skips, wanted_for, with_dots, with_slipped_part, written,
+  errors, lesson_text, lookalike_label, sheet_of, skips, wanted_for, with_dots, with_slipped_part,
+  written,
 }
 import ./lessons { lessons }
 import ./letter_table { english }
@@ -12,7 +13,7 @@ import ./review
 import ./sheet { Sheet, is_blank, line_count }
 import ./verdict { Verdict, judge }
 
-const twins = "fire door\nwide jar\nfresh water"
+const twins = lesson_text("twins")
 
 fn says_left_out(label: Str, text: Str) -> Bool {
   (assigned, front) = (Assignment(label, english), written(text))
@@ -36,10 +37,10 @@ test "one wrong cell isn't likelier than a skip and a mirrored cell" {
 
 test "a slipped row isn't taken for a line that hasn't been begun" {
   (label, text, unwritten) = each(
-    ("cough syrup\none spoon\ntwice a day\nafter food\nshake well", "cough syru\n          p", 35),
-    ("this way up\ndo not bend\nkeep it dry", "this way up\ndo not ben\n          d", 9),
+    (lesson_text("medicine"), "cough syru\n          p", 35),
+    (lesson_text("spaces"), "this way up\ndo not ben\n          d", 9),
     (twins, "fire doo\n        r", 17),
-    ("sita gurung\nschool library\npokhara\nnepal", "\nsi", 33),
+    (lesson_text("parcel"), "\nsi", 33),
   )
   expect errors(label, text) == [Verdict.slipped] + skips(unwritten)
 }
