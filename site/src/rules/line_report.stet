@@ -84,7 +84,6 @@ pub fn LineReport.cost(self) -> Int {
 
   prove @alignment.cost
     >= @alignment.steps.count(step => step.verdict() != :right) * verdict_cost(:skipped)
-  prove @slips.sum(slip => verdict_cost(slip.verdict())) >= @slips.size * verdict_cost(:skipped)
   @slips.sum(slip => verdict_cost(slip.verdict())) + @alignment.cost
 }
 

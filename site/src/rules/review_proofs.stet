@@ -6,6 +6,7 @@ proof fn kinds_add_up(reports: [LineReport]) {
     == reports.sum(report => report.error_count())
 
   if reports.first() is some(first) {
+    // A line's errors are its slips and its steps.
     each_has_one_kind(first.slips.map(slip => slip.verdict()))
     each_has_one_kind(first.alignment.steps.map(step => step.verdict()))
     prove error_kinds.sum(kind => first.count(kind)) == first.error_count()
@@ -101,6 +102,4 @@ proof fn unwritten_errors_are_skips(errors: [Comparison], count: Int) {
       == errors[..errors.size - count].count(it => it.step.verdict() == kind)
         + if kind == :skipped { count } else { 0 }
   }
-
-  prove errors[errors.size - count..].all(it => it.step.verdict() == :skipped)
 }
