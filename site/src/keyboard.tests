@@ -29,6 +29,18 @@ fn type_keys(tab: BrowserTab, text: Str) {
   }
 }
 
+test "the first label in README.md goes as it says" {
+  tab = open_tab("/")
+  press_keys(tab, "2 3 4 5 space 2 4 space 1 enter")
+  press_keys(tab, "1 2 3 5 space 2 4 space 1 4 space 1 5 g")
+  press_keys(tab, "2 3 4 space 1 space 1 2 3 space 2 3 4 5 t")
+  expect tab.texts(css(".hint")) == ["A reader finds “tia”, “rice”, “salt”. 1 error."]
+  expect tab.texts(css(".findings li"))
+    == ["Mirrored cell. Cell 2 should be “e”, but its columns are swapped. It reads as “i”."]
+  press_keys(tab, "t shift+g space backspace 1 5 t")
+  expect tab.texts(css(".hint")) == ["A reader finds “tea”, “rice”, “salt”. A clean label."]
+}
+
 test "the whole job can be done by keyboard alone" {
   set_time_limit(120s)
   tab = open_tab("/")
