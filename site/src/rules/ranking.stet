@@ -28,14 +28,15 @@ fn is_one_slip(errors: Int, unwritten: Int, are_likely: Bool) -> Bool {
   errors - unwritten <= 1 and are_likely
 }
 
-// These errors come of losing one's place or direction, as a slate invites.
+// These errors come of losing one's place or direction. The others are dots that are just wrong.
 pub table is_likely(kind: Verdict) -> Bool {
   :right or :skipped or :mirrored or :backward or :slipped => true
   :stray or :missing or :wrong                             => false
 }
 
 // `align` looks for the least cost, so that has to agree with the rule above. Every error costs
-// about the same, so that the cheapest account has the fewest, as counting.stet proves.
+// about the same, so that the cheapest account has the fewest, as counting.stet proves. The
+// order of the small differences matters too, and the claims on `Score` say how.
 pub table verdict_cost(kind: Verdict) -> Int {
   :right                 => 0
   :skipped               => 10_000
@@ -49,7 +50,7 @@ pub table verdict_cost(kind: Verdict) -> Int {
 pub type Score { errors: Int, are_likely: Bool, cost: Int, unwritten: Int, is_begun: Bool }
   where errors >= 0 and unwritten >= 0
   // The costs agree with the stories: no error costs less than a skip, and an unlikely one costs
-  // more than a likely one.
+  // more than a slipped row.
   claim @cost >= @errors * verdict_cost(:skipped)
   claim @are_likely or @cost > verdict_cost(:slipped)
 
